@@ -1,0 +1,13 @@
+# Notes
+
+## Open questions
+- **How many copies is "a word or two" for?** The spec doesn't say, and no packing can promise it for any number of copies, or for counters that are far apart. Here it holds while the counters of most clocks are close enough to the base to fit two words of lanes, as with 8 copies within 32,767 edits, or 16 within 127. Past that a clock takes more words, and nothing is refused.
+- **Should one unusual clock widen everyone's lanes?** The spec says that lanes widen "when needed". Here that means when it's cheaper than keeping the few clocks that don't fit unpacked, so that one busy or forgotten record can't multiply the size of millions.
+
+## What must always hold
+1. Every verdict of earlier, later, equal or conflicting is the one that unpacked counters would give.
+2. Moving the base, widening the lanes or adding a copy never changes a counter, so it never changes a verdict.
+3. A merged clock has every edit of both clocks, and no edit that neither had.
+4. A version is discarded only when another that's kept includes all of its edits.
+5. A counter never wraps around or spills into its neighbor, and a change that's refused changes nothing.
+6. Millions of clocks take a word or two each, even if a few are far ahead or far behind.
