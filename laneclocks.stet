@@ -1,3 +1,184 @@
 // Vector clocks that are stored as small offsets from a shared base, packed into words.
+//
+// A clock has one counter for each copy of a record, which says how many of that copy's edits it
+// includes. Copies are numbered from 0. In a list of counters, a copy that's past the end has made
+// no edits.
 
 pub module
+
+import hint
+import ./packing/layout { Layout }
+
+// Bit 63 is a guard or is unused at every width, so a packed word never has it.
+const stray_mark: u64 = 1 << 63
+
+// A list of clocks, numbered from 0. Asking for a clock or a copy that isn't there panics.
+//
+// Each clock has a row in `rows`. A stray is a clock that doesn't fit the lanes, because it has a
+// counter below the base or too far above it. Its counters are kept whole in `strays`, and its row
+// begins with `stray_mark` plus their position.
+pub type Clocks {
+  pub readonly size: Size,
+  pub readonly base: List<u64>,
+  layout: Layout,
+  rows: List<u64>,
+  strays: List<u64> = [],
+}
+
+// How one clock stands to another. `earlier` means that the other has all of its edits and more.
+pub type Verdict = equal | earlier | later | conflicting
+
+// A call that's refused changes nothing.
+pub type Refusal = unknown_copy(Size)
+
+Refusal is Shown {
+  fn text(self) -> Text {
+    match self {
+      :unknown_copy(number) => "the clock has edits by copy {number}, which hasn't been added"
+    }
+  }
+}
+
+// Makes `size` clocks that have no edits.
+pub fn Clocks.new(copies: Size, size: Size = 0) -> Clocks {
+  layout = Layout.tightest(copies)
+  Clocks {
+    size,
+    base: List.filled(copies, u64(0)),
+    layout,
+    rows: List.filled(size * layout.words, u64(0)),
+  }
+}
+
+pub fn Clocks.copies(self) -> Size { @base.size }
+
+pub fn Clocks.counter(self, clock: Size, copy_number: Size) -> u64 {
+  require clock < @size, copy_number < @copies()
+
+  row = @row(clock)
+  if is_stray(row[0]) { return @strays[stray_start(row[0]) + copy_number] }
+  @base[copy_number] + @layout.offset(row, copy_number)
+}
+
+pub fn Clocks.counters(self, clock: Size) -> List<u64> {
+  require clock < @size
+
+  var counters = List.filled(@copies(), u64(0))
+  @read_counters(clock, edit counters)
+  counters
+}
+
+// Like `counters`, but fills a buffer that can be used again.
+pub fn Clocks.read_counters(self, clock: Size, edit counters: [u64]) {
+  require clock < @size, counters.size == @copies()
+
+  row = @row(clock)
+  if is_stray(row[0]) {
+    start = stray_start(row[0])
+    counters.copy_from(@strays[start..start + counters.size])
+  } else {
+    @layout.unpack(row, @base, edit counters)
+  }
+}
+
+// Adds a clock at the end, and returns its number.
+pub fn Clocks.push(edit self, counters: [u64]) -> Size fails Refusal {
+  @check_copies(counters)
+  @rows.grow_by(@layout.words, 0)
+  @size += 1
+  @store(@size - 1, counters)
+  @size - 1
+}
+
+// Says how clock a stands to clock b.
+pub fn Clocks.compare(self, a: Size, b: Size) -> Verdict {
+  require a < @size, b < @size
+
+  row_a = @row(a)
+  row_b = @row(b)
+  if is_stray(row_a[0] | row_b[0]) { return @compare_counters(a, b) }
+
+  var a_behind = u64(0), b_behind = u64(0)
+  for at in 0..row_a.size {
+    a_behind |= @layout.width.behind(row_a[at], row_b[at])
+    b_behind |= @layout.width.behind(row_b[at], row_a[at])
+  }
+
+  verdict(a_behind != 0, b_behind != 0)
+}
+
+// Says how a clock stands to one that isn't in the list, such as one that a peer has sent.
+pub fn Clocks.compare_to(self, clock: Size, counters: [u64]) -> Verdict {
+  require clock < @size
+
+  verdict_of(max(@copies(), counters.size), i => @edits_by(clock, i), i => counters.get(i) else 0)
+}
+
+fn Clocks.compare_counters(self, a: Size, b: Size) -> Verdict {
+  hint.no_inline()
+  verdict_of(@copies(), i => @counter(a, i), i => @counter(b, i))
+}
+
+// Compares two clocks one counter at a time.
+inline fn verdict_of(copies: Size, a: fn(Size) -> u64, b: fn(Size) -> u64) -> Verdict {
+  var is_a_behind = false, is_b_behind = false
+  for i in 0..copies {
+    (in_a, in_b) = (a(i), b(i))
+    is_a_behind |= in_a < in_b
+    is_b_behind |= in_b < in_a
+  }
+
+  verdict(is_a_behind, is_b_behind)
+}
+
+// A clock is behind if the other has an edit that it lacks. Verdicts are hard to predict, so this
+// looks one up instead of branching.
+inline fn verdict(is_a_behind: Bool, is_b_behind: Bool) -> Verdict {
+  [Verdict.equal, :earlier, :later, :conflicting][Int(is_a_behind) + 2 * Int(is_b_behind)]
+}
+
+// Like `counter`, but for any copy.
+fn Clocks.edits_by(self, clock: Size, copy_number: Size) -> u64 {
+  if copy_number < @copies() { @counter(clock, copy_number) } else { 0 }
+}
+
+// Copies aren't added for a list of counters, since one from a faulty peer could then make every
+// clock huge.
+fn Clocks.check_copies(self, counters: [u64]) fails Refusal {
+  for i in @copies()..counters.size {
+    if counters[i] != 0 { fail :unknown_copy(i) }
+  }
+}
+
+// Replaces a clock with counters that have passed `check_copies`.
+fn Clocks.store(edit self, clock: Size, counters: [u64]) {
+  if counters.size == @copies() {
+    @place(clock, counters)
+  } else {
+    @place(clock, List.filled_by(@copies(), i => counters.get(i) else 0))
+  }
+}
+
+// Packs a clock if it fits, and otherwise makes it a stray.
+fn Clocks.place(edit self, clock: Size, counters: [u64]) {
+  start = clock * @layout.words
+  before = @rows[start]
+  if @layout.pack(counters, @base, edit @rows[start..start + @layout.words]) { return }
+
+  if is_stray(before) {
+    @rows[start] = before
+    @strays[stray_start(before)..stray_start(before) + counters.size].copy_from(counters)
+  } else {
+    @rows[start] = stray_mark | u64(@strays.size)
+    @strays.extend(counters)
+  }
+}
+
+inline fn Clocks.row(self, clock: Size) -> [u64] {
+  start = clock * @layout.words
+  @rows[start..start + @layout.words]
+}
+
+inline fn is_stray(first_word: u64) -> Bool { first_word >= stray_mark }
+
+inline fn stray_start(first_word: u64) -> Size { Int(first_word & ~stray_mark) }

@@ -1,0 +1,61 @@
+import ./tests/plain
+
+const most = u64.max_value()
+
+fn clocks_of(copies: Size, all: [List<u64>]) -> Clocks {
+  var clocks = Clocks.new(copies)
+  for counters in all { _ = clocks.push(counters) }
+  clocks
+}
+
+test "the four verdicts" {
+  clocks = clocks_of(3, [[1, 0, 0], [1, 2, 0], [2, 0, 0], [1]])
+  expect clocks.compare(0, 1) == :earlier and clocks.compare(1, 0) == :later
+  expect clocks.compare(1, 2) == :conflicting and clocks.compare(0, 3) == :equal
+  expect clocks.compare_to(1, [1, 2]) == :equal and clocks.compare_to(1, []) == :later
+  expect clocks.compare_to(1, [1, 2, 0, 1]) == :earlier
+}
+
+test "new clocks have no edits, even if there are no copies" {
+  copies = each(0, 1, 8, 33)
+  clocks = Clocks.new(copies, 2)
+  expect clocks.size == 2 and clocks.counters(1) == List.filled(copies, u64(0))
+  expect clocks.compare(0, 1) == :equal
+}
+
+test "a difference in any one lane of any word decides the verdict" {
+  copies = each(1, 2, 3, 5, 8, 9, 21, 32, 33, 70)
+  var clocks = Clocks.new(copies, 1)
+  for i in 0..copies {
+    _ = clocks.push(List.filled_by(copies, j => u64(Int(i == j))))
+  }
+
+  for clock in 1..=copies {
+    expect clocks.compare(0, clock) == :earlier and clocks.compare(clock, 0) == :later
+    if clock > 1 { expect clocks.compare(1, clock) == :conflicting }
+  }
+}
+
+test "any counters are read back, and compared, as they were given" (all: List<[u64; 3]>) {
+  clocks = clocks_of(3, all.map(counters => copy counters[..]))
+  for a, counters in all {
+    expect clocks.counters(a) == counters and clocks.counter(a, 2) == counters[2]
+    for b, others in all {
+      expect clocks.compare(a, b) == plain.compare(counters, others)
+      expect clocks.compare_to(a, others) == plain.compare(counters, others)
+    }
+  }
+}
+
+test "counters may be as far apart as a u64 allows" {
+  clocks = clocks_of(2, [[0, most], [most, 0], [most, most], [0, 0]])
+  expect clocks.counters(0) == [0, most] and clocks.counters(1) == [most, 0]
+  expect clocks.compare(0, 1) == :conflicting and clocks.compare(2, 3) == :later
+}
+
+test "edits by a copy that hasn't been added are refused" {
+  var clocks = Clocks.new(2)
+  expect clocks.push([1, 2, 0, 4]) fails :unknown_copy(3)
+  expect clocks.size == 0
+  expect clocks.push([1, 2, 0, 0]) == 0 and clocks.counters(0) == [1, 2]
+}
