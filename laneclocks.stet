@@ -29,12 +29,13 @@ pub type Clocks {
 pub type Verdict = equal | earlier | later | conflicting
 
 // A call that's refused changes nothing.
-pub type Refusal = unknown_copy(Size)
+pub type Refusal = unknown_copy(Size) | counter_full(Size)
 
 Refusal is Shown {
   fn text(self) -> Text {
     match self {
       :unknown_copy(number) => "the clock has edits by copy {number}, which hasn't been added"
+      :counter_full(number) => "the counter of copy {number} can't go any higher"
     }
   }
 }
@@ -88,6 +89,66 @@ pub fn Clocks.push(edit self, counters: [u64]) -> Size fails Refusal {
   @size += 1
   @store(@size - 1, counters)
   @size - 1
+}
+
+pub fn Clocks.set(edit self, clock: Size, counters: [u64]) fails Refusal {
+  require clock < @size
+
+  @check_copies(counters)
+  @store(clock, counters)
+}
+
+// Removes a clock, and gives its number to the last one, as a List's `swap_remove` does.
+pub fn Clocks.swap_remove(edit self, clock: Size) {
+  require clock < @size
+
+  @size -= 1
+  last = @size * @layout.words
+  @rows.copy_items(last, clock * @layout.words, @layout.words)
+  @rows.truncate(last)
+}
+
+// Counts one more edit by a copy.
+pub fn Clocks.tick(edit self, clock: Size, copy_number: Size) fails Refusal {
+  require clock < @size, copy_number < @copies()
+
+  counter = @counter(clock, copy_number)
+  if counter == u64.max_value() { fail :counter_full(copy_number) }
+
+  start = clock * @layout.words
+  if is_stray(@rows[start]) {
+    @strays[stray_start(@rows[start]) + copy_number] += 1
+  } else if counter - @base[copy_number] < @layout.width.max_offset() {
+    @layout.increment(edit @rows[start..start + @layout.words], copy_number)
+  } else {
+    var counters = @counters(clock)
+    counters[copy_number] += 1
+    @place(clock, counters)
+  }
+}
+
+// Gives a clock all the edits of another one.
+pub fn Clocks.merge(edit self, clock: Size, other: Size) {
+  require clock < @size, other < @size
+
+  start = clock * @layout.words
+  other_start = other * @layout.words
+  if is_stray(@rows[start] | @rows[other_start]) {
+    @raise_to(clock, @counters(other))
+    return
+  }
+
+  for at in 0..@layout.words {
+    @rows[start + at] = @layout.width.larger(@rows[start + at], @rows[other_start + at])
+  }
+}
+
+// Gives a clock all the edits of one that isn't in the list.
+pub fn Clocks.merge_counters(edit self, clock: Size, counters: [u64]) fails Refusal {
+  require clock < @size
+
+  @check_copies(counters)
+  @raise_to(clock, counters)
 }
 
 // Says how clock a stands to clock b.
@@ -157,6 +218,13 @@ fn Clocks.store(edit self, clock: Size, counters: [u64]) {
   } else {
     @place(clock, List.filled_by(@copies(), i => counters.get(i) else 0))
   }
+}
+
+// Merges counters that have passed `check_copies` into a clock.
+fn Clocks.raise_to(edit self, clock: Size, others: [u64]) {
+  var counters = @counters(clock)
+  for i, edit counter in counters { counter = max(counter, others.get(i) else 0) }
+  @place(clock, counters)
 }
 
 // Packs a clock if it fits, and otherwise makes it a stray.

@@ -59,3 +59,34 @@ test "edits by a copy that hasn't been added are refused" {
   expect clocks.size == 0
   expect clocks.push([1, 2, 0, 0]) == 0 and clocks.counters(0) == [1, 2]
 }
+
+test "a merge takes the larger counter for each copy, and leaves the other clock alone" {
+  var clocks = clocks_of(3, [[4, 0, 2], [1, 3, 2]])
+  clocks.merge(0, 1)
+  expect clocks.counters(0) == [4, 3, 2] and clocks.counters(1) == [1, 3, 2]
+  clocks.merge_counters(1, [most])
+  expect clocks.counters(1) == [most, 3, 2]
+}
+
+test "a tick past the top of a lane doesn't reach its neighbor" {
+  var clocks = Clocks.new(8, 2)
+  for _ in 0..300 { clocks.tick(0, 3) }
+  expect clocks.counters(0) == [0, 0, 0, 300, 0, 0, 0, 0] and clocks.compare(0, 1) == :later
+}
+
+test "a change that's refused changes nothing" {
+  var clocks = clocks_of(2, [[7, most - 1]])
+  clocks.tick(0, 1)
+  before = clocks
+  expect clocks.tick(0, 1) fails :counter_full(1)
+  expect clocks.set(0, [0, 0, 1]) fails :unknown_copy(2)
+  expect clocks.merge_counters(0, [9, 0, 1]) fails :unknown_copy(2)
+  expect clocks == before and clocks.counters(0) == [7, most]
+}
+
+test "the last clock takes the number of one that's removed" {
+  var clocks = clocks_of(1, [[1], [2], [most]])
+  clocks.swap_remove(0)
+  clocks.swap_remove(1)
+  expect clocks.size == 1 and clocks.counters(0) == [most]
+}

@@ -27,6 +27,11 @@ pub fn Layout.offset(self, row: [u64], copy_number: Size) -> u64 {
   @width.offset(row[copy_number / @width.lanes], copy_number % @width.lanes)
 }
 
+// Adds 1 to an offset that's below the largest.
+pub fn Layout.increment(self, edit row: [u64], copy_number: Size) {
+  row[copy_number / @width.lanes] += u64(1) << (copy_number % @width.lanes * @width.bits)
+}
+
 // Writes the counters to a row as offsets from the base, and returns whether they all fit. If they
 // don't, what's left in the row means nothing.
 pub fn Layout.pack(self, counters: [u64], base: [u64], edit row: [u64]) -> Bool {

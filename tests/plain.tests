@@ -22,3 +22,7 @@ pub fn compare(a: [u64], b: [u64]) -> Verdict {
 pub fn padded(clock: [u64], copies: Size) -> List<u64> {
   List.filled_by(copies, i => edits_by(clock, i))
 }
+
+pub fn merged(a: [u64], b: [u64]) -> List<u64> {
+  List.filled_by(max(a.size, b.size), i => max(edits_by(a, i), edits_by(b, i)))
+}
