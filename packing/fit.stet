@@ -1,0 +1,91 @@
+// Chooses the base and the layout for a list of clocks.
+//
+// Taking each copy's lowest counter as its base would let one forgotten clock hold the base back,
+// and one busy clock widen every lane. So clocks are sorted into bands by their distance from a
+// typical clock, and the outer bands are left out when it's cheaper to keep them unpacked.
+//
+// The choice only affects memory and speed, since a clock that doesn't fit it is kept whole.
+
+import ./layout { Layout }
+
+const sample_size = 63
+
+// A word of an unpacked clock counts double, because such a clock is also slower to compare.
+const unpacked_cost = 2
+
+pub data Fit { base: List<u64>, layout: Layout }
+
+// The lowest and highest counter for each copy, among some clocks. With no clocks, both are empty.
+type Band { clocks: Size = 0, lowest: List<u64> = [], highest: List<u64> = [] }
+
+// `read` fills a buffer with the counters of one of the clocks.
+pub fn choose(size: Size, copies: Size, read: fn(Size, edit [u64])) -> Fit {
+  var best = Fit { base: List.filled(copies, u64(0)), layout: Layout.tightest(copies) }
+  var best_cost: Int? = none, inner = Band {}
+  for band in bands(size, copies, read) {
+    if band.clocks == 0 { continue }
+    inner.include(band.clocks, band.lowest, band.highest)
+    layout = Layout.smallest(copies, inner.spread()) else break
+    cost = size * layout.words + unpacked_cost * (size - inner.clocks) * copies
+    if best_cost is some(lower) and lower < cost { continue }
+    best = Fit { base: inner.lowest, layout }
+    best_cost = cost
+  }
+
+  best
+}
+
+// Band n has the clocks whose distance from the typical one takes n bits.
+fn bands(size: Size, copies: Size, read: fn(Size, edit [u64])) -> List<Band> {
+  if size == 0 { return [] }
+
+  typical = typical_clock(size, copies, read)
+  var found = List.filled(65, Band {}), counters = List.filled(copies, u64(0))
+  for clock in 0..size {
+    read(clock, edit counters)
+    var distance_bits = u64(0)
+    for i, counter in counters {
+      distance_bits |= max(counter, typical[i]) - min(counter, typical[i])
+    }
+
+    found[distance_bits.bit_width()].include(1, counters, counters)
+  }
+
+  found
+}
+
+// Returns each copy's median counter in a sample of the clocks.
+fn typical_clock(size: Size, copies: Size, read: fn(Size, edit [u64])) -> List<u64> {
+  count = min(size, sample_size)
+  var columns = List.filled(copies * count, u64(0)), counters = List.filled(copies, u64(0))
+  for n in 0..count {
+    read(if size == count { n } else { scattered(n, size) }, edit counters)
+    for i, counter in counters { columns[i * count + n] = counter }
+  }
+
+  for i in 0..copies { columns[i * count..(i + 1) * count].sort() }
+  List.filled_by(copies, i => columns[i * count + count / 2])
+}
+
+// Steps through the clocks by the golden ratio, since even steps could land on every busy one.
+fn scattered(n: Size, size: Size) -> Size {
+  Int((u64(n) *% 0x9e37_79b9_7f4a_7c15).mul_high(u64(size)))
+}
+
+inline fn Band.include(edit self, clocks: Size, lowest: [u64], highest: [u64]) {
+  if @clocks == 0 {
+    @lowest = copy lowest
+    @highest = copy highest
+  }
+
+  @clocks += clocks
+  for i, edit low in @lowest { low = min(low, lowest[i]) }
+  for i, edit high in @highest { high = max(high, highest[i]) }
+}
+
+// Returns the largest offset that these clocks would have if their lowest counters were the base.
+fn Band.spread(self) -> u64 {
+  var largest = u64(0)
+  for i, low in @lowest { largest = max(largest, @highest[i] - low) }
+  largest
+}

@@ -1,0 +1,51 @@
+import arrays
+
+fn fit_for(clocks: [[u64; 8]]) -> Fit {
+  choose(clocks.size, 8, (clock, edit counters) => counters.copy_from(clocks[clock]))
+}
+
+// A thousand clocks, whose counters go from 5,000 to 5,099.
+fn crowd() -> List<[u64; 8]> { List.filled_by(1000, i => [u64(5000 + i % 100); 8]) }
+
+test "the base is each copy's lowest counter" {
+  fit = fit_for([[9, 2, 3, 4, 5, 6, 7, 900], [1, 2, 3, 4, 5, 6, 70, 1000]])
+  expect fit.base == [1, 2, 3, 4, 5, 6, 7, 900] and fit.layout.words == 1
+}
+
+test "with no clocks, the base is 0" {
+  fit = fit_for([])
+  expect fit.base == [0; 8] and fit.layout.words == 1
+}
+
+test "a few clocks that are far behind or far ahead are left out" {
+  var clocks = crowd()
+  clocks[0] = [0; 8]
+  clocks[500][3] = 1_000_000
+  fit = fit_for(clocks)
+  expect fit.base == [5000; 8] and fit.layout.words == 1
+}
+
+test "the lanes widen when many clocks need it" {
+  var clocks = crowd()
+  for i in 0..100 { clocks[i][3] = 30_000 }
+  fit = fit_for(clocks)
+  expect fit.base == [5000; 8] and fit.layout.words == 2
+}
+
+test "leaving clocks out never takes more memory than fitting them all" (all: List<[u32; 8]>) {
+  clocks = all.map(clock => arrays.map(clock, counter => u64(counter)))
+  var spread = u64(0)
+  for a in clocks {
+    for b in clocks {
+      for i in 0..8 { spread = max(spread, a[i].saturating_sub(b[i])) }
+    }
+  }
+
+  fit = fit_for(clocks)
+  var row = List.filled(fit.layout.words, u64(0)), words = 0
+  for clock in clocks {
+    words += row.size + if fit.layout.pack(clock, fit.base, edit row) { 0 } else { 8 }
+  }
+
+  expect words <= clocks.size * (try Layout.smallest(8, spread)).words
+}
