@@ -7,6 +7,7 @@
 pub module
 
 import hint
+import ./packing/fit
 import ./packing/layout { Layout }
 
 // Bit 63 is a guard or is unused at every width, so a packed word never has it.
@@ -16,13 +17,14 @@ const stray_mark: u64 = 1 << 63
 //
 // Each clock has a row in `rows`. A stray is a clock that doesn't fit the lanes, because it has a
 // counter below the base or too far above it. Its counters are kept whole in `strays`, and its row
-// begins with `stray_mark` plus their position.
+// begins with `stray_mark` plus their position. That space is only given back by a repack.
 pub type Clocks {
   pub readonly size: Size,
   pub readonly base: List<u64>,
   layout: Layout,
   rows: List<u64>,
   strays: List<u64> = [],
+  strays_at_repack: Size = 0,  // The size of `strays` just after the last repack.
 }
 
 // How one clock stands to another. `earlier` means that the other has all of its edits and more.
@@ -52,6 +54,12 @@ pub fn Clocks.new(copies: Size, size: Size = 0) -> Clocks {
 }
 
 pub fn Clocks.copies(self) -> Size { @base.size }
+
+// The width of a lane, with its guard bit.
+pub fn Clocks.lane_bits(self) -> Int { @layout.width.bits }
+
+// The 64-bit words that all the clocks take, apart from the base and any spare capacity.
+pub fn Clocks.words_used(self) -> Size { @rows.size + @strays.size }
 
 pub fn Clocks.counter(self, clock: Size, copy_number: Size) -> u64 {
   require clock < @size, copy_number < @copies()
@@ -123,7 +131,7 @@ pub fn Clocks.tick(edit self, clock: Size, copy_number: Size) fails Refusal {
   } else {
     var counters = @counters(clock)
     counters[copy_number] += 1
-    @place(clock, counters)
+    @store(clock, counters)
   }
 }
 
@@ -149,6 +157,29 @@ pub fn Clocks.merge_counters(edit self, clock: Size, counters: [u64]) fails Refu
 
   @check_copies(counters)
   @raise_to(clock, counters)
+}
+
+// Advances the base to the oldest clocks, and chooses the lane width that takes the least memory.
+// This happens by itself when clocks outgrow their lanes, but not when they could do with narrower
+// ones, so call it once replicas have caught up. It reads every clock twice, and changes none.
+pub fn Clocks.repack(edit self) {
+  chosen =
+    fit.choose(@size, @copies(), (clock, edit counters) => @read_counters(clock, edit counters))
+  var repacked = Clocks {
+    size: @size,
+    base: chosen.base,
+    layout: chosen.layout,
+    rows: List.filled(@size * chosen.layout.words, u64(0)),
+  }
+
+  var counters = List.filled(@copies(), u64(0))
+  for clock in 0..@size {
+    @read_counters(clock, edit counters)
+    repacked.place(clock, counters)
+  }
+
+  repacked.strays_at_repack = repacked.strays.size
+  self = repacked
 }
 
 // Says how clock a stands to clock b.
@@ -211,20 +242,23 @@ fn Clocks.check_copies(self, counters: [u64]) fails Refusal {
   }
 }
 
-// Replaces a clock with counters that have passed `check_copies`.
+// Replaces a clock with counters that have passed `check_copies`, and repacks if it's time to.
 fn Clocks.store(edit self, clock: Size, counters: [u64]) {
   if counters.size == @copies() {
     @place(clock, counters)
   } else {
     @place(clock, List.filled_by(@copies(), i => counters.get(i) else 0))
   }
+
+  // Waiting for new strays in proportion to the rows spreads a repack's cost over many changes.
+  if @strays.size - @strays_at_repack > @rows.size / 4 { @repack() }
 }
 
 // Merges counters that have passed `check_copies` into a clock.
 fn Clocks.raise_to(edit self, clock: Size, others: [u64]) {
   var counters = @counters(clock)
   for i, edit counter in counters { counter = max(counter, others.get(i) else 0) }
-  @place(clock, counters)
+  @store(clock, counters)
 }
 
 // Packs a clock if it fits, and otherwise makes it a stray.

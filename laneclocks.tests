@@ -90,3 +90,65 @@ test "the last clock takes the number of one that's removed" {
   clocks.swap_remove(1)
   expect clocks.size == 1 and clocks.counters(0) == [most]
 }
+
+test "the base follows clocks that move on together, and the lanes stay narrow" {
+  var clocks = Clocks.new(8, 50)
+  for round in 0..2400 {
+    for clock in 0..50 { clocks.tick(clock, round % 8) }
+    expect clocks.lane_bits() == 8 and clocks.words_used() < 100
+  }
+
+  expect clocks.base.all(low => low > 150) and clocks.counters(49) == [300; 8]
+}
+
+test "the lanes widen as clocks drift apart, and narrow once they have caught up" {
+  var clocks = Clocks.new(8, 2)
+  for _ in 0..127 { clocks.tick(0, 5) }
+  expect clocks.lane_bits() == 8 and clocks.words_used() == 2
+  clocks.tick(0, 5)
+  expect clocks.lane_bits() == 16 and clocks.words_used() == 4
+
+  clocks.merge(1, 0)
+  clocks.repack()
+  expect clocks.lane_bits() == 8 and clocks.base == [0, 0, 0, 0, 0, 128, 0, 0]
+}
+
+test "the base moves back for a clock that's older than it" {
+  var clocks = clocks_of(8, [[1000, 1000]])
+  _ = clocks.push([990, 1001])
+  expect clocks.base[..2] == [990, 1000] and clocks.words_used() == 2
+  expect clocks.compare(0, 1) == :conflicting
+}
+
+test "a busy clock and a forgotten one don't cost the others anything" {
+  var clocks = clocks_of(8, List.filled_by(1000, i => List.filled(8, u64(70_000 + i % 100))))
+  clocks.set(0, [])
+  for _ in 0..1000 { clocks.tick(1, 2) }
+  clocks.repack()
+  expect clocks.words_used() == 1000 + 2 * 8
+  expect clocks.compare(0, 2) == :earlier and clocks.compare(1, 2) == :conflicting
+
+  clocks.merge(0, 2)
+  clocks.swap_remove(1)
+  clocks.repack()
+  expect clocks.words_used() == 999
+}
+
+test "a clock that keeps leaving the lanes and coming back doesn't leak memory" {
+  var clocks = Clocks.new(8, 200)
+  for n in 0..1000 {
+    clocks.set(7, [u64(n % 2 * 1_000_000)])
+    expect clocks.words_used() <= 200 + 50 + 8
+  }
+}
+
+test "repacking changes no verdict" (all: List<[u64; 3]>, shift: u8) {
+  var clocks = Clocks.new(3, all.size)
+  for clock, counters in all { clocks.place(clock, counters.map(n => n >> (shift % 64))) }
+  before = clocks
+  clocks.repack()
+  for a in 0..all.size {
+    expect clocks.counters(a) == before.counters(a)
+    for b in 0..all.size { expect clocks.compare(a, b) == before.compare(a, b) }
+  }
+}

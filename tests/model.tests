@@ -5,7 +5,7 @@ import ../laneclocks { Clocks }
 import ./plain
 import ./samples { Crowd }
 
-type Step = push | set | remove | tick | merge | merge_counters
+type Step = push | set | remove | tick | merge | merge_counters | repack
 
 type Both { clocks: Clocks, model: List<List<u64>>, copies: Size }
 
@@ -42,6 +42,7 @@ fn Both.take_step(edit self, step: Step, crowd: Crowd, edit rng: Rng) {
       @clocks.merge_counters(a, counters)
       @model[a] = plain.merged(@model[a], counters)
     }
+    :repack => @clocks.repack()
   }
 }
 
