@@ -77,17 +77,19 @@ pub fn Clocks.counters(self, clock: Size) -> List<u64> {
   counters
 }
 
-// Like `counters`, but fills a buffer that can be used again.
+// Like `counters`, but fills a buffer that can be used again. Any extra items are set to 0.
 pub fn Clocks.read_counters(self, clock: Size, edit counters: [u64]) {
-  require clock < @size, counters.size == @copies()
+  require clock < @size, counters.size >= @copies()
 
   row = @row(clock)
   if is_stray(row[0]) {
     start = stray_start(row[0])
-    counters.copy_from(@strays[start..start + counters.size])
+    counters[..@copies()].copy_from(@strays[start..start + @copies()])
   } else {
-    @layout.unpack(row, @base, edit counters)
+    @layout.unpack(row, @base, edit counters[..@copies()])
   }
+
+  if counters.size > @copies() { counters[@copies()..].fill(0) }
 }
 
 // Adds a clock at the end, and returns its number.
@@ -162,24 +164,19 @@ pub fn Clocks.merge_counters(edit self, clock: Size, counters: [u64]) fails Refu
 // Advances the base to the oldest clocks, and chooses the lane width that takes the least memory.
 // This happens by itself when clocks outgrow their lanes, but not when they could do with narrower
 // ones, so call it once replicas have caught up. It reads every clock twice, and changes none.
-pub fn Clocks.repack(edit self) {
-  chosen =
-    fit.choose(@size, @copies(), (clock, edit counters) => @read_counters(clock, edit counters))
-  var repacked = Clocks {
-    size: @size,
-    base: chosen.base,
-    layout: chosen.layout,
-    rows: List.filled(@size * chosen.layout.words, u64(0)),
+pub fn Clocks.repack(edit self) { self = @repacked(@copies()) }
+
+// Adds copies that have made no edits, and returns the number of the first. This takes spare lanes
+// if it can, and otherwise repacks.
+pub fn Clocks.add_copies(edit self, count: Size) -> Size {
+  first = @copies()
+  if count == 0 or (@strays.is_empty() and first + count <= @layout.lanes()) {
+    @base.grow_by(count, 0)
+  } else {
+    self = @repacked(first + count)
   }
 
-  var counters = List.filled(@copies(), u64(0))
-  for clock in 0..@size {
-    @read_counters(clock, edit counters)
-    repacked.place(clock, counters)
-  }
-
-  repacked.strays_at_repack = repacked.strays.size
-  self = repacked
+  first
 }
 
 // Says how clock a stands to clock b.
@@ -252,6 +249,26 @@ fn Clocks.store(edit self, clock: Size, counters: [u64]) {
 
   // Waiting for new strays in proportion to the rows spreads a repack's cost over many changes.
   if @strays.size - @strays_at_repack > @rows.size / 4 { @repack() }
+}
+
+// Returns the same clocks with a base and a layout that suit them, and at least as many copies.
+fn Clocks.repacked(self, copies: Size) -> Clocks {
+  chosen = fit.choose(@size, copies, (clock, edit counters) => @read_counters(clock, edit counters))
+  var repacked = Clocks {
+    size: @size,
+    base: chosen.base,
+    layout: chosen.layout,
+    rows: List.filled(@size * chosen.layout.words, u64(0)),
+  }
+
+  var counters = List.filled(copies, u64(0))
+  for clock in 0..@size {
+    @read_counters(clock, edit counters)
+    repacked.place(clock, counters)
+  }
+
+  repacked.strays_at_repack = repacked.strays.size
+  repacked
 }
 
 // Merges counters that have passed `check_copies` into a clock.

@@ -152,3 +152,30 @@ test "repacking changes no verdict" (all: List<[u64; 3]>, shift: u8) {
     for b in 0..all.size { expect clocks.compare(a, b) == before.compare(a, b) }
   }
 }
+
+test "copies can be added one at a time, from none to more than a word holds" {
+  var clocks = Clocks.new(0, 2)
+  for number in 0..70 {
+    expect clocks.add_copies(1) == number and clocks.counter(0, number) == 0
+    clocks.tick(0, number)
+    expect clocks.counters(0) == List.filled(number + 1, u64(1))
+      and clocks.compare(1, 0) == :earlier
+  }
+
+  expect clocks.words_used() == 2 * 3
+}
+
+test "a new copy has no edits in a stray either, whether or not there's a spare lane" {
+  copies = each(8, 11)
+  var clocks = Clocks.new(copies, 200)
+  clocks.set(0, [most])
+  clocks.set(1, [most - 1])
+  _ = clocks.add_copies(1)
+  expect clocks.counters(0) == plain.padded([most], copies + 1) and clocks.compare(0, 1) == :later
+}
+
+test "a buffer with room for more copies gets zeros for them" {
+  var buffer = [u64(9); 3]
+  clocks_of(2, [[1, 2]]).read_counters(0, edit buffer)
+  expect buffer == [1, 2, 0]
+}

@@ -23,6 +23,9 @@ pub fn Layout.tightest(copies: Size) -> Layout {
   Layout.smallest(copies, 0) else panic("every lane can hold 0")
 }
 
+// How many copies a row has room for.
+pub fn Layout.lanes(self) -> Int { @words * @width.lanes }
+
 pub fn Layout.offset(self, row: [u64], copy_number: Size) -> u64 {
   @width.offset(row[copy_number / @width.lanes], copy_number % @width.lanes)
 }

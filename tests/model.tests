@@ -5,7 +5,7 @@ import ../laneclocks { Clocks }
 import ./plain
 import ./samples { Crowd }
 
-type Step = push | set | remove | tick | merge | merge_counters | repack
+type Step = push | set | remove | tick | merge | merge_counters | repack | add_copies
 
 type Both { clocks: Clocks, model: List<List<u64>>, copies: Size }
 
@@ -43,6 +43,12 @@ fn Both.take_step(edit self, step: Step, crowd: Crowd, edit rng: Rng) {
       @model[a] = plain.merged(@model[a], counters)
     }
     :repack => @clocks.repack()
+    :add_copies => {
+      count = rng.below(3)
+      expect @clocks.add_copies(count) == @copies
+      @copies += count
+      @model = @model.map(clock => plain.padded(clock, @copies))
+    }
   }
 }
 
