@@ -6,6 +6,8 @@
 
 pub module
 
+part replicas
+
 import hint
 import ./packing/fit
 import ./packing/layout { Layout }
@@ -244,7 +246,7 @@ fn Clocks.store(edit self, clock: Size, counters: [u64]) {
   if counters.size == @copies() {
     @place(clock, counters)
   } else {
-    @place(clock, List.filled_by(@copies(), i => counters.get(i) else 0))
+    @place(clock, resized(counters, @copies()))
   }
 
   // Waiting for new strays in proportion to the rows spreads a repack's cost over many changes.
@@ -296,6 +298,10 @@ fn Clocks.place(edit self, clock: Size, counters: [u64]) {
 inline fn Clocks.row(self, clock: Size) -> [u64] {
   start = clock * @layout.words
   @rows[start..start + @layout.words]
+}
+
+fn resized(counters: [u64], copies: Size) -> List<u64> {
+  List.filled_by(copies, i => counters.get(i) else 0)
 }
 
 inline fn is_stray(first_word: u64) -> Bool { first_word >= stray_mark }

@@ -1,0 +1,59 @@
+import random { Rng }
+import ../laneclocks { Clocks }
+import ./plain
+import ./samples { Crowd }
+
+type Replica { clocks: Clocks, model: List<List<u64>> }
+
+fn replica_of(copies: Size, take model: List<List<u64>>) -> Replica {
+  var clocks = Clocks.new(copies)
+  for counters in model { _ = clocks.push(counters) }
+  clocks.repack()
+  Replica { clocks, model }
+}
+
+fn Replica.clock(self, number: Size) -> List<u64> { copy @model.get(number) else [] }
+
+// The second replica's crowd is often a little ahead, so that the two share a layout but not a
+// base.
+fn any_replicas(seed: u32) -> (Replica, Replica) {
+  var rng = random.new(seed)
+  copies = samples.any_copies(edit rng)
+  crowd = samples.any_crowd(edit rng)
+  lead = min(
+    [0, 1, crowd.reach / 2, crowd.reach][rng.below(4)],
+    u64.max_value() - crowd.reach - crowd.lowest,
+  )
+  ahead = if rng.below(5) == 0 {
+    samples.any_crowd(edit rng)
+  } else {
+    Crowd { ..crowd, lowest: crowd.lowest + lead }
+  }
+
+  size = rng.below(300)
+  more_copies = copies + Int(rng.below(4) == 0)
+  other_size = if rng.below(4) == 0 { rng.below(300) } else { size + rng.below(3) }
+  first = List.filled_by(size, _ => crowd.any_clock(edit rng, copies))
+  second = List.filled_by(other_size, _ => ahead.any_clock(edit rng, more_copies))
+  (replica_of(copies, first), replica_of(more_copies, second))
+}
+
+fn expect_plain_verdicts(a: Replica, b: Replica) {
+  size = max(a.model.size, b.model.size)
+  expect a.clocks.compare_all(b.clocks)
+    == List.filled_by(size, n => plain.compare(a.clock(n), b.clock(n)))
+}
+
+test "replicas are compared by their counters, and not by their offsets" {
+  a = replica_of(8, [[10, 5], [12, 5], [11, 9], [137, 5]])
+  b = replica_of(8, [[11, 5], [12, 5], [12, 5], [138, 5], [11, 6]])
+  expect a.clocks.base != b.clocks.base and a.clocks.lane_bits() == b.clocks.lane_bits()
+  expect a.clocks.compare_all(b.clocks) == [:earlier, :equal, :conflicting, :earlier, :earlier]
+  expect b.clocks.compare_all(a.clocks) == [:later, :equal, :conflicting, :later, :later]
+}
+
+test "comparing two replicas gives the plain verdicts" (seed: u32) {
+  (a, b) = any_replicas(seed)
+  expect_plain_verdicts(a, b)
+  expect_plain_verdicts(b, a)
+}
