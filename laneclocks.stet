@@ -97,9 +97,7 @@ pub fn Clocks.read_counters(self, clock: Size, edit counters: [u64]) {
 // Adds a clock at the end, and returns its number.
 pub fn Clocks.push(edit self, counters: [u64]) -> Size fails Refusal {
   @check_copies(counters)
-  @rows.grow_by(@layout.words, 0)
-  @size += 1
-  @store(@size - 1, counters)
+  @append(counters)
   @size - 1
 }
 
@@ -241,6 +239,13 @@ fn Clocks.check_copies(self, counters: [u64]) fails Refusal {
   }
 }
 
+// Adds a clock with counters that have passed `check_copies`.
+fn Clocks.append(edit self, counters: [u64]) {
+  @rows.grow_by(@layout.words, 0)
+  @size += 1
+  @store(@size - 1, counters)
+}
+
 // Replaces a clock with counters that have passed `check_copies`, and repacks if it's time to.
 fn Clocks.store(edit self, clock: Size, counters: [u64]) {
   if counters.size == @copies() {
@@ -255,22 +260,27 @@ fn Clocks.store(edit self, clock: Size, counters: [u64]) {
 
 // Returns the same clocks with a base and a layout that suit them, and at least as many copies.
 fn Clocks.repacked(self, copies: Size) -> Clocks {
-  chosen = fit.choose(@size, copies, (clock, edit counters) => @read_counters(clock, edit counters))
-  var repacked = Clocks {
-    size: @size,
+  build(@size, copies, (clock, edit counters) => @read_counters(clock, edit counters))
+}
+
+// Packs the clocks that `read` gives, in the way that suits them. It reads each at least twice.
+fn build(size: Size, copies: Size, read: fn(Size, edit [u64])) -> Clocks {
+  chosen = fit.choose(size, copies, read)
+  var clocks = Clocks {
+    size,
     base: chosen.base,
     layout: chosen.layout,
-    rows: List.filled(@size * chosen.layout.words, u64(0)),
+    rows: List.filled(size * chosen.layout.words, u64(0)),
   }
 
   var counters = List.filled(copies, u64(0))
-  for clock in 0..@size {
-    @read_counters(clock, edit counters)
-    repacked.place(clock, counters)
+  for clock in 0..size {
+    read(clock, edit counters)
+    clocks.place(clock, counters)
   }
 
-  repacked.strays_at_repack = repacked.strays.size
-  repacked
+  clocks.strays_at_repack = clocks.strays.size
+  clocks
 }
 
 // Merges counters that have passed `check_copies` into a clock.

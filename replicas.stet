@@ -28,6 +28,44 @@ pub fn Clocks.compare_all(self, other: Clocks) -> List<Verdict> {
   verdicts
 }
 
+// Merges each of the other list's clocks into the one with its number here. Any clocks and copies
+// that only the other list has are added.
+pub fn Clocks.merge_all(edit self, other: Clocks) {
+  _ = @add_copies(max(other.copies() - @copies(), 0))
+  size = max(@size, other.size)
+
+  // Unpacked merges wait until the end, since one could move the base that the lifts are for.
+  var unmerged = List<Size>(), clock = 0
+  lifts = @lifts_to_meet(other)
+  while clock < other.size {
+    if lifts is some(lift) { clock = @merge_packed(other, lift, clock) }
+    if clock == other.size { break }
+
+    // Merging this many one at a time would widen the lanes to span both the old and new counters.
+    if unmerged.size > size / 16 {
+      self = @merged_afresh(other)
+      return
+    }
+
+    unmerged.push(clock)
+    clock += 1
+  }
+
+  for number in unmerged {
+    counters = other.counters(number)
+    if number < @size { @raise_to(number, counters) } else { @append(counters) }
+  }
+}
+
+fn Clocks.merged_afresh(self, other: Clocks) -> Clocks {
+  var theirs = List.filled(@copies(), u64(0))
+  build(max(@size, other.size), @copies(), (clock, edit counters) => {
+    @read_or_zero(clock, edit counters)
+    other.read_or_zero(clock, edit theirs)
+    for i, edit counter in counters { counter = max(counter, theirs[i]) }
+  })
+}
+
 // Returns none if the layouts differ, or if the bases are too far apart.
 fn Clocks.lifts_to_meet(self, other: Clocks) -> Lifts? {
   if @layout != other.layout { return none }
@@ -67,6 +105,28 @@ fn Clocks.compare_packed(
 
     if sums & width.guards != 0 { return clock }
     verdicts[clock] = verdict(we_lack != 0, they_lack != 0)
+  }
+
+  max(first, end)
+}
+
+// Merges clocks from `first` on, and returns the number of the first that has to be unpacked. Some
+// of that one's words may have been merged, which does no harm, since merging twice is the same as
+// merging once.
+fn Clocks.merge_packed(edit self, other: Clocks, lifts: Lifts, first: Size) -> Size {
+  width = @layout.width
+  words = @layout.words
+  end = min(@size, other.size)
+  for clock in first..end {
+    start = clock * words
+    if is_stray(@rows[start] | other.rows[start]) { return clock }
+
+    for at in 0..words {
+      ours = @rows[start + at] + lifts.ours[at]
+      theirs = other.rows[start + at] + lifts.theirs[at]
+      if (ours | theirs) & width.guards != 0 { return clock }
+      @rows[start + at] = width.larger(ours, theirs) - lifts.ours[at]
+    }
   }
 
   max(first, end)

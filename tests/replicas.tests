@@ -57,3 +57,42 @@ test "comparing two replicas gives the plain verdicts" (seed: u32) {
   expect_plain_verdicts(a, b)
   expect_plain_verdicts(b, a)
 }
+
+fn expect_plain_merge(a: Replica, b: Replica) {
+  var merged = a.clocks
+  merged.merge_all(b.clocks)
+  expect merged.size == max(a.model.size, b.model.size)
+  expect merged.copies() == max(a.clocks.copies(), b.clocks.copies())
+  for n in 0..merged.size {
+    expect merged.counters(n) == plain.padded(plain.merged(a.clock(n), b.clock(n)), merged.copies())
+  }
+
+  expect merged.compare_all(a.clocks).all(verdict => verdict is :equal | :later)
+  expect merged.compare_all(b.clocks).all(verdict => verdict is :equal | :later)
+}
+
+test "merging two replicas gives the plain counters" (seed: u32) {
+  (a, b) = any_replicas(seed)
+  expect_plain_merge(a, b)
+  expect_plain_merge(b, a)
+}
+
+test "a few clocks that outgrow the lanes, and a few new ones, are merged with the rest" {
+  a = replica_of(16, List.filled_by(200, n => plain.padded([u64(n % 100), 127 * u64(n % 2)], 16)))
+  var ahead = a.model
+  for edit clock in ahead { clock[15] += 100 }
+  for n in [3, 70, 199] { ahead[n][15] += 100 }
+  ahead[8][0] = 1_000_000
+  b = replica_of(16, ahead + [ahead[0], ahead[3]])
+  expect a.clocks.lane_bits() == 8 and b.clocks.lane_bits() == 8
+  expect_plain_merge(a, b)
+  expect_plain_merge(b, a)
+}
+
+test "a replica that catches up from far behind keeps its narrow lanes" {
+  var behind = Clocks.new(8, 500)
+  behind.merge_all(
+    replica_of(8, List.filled_by(500, n => List.filled(8, u64(90_000 + n % 9)))).clocks
+  )
+  expect behind.words_used() == 500 and behind.base == [90_000; 8]
+}
