@@ -26,7 +26,7 @@ pub type Clocks {
   layout: Layout,
   rows: List<u64>,
   strays: List<u64> = [],
-  strays_at_repack: Size = 0,  // The size of `strays` just after the last repack.
+  stray_limit: Size = 0,  // The clocks are repacked when `strays` grows past this.
 }
 
 // How one clock stands to another. `earlier` means that the other has all of its edits and more.
@@ -52,6 +52,7 @@ pub fn Clocks.new(copies: Size, size: Size = 0) -> Clocks {
     base: List.filled(copies, u64(0)),
     layout,
     rows: List.filled(size * layout.words, u64(0)),
+    stray_limit: stray_allowance(size * layout.words),
   }
 }
 
@@ -254,8 +255,7 @@ fn Clocks.store(edit self, clock: Size, counters: [u64]) {
     @place(clock, resized(counters, @copies()))
   }
 
-  // Waiting for new strays in proportion to the rows spreads a repack's cost over many changes.
-  if @strays.size - @strays_at_repack > @rows.size / 4 { @repack() }
+  if @strays.size > @stray_limit { @repack() }
 }
 
 // Returns the same clocks with a base and a layout that suit them, and at least as many copies.
@@ -279,9 +279,14 @@ fn build(size: Size, copies: Size, read: fn(Size, edit [u64])) -> Clocks {
     clocks.place(clock, counters)
   }
 
-  clocks.strays_at_repack = clocks.strays.size
+  clocks.stray_limit = clocks.strays.size + stray_allowance(clocks.rows.size)
   clocks
 }
+
+// Waiting for new strays in proportion to the rows spreads a repack's cost over many changes. Rows
+// that are pushed later don't add to this, or a base that was chosen from the first few clocks
+// could stay for good.
+fn stray_allowance(row_words: Size) -> Size { row_words / 4 }
 
 // Merges counters that have passed `check_copies` into a clock.
 fn Clocks.raise_to(edit self, clock: Size, others: [u64]) {

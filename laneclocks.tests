@@ -179,3 +179,8 @@ test "a buffer with room for more copies gets zeros for them" {
   clocks_of(2, [[1, 2]]).read_counters(0, edit buffer)
   expect buffer == [1, 2, 0]
 }
+
+test "a base that suited the first clocks is corrected as the list grows" {
+  clocks = clocks_of(8, List.filled_by(4000, i => [u64(if i % 50 == 49 { 999 } else { 1000 })]))
+  expect clocks.base[0] == 999 and clocks.words_used() == 4000
+}
