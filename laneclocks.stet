@@ -9,17 +9,16 @@ pub module
 part replicas
 
 import hint
+import ./packing/blocks { Lifts }
 import ./packing/fit
+import ./packing/lanes { stray_mark }
 import ./packing/layout { Layout }
-
-// Bit 63 is a guard or is unused at every width, so a packed word never has it.
-const stray_mark: u64 = 1 << 63
 
 // A list of clocks, numbered from 0. Asking for a clock or a copy that isn't there panics.
 //
 // Each clock has a row in `rows`. A stray is a clock that doesn't fit the lanes, because it has a
-// counter below the base or too far above it. Its counters are kept whole in `strays`, and its row
-// begins with `stray_mark` plus their position. That space is only given back by a repack.
+// counter below the base or too far above it. Its counters are kept whole in `strays`, and each
+// word of its row is `stray_mark` plus their position. That space is only given back by a repack.
 pub type Clocks {
   pub readonly size: Size,
   pub readonly base: List<u64>,
@@ -298,14 +297,15 @@ fn Clocks.raise_to(edit self, clock: Size, others: [u64]) {
 // Packs a clock if it fits, and otherwise makes it a stray.
 fn Clocks.place(edit self, clock: Size, counters: [u64]) {
   start = clock * @layout.words
-  before = @rows[start]
-  if @layout.pack(counters, @base, edit @rows[start..start + @layout.words]) { return }
+  edit row = @rows[start..start + @layout.words]
+  before = row[0]
+  if @layout.pack(counters, @base, edit row) { return }
 
   if is_stray(before) {
-    @rows[start] = before
+    row.fill(before)
     @strays[stray_start(before)..stray_start(before) + counters.size].copy_from(counters)
   } else {
-    @rows[start] = stray_mark | u64(@strays.size)
+    row.fill(stray_mark | u64(@strays.size))
     @strays.extend(counters)
   }
 }

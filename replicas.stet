@@ -3,27 +3,19 @@
 
 part of laneclocks
 
-// Two lists with one layout may still have different bases. Adding these rows to theirs turns all
-// the offsets into offsets from the lower base, unless a sum reaches its lane's guard.
-type Lifts { ours: List<u64>, theirs: List<u64> }
+// A block's lifts and flags stay in the processor's first cache.
+const block_words = 512
 
 // Says how each clock stands to the one with its number in the other list.
 pub fn Clocks.compare_all(self, other: Clocks) -> List<Verdict> {
   var verdicts = List.filled(max(@size, other.size), Verdict.equal)
   var ours = List.filled(max(@copies(), other.copies()), u64(0))
   var theirs = List.filled(ours.size, u64(0))
-
-  lifts = @lifts_to_meet(other)
-  var clock = 0
-  while clock < verdicts.size {
-    if lifts is some(lift) { clock = @compare_packed(other, lift, clock, edit verdicts) }
-    if clock == verdicts.size { break }
-
+  @compare_packed(other, edit verdicts, clock => {
     @read_or_zero(clock, edit ours)
     other.read_or_zero(clock, edit theirs)
-    verdicts[clock] = verdict_of(ours.size, i => ours[i], i => theirs[i])
-    clock += 1
-  }
+    verdict_of(ours.size, i => ours[i], i => theirs[i])
+  })
 
   verdicts
 }
@@ -32,29 +24,77 @@ pub fn Clocks.compare_all(self, other: Clocks) -> List<Verdict> {
 // that only the other list has are added.
 pub fn Clocks.merge_all(edit self, other: Clocks) {
   _ = @add_copies(max(other.copies() - @copies(), 0))
-  size = max(@size, other.size)
 
-  // Unpacked merges wait until the end, since one could move the base that the lifts are for.
-  var unmerged = List<Size>(), clock = 0
-  lifts = @lifts_to_meet(other)
-  while clock < other.size {
-    if lifts is some(lift) { clock = @merge_packed(other, lift, clock) }
-    if clock == other.size { break }
+  // Merging many clocks one at a time would widen the lanes to span both old and new counters.
+  unmerged = @merge_packed(other, max(@size, other.size) / 16) else {
+    self = @merged_afresh(other)
+    return
+  }
 
-    // Merging this many one at a time would widen the lanes to span both the old and new counters.
-    if unmerged.size > size / 16 {
-      self = @merged_afresh(other)
-      return
+  for clock in unmerged {
+    counters = other.counters(clock)
+    if clock < @size { @raise_to(clock, counters) } else { @append(counters) }
+  }
+}
+
+// Fills in every verdict, and calls `unpacked` for those that the words can't give.
+fn Clocks.compare_packed(
+  self,
+  other: Clocks,
+  edit verdicts: [Verdict],
+  unpacked: fn(Size) -> Verdict,
+) {
+  var done = 0
+  if @lifts_to_meet(other) is some(lifts) {
+    var flags = List.filled(lifts.ours.size, u8(0))
+    while done < min(@size, other.size) {
+      count = min(@block_size(), min(@size, other.size) - done)
+      (start, end) = (done * @layout.words, (done + count) * @layout.words)
+      blocks.compare(@layout.width, @rows[start..end], other.rows[start..end], lifts, edit flags)
+      blocks.each_row(flags, count, @layout.words, (row, found) => {
+        verdicts[done + row] = if found & blocks.needs_unpacking != 0 {
+          unpacked(done + row)
+        } else {
+          verdict(found & blocks.we_lack_edits != 0, found & blocks.they_lack_edits != 0)
+        }
+      })
+
+      done += count
     }
-
-    unmerged.push(clock)
-    clock += 1
   }
 
-  for number in unmerged {
-    counters = other.counters(number)
-    if number < @size { @raise_to(number, counters) } else { @append(counters) }
+  for clock in done..verdicts.size { verdicts[clock] = unpacked(clock) }
+}
+
+// Merges all the words that it can, and returns the clocks that are left, in order. It gives up if
+// there are more than `limit`. A clock that's left may be partly merged, which does no harm, since
+// merging twice is the same as merging once.
+fn Clocks.merge_packed(edit self, other: Clocks, limit: Size) -> List<Size>? {
+  var unmerged = List<Size>(), done = 0
+  if @lifts_to_meet(other) is some(lifts) {
+    var flags = List.filled(lifts.ours.size, u8(0))
+    while done < min(@size, other.size) and unmerged.size <= limit {
+      count = min(@block_size(), min(@size, other.size) - done)
+      (start, end) = (done * @layout.words, (done + count) * @layout.words)
+      if blocks.merge(
+        @layout.width,
+        edit @rows[start..end],
+        other.rows[start..end],
+        lifts,
+        edit flags,
+      ) {
+        blocks.each_row(flags, count, @layout.words, (row, found) => {
+          if found != 0 { unmerged.push(done + row) }
+        })
+      }
+
+      done += count
+    }
   }
+
+  if unmerged.size + other.size - done > limit { return none }
+  for clock in done..other.size { unmerged.push(clock) }
+  unmerged
 }
 
 fn Clocks.merged_afresh(self, other: Clocks) -> Clocks {
@@ -73,64 +113,19 @@ fn Clocks.lifts_to_meet(self, other: Clocks) -> Lifts? {
   copies = max(@copies(), other.copies())
   (our_base, their_base) = (resized(@base, copies), resized(other.base, copies))
   lower = List.filled_by(copies, i => min(our_base[i], their_base[i]))
-  var ours = List.filled(@layout.words, u64(0)), theirs = List.filled(@layout.words, u64(0))
-  if not @layout.pack(our_base, lower, edit ours) { return none }
-  if not @layout.pack(their_base, lower, edit theirs) { return none }
-  Lifts { ours, theirs }
+  Lifts { ours: try @lift(our_base, lower), theirs: try @lift(their_base, lower) }
 }
 
-// Compares clocks from `first` on, and returns the number of the first that has to be unpacked.
-fn Clocks.compare_packed(
-  self,
-  other: Clocks,
-  lifts: Lifts,
-  first: Size,
-  edit verdicts: [Verdict],
-) -> Size {
-  width = @layout.width
-  words = @layout.words
-  end = min(@size, other.size)
-  for clock in first..end {
-    start = clock * words
-    if is_stray(@rows[start] | other.rows[start]) { return clock }
-
-    var we_lack = u64(0), they_lack = u64(0), sums = u64(0)
-    for at in 0..words {
-      ours = @rows[start + at] + lifts.ours[at]
-      theirs = other.rows[start + at] + lifts.theirs[at]
-      sums |= ours | theirs
-      we_lack |= width.behind(ours, theirs)
-      they_lack |= width.behind(theirs, ours)
-    }
-
-    if sums & width.guards != 0 { return clock }
-    verdicts[clock] = verdict(we_lack != 0, they_lack != 0)
-  }
-
-  max(first, end)
+// Packs the distance between two bases, once for each clock of a block.
+fn Clocks.lift(self, base: [u64], lower: [u64]) -> List<u64>? {
+  var row = List.filled(@layout.words, u64(0)), block = List<u64>()
+  if not @layout.pack(base, lower, edit row) { return none }
+  for _ in 0..min(@block_size(), @size) { block.extend(row) }
+  block
 }
 
-// Merges clocks from `first` on, and returns the number of the first that has to be unpacked. Some
-// of that one's words may have been merged, which does no harm, since merging twice is the same as
-// merging once.
-fn Clocks.merge_packed(edit self, other: Clocks, lifts: Lifts, first: Size) -> Size {
-  width = @layout.width
-  words = @layout.words
-  end = min(@size, other.size)
-  for clock in first..end {
-    start = clock * words
-    if is_stray(@rows[start] | other.rows[start]) { return clock }
-
-    for at in 0..words {
-      ours = @rows[start + at] + lifts.ours[at]
-      theirs = other.rows[start + at] + lifts.theirs[at]
-      if (ours | theirs) & width.guards != 0 { return clock }
-      @rows[start + at] = width.larger(ours, theirs) - lifts.ours[at]
-    }
-  }
-
-  max(first, end)
-}
+// How many clocks a block has.
+fn Clocks.block_size(self) -> Size { block_words.ceil_div(@layout.words) }
 
 fn Clocks.read_or_zero(self, clock: Size, edit counters: [u64]) {
   if clock < @size { @read_counters(clock, edit counters) } else { counters.fill(0) }

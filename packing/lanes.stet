@@ -9,6 +9,9 @@
 // its own to borrow, so no borrow crosses into the next lane, and the guards that are left say
 // which lanes didn't need it.
 
+// Bit 63 is a guard or is unused at every width, so it can mark a word that doesn't hold lanes.
+pub const stray_mark: u64 = 1 << 63
+
 pub type LaneBits = Int where 2 <= it <= 64
 pub type LaneCount = Int where 1 <= it <= 32
 

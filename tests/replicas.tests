@@ -96,3 +96,20 @@ test "a replica that catches up from far behind keeps its narrow lanes" {
   )
   expect behind.words_used() == 500 and behind.base == [90_000; 8]
 }
+
+// Generated replicas seldom fill a block of 512 words.
+test "long lists, with strays at the edges of blocks" {
+  copies = each(8, 16, 24)
+  var rng = random.new(copies)
+  var first =
+    List.filled_by(1100, _ => Crowd { lowest: 500, reach: 100 }.any_clock(edit rng, copies))
+  var second = first.map(clock => clock.map(counter => counter.saturating_add(u64(rng.below(2)))))
+  for n in [0, 171, 255, 512, 1099] { first[n][copies - 1] = 0 }
+  for n in [170, 256, 511, 512, 1024] { second[n][0] = 1 << 40 }
+  for n in 0..1100 by 7 { first[n][1] += 2 }
+
+  (a, b) = (replica_of(copies, first), replica_of(copies, second))
+  expect a.clocks.lane_bits() == 8 and b.clocks.lane_bits() == 8
+  expect_plain_verdicts(a, b)
+  expect_plain_merge(a, b)
+}
