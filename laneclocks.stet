@@ -200,7 +200,19 @@ pub fn Clocks.compare(self, a: Size, b: Size) -> Verdict {
 pub fn Clocks.compare_to(self, clock: Size, counters: [u64]) -> Verdict {
   require clock < @size
 
-  verdict_of(max(@copies(), counters.size), i => @edits_by(clock, i), i => counters.get(i) else 0)
+  row = @row(clock)
+  if is_stray(row[0]) or counters.size != @copies() {
+    copies = max(@copies(), counters.size)
+    return verdict_of(copies, i => @edits_by(clock, i), i => counters.get(i) else 0)
+  }
+
+  var is_behind = false, is_ahead = false
+  @layout.each_counter(row, @base, (i, counter) => {
+    is_behind |= counter < counters[i]
+    is_ahead |= counter > counters[i]
+  })
+
+  verdict(is_behind, is_ahead)
 }
 
 fn Clocks.compare_counters(self, a: Size, b: Size) -> Verdict {
@@ -289,6 +301,11 @@ fn stray_allowance(row_words: Size) -> Size { row_words / 4 }
 
 // Merges counters that have passed `check_copies` into a clock.
 fn Clocks.raise_to(edit self, clock: Size, others: [u64]) {
+  start = clock * @layout.words
+  if not is_stray(@rows[start]) and others.size == @copies() {
+    if @layout.raise(others, @base, edit @rows[start..start + @layout.words]) { return }
+  }
+
   var counters = @counters(clock)
   for i, edit counter in counters { counter = max(counter, others.get(i) else 0) }
   @store(clock, counters)

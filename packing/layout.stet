@@ -57,15 +57,41 @@ pub fn Layout.pack(self, counters: [u64], base: [u64], edit row: [u64]) -> Bool 
   not is_below and all_offsets <= @width.max_offset()
 }
 
-pub fn Layout.unpack(self, row: [u64], base: [u64], edit counters: [u64]) {
-  require counters.size == base.size, row.size == @words
-
+// Calls `visit` with each copy's number and counter. It's faster than a call of `offset` for each.
+pub inline fn Layout.each_counter(self, row: [u64], base: [u64], visit: fn(Size, u64)) {
   for at in 0..row.size {
     var word = row[at]
     first = at * @width.lanes
     for i in first..min(first + @width.lanes, base.size) {
-      counters[i] = base[i] + (word & @width.max_offset())
+      visit(i, base[i] + (word & @width.max_offset()))
       word = word.rotate_right(@width.bits)
     }
   }
+}
+
+pub fn Layout.unpack(self, row: [u64], base: [u64], edit counters: [u64]) {
+  require counters.size == base.size, row.size == @words
+
+  @each_counter(row, base, (i, counter) => { counters[i] = counter })
+}
+
+// Merges counters into a row, and returns whether they all fit. If not, some may have been merged.
+pub fn Layout.raise(self, counters: [u64], base: [u64], edit row: [u64]) -> Bool {
+  require counters.size == base.size, row.size == @words
+
+  for at in 0..row.size {
+    var word = u64(0), all_offsets = u64(0)
+    first = at * @width.lanes
+    for i in reverse first..min(first + @width.lanes, base.size) {
+      // A counter that's below the base can't raise anything, just as an offset of 0 can't.
+      offset = counters[i].saturating_sub(base[i])
+      all_offsets |= offset
+      word = word.rotate_left(@width.bits) | offset
+    }
+
+    if all_offsets > @width.max_offset() { return false }
+    row[at] = @width.larger(row[at], word)
+  }
+
+  true
 }
