@@ -1,0 +1,117 @@
+// One copy's versions of many records. A record has one version, or several while they conflict,
+// and a version is discarded only when another includes all of its edits.
+
+pub module
+
+import ./laneclocks { Clocks, Refusal }
+
+// What replicas send each other.
+pub data Version<T: Owned> { record: Size, counters: List<u64>, value: T }
+
+// Records are numbered from 0. Entry n has clock n, and each record's entries form a linked list.
+pub type Versions<T: Owned> {
+  pub readonly clocks: Clocks,
+  entries: List<Entry<T>>,
+  first_entries: List<Size?>,
+}
+
+type Entry<T: Owned> { record: Size, next: Size?, value: T }
+
+// `known` means that a version here already has all of its edits, so nothing has changed. `kept`
+// has the values of the versions that it replaced.
+pub type Received<T: Owned> = known | kept(List<T>)
+
+pub data UnknownRecord { record: Size }
+
+UnknownRecord is Shown {
+  fn text(self) -> Text { "record {@record} hasn't been added" }
+}
+
+// Makes records that have no versions yet.
+pub fn Versions.new(copies: Size, records: Size) -> Versions<T> {
+  Versions { clocks: Clocks.new(copies), entries: [], first_entries: List.filled(records, none) }
+}
+
+pub fn Versions.records(self) -> Size { @first_entries.size }
+
+// Returns the number of the first new record.
+pub fn Versions.add_records(edit self, count: Size) -> Size {
+  @first_entries.grow_by(count, none)
+  @records() - count
+}
+
+pub fn Versions.add_copies(edit self, count: Size) -> Size { @clocks.add_copies(count) }
+
+pub fn Versions.repack(edit self) { @clocks.repack() }
+
+// Returns a record's versions, in no particular order. If there are several, they all conflict.
+pub fn Versions.get<T: Owned + Copy>(self, record: Size) -> List<Version<T>> {
+  require record < @records()
+
+  var found = List<Version<T>>(), next = @first_entries[record]
+  while next is some(entry) {
+    found.push(Version { record, counters: @clocks.counters(entry), value: @entries[entry].value })
+    next = @entries[entry].next
+  }
+
+  found
+}
+
+// Takes in a version from another copy. Versions may come late, twice, or in any order.
+pub fn Versions.receive(edit self, take version: Version<T>) -> Received<T>
+    fails UnknownRecord | Refusal {
+  Version { record, counters, value } = take version
+  if record >= @records() { fail UnknownRecord { record } }
+  var outdated = @outdated_by(record, counters) else return :known
+
+  // Removing an entry renumbers the last one, so the highest numbers have to go first.
+  outdated.sort()
+  [reused, ..] = outdated else {
+    entry = @clocks.push(counters)
+    @entries.push(Entry { record, next: @first_entries[record], value })
+    @first_entries[record] = entry
+    return :kept([])
+  }
+
+  @clocks.set(reused, counters)
+  var replaced: List<T> = [replace(edit @entries[reused].value, value)]
+  for entry in reverse outdated[1..] { replaced.push(@remove(entry)) }
+  :kept(replaced)
+}
+
+// Returns the record's entries whose edits are all in these counters, or none if one of its entries
+// already has all of theirs.
+fn Versions.outdated_by(self, record: Size, counters: [u64]) -> List<Size>? {
+  var outdated = List<Size>(), next = @first_entries[record]
+  while next is some(entry) {
+    match @clocks.compare_to(entry, counters) {
+      :equal | :later => return none
+      :earlier => outdated.push(entry)
+      :conflicting => {}
+    }
+
+    next = @entries[entry].next
+  }
+
+  outdated
+}
+
+fn Versions.remove(edit self, entry: Size) -> T {
+  @redirect(entry, @entries[entry].next)
+  last = @entries.size - 1
+  if entry != last { @redirect(last, entry) }
+  @clocks.swap_remove(entry)
+  @entries.swap_remove(entry).value
+}
+
+// Changes the link that leads to an entry.
+fn Versions.redirect(edit self, entry: Size, to: Size?) {
+  record = @entries[entry].record
+  var previous: Size? = none, current = @first_entries[record]
+  while current != entry {
+    at = current else panic("an entry is in its record's list")
+    (previous, current) = (at, @entries[at].next)
+  }
+
+  if previous is some(at) { @entries[at].next = to } else { @first_entries[record] = to }
+}

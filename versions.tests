@@ -1,0 +1,65 @@
+import random
+import ./tests/plain
+
+fn version(counters: [u64], value: Str, record: Size = 0) -> Version<Text> {
+  Version { record, counters: copy counters, value }
+}
+
+fn Versions.values<T: Owned + Copy + Ordered>(self, record: Size) -> List<T> {
+  @get(record).map(each_one => each_one.value).sorted()
+}
+
+test "a later version replaces an earlier one, and a conflicting one is kept beside it" {
+  var versions = Versions<Text>.new(copies: 2, records: 1)
+  expect versions.get(0).is_empty()
+  expect versions.receive(version([1, 0], "tea")) == :kept([])
+  expect versions.receive(version([2, 0], "green tea")) == :kept(["tea"])
+  expect versions.receive(version([1, 1], "black tea")) == :kept([])
+  expect versions.values(0) == ["black tea", "green tea"]
+
+  expect versions.receive(version([2, 2], "both")) == :kept(["green tea", "black tea"])
+  expect versions.get(0) == [version([2, 2], "both")] and versions.clocks.size == 1
+}
+
+test "a version that's late or repeated changes nothing" {
+  var versions = Versions<Text>.new(copies: 2, records: 1)
+  _ = versions.receive(version([2, 1], "new"))
+  expect versions.receive(version([1, 1], "old")) == :known
+  expect versions.receive(version([2, 1], "new")) == :known
+  expect versions.get(0) == [version([2, 1], "new")]
+}
+
+test "a version of an unknown record or copy is refused until that's added" {
+  var versions = Versions<Text>.new(copies: 1, records: 1)
+  _ = versions.receive(version([1], "tea"))
+  expect versions.receive(version([1], "jam", record: 1)) fails UnknownRecord { record: 1 }
+  expect versions.receive(version([1, 1], "green tea")) fails :unknown_copy(1)
+  expect versions.receive(version([0, 1], "coffee")) fails :unknown_copy(1)
+  expect versions.get(0) == [version([1], "tea")]
+
+  expect versions.add_records(2) == 1 and versions.add_copies(1) == 1
+  expect versions.receive(version([1], "jam", record: 1)) == :kept([])
+  expect versions.receive(version([1, 1], "green tea")) == :kept(["tea"])
+}
+
+test "a record keeps just the versions that no other includes" (seed: u32) {
+  var rng = random.new(seed), versions = Versions<Int>.new(copies: 4, records: 3)
+  var sent = List<Version<Int>>()
+  scale = u64(1) << rng.below(60)
+  for value in 0..60 {
+    counters = List.filled_by(4, _ => u64(value / 12 + rng.below(4)) * scale)
+    sent.push(Version { record: rng.below(3), counters, value })
+    _ = versions.receive(sent[value])
+    if value % 16 == 0 { versions.repack() }
+
+    // Of two versions with equal clocks, the first to arrive stays.
+    latest = sent.filter(a => not sent.any(b => {
+      b.record == a.record
+        and plain.includes(b.counters, a.counters)
+        and (b.counters != a.counters or b.value < a.value)
+    }))
+
+    held = [0, 1, 2].flat_map(record => versions.get(record))
+    expect held.sorted_by(kept => kept.value) == latest and versions.clocks.size == latest.size
+  }
+}
