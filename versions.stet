@@ -10,6 +10,7 @@ pub data Version<T: Owned> { record: Size, counters: List<u64>, value: T }
 
 // Records are numbered from 0. Entry n has clock n, and each record's entries form a linked list.
 pub type Versions<T: Owned> {
+  pub readonly own_copy: Size,
   pub readonly clocks: Clocks,
   entries: List<Entry<T>>,
   first_entries: List<Size?>,
@@ -27,9 +28,23 @@ UnknownRecord is Shown {
   fn text(self) -> Text { "record {@record} hasn't been added" }
 }
 
-// Makes records that have no versions yet.
-pub fn Versions.new(copies: Size, records: Size) -> Versions<T> {
-  Versions { clocks: Clocks.new(copies), entries: [], first_entries: List.filled(records, none) }
+// The record has a version that the writer hasn't seen. Get its versions again, and write again.
+pub data UnseenVersion { record: Size }
+
+UnseenVersion is Shown {
+  fn text(self) -> Text { "record {@record} has changed since it was read" }
+}
+
+// Makes records that have no versions yet. No two replicas may have the same `own_copy`.
+pub fn Versions.new(own_copy: Size, copies: Size, records: Size) -> Versions<T> {
+  require own_copy < copies
+
+  Versions {
+    own_copy,
+    clocks: Clocks.new(copies),
+    entries: [],
+    first_entries: List.filled(records, none),
+  }
 }
 
 pub fn Versions.records(self) -> Size { @first_entries.size }
@@ -62,6 +77,40 @@ pub fn Versions.receive(edit self, take version: Version<T>) -> Received<T>
     fails UnknownRecord | Refusal {
   Version { record, counters, value } = take version
   if record >= @records() { fail UnknownRecord { record } }
+  @keep(record, counters, value)
+}
+
+// Makes an edit at this copy. `seen` is what `get` returned when the value was worked out, and the
+// new version replaces all of those, so this also settles a conflict.
+pub fn Versions.write(edit self, record: Size, seen: [Version<T>], take value: T)
+    fails UnseenVersion | Refusal {
+  require record < @records(), seen.all(version => version.record == record)
+
+  var counters = List.filled(@clocks.copies(), u64(0))
+  for version in seen {
+    counters.grow_to(version.counters.size, 0)
+    for i, counter in version.counters { counters[i] = max(counters[i], counter) }
+  }
+
+  // Keeping an unseen version beside the new one wouldn't be safe. If it was made at this copy, the
+  // new counter would cover it, and other replicas would discard it.
+  if not @has_only_versions_in(record, counters) { fail UnseenVersion { record } }
+  counters[@own_copy] = counters[@own_copy].checked_add(1) else fail Refusal.counter_full(@own_copy)
+  _ = @keep(record, counters, value)
+}
+
+fn Versions.has_only_versions_in(self, record: Size, counters: [u64]) -> Bool {
+  var next = @first_entries[record]
+  while next is some(entry) {
+    if @clocks.compare_to(entry, counters) is :later | :conflicting { return false }
+    next = @entries[entry].next
+  }
+
+  true
+}
+
+fn Versions.keep(edit self, record: Size, counters: [u64], take value: T) -> Received<T>
+    fails Refusal {
   var outdated = @outdated_by(record, counters) else return :known
 
   // Removing an entry renumbers the last one, so the highest numbers have to go first.

@@ -10,7 +10,7 @@ fn Versions.values<T: Owned + Copy + Ordered>(self, record: Size) -> List<T> {
 }
 
 test "a later version replaces an earlier one, and a conflicting one is kept beside it" {
-  var versions = Versions<Text>.new(copies: 2, records: 1)
+  var versions = Versions<Text>.new(own_copy: 0, copies: 2, records: 1)
   expect versions.get(0).is_empty()
   expect versions.receive(version([1, 0], "tea")) == :kept([])
   expect versions.receive(version([2, 0], "green tea")) == :kept(["tea"])
@@ -22,7 +22,7 @@ test "a later version replaces an earlier one, and a conflicting one is kept bes
 }
 
 test "a version that's late or repeated changes nothing" {
-  var versions = Versions<Text>.new(copies: 2, records: 1)
+  var versions = Versions<Text>.new(own_copy: 0, copies: 2, records: 1)
   _ = versions.receive(version([2, 1], "new"))
   expect versions.receive(version([1, 1], "old")) == :known
   expect versions.receive(version([2, 1], "new")) == :known
@@ -30,7 +30,7 @@ test "a version that's late or repeated changes nothing" {
 }
 
 test "a version of an unknown record or copy is refused until that's added" {
-  var versions = Versions<Text>.new(copies: 1, records: 1)
+  var versions = Versions<Text>.new(own_copy: 0, copies: 1, records: 1)
   _ = versions.receive(version([1], "tea"))
   expect versions.receive(version([1], "jam", record: 1)) fails UnknownRecord { record: 1 }
   expect versions.receive(version([1, 1], "green tea")) fails :unknown_copy(1)
@@ -43,7 +43,7 @@ test "a version of an unknown record or copy is refused until that's added" {
 }
 
 test "a record keeps just the versions that no other includes" (seed: u32) {
-  var rng = random.new(seed), versions = Versions<Int>.new(copies: 4, records: 3)
+  var rng = random.new(seed), versions = Versions<Int>.new(own_copy: 0, copies: 4, records: 3)
   var sent = List<Version<Int>>()
   scale = u64(1) << rng.below(60)
   for value in 0..60 {
@@ -62,4 +62,46 @@ test "a record keeps just the versions that no other includes" (seed: u32) {
     held = [0, 1, 2].flat_map(record => versions.get(record))
     expect held.sorted_by(kept => kept.value) == latest and versions.clocks.size == latest.size
   }
+}
+
+test "a write follows what it has seen, and settles a conflict" {
+  var versions = Versions<Text>.new(own_copy: 1, copies: 3, records: 1)
+  versions.write(0, [], "tea")
+  expect versions.get(0) == [version([0, 1, 0], "tea")]
+  _ = versions.receive(version([4], "coffee"))
+  versions.write(0, versions.get(0), "both")
+  expect versions.get(0) == [version([4, 2, 0], "both")]
+}
+
+test "a write can't replace a version that came after it read" {
+  var versions = Versions<Text>.new(own_copy: 0, copies: 2, records: 1)
+  versions.write(0, [], "tea")
+  seen = versions.get(0)
+  if each(true, false) {
+    versions.write(0, seen, "coffee")
+  } else {
+    _ = versions.receive(version([0, 1], "coffee"))
+  }
+
+  before = versions.get(0)
+  expect versions.write(0, seen, "green tea") fails UnseenVersion { record: 0 }
+  expect versions.write(0, [], "green tea") fails UnseenVersion { record: 0 }
+  expect versions.get(0) == before
+}
+
+test "a write may use what was read before a copy was added" {
+  var versions = Versions<Text>.new(own_copy: 0, copies: 1, records: 1)
+  versions.write(0, [], "tea")
+  seen = versions.get(0)
+  _ = versions.add_copies(1)
+  versions.write(0, seen, "green tea")
+  expect versions.get(0) == [version([2, 0], "green tea")]
+}
+
+test "a write is refused if its counter is full, or if it has seen an unknown copy" {
+  var versions = Versions<Text>.new(own_copy: 0, copies: 1, records: 1)
+  expect versions.write(0, [version([0, 1], "tea")], "jam") fails :unknown_copy(1)
+  _ = versions.receive(version([u64.max_value()], "tea"))
+  expect versions.write(0, versions.get(0), "jam") fails :counter_full(0)
+  expect versions.values(0) == ["tea"]
 }
