@@ -25,7 +25,8 @@ pub type Clocks {
   layout: Layout,
   rows: List<u64>,
   strays: List<u64> = [],
-  stray_limit: Size = 0,  // The clocks are repacked when `strays` grows past this.
+  stray_limit: Size = 0,    // The clocks are repacked when `strays` grows past this.
+  reviewed_size: Size = 0,  // The size when the lanes' width was last chosen or reviewed.
 }
 
 // How one clock stands to another. `earlier` means that the other has all of its edits and more.
@@ -256,6 +257,17 @@ fn Clocks.append(edit self, counters: [u64]) {
   @rows.grow_by(@layout.words, 0)
   @size += 1
   @store(@size - 1, counters)
+
+  // A clock that was worth wider lanes in a short list may be a rarity in a long one.
+  if @size >= 2 * @reviewed_size {
+    @reviewed_size = @size
+    words = fit.estimate_words(
+      @size,
+      @copies(),
+      (clock, edit buffer) => @read_counters(clock, edit buffer),
+    )
+    if words < @layout.words { @repack() }
+  }
 }
 
 // Replaces a clock with counters that have passed `check_copies`, and repacks if it's time to.
@@ -282,6 +294,7 @@ fn build(size: Size, copies: Size, read: fn(Size, edit [u64])) -> Clocks {
     base: chosen.base,
     layout: chosen.layout,
     rows: List.filled(size * chosen.layout.words, u64(0)),
+    reviewed_size: size,
   }
 
   var counters = List.filled(copies, u64(0))

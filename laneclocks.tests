@@ -184,3 +184,8 @@ test "a base that suited the first clocks is corrected as the list grows" {
   clocks = clocks_of(8, List.filled_by(4000, i => [u64(if i % 50 == 49 { 999 } else { 1000 })]))
   expect clocks.base[0] == 999 and clocks.words_used() == 4000
 }
+
+test "lanes that were widened for one of the first clocks narrow again as the list grows" {
+  clocks = clocks_of(8, List.filled_by(1000, i => [u64(if i == 1 { 0 } else { 1_000_000_000 })]))
+  expect clocks.lane_bits() == 8 and clocks.words_used() == 1000 + 8
+}

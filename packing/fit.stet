@@ -8,7 +8,8 @@
 
 import ./layout { Layout }
 
-const sample_size = 63
+const median_sample_size = 63
+const estimate_sample_size = 1000
 
 // A word of an unpacked clock counts double, because such a clock is also slower to compare.
 const unpacked_cost = 2
@@ -35,6 +36,16 @@ pub fn choose(size: Size, copies: Size, read: fn(Size, edit [u64])) -> Fit {
   best
 }
 
+// Guesses how many words `choose` would give each clock, in a time that doesn't grow with the list.
+pub fn estimate_words(size: Size, copies: Size, read: fn(Size, edit [u64])) -> Size {
+  count = min(size, estimate_sample_size)
+  choose(
+    count,
+    copies,
+    (n, edit counters) => read(sampled(n, count, size), edit counters),
+  ).layout.words
+}
+
 // Band n has the clocks whose distance from the typical one takes n bits.
 fn bands(size: Size, copies: Size, read: fn(Size, edit [u64])) -> List<Band> {
   if size == 0 { return [] }
@@ -56,10 +67,10 @@ fn bands(size: Size, copies: Size, read: fn(Size, edit [u64])) -> List<Band> {
 
 // Returns each copy's median counter in a sample of the clocks.
 fn typical_clock(size: Size, copies: Size, read: fn(Size, edit [u64])) -> List<u64> {
-  count = min(size, sample_size)
+  count = min(size, median_sample_size)
   var columns = List.filled(copies * count, u64(0)), counters = List.filled(copies, u64(0))
   for n in 0..count {
-    read(if size == count { n } else { scattered(n, size) }, edit counters)
+    read(sampled(n, count, size), edit counters)
     for i, counter in counters { columns[i * count + n] = counter }
   }
 
@@ -67,8 +78,10 @@ fn typical_clock(size: Size, copies: Size, read: fn(Size, edit [u64])) -> List<u
   List.filled_by(copies, i => columns[i * count + count / 2])
 }
 
-// Steps through the clocks by the golden ratio, since even steps could land on every busy one.
-fn scattered(n: Size, size: Size) -> Size {
+// Returns the nth of `count` clocks. It steps by the golden ratio, since even steps could land on
+// every busy one.
+fn sampled(n: Size, count: Size, size: Size) -> Size {
+  if count == size { return n }
   Int((u64(n) *% 0x9e37_79b9_7f4a_7c15).mul_high(u64(size)))
 }
 
