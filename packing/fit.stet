@@ -21,14 +21,15 @@ type Band { clocks: Size = 0, lowest: List<u64> = [], highest: List<u64> = [] }
 
 // `read` fills a buffer with the counters of one of the clocks.
 pub fn choose(size: Size, copies: Size, read: fn(Size, edit [u64])) -> Fit {
+  // Leaving every clock out only wins if they're too far apart for any lane.
   var best = Fit { base: List.filled(copies, u64(0)), layout: Layout.tightest(copies) }
-  var best_cost: Int? = none, inner = Band {}
+  var best_cost = size * (best.layout.words + unpacked_cost * copies), inner = Band {}
   for band in bands(size, copies, read) {
     if band.clocks == 0 { continue }
     inner.include(band.clocks, band.lowest, band.highest)
     layout = Layout.smallest(copies, inner.spread()) else break
     cost = size * layout.words + unpacked_cost * (size - inner.clocks) * copies
-    if best_cost is some(lower) and lower < cost { continue }
+    if cost > best_cost { continue }
     best = Fit { base: inner.lowest, layout }
     best_cost = cost
   }

@@ -1,4 +1,5 @@
 import arrays
+import random
 
 fn fit_for(clocks: [[u64; 8]]) -> Fit {
   choose(clocks.size, 8, (clock, edit counters) => counters.copy_from(clocks[clock]))
@@ -48,4 +49,9 @@ test "leaving clocks out never takes more memory than fitting them all" (all: Li
   }
 
   expect words <= clocks.size * (try Layout.smallest(8, spread)).words
+}
+
+test "clocks that are too far apart for any lane don't get wide rows as well" {
+  var rng = random.new(1)
+  expect fit_for(List.filled_by(200, _ => arrays.map([0; 8], _ => rng.next()))).layout.words == 1
 }
