@@ -67,6 +67,8 @@ pub fn Clocks.words_used(self) -> Size { @rows.size + @strays.size }
 pub fn Clocks.counter(self, clock: Size, copy_number: Size) -> u64 {
   require clock < @size, copy_number < @copies()
 
+  claim result == @edits(clock, copy_number)
+
   row = @row(clock)
   if is_stray(row[0]) { return @strays[stray_start(row[0]) + copy_number] }
   @base[copy_number] + @layout.offset(row, copy_number)
@@ -184,34 +186,48 @@ pub fn Clocks.add_copies(edit self, count: Size) -> Size {
 pub fn Clocks.compare(self, a: Size, b: Size) -> Verdict {
   require a < @size, b < @size
 
+  claim if @is_well_packed(a) and @is_well_packed(b) {
+    result.means(
+      any i in 0..@copies() { @edits(a, i) < @edits(b, i) },
+      any i in 0..@copies() { @edits(a, i) > @edits(b, i) },
+    )
+  }
+
   row_a = @row(a)
   row_b = @row(b)
   if is_stray(row_a[0] | row_b[0]) { return @compare_counters(a, b) }
 
-  var a_behind = u64(0), b_behind = u64(0)
-  for at in 0..row_a.size {
-    a_behind |= @layout.width.behind(row_a[at], row_b[at])
-    b_behind |= @layout.width.behind(row_b[at], row_a[at])
-  }
-
-  verdict(a_behind != 0, b_behind != 0)
+  verdict(@layout.is_behind(row_a, row_b), @layout.is_behind(row_b, row_a))
 }
 
 // Says how a clock stands to one that isn't in the list, such as one that a peer has sent.
 pub fn Clocks.compare_to(self, clock: Size, counters: [u64]) -> Verdict {
   require clock < @size
 
+  claim result.means(not @includes(clock, counters), not @is_included_in(clock, counters))
+
   row = @row(clock)
-  if is_stray(row[0]) or counters.size != @copies() {
-    copies = max(@copies(), counters.size)
-    return verdict_of(copies, i => @edits_by(clock, i), i => counters.get(i) else 0)
-  }
+  if is_stray(row[0]) or counters.size != @copies() { return @compare_each(clock, counters) }
+
+  (is_behind, is_ahead) = @layout.compare_to(row, @base, counters)
+  verdict(is_behind, is_ahead)
+}
+
+// Like `compare_to`, but it also suits a stray, and a list of any length.
+fn Clocks.compare_each(self, clock: Size, counters: [u64]) -> Verdict {
+  claim result.means(not @includes(clock, counters), not @is_included_in(clock, counters))
 
   var is_behind = false, is_ahead = false
-  @layout.each_counter(row, @base, (i, counter) => {
-    is_behind |= counter < counters[i]
-    is_ahead |= counter > counters[i]
-  })
+  for i in 0..max(@copies(), counters.size) {
+    invariant is_behind == any j in 0..min(i, counters.size) { @edits(clock, j) < counters[j] }
+    invariant is_ahead
+      == any j in 0..min(i, @copies()) { @edits(clock, j) > (counters.get(j) else 0) }
+
+    ours = if i < @copies() { @counter(clock, i) } else { 0 }
+    theirs = counters.get(i) else 0
+    is_behind |= ours < theirs
+    is_ahead |= ours > theirs
+  }
 
   verdict(is_behind, is_ahead)
 }
@@ -222,9 +238,12 @@ fn Clocks.compare_counters(self, a: Size, b: Size) -> Verdict {
 }
 
 // Compares two clocks one counter at a time.
-inline fn verdict_of(copies: Size, a: fn(Size) -> u64, b: fn(Size) -> u64) -> Verdict {
+inline fn verdict_of(copies: Size, a: pure fn(Size) -> u64, b: pure fn(Size) -> u64) -> Verdict {
   var is_a_behind = false, is_b_behind = false
   for i in 0..copies {
+    invariant is_a_behind == any j in 0..i { a(j) < b(j) }
+    invariant is_b_behind == any j in 0..i { b(j) < a(j) }
+
     (in_a, in_b) = (a(i), b(i))
     is_a_behind |= in_a < in_b
     is_b_behind |= in_b < in_a
@@ -237,11 +256,6 @@ inline fn verdict_of(copies: Size, a: fn(Size) -> u64, b: fn(Size) -> u64) -> Ve
 // looks one up instead of branching.
 inline fn verdict(is_a_behind: Bool, is_b_behind: Bool) -> Verdict {
   [Verdict.equal, :earlier, :later, :conflicting][Int(is_a_behind) + 2 * Int(is_b_behind)]
-}
-
-// Like `counter`, but for any copy.
-fn Clocks.edits_by(self, clock: Size, copy_number: Size) -> u64 {
-  if copy_number < @copies() { @counter(clock, copy_number) } else { 0 }
 }
 
 // Copies aren't added for a list of counters, since one from a faulty peer could then make every
@@ -352,3 +366,57 @@ fn resized(counters: [u64], copies: Size) -> List<u64> {
 inline fn is_stray(first_word: u64) -> Bool { first_word >= stray_mark }
 
 inline fn stray_start(first_word: u64) -> Size { Int(first_word & ~stray_mark) }
+
+// The claims above are written in terms of these definitions, which are never compiled.
+
+// Whether this is the verdict on a clock that does or doesn't lack some of another's edits, and
+// does or doesn't have some that the other lacks.
+pub spec fn Verdict.means(self, lacks_edits: Bool, has_extra_edits: Bool) -> Bool {
+  match self {
+    :equal => not lacks_edits and not has_extra_edits
+    :earlier => lacks_edits and not has_extra_edits
+    :later => not lacks_edits and has_extra_edits
+    :conflicting => lacks_edits and has_extra_edits
+  }
+}
+
+// A clock's unpacked counter for a copy, which is what `counter` returns.
+pub spec fn Clocks.edits(self, clock: Int, copy_number: Int) -> Int {
+  row = @stored_row(clock)
+  if row.size == 0 or not 0 <= copy_number < @base.size { return 0 }
+  if is_stray(row[0]) {
+    return Int(@strays.get(stray_start(row[0]) + copy_number) else 0)
+  }
+
+  Int(@base[copy_number]) + @layout.stored(row, copy_number)
+}
+
+// Whether a clock has all the edits of these counters.
+pub spec fn Clocks.includes(self, clock: Int, counters: [u64]) -> Bool {
+  every i in 0..counters.size { counters[i] <= @edits(clock, i) }
+}
+
+// Whether these counters have all the edits of a clock.
+pub spec fn Clocks.is_included_in(self, clock: Int, counters: [u64]) -> Bool {
+  every i in 0..@base.size { @edits(clock, i) <= (counters.get(i) else 0) }
+}
+
+// A row that isn't a stray's has a lane for each copy, clear guards, and 0 in its spare lanes.
+pub spec fn Clocks.is_well_packed(self, clock: Int) -> Bool {
+  row = @stored_row(clock)
+  lanes = row.size * @layout.width.lanes
+  row.size > 0
+    and (is_stray(row[0])
+      or (@base.size <= lanes
+        and @layout.has_clear_guards(row)
+        and every i in @base.size..lanes { @layout.stored(row, i) == 0 }))
+}
+
+spec fn Clocks.stored_row(self, clock: Int) -> [u64] {
+  start = clock * @layout.words
+  if 0 <= start and start + @layout.words <= @rows.size {
+    @rows[start..start + @layout.words]
+  } else {
+    []
+  }
+}

@@ -27,7 +27,59 @@ pub fn Layout.tightest(copies: Size) -> Layout {
 pub fn Layout.lanes(self) -> Int { @words * @width.lanes }
 
 pub fn Layout.offset(self, row: [u64], copy_number: Size) -> u64 {
+  claim result == @stored(row, copy_number)
+
   @width.offset(row[copy_number / @width.lanes], copy_number % @width.lanes)
+}
+
+// Says whether row a has an offset that's less than row b's.
+pub inline fn Layout.is_behind(self, a: [u64], b: [u64]) -> Bool {
+  require a.size == b.size
+
+  claim if @has_clear_guards(a) and @has_clear_guards(b) {
+    result == any i in 0..a.size * @width.lanes { @stored(a, i) < @stored(b, i) }
+  }
+
+  var behind = u64(0)
+  for at in 0..a.size {
+    invariant (behind != 0) == any j in 0..at { @width.behind(a[j], b[j]) != 0 }
+
+    behind |= @width.behind(a[at], b[at])
+  }
+
+  proof words_match_copies(self, a, b)
+  behind != 0
+}
+
+// Says whether a row has a counter that's less than one of these, and whether it has a greater one.
+pub inline fn Layout.compare_to(self, row: [u64], base: [u64], counters: [u64]) -> (Bool, Bool) {
+  require counters.size == base.size, base.size <= row.size * @width.lanes
+
+  claim result.0 == any i in 0..base.size { base[i] + @stored(row, i) < counters[i] }
+  claim result.1 == any i in 0..base.size { base[i] + @stored(row, i) > counters[i] }
+
+  var is_behind = false, is_ahead = false
+  for at in 0..row.size {
+    invariant is_behind
+      == any j in 0..min(at * @width.lanes, base.size) { base[j] + @stored(row, j) < counters[j] }
+    invariant is_ahead
+      == any j in 0..min(at * @width.lanes, base.size) { base[j] + @stored(row, j) > counters[j] }
+
+    first = at * @width.lanes
+    for i in first..min(first + @width.lanes, base.size) {
+      invariant is_behind
+        == any j in 0..min(i, base.size) { base[j] + @stored(row, j) < counters[j] }
+      invariant is_ahead
+        == any j in 0..min(i, base.size) { base[j] + @stored(row, j) > counters[j] }
+
+      proof lane_of_copy(self, row, at, i - first)
+      counter = base[i] + @width.offset(row[at], i - first)
+      is_behind |= counter < counters[i]
+      is_ahead |= counter > counters[i]
+    }
+  }
+
+  (is_behind, is_ahead)
 }
 
 // Adds 1 to an offset that's below the largest.
@@ -57,22 +109,17 @@ pub fn Layout.pack(self, counters: [u64], base: [u64], edit row: [u64]) -> Bool 
   not is_below and all_offsets <= @width.max_offset()
 }
 
-// Calls `visit` with each copy's number and counter. It's faster than a call of `offset` for each.
-pub inline fn Layout.each_counter(self, row: [u64], base: [u64], visit: fn(Size, u64)) {
+pub fn Layout.unpack(self, row: [u64], base: [u64], edit counters: [u64]) {
+  require counters.size == base.size, row.size == @words
+
   for at in 0..row.size {
     var word = row[at]
     first = at * @width.lanes
     for i in first..min(first + @width.lanes, base.size) {
-      visit(i, base[i] + (word & @width.max_offset()))
+      counters[i] = base[i] + (word & @width.max_offset())
       word = word.rotate_right(@width.bits)
     }
   }
-}
-
-pub fn Layout.unpack(self, row: [u64], base: [u64], edit counters: [u64]) {
-  require counters.size == base.size, row.size == @words
-
-  @each_counter(row, base, (i, counter) => { counters[i] = counter })
 }
 
 // Merges counters into a row, and returns whether they all fit. If not, some may have been merged.
@@ -94,4 +141,60 @@ pub fn Layout.raise(self, counters: [u64], base: [u64], edit row: [u64]) -> Bool
   }
 
   true
+}
+
+// The rest is only for the proofs, and is never compiled.
+
+// The offset that a row holds for a copy.
+pub spec fn Layout.stored(self, row: [u64], copy_number: Int) -> u64 {
+  word = row.get(copy_number / @width.lanes) else return 0
+  if copy_number < 0 { 0 } else { @width.offset(word, copy_number % @width.lanes) }
+}
+
+pub spec fn Layout.has_clear_guards(self, row: [u64]) -> Bool {
+  every word in row { @width.has_clear_guards(word) }
+}
+
+// Looking at whole words finds an offset that's behind just when looking at each copy would.
+proof fn words_match_copies(layout: Layout, a: [u64], b: [u64]) {
+  require a.size == b.size
+
+  spec width = layout.width
+  claim if layout.has_clear_guards(a) and layout.has_clear_guards(b) {
+    (any j in 0..a.size { width.behind(a[j], b[j]) != 0 })
+      == any i in 0..a.size * width.lanes { layout.stored(a, i) < layout.stored(b, i) }
+  }
+
+  if not (layout.has_clear_guards(a) and layout.has_clear_guards(b)) { return }
+  prove every j in 0..a.size {
+    (width.behind(a[j], b[j]) != 0)
+      == any lane in 0..width.lanes { width.offset(a[j], lane) < width.offset(b[j], lane) }
+  } by {
+    lanes.behind_matches_lanes(width, a[j], b[j])
+  }
+
+  prove every j in 0..a.size {
+    every lane in 0..width.lanes {
+      if width.offset(a[j], lane) < width.offset(b[j], lane) {
+        any i in 0..a.size * width.lanes { layout.stored(a, i) < layout.stored(b, i) }
+      }
+    }
+  } by {
+    lane_of_copy(layout, a, j, lane)
+    lane_of_copy(layout, b, j, lane)
+  }
+
+  prove every i in 0..a.size * width.lanes {
+    if layout.stored(a, i) < layout.stored(b, i) {
+      0 <= i / width.lanes < a.size and width.behind(a[i / width.lanes], b[i / width.lanes]) != 0
+    }
+  }
+}
+
+proof fn lane_of_copy(layout: Layout, row: [u64], at: Int, lane: Int) {
+  require 0 <= at < row.size, 0 <= lane < layout.width.lanes
+
+  spec i = at * layout.width.lanes + lane
+  claim 0 <= i < row.size * layout.width.lanes
+  claim layout.stored(row, i) == layout.width.offset(row[at], lane)
 }
