@@ -64,8 +64,6 @@ pub proof fn behind_matches_lanes(width: Width, a: u64, b: u64) {
 
   prove every lane in 0..width.lanes {
     width.has_guard(width.behind(a, b), lane) == (width.offset(a, lane) < width.offset(b, lane))
-  } by {
-    cases width
   }
 
   some_guard_is_set(width, width.behind(a, b))
@@ -85,8 +83,5 @@ pub proof fn larger_matches_lanes(width: Width, a: u64, b: u64, lane: Int) {
   require width.has_clear_guards(a), width.has_clear_guards(b), 0 <= lane < width.lanes
 
   claim width.has_clear_guards(width.larger(a, b)) by { cases width }
-  claim width.offset(width.larger(a, b), lane)
-      == max(width.offset(a, lane), width.offset(b, lane)) by {
-    cases width
-  }
+  claim width.offset(width.larger(a, b), lane) == max(width.offset(a, lane), width.offset(b, lane))
 }

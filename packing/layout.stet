@@ -72,7 +72,6 @@ pub inline fn Layout.compare_to(self, row: [u64], base: [u64], counters: [u64]) 
       invariant is_ahead
         == any j in 0..min(i, base.size) { base[j] + @stored(row, j) > counters[j] }
 
-      proof lane_of_copy(self, row, at, i - first)
       counter = base[i] + @width.offset(row[at], i - first)
       is_behind |= counter < counters[i]
       is_ahead |= counter > counters[i]
@@ -181,13 +180,6 @@ proof fn words_match_copies(layout: Layout, a: [u64], b: [u64]) {
     }
   } by {
     lane_of_copy(layout, a, j, lane)
-    lane_of_copy(layout, b, j, lane)
-  }
-
-  prove every i in 0..a.size * width.lanes {
-    if layout.stored(a, i) < layout.stored(b, i) {
-      0 <= i / width.lanes < a.size and width.behind(a[i / width.lanes], b[i / width.lanes]) != 0
-    }
   }
 }
 
