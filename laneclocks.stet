@@ -8,7 +8,6 @@ pub module
 
 part replicas
 
-import hint
 import ./packing/blocks { Lifts }
 import ./packing/fit
 import ./packing/lanes { stray_mark }
@@ -164,9 +163,10 @@ pub fn Clocks.merge_counters(edit self, clock: Size, counters: [u64]) fails Refu
   @raise_to(clock, counters)
 }
 
-// Advances the base to the oldest clocks, and chooses the lane width that takes the least memory.
-// This happens by itself when clocks outgrow their lanes, but not when they could do with narrower
-// ones, so call it once replicas have caught up. It reads every clock twice, and changes none.
+// Advances the base to the oldest clocks, and chooses the lanes' width again. This happens by
+// itself when clocks outgrow their lanes, but not when they draw together and could do with
+// narrower ones, so call it once replicas have caught up. It reads every clock twice, and changes
+// none.
 pub fn Clocks.repack(edit self) { self = @repacked(@copies()) }
 
 // Adds copies that have made no edits, and returns the number of the first. This takes spare lanes
@@ -233,7 +233,6 @@ fn Clocks.compare_each(self, clock: Size, counters: [u64]) -> Verdict {
 }
 
 fn Clocks.compare_counters(self, a: Size, b: Size) -> Verdict {
-  hint.no_inline()
   verdict_of(@copies(), i => @counter(a, i), i => @counter(b, i))
 }
 
@@ -384,8 +383,8 @@ pub spec fn Verdict.means(self, lacks_edits: Bool, has_extra_edits: Bool) -> Boo
 pub spec fn Clocks.edits(self, clock: Int, copy_number: Int) -> Int {
   row = @stored_row(clock)
   if row.size == 0 or not 0 <= copy_number < @base.size { return 0 }
-  if is_stray(row[0]) {
-    return Int(@strays.get(stray_start(row[0]) + copy_number) else 0)
+  if row[0] >= stray_mark {
+    return Int(@strays.get(Int(row[0] - stray_mark) + copy_number) else 0)
   }
 
   Int(@base[copy_number]) + @layout.stored(row, copy_number)

@@ -1,12 +1,13 @@
-import arrays
 import random
 
-fn fit_for(clocks: [[u64; 8]]) -> Fit {
+fn fit_for(clocks: [List<u64>]) -> Fit {
   choose(clocks.size, 8, (clock, edit counters) => counters.copy_from(clocks[clock]))
 }
 
 // A thousand clocks, whose counters go from 5,000 to 5,099.
-fn crowd() -> List<[u64; 8]> { List.filled_by(1000, i => [u64(5000 + i % 100); 8]) }
+fn crowd() -> List<List<u64>> {
+  List.filled_by(1000, i => List.filled(8, u64(5000 + i % 100)))
+}
 
 test "the base is each copy's lowest counter" {
   fit = fit_for([[9, 2, 3, 4, 5, 6, 7, 900], [1, 2, 3, 4, 5, 6, 70, 1000]])
@@ -20,7 +21,7 @@ test "with no clocks, the base is 0" {
 
 test "a few clocks that are far behind or far ahead are left out" {
   var clocks = crowd()
-  clocks[0] = [0; 8]
+  clocks[0].fill(0)
   clocks[500][3] = 1_000_000
   fit = fit_for(clocks)
   expect fit.base == [5000; 8] and fit.layout.words == 1
@@ -34,7 +35,7 @@ test "the lanes widen when many clocks need it" {
 }
 
 test "leaving clocks out never takes more memory than fitting them all" (all: List<[u32; 8]>) {
-  clocks = all.map(clock => arrays.map(clock, counter => u64(counter)))
+  clocks = all.map(clock => clock.map(counter => u64(counter)))
   var spread = u64(0)
   for a in clocks {
     for b in clocks {
@@ -53,5 +54,5 @@ test "leaving clocks out never takes more memory than fitting them all" (all: Li
 
 test "clocks that are too far apart for any lane don't get wide rows as well" {
   var rng = random.new(1)
-  expect fit_for(List.filled_by(200, _ => arrays.map([0; 8], _ => rng.next()))).layout.words == 1
+  expect fit_for(List.filled_by(200, _ => List.filled_by(8, _ => rng.next()))).layout.words == 1
 }
