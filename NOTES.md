@@ -11,3 +11,12 @@
 4. A version is discarded only when another that's kept includes all of its edits.
 5. A counter never wraps around or spills into its neighbor, and a change that's refused changes nothing.
 6. Millions of clocks take a word or two each, even if a few are far ahead or far behind.
+
+## Other rules
+- A list of counters may be shorter than the number of copies, and the missing ones are 0. It may be longer if the extra ones are 0. `compare_to` accepts any list.
+- In `compare_all` and `merge_all`, a clock or a copy that one list lacks has no edits. `compare_all` returns a verdict for each clock of the longer list, and `merge_all` adds the clocks and copies that only the other list has.
+- The base moves back as well as forward, if enough older clocks arrive.
+- Copies and records are never removed.
+- Two versions of a record with equal clocks are the same version, whatever their values, so the first to arrive stays.
+- `receive` fails with `UnknownRecord` for a record that hasn't been added, and changes nothing.
+- `write` panics if it's given a version of another record.
