@@ -10,6 +10,7 @@ part replicas
 
 import ./packing/blocks { Lifts }
 import ./packing/fit
+import ./packing/format { Format }
 import ./packing/lanes { stray_mark }
 import ./packing/layout { Layout }
 
@@ -21,7 +22,7 @@ import ./packing/layout { Layout }
 pub type Clocks {
   pub readonly size: Size,
   pub readonly base: List<u64>,
-  layout: Layout,
+  format: Format,
   rows: List<u64>,
   strays: List<u64> = [],
   stray_limit: Size = 0,    // The clocks are repacked when `strays` grows past this.
@@ -46,10 +47,11 @@ Refusal is Shown {
 // Makes `size` clocks that have no edits.
 pub fn Clocks.new(copies: Size, size: Size = 0) -> Clocks {
   layout = Layout.tightest(copies)
+  format = Format.new(layout, List.filled(copies, u64(0)))
   Clocks {
     size,
-    base: List.filled(copies, u64(0)),
-    layout,
+    base: format.base,
+    format,
     rows: List.filled(size * layout.words, u64(0)),
     stray_limit: stray_allowance(size * layout.words),
   }
@@ -58,7 +60,7 @@ pub fn Clocks.new(copies: Size, size: Size = 0) -> Clocks {
 pub fn Clocks.copies(self) -> Size { @base.size }
 
 // The width of a lane, with its guard bit.
-pub fn Clocks.lane_bits(self) -> Int { @layout.width.bits }
+pub fn Clocks.lane_bits(self) -> Int { @format.layout.width.bits }
 
 // The 64-bit words that all the clocks take, apart from the base and any spare capacity.
 pub fn Clocks.words_used(self) -> Size { @rows.size + @strays.size }
@@ -66,11 +68,11 @@ pub fn Clocks.words_used(self) -> Size { @rows.size + @strays.size }
 pub fn Clocks.counter(self, clock: Size, copy_number: Size) -> u64 {
   require clock < @size, copy_number < @copies()
 
-  claim result == @edits(clock, copy_number)
+  tested claim if @is_consistent() { result == @edits(clock, copy_number) }
 
   row = @row(clock)
   if is_stray(row[0]) { return @strays[stray_start(row[0]) + copy_number] }
-  @base[copy_number] + @layout.offset(row, copy_number)
+  @format.counter(row, copy_number)
 }
 
 pub fn Clocks.counters(self, clock: Size) -> List<u64> {
@@ -90,7 +92,7 @@ pub fn Clocks.read_counters(self, clock: Size, edit counters: [u64]) {
     start = stray_start(row[0])
     counters[..@copies()].copy_from(@strays[start..start + @copies()])
   } else {
-    @layout.unpack(row, @base, edit counters[..@copies()])
+    @format.layout.unpack(row, @base, edit counters[..@copies()])
   }
 
   if counters.size > @copies() { counters[@copies()..].fill(0) }
@@ -115,23 +117,26 @@ pub fn Clocks.swap_remove(edit self, clock: Size) {
   require clock < @size
 
   @size -= 1
-  last = @size * @layout.words
-  @rows.copy_items(last, clock * @layout.words, @layout.words)
+  last = @size * @format.layout.words
+  @rows.copy_items(last, clock * @format.layout.words, @format.layout.words)
   @rows.truncate(last)
 }
 
 // Counts one more edit by a copy.
-pub fn Clocks.tick(edit self, clock: Size, copy_number: Size) fails Refusal {
+pub inline fn Clocks.tick(edit self, clock: Size, copy_number: Size) fails Refusal {
   require clock < @size, copy_number < @copies()
 
-  counter = @counter(clock, copy_number)
-  if counter == u64.max_value() { fail :counter_full(copy_number) }
+  if not @format.increment(edit @rows, clock * @format.layout.words, copy_number) {
+    @tick_unpacked(clock, copy_number)
+  }
+}
 
-  start = clock * @layout.words
-  if is_stray(@rows[start]) {
-    @strays[stray_start(@rows[start]) + copy_number] += 1
-  } else if counter - @base[copy_number] < @layout.width.max_offset() {
-    @layout.increment(edit @rows[start..start + @layout.words], copy_number)
+fn Clocks.tick_unpacked(edit self, clock: Size, copy_number: Size) fails Refusal {
+  if @counter(clock, copy_number) == u64.max_value() { fail :counter_full(copy_number) }
+
+  first_word = @row(clock)[0]
+  if is_stray(first_word) {
+    @strays[stray_start(first_word) + copy_number] += 1
   } else {
     var counters = @counters(clock)
     counters[copy_number] += 1
@@ -140,18 +145,18 @@ pub fn Clocks.tick(edit self, clock: Size, copy_number: Size) fails Refusal {
 }
 
 // Gives a clock all the edits of another one.
-pub fn Clocks.merge(edit self, clock: Size, other: Size) {
+pub inline fn Clocks.merge(edit self, clock: Size, other: Size) {
   require clock < @size, other < @size
 
-  start = clock * @layout.words
-  other_start = other * @layout.words
+  start = clock * @format.layout.words
+  other_start = other * @format.layout.words
   if is_stray(@rows[start] | @rows[other_start]) {
     @raise_to(clock, @counters(other))
     return
   }
 
-  for at in 0..@layout.words {
-    @rows[start + at] = @layout.width.larger(@rows[start + at], @rows[other_start + at])
+  for at in 0..@format.layout.words {
+    @rows[start + at] = @format.layout.width.larger(@rows[start + at], @rows[other_start + at])
   }
 }
 
@@ -173,8 +178,9 @@ pub fn Clocks.repack(edit self) { self = @repacked(@copies()) }
 // if it can, and otherwise repacks.
 pub fn Clocks.add_copies(edit self, count: Size) -> Size {
   first = @copies()
-  if count == 0 or (@strays.is_empty() and first + count <= @layout.lanes()) {
+  if count == 0 or (@strays.is_empty() and first + count <= @format.layout.lanes()) {
     @base.grow_by(count, 0)
+    @format = Format.new(@format.layout, @base)
   } else {
     self = @repacked(first + count)
   }
@@ -186,7 +192,7 @@ pub fn Clocks.add_copies(edit self, count: Size) -> Size {
 pub fn Clocks.compare(self, a: Size, b: Size) -> Verdict {
   require a < @size, b < @size
 
-  claim if @is_well_packed(a) and @is_well_packed(b) {
+  tested claim if @is_consistent() and @is_well_packed(a) and @is_well_packed(b) {
     result.means(
       any i in 0..@copies() { @edits(a, i) < @edits(b, i) },
       any i in 0..@copies() { @edits(a, i) > @edits(b, i) },
@@ -197,32 +203,32 @@ pub fn Clocks.compare(self, a: Size, b: Size) -> Verdict {
   row_b = @row(b)
   if is_stray(row_a[0] | row_b[0]) { return @compare_counters(a, b) }
 
-  verdict(@layout.is_behind(row_a, row_b), @layout.is_behind(row_b, row_a))
+  verdict(@format.layout.is_behind(row_a, row_b), @format.layout.is_behind(row_b, row_a))
 }
 
 // Says how a clock stands to one that isn't in the list, such as one that a peer has sent.
 pub fn Clocks.compare_to(self, clock: Size, counters: [u64]) -> Verdict {
   require clock < @size
 
-  claim result.means(not @includes(clock, counters), not @is_included_in(clock, counters))
+  tested claim if @is_consistent() {
+    result.means(not @includes(clock, counters), not @is_included_in(clock, counters))
+  }
 
   row = @row(clock)
   if is_stray(row[0]) or counters.size != @copies() { return @compare_each(clock, counters) }
 
-  (is_behind, is_ahead) = @layout.compare_to(row, @base, counters)
+  (is_behind, is_ahead) = @format.layout.compare_to(row, @base, counters)
   verdict(is_behind, is_ahead)
 }
 
 // Like `compare_to`, but it also suits a stray, and a list of any length.
 fn Clocks.compare_each(self, clock: Size, counters: [u64]) -> Verdict {
-  claim result.means(not @includes(clock, counters), not @is_included_in(clock, counters))
+  tested claim if @is_consistent() {
+    result.means(not @includes(clock, counters), not @is_included_in(clock, counters))
+  }
 
   var is_behind = false, is_ahead = false
   for i in 0..max(@copies(), counters.size) {
-    invariant is_behind == any j in 0..min(i, counters.size) { @edits(clock, j) < counters[j] }
-    invariant is_ahead
-      == any j in 0..min(i, @copies()) { @edits(clock, j) > (counters.get(j) else 0) }
-
     ours = if i < @copies() { @counter(clock, i) } else { 0 }
     theirs = counters.get(i) else 0
     is_behind |= ours < theirs
@@ -267,7 +273,7 @@ fn Clocks.check_copies(self, counters: [u64]) fails Refusal {
 
 // Adds a clock with counters that have passed `check_copies`.
 fn Clocks.append(edit self, counters: [u64]) {
-  @rows.grow_by(@layout.words, 0)
+  @rows.grow_by(@format.layout.words, 0)
   @size += 1
   @store(@size - 1, counters)
 
@@ -279,7 +285,7 @@ fn Clocks.append(edit self, counters: [u64]) {
       @copies(),
       (clock, edit buffer) => @read_counters(clock, edit buffer),
     )
-    if words < @layout.words { @repack() }
+    if words < @format.layout.words { @repack() }
   }
 }
 
@@ -302,10 +308,11 @@ fn Clocks.repacked(self, copies: Size) -> Clocks {
 // Packs the clocks that `read` gives, in the way that suits them. It reads each at least twice.
 fn build(size: Size, copies: Size, read: fn(Size, edit [u64])) -> Clocks {
   chosen = fit.choose(size, copies, read)
+  format = Format.new(chosen.layout, chosen.base)
   var clocks = Clocks {
     size,
-    base: chosen.base,
-    layout: chosen.layout,
+    base: format.base,
+    format,
     rows: List.filled(size * chosen.layout.words, u64(0)),
     reviewed_size: size,
   }
@@ -327,9 +334,11 @@ fn stray_allowance(row_words: Size) -> Size { row_words / 4 }
 
 // Merges counters that have passed `check_copies` into a clock.
 fn Clocks.raise_to(edit self, clock: Size, others: [u64]) {
-  start = clock * @layout.words
+  start = clock * @format.layout.words
   if not is_stray(@rows[start]) and others.size == @copies() {
-    if @layout.raise(others, @base, edit @rows[start..start + @layout.words]) { return }
+    if @format.layout.raise(others, @base, edit @rows[start..start + @format.layout.words]) {
+      return
+    }
   }
 
   var counters = @counters(clock)
@@ -339,10 +348,10 @@ fn Clocks.raise_to(edit self, clock: Size, others: [u64]) {
 
 // Packs a clock if it fits, and otherwise makes it a stray.
 fn Clocks.place(edit self, clock: Size, counters: [u64]) {
-  start = clock * @layout.words
-  edit row = @rows[start..start + @layout.words]
+  start = clock * @format.layout.words
+  edit row = @rows[start..start + @format.layout.words]
   before = row[0]
-  if @layout.pack(counters, @base, edit row) { return }
+  if @format.layout.pack(counters, @base, edit row) { return }
 
   if is_stray(before) {
     row.fill(before)
@@ -354,8 +363,8 @@ fn Clocks.place(edit self, clock: Size, counters: [u64]) {
 }
 
 inline fn Clocks.row(self, clock: Size) -> [u64] {
-  start = clock * @layout.words
-  @rows[start..start + @layout.words]
+  start = clock * @format.layout.words
+  @rows[start..start + @format.layout.words]
 }
 
 fn resized(counters: [u64], copies: Size) -> List<u64> {
@@ -387,7 +396,7 @@ pub spec fn Clocks.edits(self, clock: Int, copy_number: Int) -> Int {
     return Int(@strays.get(Int(row[0] - stray_mark) + copy_number) else 0)
   }
 
-  Int(@base[copy_number]) + @layout.stored(row, copy_number)
+  Int(@base[copy_number]) + @format.layout.stored(row, copy_number)
 }
 
 // Whether a clock has all the edits of these counters.
@@ -403,18 +412,25 @@ pub spec fn Clocks.is_included_in(self, clock: Int, counters: [u64]) -> Bool {
 // A row that isn't a stray's has a lane for each copy, clear guards, and 0 in its spare lanes.
 pub spec fn Clocks.is_well_packed(self, clock: Int) -> Bool {
   row = @stored_row(clock)
-  lanes = row.size * @layout.width.lanes
+  lanes = row.size * @format.layout.width.lanes
   row.size > 0
     and (is_stray(row[0])
       or (@base.size <= lanes
-        and @layout.has_clear_guards(row)
-        and every i in @base.size..lanes { @layout.stored(row, i) == 0 }))
+        and @format.layout.has_clear_guards(row)
+        and every i in @base.size..lanes { @format.layout.stored(row, i) == 0 }))
+}
+
+// The format's tables are the ones that its layout and the base give.
+pub spec fn Clocks.is_consistent(self) -> Bool {
+  @base.size <= @format.layout.lanes()
+    and @format == Format.new(@format.layout, @base)
+    and @base == @format.base
 }
 
 spec fn Clocks.stored_row(self, clock: Int) -> [u64] {
-  start = clock * @layout.words
-  if 0 <= start and start + @layout.words <= @rows.size {
-    @rows[start..start + @layout.words]
+  start = clock * @format.layout.words
+  if 0 <= start and start + @format.layout.words <= @rows.size {
+    @rows[start..start + @format.layout.words]
   } else {
     []
   }

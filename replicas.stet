@@ -49,9 +49,15 @@ fn Clocks.compare_packed(
     var flags = List.filled(lifts.ours.size, u8(0))
     while done < min(@size, other.size) {
       count = min(@block_size(), min(@size, other.size) - done)
-      (start, end) = (done * @layout.words, (done + count) * @layout.words)
-      blocks.compare(@layout.width, @rows[start..end], other.rows[start..end], lifts, edit flags)
-      blocks.each_row(flags, count, @layout.words, (row, found) => {
+      (start, end) = (done * @format.layout.words, (done + count) * @format.layout.words)
+      blocks.compare(
+        @format.layout.width,
+        @rows[start..end],
+        other.rows[start..end],
+        lifts,
+        edit flags,
+      )
+      blocks.each_row(flags, count, @format.layout.words, (row, found) => {
         verdicts[done + row] = if found & blocks.needs_unpacking != 0 {
           unpacked(done + row)
         } else {
@@ -75,15 +81,15 @@ fn Clocks.merge_packed(edit self, other: Clocks, limit: Size) -> List<Size>? {
     var flags = List.filled(lifts.ours.size, u8(0))
     while done < min(@size, other.size) and unmerged.size <= limit {
       count = min(@block_size(), min(@size, other.size) - done)
-      (start, end) = (done * @layout.words, (done + count) * @layout.words)
+      (start, end) = (done * @format.layout.words, (done + count) * @format.layout.words)
       if blocks.merge(
-        @layout.width,
+        @format.layout.width,
         edit @rows[start..end],
         other.rows[start..end],
         lifts,
         edit flags,
       ) {
-        blocks.each_row(flags, count, @layout.words, (row, found) => {
+        blocks.each_row(flags, count, @format.layout.words, (row, found) => {
           if found != 0 { unmerged.push(done + row) }
         })
       }
@@ -108,7 +114,7 @@ fn Clocks.merged_afresh(self, other: Clocks) -> Clocks {
 
 // Returns none if the layouts differ, or if the bases are too far apart.
 fn Clocks.lifts_to_meet(self, other: Clocks) -> Lifts? {
-  if @layout != other.layout { return none }
+  if @format.layout != other.format.layout { return none }
 
   copies = max(@copies(), other.copies())
   (our_base, their_base) = (resized(@base, copies), resized(other.base, copies))
@@ -118,14 +124,14 @@ fn Clocks.lifts_to_meet(self, other: Clocks) -> Lifts? {
 
 // Packs the distance between two bases, once for each clock of a block.
 fn Clocks.lift(self, base: [u64], lower: [u64]) -> List<u64>? {
-  var row = List.filled(@layout.words, u64(0)), block = List<u64>()
-  if not @layout.pack(base, lower, edit row) { return none }
+  var row = List.filled(@format.layout.words, u64(0)), block = List<u64>()
+  if not @format.layout.pack(base, lower, edit row) { return none }
   for _ in 0..min(@block_size(), @size) { block.extend(row) }
   block
 }
 
 // How many clocks a block has.
-fn Clocks.block_size(self) -> Size { block_words.ceil_div(@layout.words) }
+fn Clocks.block_size(self) -> Size { block_words.ceil_div(@format.layout.words) }
 
 fn Clocks.read_or_zero(self, clock: Size, edit counters: [u64]) {
   if clock < @size { @read_counters(clock, edit counters) } else { counters.fill(0) }

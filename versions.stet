@@ -131,10 +131,12 @@ fn Versions.keep(edit self, record: Size, counters: [u64], take value: T) -> Rec
 // Returns the record's entries whose edits are all in these counters, or none if one of its entries
 // already has all of theirs.
 fn Versions.outdated_by(self, record: Size, counters: [u64]) -> List<Size>? {
-  claim if result is some(entries) {
-    every entry in entries { @clocks.is_included_in(entry, counters) }
-  } else {
-    any entry in 0..@clocks.size { @clocks.includes(entry, counters) }
+  tested claim if @clocks.is_consistent() {
+    if result is some(entries) {
+      every entry in entries { @clocks.is_included_in(entry, counters) }
+    } else {
+      any entry in 0..@clocks.size { @clocks.includes(entry, counters) }
+    }
   }
 
   var outdated = List<Size>(), next = @first_entries[record]

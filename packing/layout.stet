@@ -3,7 +3,7 @@
 import ./lanes { Width }
 
 // A row has its copies in order, from the lowest lane of its first word. Spare lanes hold 0.
-pub type Layout { pub readonly width: Width, pub readonly words: Size } where words >= 1
+pub data Layout { width: Width, words: Size } where words >= 1
 
 // Returns the layout with the fewest words that can hold this offset for each copy, or none if no
 // lane is wide enough. Its lanes are as wide as those words allow.
@@ -79,11 +79,6 @@ pub inline fn Layout.compare_to(self, row: [u64], base: [u64], counters: [u64]) 
   }
 
   (is_behind, is_ahead)
-}
-
-// Adds 1 to an offset that's below the largest.
-pub fn Layout.increment(self, edit row: [u64], copy_number: Size) {
-  row[copy_number / @width.lanes] += u64(1) << (copy_number % @width.lanes * @width.bits)
 }
 
 // Writes the counters to a row as offsets from the base, and returns whether they all fit. If they
