@@ -84,18 +84,13 @@ pub fn Clocks.counters(self, clock: Size) -> List<u64> {
 }
 
 // Like `counters`, but fills a buffer that can be used again. Any extra items are set to 0.
-pub fn Clocks.read_counters(self, clock: Size, edit counters: [u64]) {
+pub inline fn Clocks.read_counters(self, clock: Size, edit counters: [u64]) {
   require clock < @size, counters.size >= @copies()
 
-  row = @row(clock)
-  if is_stray(row[0]) {
-    start = stray_start(row[0])
-    counters[..@copies()].copy_from(@strays[start..start + @copies()])
-  } else {
-    @format.layout.unpack(row, @base, edit counters[..@copies()])
-  }
-
   if counters.size > @copies() { counters[@copies()..].fill(0) }
+  if not @format.unpack(@rows, clock, edit counters[..@copies()]) {
+    counters[..@copies()].copy_from(@stray(clock))
+  }
 }
 
 // Adds a clock at the end, and returns its number.
@@ -161,9 +156,10 @@ pub inline fn Clocks.merge(edit self, clock: Size, other: Size) {
 }
 
 // Gives a clock all the edits of one that isn't in the list.
-pub fn Clocks.merge_counters(edit self, clock: Size, counters: [u64]) fails Refusal {
+pub inline fn Clocks.merge_counters(edit self, clock: Size, counters: [u64]) fails Refusal {
   require clock < @size
 
+  if counters.size == @copies() and @format.raise(edit @rows, clock, counters) { return }
   @check_copies(counters)
   @raise_to(clock, counters)
 }
@@ -201,59 +197,51 @@ pub fn Clocks.compare(self, a: Size, b: Size) -> Verdict {
 
   row_a = @row(a)
   row_b = @row(b)
-  if is_stray(row_a[0] | row_b[0]) { return @compare_counters(a, b) }
+  if is_stray(row_a[0] | row_b[0]) { return @compare_strays(a, b) }
 
   verdict(@format.layout.is_behind(row_a, row_b), @format.layout.is_behind(row_b, row_a))
 }
 
 // Says how a clock stands to one that isn't in the list, such as one that a peer has sent.
-pub fn Clocks.compare_to(self, clock: Size, counters: [u64]) -> Verdict {
+pub inline fn Clocks.compare_to(self, clock: Size, counters: [u64]) -> Verdict {
   require clock < @size
 
   tested claim if @is_consistent() {
     result.means(not @includes(clock, counters), not @is_included_in(clock, counters))
   }
 
-  row = @row(clock)
-  if is_stray(row[0]) or counters.size != @copies() { return @compare_each(clock, counters) }
+  if counters.size == @copies() and @format.compare_to(@rows, clock, counters) is some(found) {
+    return verdict(found.0, found.1)
+  }
 
-  (is_behind, is_ahead) = @format.layout.compare_to(row, @base, counters)
-  verdict(is_behind, is_ahead)
+  @compare_resized(clock, counters)
 }
 
 // Like `compare_to`, but it also suits a stray, and a list of any length.
-fn Clocks.compare_each(self, clock: Size, counters: [u64]) -> Verdict {
-  tested claim if @is_consistent() {
-    result.means(not @includes(clock, counters), not @is_included_in(clock, counters))
-  }
+fn Clocks.compare_resized(self, clock: Size, counters: [u64]) -> Verdict {
+  (is_behind, is_ahead) = with_resized(counters, @copies(), theirs => {
+    @format.compare_to(@rows, clock, theirs) else compare_counters(@stray(clock), theirs)
+  })
+
+  verdict(is_behind or unknown_copy(counters, @copies()) is not none, is_ahead)
+}
+
+// Says whether a has a counter that's less than b's, and whether it has a greater one.
+fn compare_counters(a: [u64], b: [u64]) -> (Bool, Bool) {
+  require a.size == b.size
 
   var is_behind = false, is_ahead = false
-  for i in 0..max(@copies(), counters.size) {
-    ours = if i < @copies() { @counter(clock, i) } else { 0 }
-    theirs = counters.get(i) else 0
-    is_behind |= ours < theirs
-    is_ahead |= ours > theirs
+  for i, counter in a {
+    is_behind |= counter < b[i]
+    is_ahead |= counter > b[i]
   }
 
-  verdict(is_behind, is_ahead)
+  (is_behind, is_ahead)
 }
 
-fn Clocks.compare_counters(self, a: Size, b: Size) -> Verdict {
-  verdict_of(@copies(), i => @counter(a, i), i => @counter(b, i))
-}
-
-// Compares two clocks one counter at a time.
-inline fn verdict_of(copies: Size, a: pure fn(Size) -> u64, b: pure fn(Size) -> u64) -> Verdict {
-  var is_a_behind = false, is_b_behind = false
-  for i in 0..copies {
-    invariant is_a_behind == any j in 0..i { a(j) < b(j) }
-    invariant is_b_behind == any j in 0..i { b(j) < a(j) }
-
-    (in_a, in_b) = (a(i), b(i))
-    is_a_behind |= in_a < in_b
-    is_b_behind |= in_b < in_a
-  }
-
+fn Clocks.compare_strays(self, a: Size, b: Size) -> Verdict {
+  if is_stray(@row(b)[0]) { return @compare_resized(a, @stray(b)) }
+  (is_b_behind, is_a_behind) = @format.compare_to(@rows, b, @stray(a)) else panic("b is packed")
   verdict(is_a_behind, is_b_behind)
 }
 
@@ -266,9 +254,16 @@ inline fn verdict(is_a_behind: Bool, is_b_behind: Bool) -> Verdict {
 // Copies aren't added for a list of counters, since one from a faulty peer could then make every
 // clock huge.
 fn Clocks.check_copies(self, counters: [u64]) fails Refusal {
-  for i in @copies()..counters.size {
-    if counters[i] != 0 { fail :unknown_copy(i) }
+  if unknown_copy(counters, @copies()) is some(number) { fail :unknown_copy(number) }
+}
+
+// Returns the first copy past the known ones that has edits.
+inline fn unknown_copy(counters: [u64], copies: Size) -> Size? {
+  for i in copies..counters.size {
+    if counters[i] != 0 { return i }
   }
+
+  none
 }
 
 // Adds a clock with counters that have passed `check_copies`.
@@ -291,12 +286,7 @@ fn Clocks.append(edit self, counters: [u64]) {
 
 // Replaces a clock with counters that have passed `check_copies`, and repacks if it's time to.
 fn Clocks.store(edit self, clock: Size, counters: [u64]) {
-  if counters.size == @copies() {
-    @place(clock, counters)
-  } else {
-    @place(clock, resized(counters, @copies()))
-  }
-
+  with_resized(counters, @copies(), exact => @place(clock, exact))
   if @strays.size > @stray_limit { @repack() }
 }
 
@@ -334,16 +324,13 @@ fn stray_allowance(row_words: Size) -> Size { row_words / 4 }
 
 // Merges counters that have passed `check_copies` into a clock.
 fn Clocks.raise_to(edit self, clock: Size, others: [u64]) {
-  start = clock * @format.layout.words
-  if not is_stray(@rows[start]) and others.size == @copies() {
-    if @format.layout.raise(others, @base, edit @rows[start..start + @format.layout.words]) {
-      return
-    }
-  }
+  if with_resized(others, @copies(), exact => @format.raise(edit @rows, clock, exact)) { return }
 
-  var counters = @counters(clock)
-  for i, edit counter in counters { counter = max(counter, others.get(i) else 0) }
-  @store(clock, counters)
+  with_zeros(@copies(), (edit counters) => {
+    @read_counters(clock, edit counters)
+    for i, other in others.first_items(counters.size) { counters[i] = max(counters[i], other) }
+    @store(clock, counters)
+  })
 }
 
 // Packs a clock if it fits, and otherwise makes it a stray.
@@ -351,7 +338,7 @@ fn Clocks.place(edit self, clock: Size, counters: [u64]) {
   start = clock * @format.layout.words
   edit row = @rows[start..start + @format.layout.words]
   before = row[0]
-  if @format.layout.pack(counters, @base, edit row) { return }
+  if @format.pack(counters, edit row) { return }
 
   if is_stray(before) {
     row.fill(before)
@@ -365,6 +352,29 @@ fn Clocks.place(edit self, clock: Size, counters: [u64]) {
 inline fn Clocks.row(self, clock: Size) -> [u64] {
   start = clock * @format.layout.words
   @rows[start..start + @format.layout.words]
+}
+
+fn Clocks.stray(self, clock: Size) -> [u64] {
+  start = stray_start(@row(clock)[0])
+  @strays[start..start + @copies()]
+}
+
+// Calls `use` with just one counter for each copy, leaving any more out and adding zeros for any
+// that are missing.
+inline fn with_resized<R: Owned>(counters: [u64], copies: Size, use: fn([u64]) -> R) -> R {
+  if counters.size >= copies { return use(counters[..copies]) }
+  with_zeros(copies, (edit padded) => {
+    padded[..counters.size].copy_from(counters)
+    use(padded)
+  })
+}
+
+// Lends `use` a buffer, which is on the stack unless it's long.
+inline fn with_zeros<R, E>(size: Size, use: fn(edit [u64]) -> R fails E) -> R fails E {
+  var short = [u64(0); 32], long = List<u64>()
+  if size > short.size { long.grow_by(size, 0) }
+  edit buffer = if size > short.size { long[..] } else { short[..size] }
+  use(edit buffer)
 }
 
 fn resized(counters: [u64], copies: Size) -> List<u64> {

@@ -189,3 +189,17 @@ test "lanes that were widened for one of the first clocks narrow again as the li
   clocks = clocks_of(8, List.filled_by(1000, i => [u64(if i == 1 { 0 } else { 1_000_000_000 })]))
   expect clocks.lane_bits() == 8 and clocks.words_used() == 1000 + 8
 }
+
+test "a list of counters may be shorter or longer than a long clock" {
+  copies = each(9, 32, 33, 40)
+  counters = List.filled_by(copies, i => u64(Int(i < copies - 1)))
+  var clocks = clocks_of(copies, List.filled(20, counters))
+  clocks.place(1, List.filled(copies, most))
+  expect clocks.compare_to(0, counters[..copies - 1]) == :equal
+  expect clocks.compare_to(0, counters + [0]) == :equal
+  expect clocks.compare_to(0, counters[1..] + [0, 1]) == :conflicting
+  expect clocks.compare_to(1, counters[1..]) == :later
+
+  clocks.merge_counters(0, [0, 2])
+  expect clocks.counters(0) == plain.merged(counters, [0, 2])
+}

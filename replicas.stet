@@ -14,7 +14,8 @@ pub fn Clocks.compare_all(self, other: Clocks) -> List<Verdict> {
   @compare_packed(other, edit verdicts, clock => {
     @read_or_zero(clock, edit ours)
     other.read_or_zero(clock, edit theirs)
-    verdict_of(ours.size, i => ours[i], i => theirs[i])
+    (is_behind, is_ahead) = compare_counters(ours, theirs)
+    verdict(is_behind, is_ahead)
   })
 
   verdicts

@@ -5,9 +5,8 @@
 // as many calls as fit its window of instructions, so each instruction that's saved here counts.
 
 import ./lanes { stray_mark }
-import ./layout { Layout }
-
-pub type Shift = Int where 0 <= it < 64
+import ./layout { Layout, Shift }
+import ./windows { Windows, fewest_copies }
 
 // Where a copy's offset is in a row. Adding `unit` to its word adds 1 to it.
 pub data Place { word: Size, shift: Shift, unit: u64 }
@@ -18,6 +17,7 @@ pub type Format {
   pub readonly places: List<Place>,
   pub readonly max_offset: u64,
   pub readonly misfit_bits: u64,  // A word that has one of these has overflowed, or is a stray's.
+  windows: Box<Windows>?,
 }
 
 pub Format is Equal
@@ -28,15 +28,17 @@ pub fn Format.new(layout: Layout, base: [u64]) -> Format {
   require base.size <= layout.lanes()
 
   width = layout.width
+  lowered = base.map(low => min(low, u64.max_value() - width.max_offset()))
   Format {
     layout,
-    base: base.map(low => min(low, u64.max_value() - width.max_offset())),
+    base: lowered,
     places: List.filled_by(base.size, i => {
-      shift = i % width.lanes * width.bits
-      Place { word: i / width.lanes, shift, unit: u64(1) << shift }
+      shift = layout.shift_of(i)
+      Place { word: layout.word_of(i), shift, unit: u64(1) << shift }
     }),
     max_offset: width.max_offset(),
     misfit_bits: width.guards | stray_mark,
+    windows: Windows.new(layout, lowered),
   }
 }
 
@@ -54,4 +56,59 @@ pub inline fn Format.increment(self, edit rows: [u64], start: Size, copy_number:
   if incremented & @misfit_bits != 0 { return false }
   word = incremented
   true
+}
+
+// Returns false for a stray.
+pub inline fn Format.unpack(self, rows: [u64], clock: Size, edit counters: [u64]) -> Bool {
+  if counters.size >= fewest_copies and @windows is some(windows) {
+    if windows.unpack(rows, clock, edit counters) { return true }
+  }
+
+  @unpack_each(rows.chunk(clock, @layout.words), edit counters)
+}
+
+// Says whether a row has a counter that's less than one of these, and whether it has a greater one.
+// Returns none for a stray.
+pub inline fn Format.compare_to(self, rows: [u64], clock: Size, counters: [u64]) -> (Bool, Bool)? {
+  if counters.size >= fewest_copies and @windows is some(windows) {
+    if windows.compare(rows, clock, counters) is some(found) { return found }
+  }
+
+  @compare_each(rows.chunk(clock, @layout.words), counters)
+}
+
+// Writes counters to a row, and returns whether they all fit. If not, the row means nothing.
+pub inline fn Format.pack(self, counters: [u64], edit row: [u64]) -> Bool {
+  if counters.size >= fewest_copies and @windows is some(windows) {
+    packed = windows.pack(counters) else return false
+    for at, edit word in row { word = packed[at] }
+    return true
+  }
+
+  @layout.pack(counters, @base, edit row)
+}
+
+// Merges counters into a row. Returns false for a stray, or if they don't all fit, and then some
+// may have been merged.
+pub inline fn Format.raise(self, edit rows: [u64], clock: Size, counters: [u64]) -> Bool {
+  if counters.size >= fewest_copies and @windows is some(windows) {
+    if windows.raise(edit rows, clock, counters) { return true }
+  }
+
+  @raise_each(edit rows.chunk(clock, @layout.words), counters)
+}
+
+fn Format.unpack_each(self, row: [u64], edit counters: [u64]) -> Bool {
+  if row[0] >= stray_mark { return false }
+  @layout.unpack(row, @base, edit counters)
+  true
+}
+
+fn Format.compare_each(self, row: [u64], counters: [u64]) -> (Bool, Bool)? {
+  if row[0] >= stray_mark { return none }
+  @layout.compare_to(row, @base, counters)
+}
+
+fn Format.raise_each(self, edit row: [u64], counters: [u64]) -> Bool {
+  row[0] < stray_mark and @layout.raise(counters, @base, edit row)
 }

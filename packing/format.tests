@@ -1,3 +1,4 @@
+import random { Rng }
 import ./lanes { Width }
 
 test "a counter goes up to the top of its lane, and no further" {
@@ -22,4 +23,53 @@ test "a stray's row isn't incremented" {
 test "a full lane never stands for more than the largest counter" {
   format = Format.new(Layout { width: :bits8, words: 1 }, [7, u64.max_value() - 3])
   expect format.base == [7, u64.max_value() - 127]
+}
+
+// Counters that fit the format, and are often at the edges of their lanes.
+fn Format.any_counters(self, edit rng: Rng) -> List<u64> {
+  @base.map(low => low + [0, 1, @max_offset, rng.next() & @max_offset][rng.below(4)])
+}
+
+// The rows near the end of the list can't use windows, so the first and the last are both tried.
+test "windows give the answers of one lane at a time" (seed: u32, width: Width) {
+  var rng = random.new(seed)
+  copies = rng.between(7, 33)
+  layout = Layout { width, words: copies.ceil_div(width.lanes) }
+  format = Format.new(layout, List.filled_by(copies, _ => rng.next() >> rng.below(64)))
+  clocks = List.filled_by(10, _ => format.any_counters(edit rng))
+
+  var rows = List.filled(10 * layout.words, u64.max_value()), plain_rows = copy rows
+  for clock, counters in clocks {
+    expect format.pack(counters, edit rows.chunk(clock, layout.words))
+    expect layout.pack(counters, format.base, edit plain_rows.chunk(clock, layout.words))
+  }
+
+  for clock in [0, 9] {
+    var found = List.filled(copies, u64(0)), others = copy clocks[clock]
+    expect format.unpack(rows, clock, edit found) and found == clocks[clock]
+
+    for _ in 0..rng.below(3) {
+      i = rng.below(copies)
+      others[i] = format.any_counters(edit rng)[i] +% u64.wrap(rng.below(3) - 1)
+    }
+
+    edit plain_row = plain_rows.chunk(clock, layout.words)
+    expect format.compare_to(rows, clock, others)
+      == layout.compare_to(plain_row, format.base, others)
+    expect format.raise(edit rows, clock, others)
+      == layout.raise(others, format.base, edit plain_row)
+    expect rows == plain_rows
+
+    var row = List.filled(layout.words, u64(0))
+    expect format.pack(others, edit row) == layout.pack(others, format.base, edit row)
+  }
+}
+
+test "a stray's row isn't unpacked, compared or raised" {
+  copies = each(2, 8, 20)
+  format =
+    Format.new(Layout { width: :bits8, words: copies.ceil_div(8) }, List.filled(copies, u64(0)))
+  var rows = List.filled(24, stray_mark), counters = List.filled(copies, u64(1))
+  expect not format.unpack(rows, 0, edit counters) and format.compare_to(rows, 0, counters) is none
+  expect not format.raise(edit rows, 0, counters) and rows.all(word => word == stray_mark)
 }

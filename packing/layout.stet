@@ -2,6 +2,8 @@
 
 import ./lanes { Width }
 
+pub type Shift = Int where 0 <= it < 64
+
 // A row has its copies in order, from the lowest lane of its first word. Spare lanes hold 0.
 pub data Layout { width: Width, words: Size } where words >= 1
 
@@ -25,6 +27,12 @@ pub fn Layout.tightest(copies: Size) -> Layout {
 
 // How many copies a row has room for.
 pub fn Layout.lanes(self) -> Int { @words * @width.lanes }
+
+pub fn Layout.word_of(self, copy_number: Size) -> Size { copy_number / @width.lanes }
+
+pub fn Layout.shift_of(self, copy_number: Size) -> Shift {
+  copy_number % @width.lanes * @width.bits
+}
 
 pub fn Layout.offset(self, row: [u64], copy_number: Size) -> u64 {
   claim result == @stored(row, copy_number)
