@@ -143,16 +143,14 @@ fn Clocks.tick_unpacked(edit self, clock: Size, copy_number: Size) fails Refusal
 pub inline fn Clocks.merge(edit self, clock: Size, other: Size) {
   require clock < @size, other < @size
 
-  start = clock * @format.layout.words
-  other_start = other * @format.layout.words
-  if is_stray(@rows[start] | @rows[other_start]) {
-    @raise_to(clock, @counters(other))
-    return
-  }
+  if not @format.merge(edit @rows, clock, other) { @merge_strays(clock, other) }
+}
 
-  for at in 0..@format.layout.words {
-    @rows[start + at] = @format.layout.width.larger(@rows[start + at], @rows[other_start + at])
-  }
+fn Clocks.merge_strays(edit self, clock: Size, other: Size) {
+  with_zeros(@copies(), (edit counters) => {
+    @read_counters(other, edit counters)
+    @raise_to(clock, counters)
+  })
 }
 
 // Gives a clock all the edits of one that isn't in the list.
@@ -185,7 +183,7 @@ pub fn Clocks.add_copies(edit self, count: Size) -> Size {
 }
 
 // Says how clock a stands to clock b.
-pub fn Clocks.compare(self, a: Size, b: Size) -> Verdict {
+pub inline fn Clocks.compare(self, a: Size, b: Size) -> Verdict {
   require a < @size, b < @size
 
   tested claim if @is_consistent() and @is_well_packed(a) and @is_well_packed(b) {
@@ -195,11 +193,8 @@ pub fn Clocks.compare(self, a: Size, b: Size) -> Verdict {
     )
   }
 
-  row_a = @row(a)
-  row_b = @row(b)
-  if is_stray(row_a[0] | row_b[0]) { return @compare_strays(a, b) }
-
-  verdict(@format.layout.is_behind(row_a, row_b), @format.layout.is_behind(row_b, row_a))
+  (is_behind, is_ahead) = @format.compare(@rows, a, b) else return @compare_strays(a, b)
+  verdict(is_behind, is_ahead)
 }
 
 // Says how a clock stands to one that isn't in the list, such as one that a peer has sent.

@@ -6,7 +6,7 @@
 
 import ./lanes { stray_mark }
 import ./layout { Layout, Shift }
-import ./windows { Windows, fewest_copies }
+import ./windows { Vector, Windows, fewest_copies, has_above }
 
 // Where a copy's offset is in a row. Adding `unit` to its word adds 1 to it.
 pub data Place { word: Size, shift: Shift, unit: u64 }
@@ -17,6 +17,7 @@ pub type Format {
   pub readonly places: List<Place>,
   pub readonly max_offset: u64,
   pub readonly misfit_bits: u64,  // A word that has one of these has overflowed, or is a stray's.
+  row_mask: Vector,               // All ones for each of a row's words, and 0 for those after it.
   windows: Box<Windows>?,
 }
 
@@ -29,6 +30,8 @@ pub fn Format.new(layout: Layout, base: [u64]) -> Format {
 
   width = layout.width
   lowered = base.map(low => min(low, u64.max_value() - width.max_offset()))
+  var row_mask = [u64(0); 8]
+  row_mask.first_items(layout.words).fill(u64.max_value())
   Format {
     layout,
     base: lowered,
@@ -38,6 +41,7 @@ pub fn Format.new(layout: Layout, base: [u64]) -> Format {
     }),
     max_offset: width.max_offset(),
     misfit_bits: width.guards | stray_mark,
+    row_mask,
     windows: Windows.new(layout, lowered),
   }
 }
@@ -56,6 +60,21 @@ pub inline fn Format.increment(self, edit rows: [u64], start: Size, copy_number:
   if incremented & @misfit_bits != 0 { return false }
   word = incremented
   true
+}
+
+// Says whether clock a has an offset that's less than clock b's, and whether it has a greater one.
+// Returns none if either is a stray.
+pub inline fn Format.compare(self, rows: [u64], a: Size, b: Size) -> (Bool, Bool)? {
+  if @layout.words == 1 { return @compare_words(rows, a, b, 1) }
+  if @layout.words == 2 { return @compare_words(rows, a, b, 2) }
+  @compare_long(rows, a, b)
+}
+
+// Gives a clock the edits of another. Returns false, and changes nothing, if either is a stray.
+pub inline fn Format.merge(self, edit rows: [u64], clock: Size, other: Size) -> Bool {
+  if @layout.words == 1 { return @merge_words(edit rows, clock, other, 1) }
+  if @layout.words == 2 { return @merge_words(edit rows, clock, other, 2) }
+  @merge_long(edit rows, clock, other)
 }
 
 // Returns false for a stray.
@@ -96,6 +115,61 @@ pub inline fn Format.raise(self, edit rows: [u64], clock: Size, counters: [u64])
   }
 
   @raise_each(edit rows.chunk(clock, @layout.words), counters)
+}
+
+inline fn Format.compare_words(self, rows: [u64], a: Size, b: Size, words: Size) -> (Bool, Bool)? {
+  (row_a, row_b) = (rows.chunk(a, words), rows.chunk(b, words))
+  if (row_a[0] | row_b[0]) >= stray_mark { return none }
+  (@layout.is_behind(row_a, row_b), @layout.is_behind(row_b, row_a))
+}
+
+inline fn Format.merge_words(
+  self,
+  edit rows: [u64],
+  clock: Size,
+  other: Size,
+  words: Size,
+) -> Bool {
+  (start, other_start) = (clock * words, other * words)
+  if (rows[start] | rows[other_start]) >= stray_mark { return false }
+  for at in 0..words {
+    rows[start + at] = @layout.width.larger(rows[start + at], rows[other_start + at])
+  }
+
+  true
+}
+
+// A row of up to eight words is loaded as one vector, along with the words that follow it.
+simd fn Format.compare_long(self, rows: [u64], a: Size, b: Size) -> (Bool, Bool)? {
+  (start_a, start_b) = (a * @layout.words, b * @layout.words)
+  if @layout.words > 8 or start_a > rows.size - 8 or start_b > rows.size - 8 {
+    return @compare_words(rows, a, b, @layout.words)
+  }
+
+  if (rows[start_a] | rows[start_b]) >= stray_mark { return none }
+  var a_behind = [u64(0); 8], b_behind = [u64(0); 8]
+  for k in 0..8 {
+    a_behind[k] = @layout.width.behind(rows[start_a + k], rows[start_b + k]) & @row_mask[k]
+    b_behind[k] = @layout.width.behind(rows[start_b + k], rows[start_a + k]) & @row_mask[k]
+  }
+
+  (has_above(a_behind, 0), has_above(b_behind, 0))
+}
+
+simd fn Format.merge_long(self, edit rows: [u64], clock: Size, other: Size) -> Bool {
+  (start, other_start) = (clock * @layout.words, other * @layout.words)
+  if @layout.words > 8 or start > rows.size - 8 or other_start > rows.size - 8 {
+    return @merge_words(edit rows, clock, other, @layout.words)
+  }
+
+  if (rows[start] | rows[other_start]) >= stray_mark { return false }
+  var theirs = [u64(0); 8]
+  for k in 0..8 { theirs[k] = rows[other_start + k] & @row_mask[k] }
+  for k in 0..8 {
+    rows[start + k] = @layout.width.larger(rows[start + k], theirs[k])
+  }
+
+  true
 }
 
 fn Format.unpack_each(self, row: [u64], edit counters: [u64]) -> Bool {

@@ -73,3 +73,22 @@ test "a stray's row isn't unpacked, compared or raised" {
   expect not format.unpack(rows, 0, edit counters) and format.compare_to(rows, 0, counters) is none
   expect not format.raise(edit rows, 0, counters) and rows.all(word => word == stray_mark)
 }
+
+test "whole rows compare and merge as their counters do" (seed: u32, width: Width) {
+  var rng = random.new(seed)
+  words = rng.between(1, 9)
+  format = Format.new(Layout { width, words }, List.filled(words * width.lanes, u64(0)))
+  var clocks = List.filled(10, format.any_counters(edit rng))
+  var rows = List.filled(10 * words, u64(0))
+  for clock, edit counters in clocks {
+    i = rng.below(counters.size)
+    counters[i] = format.any_counters(edit rng)[i]
+    expect format.pack(counters, edit rows.chunk(clock, words))
+  }
+
+  (a, b) = (rng.below(10), rng.below(10))
+  expect format.compare(rows, a, b) == format.compare_to(rows, a, clocks[b])
+  var raised = copy rows
+  expect format.merge(edit rows, a, b) and format.raise(edit raised, a, clocks[b])
+  expect rows == raised
+}
