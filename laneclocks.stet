@@ -8,26 +8,36 @@ pub module
 
 part replicas
 
-import ./packing/blocks { Lifts }
+import parallel
+import ./packing/blocks { Pairing, block_size }
 import ./packing/fit
 import ./packing/format { Format }
 import ./packing/lanes { stray_mark }
 import ./packing/layout { Layout }
+import ./packing/strays { is_stray, with_zeros }
 
 // A list of clocks, numbered from 0. Asking for a clock or a copy that isn't there panics.
 //
-// Each clock has a row in `rows`. A stray is a clock that doesn't fit the lanes, because it has a
-// counter below the base or too far above it. Its counters are kept whole in `strays`, and each
-// word of its row is `stray_mark` plus their position. That space is only given back by a repack.
+// Each clock has a row in `rows`. Those that don't fit the lanes are strays, which are kept whole.
+// The clocks are divided into segments, each with its own list of strays, so that several cores can
+// work on them at once.
 pub type Clocks {
   pub readonly size: Size,
   pub readonly base: List<u64>,
   format: Format,
   rows: List<u64>,
-  strays: List<u64> = [],
-  stray_limit: Size = 0,    // The clocks are repacked when `strays` grows past this.
+  segment_bits: SegmentBits,
+  strays: List<List<u64>>,
+  stray_words: Size = 0,
+  stray_limit: Size = 0,    // The clocks are repacked when `stray_words` grows past this.
   reviewed_size: Size = 0,  // The size when the lanes' width was last chosen or reviewed.
 }
+
+// A segment has 2 to this power clocks.
+internal type SegmentBits = Int where 3 <= it <= 20
+
+// Two lists' segments then fit a core's own cache, even with rows of several words.
+const usual_segment_bits = 14
 
 // How one clock stands to another. `earlier` means that the other has all of its edits and more.
 pub type Verdict = equal | earlier | later | conflicting
@@ -46,14 +56,28 @@ Refusal is Shown {
 
 // Makes `size` clocks that have no edits.
 pub fn Clocks.new(copies: Size, size: Size = 0) -> Clocks {
-  layout = Layout.tightest(copies)
-  format = Format.new(layout, List.filled(copies, u64(0)))
+  Clocks.with_segments(copies, size, usual_segment_bits)
+}
+
+// With small segments, a test's short list works as a long one does.
+internal fn Clocks.with_segments(copies: Size, size: Size, segment_bits: SegmentBits) -> Clocks {
+  Clocks.in_format(
+    Format.new(Layout.tightest(copies), List.filled(copies, u64(0))),
+    size,
+    segment_bits,
+  )
+}
+
+fn Clocks.in_format(take format: Format, size: Size, segment_bits: SegmentBits) -> Clocks {
+  row_words = size * format.layout.words
   Clocks {
     size,
     base: format.base,
     format,
-    rows: List.filled(size * layout.words, u64(0)),
-    stray_limit: stray_allowance(size * layout.words),
+    rows: List.filled(row_words, u64(0)),
+    segment_bits,
+    strays: List.filled(size.ceil_div(1 << segment_bits), []),
+    stray_limit: stray_allowance(row_words),
   }
 }
 
@@ -63,7 +87,7 @@ pub fn Clocks.copies(self) -> Size { @base.size }
 pub fn Clocks.lane_bits(self) -> Int { @format.layout.width.bits }
 
 // The 64-bit words that all the clocks take, apart from the base and any spare capacity.
-pub fn Clocks.words_used(self) -> Size { @rows.size + @strays.size }
+pub fn Clocks.words_used(self) -> Size { @rows.size + @stray_words }
 
 pub fn Clocks.counter(self, clock: Size, copy_number: Size) -> u64 {
   require clock < @size, copy_number < @copies()
@@ -71,7 +95,7 @@ pub fn Clocks.counter(self, clock: Size, copy_number: Size) -> u64 {
   tested claim if @is_consistent() { result == @edits(clock, copy_number) }
 
   row = @row(clock)
-  if is_stray(row[0]) { return @strays[stray_start(row[0]) + copy_number] }
+  if is_stray(row[0]) { return @stray(clock)[copy_number] }
   @format.counter(row, copy_number)
 }
 
@@ -111,10 +135,17 @@ pub fn Clocks.set(edit self, clock: Size, counters: [u64]) fails Refusal {
 pub fn Clocks.swap_remove(edit self, clock: Size) {
   require clock < @size
 
-  @size -= 1
-  last = @size * @format.layout.words
-  @rows.copy_items(last, clock * @format.layout.words, @format.layout.words)
-  @rows.truncate(last)
+  last = @size - 1
+  words = @format.layout.words
+  if is_stray(@row(last)[0]) and (last >> @segment_bits) != (clock >> @segment_bits) {
+    @place(clock, @counters(last))
+  } else {
+    @rows.copy_items(last * words, clock * words, words)
+  }
+
+  @size = last
+  @rows.truncate(last * words)
+  if last % @segment_size() == 0 { @stray_words -= @strays.remove(@strays.size - 1).size }
 }
 
 // Counts one more edit by a copy.
@@ -131,7 +162,7 @@ fn Clocks.tick_unpacked(edit self, clock: Size, copy_number: Size) fails Refusal
 
   first_word = @row(clock)[0]
   if is_stray(first_word) {
-    @strays[stray_start(first_word) + copy_number] += 1
+    @strays[clock >> @segment_bits][strays.start_of(first_word, @copies()) + copy_number] += 1
   } else {
     var counters = @counters(clock)
     counters[copy_number] += 1
@@ -172,13 +203,20 @@ pub fn Clocks.repack(edit self) { self = @repacked(@copies()) }
 // if it can, and otherwise repacks.
 pub fn Clocks.add_copies(edit self, count: Size) -> Size {
   first = @copies()
-  if count == 0 or (@strays.is_empty() and first + count <= @format.layout.lanes()) {
-    @base.grow_by(count, 0)
-    @format = Format.new(@format.layout, @base)
-  } else {
+  if count == 0 { return first }
+  if first + count > @format.layout.lanes() {
     self = @repacked(first + count)
+    return first
   }
 
+  @base.grow_by(count, 0)
+  @format = Format.new(@format.layout, @base)
+  @strays.parallel_each((_, edit whole) => { whole = strays.widened(whole, first, count) })
+
+  // Each stray is longer now, but that's no reason to repack any sooner.
+  before = @stray_words
+  @count_strays()
+  @stray_limit += @stray_words - before
   first
 }
 
@@ -263,6 +301,7 @@ inline fn unknown_copy(counters: [u64], copies: Size) -> Size? {
 
 // Adds a clock with counters that have passed `check_copies`.
 fn Clocks.append(edit self, counters: [u64]) {
+  if (@size >> @segment_bits) == @strays.size { @strays.push([]) }
   @rows.grow_by(@format.layout.words, 0)
   @size += 1
   @store(@size - 1, counters)
@@ -282,25 +321,33 @@ fn Clocks.append(edit self, counters: [u64]) {
 // Replaces a clock with counters that have passed `check_copies`, and repacks if it's time to.
 fn Clocks.store(edit self, clock: Size, counters: [u64]) {
   with_resized(counters, @copies(), exact => @place(clock, exact))
-  if @strays.size > @stray_limit { @repack() }
+  @limit_strays()
+}
+
+inline fn Clocks.limit_strays(edit self) {
+  if @stray_words > @stray_limit { @repack() }
 }
 
 // Returns the same clocks with a base and a layout that suit them, and at least as many copies.
 fn Clocks.repacked(self, copies: Size) -> Clocks {
-  build(@size, copies, (clock, edit counters) => @read_counters(clock, edit counters))
+  build(
+    @size,
+    copies,
+    @segment_bits,
+    (clock, edit counters) => @read_counters(clock, edit counters),
+  )
 }
 
 // Packs the clocks that `read` gives, in the way that suits them. It reads each at least twice.
-fn build(size: Size, copies: Size, read: fn(Size, edit [u64])) -> Clocks {
+fn build(
+  size: Size,
+  copies: Size,
+  segment_bits: SegmentBits,
+  read: fn(Size, edit [u64]),
+) -> Clocks {
   chosen = fit.choose(size, copies, read)
-  format = Format.new(chosen.layout, chosen.base)
-  var clocks = Clocks {
-    size,
-    base: format.base,
-    format,
-    rows: List.filled(size * chosen.layout.words, u64(0)),
-    reviewed_size: size,
-  }
+  var clocks = Clocks.in_format(Format.new(chosen.layout, chosen.base), size, segment_bits)
+  clocks.reviewed_size = size
 
   var counters = List.filled(copies, u64(0))
   for clock in 0..size {
@@ -308,7 +355,7 @@ fn build(size: Size, copies: Size, read: fn(Size, edit [u64])) -> Clocks {
     clocks.place(clock, counters)
   }
 
-  clocks.stray_limit = clocks.strays.size + stray_allowance(clocks.rows.size)
+  clocks.stray_limit = clocks.stray_words + stray_allowance(clocks.rows.size)
   clocks
 }
 
@@ -319,39 +366,36 @@ fn stray_allowance(row_words: Size) -> Size { row_words / 4 }
 
 // Merges counters that have passed `check_copies` into a clock.
 fn Clocks.raise_to(edit self, clock: Size, others: [u64]) {
-  if with_resized(others, @copies(), exact => @format.raise(edit @rows, clock, exact)) { return }
-
-  with_zeros(@copies(), (edit counters) => {
-    @read_counters(clock, edit counters)
-    for i, other in others.first_items(counters.size) { counters[i] = max(counters[i], other) }
-    @store(clock, counters)
-  })
+  edit whole = @strays[clock >> @segment_bits]
+  before = whole.size
+  with_resized(
+    others,
+    @base.size,
+    exact => strays.raise(@format, edit @rows, edit whole, clock, exact),
+  )
+  @stray_words += whole.size - before
+  @limit_strays()
 }
 
 // Packs a clock if it fits, and otherwise makes it a stray.
 fn Clocks.place(edit self, clock: Size, counters: [u64]) {
-  start = clock * @format.layout.words
-  edit row = @rows[start..start + @format.layout.words]
-  before = row[0]
-  if @format.pack(counters, edit row) { return }
-
-  if is_stray(before) {
-    row.fill(before)
-    @strays[stray_start(before)..stray_start(before) + counters.size].copy_from(counters)
-  } else {
-    row.fill(stray_mark | u64(@strays.size))
-    @strays.extend(counters)
-  }
+  edit whole = @strays[clock >> @segment_bits]
+  before = whole.size
+  strays.write(@format, edit @rows.chunk(clock, @format.layout.words), edit whole, counters)
+  @stray_words += whole.size - before
 }
 
-inline fn Clocks.row(self, clock: Size) -> [u64] {
-  start = clock * @format.layout.words
-  @rows[start..start + @format.layout.words]
-}
+fn Clocks.count_strays(edit self) { @stray_words = @strays.sum(whole => whole.size) }
+
+fn Clocks.segment_size(self) -> Size { 1 << @segment_bits }
+
+inline fn Clocks.row(self, clock: Size) -> [u64] { @rows.chunk(clock, @format.layout.words) }
+
+// The strays of a clock's segment.
+inline fn Clocks.strays_near(self, clock: Size) -> [u64] { @strays[clock >> @segment_bits] }
 
 fn Clocks.stray(self, clock: Size) -> [u64] {
-  start = stray_start(@row(clock)[0])
-  @strays[start..start + @copies()]
+  strays.counters_of(@format, @rows, @strays_near(clock), clock)
 }
 
 // Calls `use` with just one counter for each copy, leaving any more out and adding zeros for any
@@ -363,22 +407,6 @@ inline fn with_resized<R: Owned>(counters: [u64], copies: Size, use: fn([u64]) -
     use(padded)
   })
 }
-
-// Lends `use` a buffer, which is on the stack unless it's long.
-inline fn with_zeros<R, E>(size: Size, use: fn(edit [u64]) -> R fails E) -> R fails E {
-  var short = [u64(0); 32], long = List<u64>()
-  if size > short.size { long.grow_by(size, 0) }
-  edit buffer = if size > short.size { long[..] } else { short[..size] }
-  use(edit buffer)
-}
-
-fn resized(counters: [u64], copies: Size) -> List<u64> {
-  List.filled_by(copies, i => counters.get(i) else 0)
-}
-
-inline fn is_stray(first_word: u64) -> Bool { first_word >= stray_mark }
-
-inline fn stray_start(first_word: u64) -> Size { Int(first_word & ~stray_mark) }
 
 // The claims above are written in terms of these definitions, which are never compiled.
 
@@ -398,7 +426,8 @@ pub spec fn Clocks.edits(self, clock: Int, copy_number: Int) -> Int {
   row = @stored_row(clock)
   if row.size == 0 or not 0 <= copy_number < @base.size { return 0 }
   if row[0] >= stray_mark {
-    return Int(@strays.get(Int(row[0] - stray_mark) + copy_number) else 0)
+    whole = @strays.get(clock >> @segment_bits) else return 0
+    return Int(whole.get(Int(row[0] - stray_mark) * @base.size + copy_number) else 0)
   }
 
   Int(@base[copy_number]) + @format.layout.stored(row, copy_number)

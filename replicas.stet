@@ -1,21 +1,20 @@
 // Work on two replicas' whole lists, in which clocks with the same number belong to the same
 // record. A clock that's past the end of the shorter list counts as having no edits.
+//
+// Each segment is a job for one core. Vector code does most of its clocks, and leaves the rest to
+// be unpacked one at a time.
 
 part of laneclocks
 
-// A block's lifts and flags stay in the processor's first cache.
-const block_words = 512
+// How many clocks ahead the strays are fetched.
+const prefetch_distance = 8
 
 // Says how each clock stands to the one with its number in the other list.
 pub fn Clocks.compare_all(self, other: Clocks) -> List<Verdict> {
   var verdicts = List.filled(max(@size, other.size), Verdict.equal)
-  var ours = List.filled(max(@copies(), other.copies()), u64(0))
-  var theirs = List.filled(ours.size, u64(0))
-  @compare_packed(other, edit verdicts, clock => {
-    @read_or_zero(clock, edit ours)
-    other.read_or_zero(clock, edit theirs)
-    (is_behind, is_ahead) = compare_counters(ours, theirs)
-    verdict(is_behind, is_ahead)
+  pairing = @pairing_with(other)
+  verdicts.parallel_chunks(@segment_size(), (first, edit found) => {
+    @compare_segment(other, pairing, first, edit found)
   })
 
   verdicts
@@ -25,115 +24,147 @@ pub fn Clocks.compare_all(self, other: Clocks) -> List<Verdict> {
 // that only the other list has are added.
 pub fn Clocks.merge_all(edit self, other: Clocks) {
   _ = @add_copies(max(other.copies() - @copies(), 0))
-
-  // Merging many clocks one at a time would widen the lanes to span both old and new counters.
-  unmerged = @merge_packed(other, max(@size, other.size) / 16) else {
+  if not @merge_in_place(other) {
     self = @merged_afresh(other)
     return
   }
 
-  for clock in unmerged {
-    counters = other.counters(clock)
-    if clock < @size { @raise_to(clock, counters) } else { @append(counters) }
-  }
+  for clock in @size..other.size { @append(other.counters(clock)) }
+  @limit_strays()
 }
 
-// Fills in every verdict, and calls `unpacked` for those that the words can't give.
-fn Clocks.compare_packed(
+fn Clocks.compare_segment(
   self,
   other: Clocks,
-  edit verdicts: [Verdict],
-  unpacked: fn(Size) -> Verdict,
+  pairing: Pairing?,
+  first: Size,
+  edit found: [Verdict],
 ) {
-  var done = 0
-  if @lifts_to_meet(other) is some(lifts) {
-    var flags = List.filled(lifts.ours.size, u8(0))
-    while done < min(@size, other.size) {
-      count = min(@block_size(), min(@size, other.size) - done)
-      (start, end) = (done * @format.layout.words, (done + count) * @format.layout.words)
-      blocks.compare(
-        @format.layout.width,
-        @rows[start..end],
-        other.rows[start..end],
-        lifts,
-        edit flags,
-      )
-      blocks.each_row(flags, count, @format.layout.words, (row, found) => {
-        verdicts[done + row] = if found & blocks.needs_unpacking != 0 {
-          unpacked(done + row)
-        } else {
-          verdict(found & blocks.we_lack_edits != 0, found & blocks.they_lack_edits != 0)
-        }
-      })
-
-      done += count
-    }
+  var left = List<Size>(), done = 0
+  if pairing is some(paired) {
+    done = (min(@size, other.size) - first).clamp(0, found.size)
+    paired.compare(
+      @rows_of(first, done),
+      other.rows_of(first, done),
+      edit found[..done],
+      edit left,
+      verdict,
+    )
   }
 
-  for clock in done..verdicts.size { verdicts[clock] = unpacked(clock) }
-}
-
-// Merges all the words that it can, and returns the clocks that are left, in order. It gives up if
-// there are more than `limit`. A clock that's left may be partly merged, which does no harm, since
-// merging twice is the same as merging once.
-fn Clocks.merge_packed(edit self, other: Clocks, limit: Size) -> List<Size>? {
-  var unmerged = List<Size>(), done = 0
-  if @lifts_to_meet(other) is some(lifts) {
-    var flags = List.filled(lifts.ours.size, u8(0))
-    while done < min(@size, other.size) and unmerged.size <= limit {
-      count = min(@block_size(), min(@size, other.size) - done)
-      (start, end) = (done * @format.layout.words, (done + count) * @format.layout.words)
-      if blocks.merge(
-        @format.layout.width,
-        edit @rows[start..end],
-        other.rows[start..end],
-        lifts,
-        edit flags,
-      ) {
-        blocks.each_row(flags, count, @format.layout.words, (row, found) => {
-          if found != 0 { unmerged.push(done + row) }
-        })
+  for row in done..found.size { left.push(row) }
+  with_two_buffers(max(@copies(), other.copies()), (edit ours, edit theirs) => {
+    for n, row in left {
+      if left.get(n + prefetch_distance) is some(later) {
+        @prefetch_stray(first + later)
+        other.prefetch_stray(first + later)
       }
 
-      done += count
+      @read_or_zero(first + row, edit ours)
+      other.read_or_zero(first + row, edit theirs)
+      (is_behind, is_ahead) = compare_counters(ours, theirs)
+      found[row] = verdict(is_behind, is_ahead)
     }
+  })
+}
+
+// Merges the clocks that both lists have, keeping the base and the lanes. It gives up, perhaps
+// partway, where it's better to choose those again. Making strays of many clocks would set off a
+// repack with lanes wide enough to span both old and new counters.
+fn Clocks.merge_in_place(edit self, other: Clocks) -> Bool {
+  few = max(@size, other.size) / 16
+  common = min(@size, other.size)
+  pairing = @pairing_with(other)
+  if other.size - common > few or (pairing is none and common > max(few, block_size)) {
+    return false
   }
 
-  if unmerged.size + other.size - done > limit { return none }
-  for clock in done..other.size { unmerged.push(clock) }
-  unmerged
+  if common == 0 { return true }
+
+  (segment_size, words) = (@segment_size(), @format.layout.words)
+  var is_merged = List.filled(common.ceil_div(segment_size), false)
+  room = few / is_merged.size * @copies()
+  format = @format
+  edit rows = @rows[..common * words]
+  edit all_strays = @strays[..is_merged.size]
+  parallel.each_index(is_merged.size, segment => {
+    edit our_rows = rows.chunk_up_to(segment, segment_size * words)
+    is_merged[segment] = merge_segment(
+      format,
+      edit our_rows,
+      edit all_strays[segment],
+      other,
+      pairing,
+      segment * segment_size,
+      room,
+    )
+  })
+
+  @count_strays()
+  not is_merged.has(false)
+}
+
+// Gives up once it has added more than `room` words of strays.
+fn merge_segment(
+  format: Format,
+  edit rows: [u64],
+  edit our_strays: List<u64>,
+  other: Clocks,
+  pairing: Pairing?,
+  first: Size,
+  room: Size,
+) -> Bool {
+  count = rows.size / format.layout.words
+  var left = List<Size>()
+  if pairing is some(paired) {
+    paired.merge(edit rows, other.rows_of(first, count), edit left)
+  } else {
+    for row in 0..count { left.push(row) }
+  }
+
+  limit = our_strays.size + room
+  with_zeros(format.base.size, (edit theirs) => {
+    for n, row in left {
+      if left.get(n + prefetch_distance) is some(later) {
+        strays.prefetch(format, rows, our_strays, later)
+        other.prefetch_stray(first + later)
+      }
+
+      other.read_counters(first + row, edit theirs)
+      strays.raise(format, edit rows, edit our_strays, row, theirs)
+      if our_strays.size > limit { return false }
+    }
+
+    true
+  })
 }
 
 fn Clocks.merged_afresh(self, other: Clocks) -> Clocks {
   var theirs = List.filled(@copies(), u64(0))
-  build(max(@size, other.size), @copies(), (clock, edit counters) => {
+  build(max(@size, other.size), @copies(), @segment_bits, (clock, edit counters) => {
     @read_or_zero(clock, edit counters)
     other.read_or_zero(clock, edit theirs)
     for i, edit counter in counters { counter = max(counter, theirs[i]) }
   })
 }
 
-// Returns none if the layouts differ, or if the bases are too far apart.
-fn Clocks.lifts_to_meet(self, other: Clocks) -> Lifts? {
-  if @format.layout != other.format.layout { return none }
-
-  copies = max(@copies(), other.copies())
-  (our_base, their_base) = (resized(@base, copies), resized(other.base, copies))
-  lower = List.filled_by(copies, i => min(our_base[i], their_base[i]))
-  Lifts { ours: try @lift(our_base, lower), theirs: try @lift(their_base, lower) }
+fn Clocks.pairing_with(self, other: Clocks) -> Pairing? {
+  if min(@size, other.size) < block_size { none } else { Pairing.new(@format, other.format) }
 }
 
-// Packs the distance between two bases, once for each clock of a block.
-fn Clocks.lift(self, base: [u64], lower: [u64]) -> List<u64>? {
-  var row = List.filled(@format.layout.words, u64(0)), block = List<u64>()
-  if not @format.layout.pack(base, lower, edit row) { return none }
-  for _ in 0..min(@block_size(), @size) { block.extend(row) }
-  block
+fn Clocks.rows_of(self, first: Size, count: Size) -> [u64] {
+  if count == 0 { return [] }
+  @rows[first * @format.layout.words..(first + count) * @format.layout.words]
 }
 
-// How many clocks a block has.
-fn Clocks.block_size(self) -> Size { block_words.ceil_div(@format.layout.words) }
+inline fn Clocks.prefetch_stray(self, clock: Size) {
+  if clock < @size { strays.prefetch(@format, @rows, @strays_near(clock), clock) }
+}
 
-fn Clocks.read_or_zero(self, clock: Size, edit counters: [u64]) {
+inline fn Clocks.read_or_zero(self, clock: Size, edit counters: [u64]) {
   if clock < @size { @read_counters(clock, edit counters) } else { counters.fill(0) }
+}
+
+inline fn with_two_buffers(size: Size, use: fn(edit [u64], edit [u64])) {
+  with_zeros(size, (edit first) => with_zeros(size, (edit second) => use(edit first, edit second)))
 }

@@ -1,75 +1,145 @@
-// Compares and merges long runs of words from two lists, in loops that become vector code.
+// Compares and merges long runs of rows from two lists, eight words at a time.
 //
 // The lists have one layout, but may have different bases. Adding a list's lifts to its words turns
 // their offsets into offsets from the lower base. Two offsets can't carry out of their lane, so a
 // sum that's too large just sets its guard.
+//
+// A block is eight rows, which take as many vectors as a row has words. What's found out about a
+// block is gathered as a bit for each of its words.
 
+import ./format { Format }
 import ./lanes { Width, stray_mark }
+import ./windows { Vector }
 
-// What's found out about a word. With `needs_unpacking`, the other two flags mean nothing.
-pub const we_lack_edits: u8 = 1
-pub const they_lack_edits: u8 = 2
-pub const needs_unpacking: u8 = 4
+pub const block_size = 8
 
-// Each has a word for every word of a block.
-pub data Lifts { ours: List<u64>, theirs: List<u64> }
-
-pub simd fn compare(width: Width, ours: [u64], theirs: [u64], lifts: Lifts, edit flags: [u8]) {
-  require theirs.size == ours.size, flags.size >= ours.size
-  require lifts.ours.size >= ours.size, lifts.theirs.size >= ours.size
-
-  for at in 0..ours.size {
-    a = ours[at] +% lifts.ours[at]
-    b = theirs[at] +% lifts.theirs[at]
-    flags[at] = flag_if(width.behind(a, b), we_lack_edits)
-      | flag_if(width.behind(b, a), they_lack_edits)
-      | flag_if(misfits(width, ours[at] | theirs[at], a | b), needs_unpacking)
-  }
-}
-
-// Merges each word that it can. It flags the rest, leaves them alone, and says if there were any.
-pub simd fn merge(
+pub type Pairing {
   width: Width,
-  edit ours: [u64],
+  words: Int where 1 <= it <= 8,
+  our_lifts: [u64; 64],
+  their_lifts: [u64; 64],
+  row_bits: Vector,  // The bits that stand for each row's words.
+}
+
+// Returns none if the layouts differ, the rows are too long or the bases are too far apart.
+pub fn Pairing.new(ours: Format, theirs: Format) -> Pairing? {
+  layout = ours.layout
+  if layout != theirs.layout or layout.words > 8 { return none }
+
+  var our_lifts = [u64(0); 64], their_lifts = [u64(0); 64], row_bits = [u64(0); 8]
+  for i in 0..max(ours.base.size, theirs.base.size) {
+    (our_base, their_base) = (ours.base.get(i) else 0, theirs.base.get(i) else 0)
+    gap = max(our_base, their_base) - min(our_base, their_base)
+    if gap > layout.width.max_offset() { return none }
+    edit lifts = if our_base > their_base { our_lifts } else { their_lifts }
+    lifts[layout.word_of(i)] |= gap << layout.shift_of(i)
+  }
+
+  for at in layout.words..block_size * layout.words {
+    our_lifts[at] = our_lifts[at - layout.words]
+    their_lifts[at] = their_lifts[at - layout.words]
+  }
+
+  for k in 0..8 {
+    row_bits[k] = ((u64(1) << layout.words) - 1) << (k * layout.words)
+  }
+
+  Pairing { width: layout.width, words: layout.words, our_lifts, their_lifts, row_bits }
+}
+
+// Fills in what `verdict` says of each row, given whether ours lacks edits and whether theirs does.
+// The rows that it can't judge are added to `left`.
+pub simd fn Pairing.compare<V: Plain>(
+  self,
+  ours: [u64],
   theirs: [u64],
-  lifts: Lifts,
-  edit flags: [u8],
-) -> Bool {
-  require theirs.size == ours.size, flags.size >= ours.size
-  require lifts.ours.size >= ours.size, lifts.theirs.size >= ours.size
-
-  var all_misfits = u64(0)
-  for at in 0..ours.size {
-    a = ours[at] +% lifts.ours[at]
-    b = theirs[at] +% lifts.theirs[at]
-    misfit = misfits(width, ours[at] | theirs[at], a | b)
-    ours[at] = if misfit == 0 { width.larger(a, b) -% lifts.ours[at] } else { ours[at] }
-    flags[at] = flag_if(misfit, needs_unpacking)
-    all_misfits |= misfit
-  }
-
-  all_misfits != 0
-}
-
-// Calls `visit` with each row's number and the flags of all its words together.
-pub inline fn each_row(flags: [u8], rows: Size, words: Size, visit: fn(Size, u8)) {
-  require flags.size >= rows * words
-
-  match words {
-    1 => for row in 0..rows { visit(row, flags[row]) }
-    2 => for row in 0..rows { visit(row, flags[2 * row] | flags[2 * row + 1]) }
-    else => for row in 0..rows {
-      var combined = u8(0)
-      for flag in flags[row * words..(row + 1) * words] { combined |= flag }
-      visit(row, combined)
+  edit verdicts: [V],
+  edit left: List<Size>,
+  verdict: pure fn(Bool, Bool) -> V,
+) {
+  blocks = verdicts.size / block_size
+  for block in 0..blocks {
+    var behind = u64(0), ahead = u64(0), misfits = u64(0)
+    for n in reverse 0..@words {
+      (our_words, their_words) =
+        (ours.chunk(block * @words + n, 8), theirs.chunk(block * @words + n, 8))
+      (a, b) = (lifted(our_words, @our_lifts, n), lifted(their_words, @their_lifts, n))
+      behind = (behind <<% 8) | nonzero(k => @width.behind(a[k], b[k]))
+      ahead = (ahead <<% 8) | nonzero(k => @width.behind(b[k], a[k]))
+      misfits = (misfits <<% 8) | nonzero(k => @misfit(our_words[k] | their_words[k], a[k] | b[k]))
     }
+
+    edit found = verdicts.chunk(block, block_size)
+    for k in 0..8 {
+      found[k] = verdict(behind & @row_bits[k] != 0, ahead & @row_bits[k] != 0)
+    }
+
+    if misfits != 0 { @leave(block, misfits, edit left) }
+  }
+
+  for row in blocks * block_size..verdicts.size { left.push(row) }
+}
+
+// Merges each word that it can, and adds the rows that have others to `left`. Those may be partly
+// merged, which does no harm, since merging twice is the same as merging once.
+pub simd fn Pairing.merge(self, edit ours: [u64], theirs: [u64], edit left: List<Size>) {
+  require theirs.size == ours.size
+
+  rows = ours.size / @words
+  for block in 0..rows / block_size {
+    var misfits = u64(0)
+    for n in 0..@words {
+      edit our_words = ours.chunk(block * @words + n, 8)
+      their_words = theirs.chunk(block * @words + n, 8)
+      (a, b) = (lifted(our_words, @our_lifts, n), lifted(their_words, @their_lifts, n))
+      var misfit = [u64(0); 8]
+      for k in 0..8 {
+        misfit[k] = @misfit(our_words[k] | their_words[k], a[k] | b[k])
+      }
+
+      for k in 0..8 {
+        merged = @width.larger(a[k], b[k]) -% @our_lifts[8 * n + k]
+        our_words[k] = if misfit[k] == 0 { merged } else { our_words[k] }
+      }
+
+      misfits |= nonzero(k => misfit[k]) <<% (8 * n)
+    }
+
+    if misfits != 0 { @leave(block, misfits, edit left) }
+  }
+
+  for row in rows / block_size * block_size..rows { left.push(row) }
+}
+
+inline fn Pairing.leave(self, block: Size, misfits: u64, edit left: List<Size>) {
+  var rows = nonzero(k => misfits & @row_bits[k])
+  while rows != 0 {
+    decreases rows
+
+    left.push(block * block_size + rows.trailing_zeros())
+    rows &= rows - 1
   }
 }
 
-inline fn misfits(width: Width, stored: u64, lifted: u64) -> u64 {
-  (stored & stray_mark) | (lifted & width.guards)
+inline fn Pairing.misfit(self, stored: u64, lifted_word: u64) -> u64 {
+  (stored & stray_mark) | (lifted_word & @width.guards)
 }
 
-inline fn flag_if(bits: u64, flag: u8) -> u8 {
-  if bits != 0 { flag } else { 0 }
+// Only a stray's word can wrap around.
+inline fn lifted(words: [u64], lifts: [u64; 64], n: Int) -> Vector {
+  require words.size == 8, 0 <= n < 8
+
+  var sums = [u64(0); 8]
+  for k in 0..8 { sums[k] = words[k] +% lifts[8 * n + k] }
+  sums
+}
+
+// Returns a bit for each of eight numbers, which is set unless the number is 0.
+inline fn nonzero(number: fn(Int) -> u64) -> u64 {
+  var bits = u32(0)
+  for k in 0..8 {
+    bits |= if number(k) != 0 { u32(1) << k } else { 0 }
+  }
+
+  bits
 }

@@ -67,7 +67,12 @@ test "packed clocks agree with plain ones after every step" (seed: u32, steps: L
   copies = samples.any_copies(edit rng)
   crowd = samples.any_crowd(edit rng)
 
-  var both = Both { clocks: Clocks.new(copies, 1), model: [plain.padded([], copies)], copies }
+  var both = Both {
+    clocks: Clocks.with_segments(copies, 1, samples.any_segment_bits(edit rng)),
+    model: [plain.padded([], copies)],
+    copies,
+  }
+
   both.take_step(:set, crowd, edit rng)
   for _ in 0..rng.below(60) { both.take_step(:push, crowd, edit rng) }
   for step in steps {

@@ -5,8 +5,8 @@ import ./samples { Crowd }
 
 type Replica { clocks: Clocks, model: List<List<u64>> }
 
-fn replica_of(copies: Size, take model: List<List<u64>>) -> Replica {
-  var clocks = Clocks.new(copies)
+fn replica_of(copies: Size, take model: List<List<u64>>, segment_bits: Int = 8) -> Replica {
+  var clocks = Clocks.with_segments(copies, 0, segment_bits)
   for counters in model { _ = clocks.push(counters) }
   clocks.repack()
   Replica { clocks, model }
@@ -35,7 +35,8 @@ fn any_replicas(seed: u32) -> (Replica, Replica) {
   other_size = if rng.below(4) == 0 { rng.below(300) } else { size + rng.below(3) }
   first = List.filled_by(size, _ => crowd.any_clock(edit rng, copies))
   second = List.filled_by(other_size, _ => ahead.any_clock(edit rng, more_copies))
-  (replica_of(copies, first), replica_of(more_copies, second))
+  segment_bits = samples.any_segment_bits(edit rng)
+  (replica_of(copies, first, segment_bits), replica_of(more_copies, second, segment_bits))
 }
 
 fn expect_plain_verdicts(a: Replica, b: Replica) {
@@ -97,8 +98,7 @@ test "a replica that catches up from far behind keeps its narrow lanes" {
   expect behind.words_used() == 500 and behind.base == [90_000; 8]
 }
 
-// Generated replicas seldom fill a block of 512 words.
-test "long lists, with strays at the edges of blocks" {
+test "long lists, with strays at the edges of blocks and segments" {
   copies = each(8, 16, 24)
   var rng = random.new(copies)
   var first =

@@ -9,6 +9,9 @@ pub fn any_copies(edit rng: Rng) -> Size {
   pick(edit rng, [1, 2, 3, 5, 7, 8, 9, 12, 16, 21, 32, 33])
 }
 
+// Most are small, so that a short list has many segments.
+pub fn any_segment_bits(edit rng: Rng) -> Int { pick(edit rng, [3, 3, 4, 6, 14]) }
+
 pub fn any_crowd(edit rng: Rng) -> Crowd {
   reach = (u64(1) << pick(edit rng, [1, 2, 3, 4, 5, 6, 7, 8, 9, 11, 15, 20, 31, 63])) - 1
   Crowd { lowest: pick(edit rng, [0, 1, 1_000_000, u64.max_value() - reach]), reach }
