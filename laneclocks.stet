@@ -10,6 +10,7 @@ part replicas
 
 import parallel
 import ./packing/blocks { Pairing, block_size }
+import ./packing/columns { Rows }
 import ./packing/fit
 import ./packing/format { Format }
 import ./packing/lanes { stray_mark }

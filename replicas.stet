@@ -40,18 +40,16 @@ fn Clocks.compare_segment(
   first: Size,
   edit found: [Verdict],
 ) {
-  var left = List<Size>(), done = 0
+  done = (min(@size, other.size) - first).clamp(0, found.size)
+  (our_rows, their_rows) = (@rows_of(first, done), other.rows_of(first, done))
+  var codes = List.filled(done, u8(0)), left = List<Size>()
   if pairing is some(paired) {
-    done = (min(@size, other.size) - first).clamp(0, found.size)
-    paired.compare(
-      @rows_of(first, done),
-      other.rows_of(first, done),
-      edit found[..done],
-      edit left,
-      verdict,
-    )
+    paired.compare(our_rows.words, their_rows.words, edit codes, edit left)
+  } else {
+    columns.compare(our_rows, their_rows, edit codes, edit left)
   }
 
+  decode(codes, edit found[..done])
   for row in done..found.size { left.push(row) }
   with_two_buffers(max(@copies(), other.copies()), (edit ours, edit theirs) => {
     for n, row in left {
@@ -66,6 +64,19 @@ fn Clocks.compare_segment(
       found[row] = verdict(is_behind, is_ahead)
     }
   })
+}
+
+simd fn decode(codes: [u8], edit verdicts: [Verdict]) {
+  require verdicts.size == codes.size
+
+  // Looking each one up, as `verdict` does, wouldn't become vector code.
+  for i, code in codes {
+    verdicts[i] = if code < 2 {
+      if code == 0 { :equal } else { :earlier }
+    } else {
+      if code == 2 { :later } else { :conflicting }
+    }
+  }
 }
 
 // Merges the clocks that both lists have, keeping the base and the lanes. It gives up, perhaps
@@ -117,7 +128,7 @@ fn merge_segment(
   count = rows.size / format.layout.words
   var left = List<Size>()
   if pairing is some(paired) {
-    paired.merge(edit rows, other.rows_of(first, count), edit left)
+    paired.merge(edit rows, other.rows_of(first, count).words, edit left)
   } else {
     for row in 0..count { left.push(row) }
   }
@@ -152,9 +163,9 @@ fn Clocks.pairing_with(self, other: Clocks) -> Pairing? {
   if min(@size, other.size) < block_size { none } else { Pairing.new(@format, other.format) }
 }
 
-fn Clocks.rows_of(self, first: Size, count: Size) -> [u64] {
-  if count == 0 { return [] }
-  @rows[first * @format.layout.words..(first + count) * @format.layout.words]
+fn Clocks.rows_of(self, first: Size, count: Size) -> Rows {
+  start = min(first, @size) * @format.layout.words
+  Rows { format: @format, words: @rows[start..start + count * @format.layout.words] }
 }
 
 inline fn Clocks.prefetch_stray(self, clock: Size) {

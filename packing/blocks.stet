@@ -47,17 +47,15 @@ pub fn Pairing.new(ours: Format, theirs: Format) -> Pairing? {
   Pairing { width: layout.width, words: layout.words, our_lifts, their_lifts, row_bits }
 }
 
-// Fills in what `verdict` says of each row, given whether ours lacks edits and whether theirs does.
-// The rows that it can't judge are added to `left`.
-pub simd fn Pairing.compare<V: Plain>(
+// Fills in a code for each pair of rows, and adds those that it can't judge to `left`.
+pub simd fn Pairing.compare(
   self,
   ours: [u64],
   theirs: [u64],
-  edit verdicts: [V],
+  edit codes: [u8],
   edit left: List<Size>,
-  verdict: pure fn(Bool, Bool) -> V,
 ) {
-  blocks = verdicts.size / block_size
+  blocks = codes.size / block_size
   for block in 0..blocks {
     var behind = u64(0), ahead = u64(0), misfits = u64(0)
     for n in reverse 0..@words {
@@ -69,15 +67,15 @@ pub simd fn Pairing.compare<V: Plain>(
       misfits = (misfits <<% 8) | nonzero(k => @misfit(our_words[k] | their_words[k], a[k] | b[k]))
     }
 
-    edit found = verdicts.chunk(block, block_size)
+    edit found = codes.chunk(block, block_size)
     for k in 0..8 {
-      found[k] = verdict(behind & @row_bits[k] != 0, ahead & @row_bits[k] != 0)
+      found[k] = code_of(behind & @row_bits[k], ahead & @row_bits[k])
     }
 
     if misfits != 0 { @leave(block, misfits, edit left) }
   }
 
-  for row in blocks * block_size..verdicts.size { left.push(row) }
+  for row in blocks * block_size..codes.size { left.push(row) }
 }
 
 // Merges each word that it can, and adds the rows that have others to `left`. Those may be partly
@@ -112,12 +110,20 @@ pub simd fn Pairing.merge(self, edit ours: [u64], theirs: [u64], edit left: List
 }
 
 inline fn Pairing.leave(self, block: Size, misfits: u64, edit left: List<Size>) {
-  var rows = nonzero(k => misfits & @row_bits[k])
-  while rows != 0 {
-    decreases rows
+  push_set_bits(nonzero(k => misfits & @row_bits[k]), block * block_size, edit left)
+}
 
-    left.push(block * block_size + rows.trailing_zeros())
-    rows &= rows - 1
+// A code has 1 if our row lacks some edits, plus 2 if it has extra ones.
+pub inline fn code_of(lacking: u64, extra: u64) -> u8 { u8(min(lacking, 1) | (min(extra, 1) << 1)) }
+
+// Pushes `first` plus the position of each bit that's set.
+pub inline fn push_set_bits(bits: u64, first: Size, edit positions: List<Size>) {
+  var rest = bits
+  while rest != 0 {
+    decreases rest
+
+    positions.push(first + rest.trailing_zeros())
+    rest &= rest - 1
   }
 }
 

@@ -113,3 +113,30 @@ test "long lists, with strays at the edges of blocks and segments" {
   expect_plain_verdicts(a, b)
   expect_plain_merge(a, b)
 }
+
+// Each record's clocks differ a little, so that a slip in any one lane changes a verdict.
+test "replicas with different lanes, bases and copies" (seed: u32) {
+  var rng = random.new(seed)
+  copies = samples.any_copies(edit rng)
+  crowd = samples.any_crowd(edit rng)
+  first = List.filled_by(150, _ => crowd.any_clock(edit rng, copies))
+  more_copies = copies + rng.below(3)
+  stretch = u64(1) << rng.below(20)
+  var second = first.map(clock => plain.padded(clock, more_copies))
+  for edit clock in second {
+    for _ in 0..rng.below(3) {
+      edit counter = clock[rng.below(more_copies)]
+      counter = if rng.below(2) == 0 {
+        counter.saturating_sub(1)
+      } else {
+        counter.saturating_add(stretch)
+      }
+    }
+  }
+
+  (a, b) = (replica_of(copies, first, 6), replica_of(more_copies, second, 6))
+  expect_plain_verdicts(a, b)
+  expect_plain_verdicts(b, a)
+  expect_plain_merge(a, b)
+  expect_plain_merge(b, a)
+}

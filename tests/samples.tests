@@ -10,7 +10,7 @@ pub fn any_copies(edit rng: Rng) -> Size {
 }
 
 // Most are small, so that a short list has many segments.
-pub fn any_segment_bits(edit rng: Rng) -> Int { pick(edit rng, [3, 3, 4, 6, 14]) }
+pub fn any_segment_bits(edit rng: Rng) -> Int { pick(edit rng, [3, 4, 5, 6, 14]) }
 
 pub fn any_crowd(edit rng: Rng) -> Crowd {
   reach = (u64(1) << pick(edit rng, [1, 2, 3, 4, 5, 6, 7, 8, 9, 11, 15, 20, 31, 63])) - 1
