@@ -6,12 +6,12 @@
 
 pub module
 
-part replicas
+part repacking, replicas
 
 import parallel
 import ./packing/blocks { Pairing, block_size }
 import ./packing/columns { Rows }
-import ./packing/fit
+import ./packing/fit { Fit }
 import ./packing/format { Format }
 import ./packing/lanes { stray_mark }
 import ./packing/layout { Layout }
@@ -62,14 +62,7 @@ pub fn Clocks.new(copies: Size, size: Size = 0) -> Clocks {
 
 // With small segments, a test's short list works as a long one does.
 internal fn Clocks.with_segments(copies: Size, size: Size, segment_bits: SegmentBits) -> Clocks {
-  Clocks.in_format(
-    Format.new(Layout.tightest(copies), List.filled(copies, u64(0))),
-    size,
-    segment_bits,
-  )
-}
-
-fn Clocks.in_format(take format: Format, size: Size, segment_bits: SegmentBits) -> Clocks {
+  format = Format.new(Layout.tightest(copies), List.filled(copies, u64(0)))
   row_words = size * format.layout.words
   Clocks {
     size,
@@ -194,19 +187,13 @@ pub inline fn Clocks.merge_counters(edit self, clock: Size, counters: [u64]) fai
   @raise_to(clock, counters)
 }
 
-// Advances the base to the oldest clocks, and chooses the lanes' width again. This happens by
-// itself when clocks outgrow their lanes, but not when they draw together and could do with
-// narrower ones, so call it once replicas have caught up. It reads every clock twice, and changes
-// none.
-pub fn Clocks.repack(edit self) { self = @repacked(@copies()) }
-
 // Adds copies that have made no edits, and returns the number of the first. This takes spare lanes
 // if it can, and otherwise repacks.
 pub fn Clocks.add_copies(edit self, count: Size) -> Size {
   first = @copies()
   if count == 0 { return first }
   if first + count > @format.layout.lanes() {
-    self = @repacked(first + count)
+    @refit(first + count, none)
     return first
   }
 
@@ -306,17 +293,7 @@ fn Clocks.append(edit self, counters: [u64]) {
   @rows.grow_by(@format.layout.words, 0)
   @size += 1
   @store(@size - 1, counters)
-
-  // A clock that was worth wider lanes in a short list may be a rarity in a long one.
-  if @size >= 2 * @reviewed_size {
-    @reviewed_size = @size
-    words = fit.estimate_words(
-      @size,
-      @copies(),
-      (clock, edit buffer) => @read_counters(clock, edit buffer),
-    )
-    if words < @format.layout.words { @repack() }
-  }
+  if @size >= 2 * @reviewed_size { @review_width() }
 }
 
 // Replaces a clock with counters that have passed `check_copies`, and repacks if it's time to.
@@ -324,46 +301,6 @@ fn Clocks.store(edit self, clock: Size, counters: [u64]) {
   with_resized(counters, @copies(), exact => @place(clock, exact))
   @limit_strays()
 }
-
-inline fn Clocks.limit_strays(edit self) {
-  if @stray_words > @stray_limit { @repack() }
-}
-
-// Returns the same clocks with a base and a layout that suit them, and at least as many copies.
-fn Clocks.repacked(self, copies: Size) -> Clocks {
-  build(
-    @size,
-    copies,
-    @segment_bits,
-    (clock, edit counters) => @read_counters(clock, edit counters),
-  )
-}
-
-// Packs the clocks that `read` gives, in the way that suits them. It reads each at least twice.
-fn build(
-  size: Size,
-  copies: Size,
-  segment_bits: SegmentBits,
-  read: fn(Size, edit [u64]),
-) -> Clocks {
-  chosen = fit.choose(size, copies, read)
-  var clocks = Clocks.in_format(Format.new(chosen.layout, chosen.base), size, segment_bits)
-  clocks.reviewed_size = size
-
-  var counters = List.filled(copies, u64(0))
-  for clock in 0..size {
-    read(clock, edit counters)
-    clocks.place(clock, counters)
-  }
-
-  clocks.stray_limit = clocks.stray_words + stray_allowance(clocks.rows.size)
-  clocks
-}
-
-// Waiting for new strays in proportion to the rows spreads a repack's cost over many changes. Rows
-// that are pushed later don't add to this, or a base that was chosen from the first few clocks
-// could stay for good.
-fn stray_allowance(row_words: Size) -> Size { row_words / 4 }
 
 // Merges counters that have passed `check_copies` into a clock.
 fn Clocks.raise_to(edit self, clock: Size, others: [u64]) {

@@ -23,9 +23,10 @@ pub fn Clocks.compare_all(self, other: Clocks) -> List<Verdict> {
 // Merges each of the other list's clocks into the one with its number here. Any clocks and copies
 // that only the other list has are added.
 pub fn Clocks.merge_all(edit self, other: Clocks) {
-  _ = @add_copies(max(other.copies() - @copies(), 0))
-  if not @merge_in_place(other) {
-    self = @merged_afresh(other)
+  copies = max(@copies(), other.copies())
+  if copies <= @format.layout.lanes() { _ = @add_copies(copies - @copies()) }
+  if @copies() < copies or not @merge_in_place(other) {
+    @refit(copies, other)
     return
   }
 
@@ -150,22 +151,12 @@ fn merge_segment(
   })
 }
 
-fn Clocks.merged_afresh(self, other: Clocks) -> Clocks {
-  var theirs = List.filled(@copies(), u64(0))
-  build(max(@size, other.size), @copies(), @segment_bits, (clock, edit counters) => {
-    @read_or_zero(clock, edit counters)
-    other.read_or_zero(clock, edit theirs)
-    for i, edit counter in counters { counter = max(counter, theirs[i]) }
-  })
-}
-
 fn Clocks.pairing_with(self, other: Clocks) -> Pairing? {
   if min(@size, other.size) < block_size { none } else { Pairing.new(@format, other.format) }
 }
 
 fn Clocks.rows_of(self, first: Size, count: Size) -> Rows {
-  start = min(first, @size) * @format.layout.words
-  Rows { format: @format, words: @rows[start..start + count * @format.layout.words] }
+  Rows { format: @format, words: @rows }.within(first, count)
 }
 
 inline fn Clocks.prefetch_stray(self, clock: Size) {

@@ -6,10 +6,14 @@
 //
 // The choice only affects memory and speed, since a clock that doesn't fit it is kept whole.
 
+import parallel
 import ./layout { Layout }
 
 const median_sample_size = 63
-const estimate_sample_size = 1000
+
+// A list is surveyed in parts of about this many clocks, on all the cores.
+const part_size = 2048
+const most_parts = 16
 
 // A word of an unpacked clock counts double, because such a clock is also slower to compare.
 const unpacked_cost = 2
@@ -20,7 +24,7 @@ pub data Fit { base: List<u64>, layout: Layout }
 type Band { clocks: Size = 0, lowest: List<u64> = [], highest: List<u64> = [] }
 
 // `read` fills a buffer with the counters of one of the clocks.
-pub fn choose(size: Size, copies: Size, read: fn(Size, edit [u64])) -> Fit {
+pub fn choose(size: Size, copies: Size, read: pure fn(Size, edit [u64])) -> Fit {
   // Leaving every clock out only wins if they're too far apart for any lane.
   var best = Fit { base: List.filled(copies, u64(0)), layout: Layout.tightest(copies) }
   var best_cost = size * (best.layout.words + unpacked_cost * copies), inner = Band {}
@@ -37,23 +41,46 @@ pub fn choose(size: Size, copies: Size, read: fn(Size, edit [u64])) -> Fit {
   best
 }
 
-// Guesses how many words `choose` would give each clock, in a time that doesn't grow with the list.
-pub fn estimate_words(size: Size, copies: Size, read: fn(Size, edit [u64])) -> Size {
-  count = min(size, estimate_sample_size)
-  choose(
-    count,
-    copies,
-    (n, edit counters) => read(sampled(n, count, size), edit counters),
-  ).layout.words
+// Chooses from at most `sample_size` of the clocks, in a time that doesn't grow with the list.
+pub fn choose_by_sample(
+  size: Size,
+  sample_size: Size,
+  copies: Size,
+  read: pure fn(Size, edit [u64]),
+) -> Fit {
+  count = min(size, sample_size)
+  choose(count, copies, (n, edit counters) => read(sampled(n, count, size), edit counters))
 }
 
 // Band n has the clocks whose distance from the typical one takes n bits.
-fn bands(size: Size, copies: Size, read: fn(Size, edit [u64])) -> List<Band> {
+fn bands(size: Size, copies: Size, read: pure fn(Size, edit [u64])) -> List<Band> {
   if size == 0 { return [] }
 
   typical = typical_clock(size, copies, read)
-  var found = List.filled(65, Band {}), counters = List.filled(copies, u64(0))
-  for clock in 0..size {
+  parts = min(size.ceil_div(part_size), most_parts)
+  var surveys = parallel.filled_by(parts, n => {
+    survey(n * size / parts, (n + 1) * size / parts, typical, read)
+  })
+
+  var found = surveys.remove(parts - 1)
+  for others in surveys {
+    for n, band in others {
+      if band.clocks > 0 { found[n].include(band.clocks, band.lowest, band.highest) }
+    }
+  }
+
+  found
+}
+
+// Sorts the clocks from `start` up to `end` into bands.
+simd fn survey(
+  start: Size,
+  end: Size,
+  typical: [u64],
+  read: pure fn(Size, edit [u64]),
+) -> List<Band> {
+  var found = List.filled(65, Band {}), counters = List.filled(typical.size, u64(0))
+  for clock in start..end {
     read(clock, edit counters)
     var distance_bits = u64(0)
     for i, counter in counters {
@@ -67,7 +94,7 @@ fn bands(size: Size, copies: Size, read: fn(Size, edit [u64])) -> List<Band> {
 }
 
 // Returns each copy's median counter in a sample of the clocks.
-fn typical_clock(size: Size, copies: Size, read: fn(Size, edit [u64])) -> List<u64> {
+fn typical_clock(size: Size, copies: Size, read: pure fn(Size, edit [u64])) -> List<u64> {
   count = min(size, median_sample_size)
   var columns = List.filled(copies * count, u64(0)), counters = List.filled(copies, u64(0))
   for n in 0..count {
