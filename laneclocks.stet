@@ -6,7 +6,7 @@
 
 pub module
 
-part repacking, replicas
+part repacking, replicas, ticks
 
 import parallel
 import ./packing/blocks { Pairing, block_size }
@@ -32,6 +32,8 @@ pub type Clocks {
   stray_words: Size = 0,
   stray_limit: Size = 0,    // The clocks are repacked when `stray_words` grows past this.
   reviewed_size: Size = 0,  // The size when the lanes' width was last chosen or reviewed.
+  held: Box<[HeldTick; slot_count]>? = none,
+  may_be_full: Bool = false,  // Unless this is set, no stored counter is the largest u64.
 }
 
 // A segment has 2 to this power clocks.
@@ -64,7 +66,7 @@ pub fn Clocks.new(copies: Size, size: Size = 0) -> Clocks {
 internal fn Clocks.with_segments(copies: Size, size: Size, segment_bits: SegmentBits) -> Clocks {
   format = Format.new(Layout.tightest(copies), List.filled(copies, u64(0)))
   row_words = size * format.layout.words
-  Clocks {
+  var clocks = Clocks {
     size,
     base: format.base,
     format,
@@ -73,6 +75,9 @@ internal fn Clocks.with_segments(copies: Size, size: Size, segment_bits: Segment
     strays: List.filled(size.ceil_div(1 << segment_bits), []),
     stray_limit: stray_allowance(row_words),
   }
+
+  clocks.review_holding()
+  clocks
 }
 
 pub fn Clocks.copies(self) -> Size { @base.size }
@@ -89,8 +94,13 @@ pub fn Clocks.counter(self, clock: Size, copy_number: Size) -> u64 {
   tested claim if @is_consistent() { result == @edits(clock, copy_number) }
 
   row = @row(clock)
-  if is_stray(row[0]) { return @stray(clock)[copy_number] }
-  @format.counter(row, copy_number)
+  stored = if is_stray(row[0]) {
+    @stray(clock)[copy_number]
+  } else {
+    @format.counter(row, copy_number)
+  }
+
+  stored + u64(Int(@held_copy(clock) == copy_number))
 }
 
 pub fn Clocks.counters(self, clock: Size) -> List<u64> {
@@ -105,6 +115,11 @@ pub fn Clocks.counters(self, clock: Size) -> List<u64> {
 pub inline fn Clocks.read_counters(self, clock: Size, edit counters: [u64]) {
   require clock < @size, counters.size >= @copies()
 
+  @read_stored(clock, edit counters)
+  if @held_copy(clock) is some(copy_number) { counters[copy_number] += 1 }
+}
+
+inline fn Clocks.read_stored(self, clock: Size, edit counters: [u64]) {
   if counters.size > @copies() { counters[@copies()..].fill(0) }
   if not @format.unpack(@rows, clock, edit counters[..@copies()]) {
     counters[..@copies()].copy_from(@stray(clock))
@@ -122,6 +137,7 @@ pub fn Clocks.set(edit self, clock: Size, counters: [u64]) fails Refusal {
   require clock < @size
 
   @check_copies(counters)
+  @settle(clock)
   @store(clock, counters)
 }
 
@@ -130,6 +146,8 @@ pub fn Clocks.swap_remove(edit self, clock: Size) {
   require clock < @size
 
   last = @size - 1
+  @settle(clock)
+  @settle(last)
   words = @format.layout.words
   if is_stray(@row(last)[0]) and (last >> @segment_bits) != (clock >> @segment_bits) {
     @place(clock, @counters(last))
@@ -142,32 +160,12 @@ pub fn Clocks.swap_remove(edit self, clock: Size) {
   if last % @segment_size() == 0 { @stray_words -= @strays.remove(@strays.size - 1).size }
 }
 
-// Counts one more edit by a copy.
-pub inline fn Clocks.tick(edit self, clock: Size, copy_number: Size) fails Refusal {
-  require clock < @size, copy_number < @copies()
-
-  if not @format.increment(edit @rows, clock * @format.layout.words, copy_number) {
-    @tick_unpacked(clock, copy_number)
-  }
-}
-
-fn Clocks.tick_unpacked(edit self, clock: Size, copy_number: Size) fails Refusal {
-  if @counter(clock, copy_number) == u64.max_value() { fail :counter_full(copy_number) }
-
-  first_word = @row(clock)[0]
-  if is_stray(first_word) {
-    @strays[clock >> @segment_bits][strays.start_of(first_word, @copies()) + copy_number] += 1
-  } else {
-    var counters = @counters(clock)
-    counters[copy_number] += 1
-    @store(clock, counters)
-  }
-}
-
 // Gives a clock all the edits of another one.
 pub inline fn Clocks.merge(edit self, clock: Size, other: Size) {
   require clock < @size, other < @size
 
+  @settle(clock)
+  @settle(other)
   if not @format.merge(edit @rows, clock, other) { @merge_strays(clock, other) }
 }
 
@@ -182,8 +180,12 @@ fn Clocks.merge_strays(edit self, clock: Size, other: Size) {
 pub inline fn Clocks.merge_counters(edit self, clock: Size, counters: [u64]) fails Refusal {
   require clock < @size
 
-  if counters.size == @copies() and @format.raise(edit @rows, clock, counters) { return }
+  if counters.size == @copies() and not @is_held(clock) {
+    if @format.raise(edit @rows, clock, counters) { return }
+  }
+
   @check_copies(counters)
+  @settle(clock)
   @raise_to(clock, counters)
 }
 
@@ -219,7 +221,8 @@ pub inline fn Clocks.compare(self, a: Size, b: Size) -> Verdict {
     )
   }
 
-  (is_behind, is_ahead) = @format.compare(@rows, a, b) else return @compare_strays(a, b)
+  if @is_held(a) or @is_held(b) { return @compare_unpacked(a, self, b) }
+  (is_behind, is_ahead) = @format.compare(@rows, a, b) else return @compare_unpacked(a, self, b)
   verdict(is_behind, is_ahead)
 }
 
@@ -231,16 +234,19 @@ pub inline fn Clocks.compare_to(self, clock: Size, counters: [u64]) -> Verdict {
     result.means(not @includes(clock, counters), not @is_included_in(clock, counters))
   }
 
-  if counters.size == @copies() and @format.compare_to(@rows, clock, counters) is some(found) {
-    return verdict(found.0, found.1)
+  if counters.size == @copies() and not @is_held(clock) {
+    if @format.compare_to(@rows, clock, counters) is some(found) {
+      return verdict(found.0, found.1)
+    }
   }
 
   @compare_resized(clock, counters)
 }
 
-// Like `compare_to`, but it also suits a stray, and a list of any length.
+// Like `compare_to`, but it also suits a stray, a held tick and a list of any length.
 fn Clocks.compare_resized(self, clock: Size, counters: [u64]) -> Verdict {
   (is_behind, is_ahead) = with_resized(counters, @copies(), theirs => {
+    if @is_held(clock) { return compare_counters(@counters(clock), theirs) }
     @format.compare_to(@rows, clock, theirs) else compare_counters(@stray(clock), theirs)
   })
 
@@ -260,10 +266,18 @@ fn compare_counters(a: [u64], b: [u64]) -> (Bool, Bool) {
   (is_behind, is_ahead)
 }
 
-fn Clocks.compare_strays(self, a: Size, b: Size) -> Verdict {
-  if is_stray(@row(b)[0]) { return @compare_resized(a, @stray(b)) }
-  (is_b_behind, is_a_behind) = @format.compare_to(@rows, b, @stray(a)) else panic("b is packed")
-  verdict(is_a_behind, is_b_behind)
+// Says how a clock stands to one of another list, or of this one. Either may be past the end.
+fn Clocks.compare_unpacked(self, clock: Size, other: Clocks, other_clock: Size) -> Verdict {
+  copies = max(@copies(), other.copies())
+  with_zeros(copies, (edit ours) => with_zeros(copies, (edit theirs) => {
+    if clock < @size { @read_counters(clock, edit ours[..@copies()]) }
+    if other_clock < other.size {
+      other.read_counters(other_clock, edit theirs[..other.copies()])
+    }
+
+    (is_behind, is_ahead) = compare_counters(ours, theirs)
+    verdict(is_behind, is_ahead)
+  }))
 }
 
 // A clock is behind if the other has an edit that it lacks. Verdicts are hard to predict, so this
@@ -293,7 +307,10 @@ fn Clocks.append(edit self, counters: [u64]) {
   @rows.grow_by(@format.layout.words, 0)
   @size += 1
   @store(@size - 1, counters)
-  if @size >= 2 * @reviewed_size { @review_width() }
+  if @size >= 2 * @reviewed_size {
+    @review_width()
+    @review_holding()
+  }
 }
 
 // Replaces a clock with counters that have passed `check_copies`, and repacks if it's time to.
@@ -312,6 +329,7 @@ fn Clocks.raise_to(edit self, clock: Size, others: [u64]) {
     exact => strays.raise(@format, edit @rows, edit whole, clock, exact),
   )
   @stray_words += whole.size - before
+  @note_full(clock)
   @limit_strays()
 }
 
@@ -321,6 +339,12 @@ fn Clocks.place(edit self, clock: Size, counters: [u64]) {
   before = whole.size
   strays.write(@format, edit @rows.chunk(clock, @format.layout.words), edit whole, counters)
   @stray_words += whole.size - before
+  @note_full(clock)
+}
+
+// A packed clock needs no check here, since `rewrite` has looked at what its lanes can hold.
+inline fn Clocks.note_full(edit self, clock: Size) {
+  if is_stray(@row(clock)[0]) and @stray(clock).has(u64.max_value()) { @may_be_full = true }
 }
 
 fn Clocks.count_strays(edit self) { @stray_words = @strays.sum(whole => whole.size) }
@@ -361,6 +385,14 @@ pub spec fn Verdict.means(self, lacks_edits: Bool, has_extra_edits: Bool) -> Boo
 
 // A clock's unpacked counter for a copy, which is what `counter` returns.
 pub spec fn Clocks.edits(self, clock: Int, copy_number: Int) -> Int {
+  if not 0 <= copy_number < @base.size { return 0 }
+  is_held = clock >= 0
+    and @held is some(slots)
+    and slots[clock % slot_count] == HeldTick { clock, copy_number }
+  @stored_edits(clock, copy_number) + Int(is_held)
+}
+
+spec fn Clocks.stored_edits(self, clock: Int, copy_number: Int) -> Int {
   row = @stored_row(clock)
   if row.size == 0 or not 0 <= copy_number < @base.size { return 0 }
   if row[0] >= stray_mark {

@@ -203,3 +203,40 @@ test "a list of counters may be shorter or longer than a long clock" {
   clocks.merge_counters(0, [0, 2])
   expect clocks.counters(0) == plain.merged(counters, [0, 2])
 }
+
+test "a long list refuses the tick after the last, however its counter got so high" {
+  var clocks = Clocks.with_segments(2, 64, 3), peer = Clocks.with_segments(2, 64, 3)
+  match each("ticks", "set", "merge", "peer", "peer's tick", "lanes") {
+    "ticks" => {
+      clocks.set(5, [most - 2])
+      for _ in 0..2 { clocks.tick(5, 0) }
+    }
+    "set" => clocks.set(5, [most])
+    "merge" => clocks.merge_counters(5, [most, 0])
+    "peer" => peer.set(5, [most])
+    "peer's tick" => {
+      peer.set(5, [most - 1])
+      peer.tick(5, 0)
+    }
+    else => {
+      for clock in 0..64 { clocks.set(clock, [most - 1]) }
+      clocks.repack()
+      clocks.tick(5, 0)
+    }
+  }
+
+  clocks.merge_all(peer)
+  expect clocks.held is not none
+  expect clocks.tick(5, 0) fails :counter_full(0)
+  expect clocks.counters(5) == [most, 0]
+}
+
+test "a held tick follows its clock when that takes another number" {
+  var clocks = Clocks.with_segments(2, 64, 3)
+  clocks.tick(63, 1)
+  clocks.tick(7, 0)
+  expect clocks.held_clocks() == [7, 63]
+  clocks.swap_remove(7)
+  expect clocks.push([]) == 63
+  expect clocks.counters(7) == [0, 1] and clocks.counters(63) == [0, 0]
+}

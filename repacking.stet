@@ -12,7 +12,10 @@ const review_sample_size = 1000
 // itself when clocks outgrow their lanes, but not when they draw together and could do with
 // narrower ones, so call it once replicas have caught up. It reads every clock twice, and changes
 // none.
-pub fn Clocks.repack(edit self) { @rewrite(@fit_for(@copies(), none, @size), none) }
+pub fn Clocks.repack(edit self) {
+  @settle_all()
+  @rewrite(@fit_for(@copies(), none, @size), none)
+}
 
 // Like `repack`, but it chooses from a sample of a long list. It may also add copies, and merge in
 // another list.
@@ -81,6 +84,8 @@ fn Clocks.rewrite(edit self, chosen: Fit, other: read Clocks?) {
   @count_strays()
   @stray_limit = @stray_words + stray_allowance(@rows.size)
   @reviewed_size = @size
+  @may_be_full |= @base.has(u64.max_value() - @format.max_offset)
+  @review_holding()
 }
 
 fn Clocks.rewrite_wave(edit self, first: Size, before: Rows, other: read Clocks?) {

@@ -17,12 +17,24 @@ pub fn Clocks.compare_all(self, other: Clocks) -> List<Verdict> {
     @compare_segment(other, pairing, first, edit found)
   })
 
+  for clock in @held_clocks() + other.held_clocks() {
+    verdicts[clock] = @compare_unpacked(clock, other, clock)
+  }
+
   verdicts
 }
 
 // Merges each of the other list's clocks into the one with its number here. Any clocks and copies
 // that only the other list has are added.
 pub fn Clocks.merge_all(edit self, other: Clocks) {
+  @settle_all()
+  @may_be_full |= other.may_be_full
+  @merge_stored(other)
+  for clock in other.held_clocks() { @raise_to(clock, other.counters(clock)) }
+}
+
+// Merges all but the other list's held ticks.
+fn Clocks.merge_stored(edit self, other: Clocks) {
   copies = max(@copies(), other.copies())
   if copies <= @format.layout.lanes() { _ = @add_copies(copies - @copies()) }
   if @copies() < copies or not @merge_in_place(other) {
@@ -52,19 +64,14 @@ fn Clocks.compare_segment(
 
   decode(codes, edit found[..done])
   for row in done..found.size { left.push(row) }
-  with_two_buffers(max(@copies(), other.copies()), (edit ours, edit theirs) => {
-    for n, row in left {
-      if left.get(n + prefetch_distance) is some(later) {
-        @prefetch_stray(first + later)
-        other.prefetch_stray(first + later)
-      }
-
-      @read_or_zero(first + row, edit ours)
-      other.read_or_zero(first + row, edit theirs)
-      (is_behind, is_ahead) = compare_counters(ours, theirs)
-      found[row] = verdict(is_behind, is_ahead)
+  for n, row in left {
+    if left.get(n + prefetch_distance) is some(later) {
+      @prefetch_stray(first + later)
+      other.prefetch_stray(first + later)
     }
-  })
+
+    found[row] = @compare_unpacked(first + row, other, first + row)
+  }
 }
 
 simd fn decode(codes: [u8], edit verdicts: [Verdict]) {
@@ -142,7 +149,7 @@ fn merge_segment(
         other.prefetch_stray(first + later)
       }
 
-      other.read_counters(first + row, edit theirs)
+      other.read_stored(first + row, edit theirs)
       strays.raise(format, edit rows, edit our_strays, row, theirs)
       if our_strays.size > limit { return false }
     }
@@ -164,9 +171,5 @@ inline fn Clocks.prefetch_stray(self, clock: Size) {
 }
 
 inline fn Clocks.read_or_zero(self, clock: Size, edit counters: [u64]) {
-  if clock < @size { @read_counters(clock, edit counters) } else { counters.fill(0) }
-}
-
-inline fn with_two_buffers(size: Size, use: fn(edit [u64], edit [u64])) {
-  with_zeros(size, (edit first) => with_zeros(size, (edit second) => use(edit first, edit second)))
+  if clock < @size { @read_stored(clock, edit counters) } else { counters.fill(0) }
 }

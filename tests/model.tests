@@ -5,7 +5,7 @@ import ../laneclocks { Clocks }
 import ./plain
 import ./samples { Crowd }
 
-type Step = push | set | remove | tick | merge | merge_counters | repack | add_copies
+type Step = push | set | remove | tick | tick_many | merge | merge_counters | repack | add_copies
 
 type Both { clocks: Clocks, model: List<List<u64>>, copies: Size }
 
@@ -25,15 +25,8 @@ fn Both.take_step(edit self, step: Step, crowd: Crowd, edit rng: Rng) {
       @clocks.swap_remove(a)
       _ = @model.swap_remove(a)
     }
-    :tick => {
-      copy_number = rng.below(@copies)
-      if @model[a][copy_number] == u64.max_value() {
-        expect @clocks.tick(a, copy_number) fails :counter_full(_)
-      } else {
-        @clocks.tick(a, copy_number)
-        @model[a][copy_number] += 1
-      }
-    }
+    :tick => @tick(a, rng.below(@copies))
+    :tick_many => for _ in 0..@model.size { @tick(rng.below(@model.size), rng.below(@copies)) }
     :merge => {
       @clocks.merge(a, b)
       @model[a] = plain.merged(@model[a], @model[b])
@@ -52,11 +45,34 @@ fn Both.take_step(edit self, step: Step, crowd: Crowd, edit rng: Rng) {
   }
 }
 
+fn Both.tick(edit self, clock: Size, copy_number: Size) {
+  if @model[clock][copy_number] == u64.max_value() {
+    expect @clocks.tick(clock, copy_number) fails :counter_full(_)
+  } else {
+    @clocks.tick(clock, copy_number)
+    @model[clock][copy_number] += 1
+  }
+}
+
+fn Both.exchange(edit self, peer: Both) {
+  size = max(@model.size, peer.model.size)
+  (ours, theirs) = (copy @model, peer.model)
+  expect @clocks.compare_all(peer.clocks)
+    == List.filled_by(size, n => plain.compare(ours.get(n) else [], theirs.get(n) else []))
+
+  @clocks.merge_all(peer.clocks)
+  @copies = max(@copies, peer.copies)
+  @model = List.filled_by(size, n => {
+    plain.padded(plain.merged(ours.get(n) else [], theirs.get(n) else []), @copies)
+  })
+}
+
 fn Both.expect_agreement(self, edit rng: Rng) {
   expect @clocks.size == @model.size and @clocks.copies() == @copies
   for a, counters in @model {
     b = rng.below(@model.size)
-    expect @clocks.counters(a) == counters
+    i = rng.below(@copies)
+    expect @clocks.counters(a) == counters and @clocks.counter(a, i) == counters[i]
     expect @clocks.compare(a, b) == plain.compare(counters, @model[b])
     expect @clocks.compare_to(a, @model[b]) == plain.compare(counters, @model[b])
   }
@@ -79,4 +95,28 @@ test "packed clocks agree with plain ones after every step" (seed: u32, steps: L
     both.take_step(step, crowd, edit rng)
     both.expect_agreement(edit rng)
   }
+}
+
+// These lists are long enough to hold ticks back, to share slots, and to be repacked in two waves.
+test "two long replicas agree with plain ones as they edit and exchange" (seed: u32) {
+  var rng = random.new(seed)
+  copies = [2, 8, 11][rng.below(3)]
+  crowd = samples.any_crowd(edit rng)
+  model = List.filled(300, plain.padded([], copies))
+  var first = Both { clocks: Clocks.with_segments(copies, 300, 3), model, copies }
+  for _ in 0..300 { first.take_step(:set, crowd, edit rng) }
+
+  var replicas = [first, first]
+  for round in 0..4 {
+    edit replica = replicas[round % 2]
+    replica.take_step(:tick_many, crowd, edit rng)
+    for _ in 0..20 {
+      replica.take_step(Step.all[rng.below(Step.all.size)], crowd, edit rng)
+    }
+
+    replica.expect_agreement(edit rng)
+    replicas.edit_two(1 - round % 2, round % 2, (ours, peer) => ours.exchange(peer))
+  }
+
+  for replica in replicas { replica.expect_agreement(edit rng) }
 }

@@ -1,0 +1,94 @@
+// Counts edits, and in a long list holds each one back while its row comes from memory.
+//
+// Changing the row at once would keep the processor waiting for it. So a tick only asks for its row
+// and takes a slot, and it's counted when a later tick needs the slot. A clock has just one slot,
+// so it has at most one tick held.
+//
+// The rows and strays don't have the held ticks. A call that reads a clock adds its tick, and one
+// that changes a clock settles its tick first.
+
+part of laneclocks
+
+// Enough that a tick seldom has to leave its slot before its row has come.
+const slot_count = 256
+
+// A shorter list stays in the processor's cache.
+const fewest_segments_to_hold = 4
+
+type HeldTick { clock: Int, copy_number: Size }
+
+const no_tick = HeldTick { clock: -1, copy_number: 0 }
+
+// Counts one more edit by a copy.
+pub inline fn Clocks.tick(edit self, clock: Size, copy_number: Size) fails Refusal {
+  require clock < @size, copy_number < @copies()
+
+  @settle_slot(clock % slot_count)
+  if not @may_be_full and edit @held is some(slots) {
+    slots[clock % slot_count] = HeldTick { clock, copy_number }
+    @rows.prefetch(clock * @format.layout.words + @format.places[copy_number].word)
+    return
+  }
+
+  if @may_be_full and @counter(clock, copy_number) == u64.max_value() {
+    fail :counter_full(copy_number)
+  }
+
+  @increment(clock, copy_number)
+}
+
+// Starts to hold ticks if the list is long enough.
+fn Clocks.review_holding(edit self) {
+  if @held is none and @size >= fewest_segments_to_hold * @segment_size() {
+    @held = Box.of([no_tick; slot_count])
+  }
+}
+
+// Returns the copy whose edit a clock's row doesn't have yet.
+inline fn Clocks.held_copy(self, clock: Size) -> Size? {
+  slots = try @held
+  held = slots[clock % slot_count]
+  if held.clock == clock { held.copy_number } else { none }
+}
+
+inline fn Clocks.is_held(self, clock: Size) -> Bool { @held_copy(clock) is not none }
+
+fn Clocks.held_clocks(self) -> List<Size> {
+  slots = @held else return []
+  slots.filter_map(held => Size.of(held.clock))
+}
+
+inline fn Clocks.settle(edit self, clock: Size) {
+  if @is_held(clock) { @settle_slot(clock % slot_count) }
+}
+
+fn Clocks.settle_all(edit self) {
+  for clock in @held_clocks() { @settle(clock) }
+}
+
+inline fn Clocks.settle_slot(edit self, slot: Size) {
+  edit slots = @held else return
+  held = replace(edit slots[slot], no_tick)
+  if held.clock >= 0 { @increment(held.clock, held.copy_number) }
+}
+
+// Adds 1 to a stored counter that isn't full.
+inline fn Clocks.increment(edit self, clock: Size, copy_number: Size) {
+  if not @format.increment(edit @rows, clock * @format.layout.words, copy_number) {
+    @increment_unpacked(clock, copy_number)
+  }
+}
+
+fn Clocks.increment_unpacked(edit self, clock: Size, copy_number: Size) {
+  first_word = @row(clock)[0]
+  if is_stray(first_word) {
+    at = strays.start_of(first_word, @copies()) + copy_number
+    edit counter = @strays[clock >> @segment_bits][at]
+    counter += 1
+    if counter == u64.max_value() { @may_be_full = true }
+  } else {
+    var counters = @counters(clock)
+    counters[copy_number] += 1
+    @store(clock, counters)
+  }
+}
