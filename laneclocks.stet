@@ -80,6 +80,11 @@ internal fn Clocks.with_segments(copies: Size, size: Size, segment_bits: Segment
   clocks
 }
 
+// Starts to fetch a clock's row. The clock may be past the end.
+internal inline fn Clocks.prefetch(self, clock: Size) {
+  @rows.prefetch(clock * @format.layout.words)
+}
+
 pub fn Clocks.copies(self) -> Size { @base.size }
 
 // The width of a lane, with its guard bit.
@@ -103,10 +108,10 @@ pub fn Clocks.counter(self, clock: Size, copy_number: Size) -> u64 {
   stored + u64(Int(@held_copy(clock) == copy_number))
 }
 
-pub fn Clocks.counters(self, clock: Size) -> List<u64> {
+pub inline fn Clocks.counters(self, clock: Size) -> List<u64> {
   require clock < @size
 
-  var counters = List.filled(@copies(), u64(0))
+  var counters = copy @base  // This is allocated faster than a list of zeros.
   @read_counters(clock, edit counters)
   counters
 }
@@ -133,8 +138,12 @@ pub fn Clocks.push(edit self, counters: [u64]) -> Size fails Refusal {
   @size - 1
 }
 
-pub fn Clocks.set(edit self, clock: Size, counters: [u64]) fails Refusal {
+pub inline fn Clocks.set(edit self, clock: Size, counters: [u64]) fails Refusal {
   require clock < @size
+
+  if counters.size == @copies() and not @is_held(clock) {
+    if @format.pack(counters, edit @rows.chunk(clock, @format.layout.words)) { return }
+  }
 
   @check_copies(counters)
   @settle(clock)
@@ -304,9 +313,12 @@ inline fn unknown_copy(counters: [u64], copies: Size) -> Size? {
 // Adds a clock with counters that have passed `check_copies`.
 fn Clocks.append(edit self, counters: [u64]) {
   if (@size >> @segment_bits) == @strays.size { @strays.push([]) }
-  @rows.grow_by(@format.layout.words, 0)
   @size += 1
-  @store(@size - 1, counters)
+  if counters.size != @copies() or not @format.append(counters, edit @rows) {
+    @rows.grow_by(@format.layout.words, 0)
+    @store(@size - 1, counters)
+  }
+
   if @size >= 2 * @reviewed_size {
     @review_width()
     @review_holding()

@@ -4,19 +4,25 @@
 pub module
 
 import ./laneclocks { Clocks, Refusal }
+import ./packing/links { Links }
 
 // What replicas send each other.
 pub data Version<T: Owned> { record: Size, counters: List<u64>, value: T }
 
-// Records are numbered from 0. Entry n has clock n, and each record's entries form a linked list.
+// Records are numbered from 0. Entry n has clock n, value n and link n, and each record's entries
+// form a linked list, whose last link names the record.
 pub type Versions<T: Owned> {
   pub readonly own_copy: Size,
   pub readonly clocks: Clocks,
-  entries: List<Entry<T>>,
-  first_entries: List<Size?>,
+  entry_values: List<T>,
+  next_links: Links,
+  first_links: Links,          // This is 0 for a record that has no versions.
+  entries_in_order: Size = 0,  // How many entries were given their own record's number.
 }
 
-type Entry<T: Owned> { record: Size, next: Size?, value: T }
+// The entries that a new version replaces. It takes the place of the lowest. There's seldom
+// another, so this seldom allocates.
+type Outdated { lowest: Size? = none, others: List<Size> = [] }
 
 // `known` means that a version here already has all of its edits, so nothing has changed. `kept`
 // has the values of the versions that it replaced.
@@ -42,16 +48,17 @@ pub fn Versions.new(own_copy: Size, copies: Size, records: Size) -> Versions<T> 
   Versions {
     own_copy,
     clocks: Clocks.new(copies),
-    entries: [],
-    first_entries: List.filled(records, none),
+    entry_values: [],
+    next_links: Links.zeros(0),
+    first_links: Links.zeros(records),
   }
 }
 
-pub fn Versions.records(self) -> Size { @first_entries.size }
+pub fn Versions.records(self) -> Size { @first_links.count() }
 
 // Returns the number of the first new record.
 pub fn Versions.add_records(edit self, count: Size) -> Size {
-  @first_entries.grow_by(count, none)
+  @first_links.add_zeros(count)
   @records() - count
 }
 
@@ -63,13 +70,20 @@ pub fn Versions.repack(edit self) { @clocks.repack() }
 pub fn Versions.get<T: Owned + Copy>(self, record: Size) -> List<Version<T>> {
   require record < @records()
 
-  var found = List<Version<T>>(), next = @first_entries[record]
+  first = @first_entry(record) else return []
+
+  // A list that's made with its first item is allocated faster than one that grows.
+  var found: List<Version<T>> = [@version(record, first)], next = @entry_after(first)
   while next is some(entry) {
-    found.push(Version { record, counters: @clocks.counters(entry), value: @entries[entry].value })
-    next = @entries[entry].next
+    found.push(@version(record, entry))
+    next = @entry_after(entry)
   }
 
   found
+}
+
+inline fn Versions.version<T: Owned + Copy>(self, record: Size, entry: Size) -> Version<T> {
+  Version { record, counters: @clocks.counters(entry), value: @entry_values[entry] }
 }
 
 // Takes in a version from another copy. Versions may come late, twice, or in any order.
@@ -77,7 +91,14 @@ pub fn Versions.receive(edit self, take version: Version<T>) -> Received<T>
     fails UnknownRecord | Refusal {
   Version { record, counters, value } = take version
   if record >= @records() { fail UnknownRecord { record } }
-  @keep(record, counters, value)
+  outdated = @outdated_by(record, counters) else return :known
+
+  var replaced = List<T>()
+  @keep(record, counters, value, outdated, (take discarded) => {
+    if replaced.is_empty() { replaced = [discarded] } else { replaced.push(discarded) }
+  })
+
+  :kept(replaced)
 }
 
 // Makes an edit at this copy. `seen` is what `get` returned when the value was worked out, and the
@@ -86,89 +107,153 @@ pub fn Versions.write(edit self, record: Size, seen: [Version<T>], take value: T
     fails UnseenVersion | Refusal {
   require record < @records(), seen.all(version => version.record == record)
 
-  var counters = List.filled(@clocks.copies(), u64(0))
+  var copies = @clocks.copies()
+  for version in seen { copies = max(copies, version.counters.size) }
+
+  // Most clocks are short enough for the stack.
+  var short = [u64(0); 16], long = List<u64>()
+  if copies > short.size { long.grow_by(copies, 0) }
+  edit counters = if copies > short.size { long[..] } else { short[..copies] }
   for version in seen {
-    counters.grow_to(version.counters.size, 0)
     for i, counter in version.counters { counters[i] = max(counters[i], counter) }
   }
 
   // Keeping an unseen version beside the new one wouldn't be safe. If it was made at this copy, the
   // new counter would cover it, and other replicas would discard it.
-  if not @has_only_versions_in(record, counters) { fail UnseenVersion { record } }
+  outdated = @all_if_included(record, counters) else fail UnseenVersion { record }
   counters[@own_copy] = counters[@own_copy].checked_add(1) else fail Refusal.counter_full(@own_copy)
-  _ = @keep(record, counters, value)
+  @keep(record, counters, value, outdated, (take _) => {})
 }
 
-fn Versions.has_only_versions_in(self, record: Size, counters: [u64]) -> Bool {
-  var next = @first_entries[record]
+// Returns all of a record's entries, or none if one has an edit that isn't in these counters.
+inline fn Versions.all_if_included(self, record: Size, counters: [u64]) -> Outdated? {
+  tested claim if @clocks.is_consistent() and result is some(outdated) {
+    outdated.is_included_in(@clocks, counters)
+  }
+
+  var outdated = Outdated {}, next = @first_entry(record)
   while next is some(entry) {
-    if @clocks.compare_to(entry, counters) is :later | :conflicting { return false }
-    next = @entries[entry].next
-  }
-
-  true
-}
-
-fn Versions.keep(edit self, record: Size, counters: [u64], take value: T) -> Received<T>
-    fails Refusal {
-  var outdated = @outdated_by(record, counters) else return :known
-
-  // Removing an entry renumbers the last one, so the highest numbers have to go first.
-  outdated.sort()
-  [reused, ..] = outdated else {
-    entry = @clocks.push(counters)
-    @entries.push(Entry { record, next: @first_entries[record], value })
-    @first_entries[record] = entry
-    return :kept([])
-  }
-
-  @clocks.set(reused, counters)
-  var replaced: List<T> = [replace(edit @entries[reused].value, value)]
-  for entry in reverse outdated[1..] { replaced.push(@remove(entry)) }
-  :kept(replaced)
-}
-
-// Returns the record's entries whose edits are all in these counters, or none if one of its entries
-// already has all of theirs.
-fn Versions.outdated_by(self, record: Size, counters: [u64]) -> List<Size>? {
-  tested claim if @clocks.is_consistent() {
-    if result is some(entries) {
-      every entry in entries { @clocks.is_included_in(entry, counters) }
-    } else {
-      any entry in 0..@clocks.size { @clocks.includes(entry, counters) }
-    }
-  }
-
-  var outdated = List<Size>(), next = @first_entries[record]
-  while next is some(entry) {
-    match @clocks.compare_to(entry, counters) {
-      :equal | :later => return none
-      :earlier => outdated.push(entry)
-      :conflicting => {}
-    }
-
-    next = @entries[entry].next
+    next = @entry_after(entry)
+    if @clocks.compare_to(entry, counters) is :later | :conflicting { return none }
+    outdated.add(entry)
   }
 
   outdated
 }
 
+// Returns the record's entries whose edits are all in these counters, or none if one of its entries
+// already has all of theirs.
+inline fn Versions.outdated_by(self, record: Size, counters: [u64]) -> Outdated? {
+  tested claim if @clocks.is_consistent() {
+    if result is some(outdated) {
+      outdated.is_included_in(@clocks, counters)
+    } else {
+      any entry in 0..@clocks.size { @clocks.includes(entry, counters) }
+    }
+  }
+
+  var outdated = Outdated {}, next = @first_entry(record)
+  while next is some(entry) {
+    next = @entry_after(entry)
+    match @clocks.compare_to(entry, counters) {
+      :equal | :later => return none
+      :earlier => outdated.add(entry)
+      :conflicting => {}
+    }
+  }
+
+  outdated
+}
+
+// Stores a version in place of the outdated ones, and gives their values to `discard`.
+inline fn Versions.keep(
+  edit self,
+  record: Size,
+  counters: [u64],
+  take value: T,
+  take outdated: Outdated,
+  discard: fn(take T),
+) fails Refusal {
+  reused = outdated.lowest else {
+    entry = @clocks.push(counters)
+    @entry_values.push(value)
+    @next_links.push(
+      if @first_entry(record) is some(first) { link_to(first) } else { end_of(record) }
+    )
+    @first_links.set(record, link_to(entry))
+    @entries_in_order += Int(entry == record)
+    return
+  }
+
+  @clocks.set(reused, counters)
+  discard(replace(edit @entry_values[reused], value))
+  if outdated.others.is_empty() { return }
+
+  // Removing an entry renumbers the last one, so the highest numbers have to go first.
+  for entry in reverse outdated.others.sorted() { discard(@remove(entry)) }
+}
+
+// The entry mustn't be its record's only one.
 fn Versions.remove(edit self, entry: Size) -> T {
-  @redirect(entry, @entries[entry].next)
-  last = @entries.size - 1
-  if entry != last { @redirect(last, entry) }
+  @redirect(entry, @next_links.get(entry))
+  last = @entry_values.size - 1
+  if entry != last { @redirect(last, link_to(entry)) }
   @clocks.swap_remove(entry)
-  @entries.swap_remove(entry).value
+  @next_links.swap_remove(entry)
+  @entry_values.swap_remove(entry)
 }
 
 // Changes the link that leads to an entry.
-fn Versions.redirect(edit self, entry: Size, to: Size?) {
-  record = @entries[entry].record
-  var previous: Size? = none, current = @first_entries[record]
+fn Versions.redirect(edit self, entry: Size, link: u64) {
+  var last = entry
+  while @entry_after(last) is some(next) { last = next }
+  record = Int(@next_links.get(last) / 2)
+
+  var previous: Size? = none, current = @first_entry(record)
   while current != entry {
     at = current else panic("an entry is in its record's list")
-    (previous, current) = (at, @entries[at].next)
+    (previous, current) = (at, @entry_after(at))
   }
 
-  if previous is some(at) { @entries[at].next = to } else { @first_entries[record] = to }
+  if previous is some(at) { @next_links.set(at, link) } else { @first_links.set(record, link) }
+}
+
+inline fn Versions.first_entry(self, record: Size) -> Size? {
+  // Where records get their first versions in order, the entry can come from memory with the link.
+  if 2 * @entries_in_order > @clocks.size { @prefetch(record) }
+  entry = try entry_at(@first_links.get(record))
+  @prefetch(entry)
+  entry
+}
+
+inline fn Versions.prefetch(self, entry: Size) {
+  @clocks.prefetch(entry)
+  @entry_values.prefetch(entry)
+  @next_links.prefetch(entry)
+}
+
+inline fn Versions.entry_after(self, entry: Size) -> Size? { entry_at(@next_links.get(entry)) }
+
+// A link that leads to an entry is odd, and one that ends a record's list is even.
+inline fn link_to(entry: Size) -> u64 { u64(2 * entry + 1) }
+
+inline fn end_of(record: Size) -> u64 { u64(2 * record) }
+
+inline fn entry_at(link: u64) -> Size? {
+  if link % 2 == 1 { Int(link / 2) } else { none }
+}
+
+inline fn Outdated.add(edit self, entry: Size) {
+  if @lowest is some(lowest) {
+    @others.push(max(lowest, entry))
+    @lowest = min(lowest, entry)
+  } else {
+    @lowest = entry
+  }
+}
+
+// Whether these counters have all the edits of each entry.
+spec fn Outdated.is_included_in(self, clocks: Clocks, counters: [u64]) -> Bool {
+  (if @lowest is some(entry) { clocks.is_included_in(entry, counters) } else { true })
+    and every entry in @others { clocks.is_included_in(entry, counters) }
 }

@@ -105,3 +105,17 @@ test "a write is refused if its counter is full, or if it has seen an unknown co
   expect versions.write(0, versions.get(0), "jam") fails :counter_full(0)
   expect versions.values(0) == ["tea"]
 }
+
+test "a write settles many conflicts among many copies, and leaves other records alone" {
+  copies = each(5, 16, 17, 40)
+  var versions = Versions<Text>.new(own_copy: 0, copies, records: 2)
+  for number in 0..copies {
+    counters = List.filled_by(copies, i => u64(Int(i == number)))
+    for record in 0..2 { _ = versions.receive(version(counters, "{number}", record)) }
+  }
+
+  others = versions.get(1)
+  versions.write(0, versions.get(0), "all")
+  expect versions.get(0) == [version([2] + List.filled(copies - 1, u64(1)), "all")]
+  expect versions.get(1) == others and versions.clocks.size == copies + 1
+}

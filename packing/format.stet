@@ -96,7 +96,7 @@ pub inline fn Format.compare_to(self, rows: [u64], clock: Size, counters: [u64])
   @compare_each(rows.chunk(clock, @layout.words), counters)
 }
 
-// Writes counters to a row, and returns whether they all fit. If not, the row means nothing.
+// Writes counters to a row. Returns false, and changes nothing, if they don't all fit.
 pub inline fn Format.pack(self, counters: [u64], edit row: [u64]) -> Bool {
   if counters.size >= fewest_copies and @windows is some(windows) {
     packed = windows.pack(counters) else return false
@@ -104,7 +104,25 @@ pub inline fn Format.pack(self, counters: [u64], edit row: [u64]) -> Bool {
     return true
   }
 
-  @layout.pack(counters, @base, edit row)
+  if row.size > 1 { return @pack_each(counters, edit row) }
+  var word = u64(0)
+  for i, counter in counters {
+    offset = counter -% @base[i]  // One that's below the base wraps to more than a lane holds.
+    if offset > @max_offset { return false }
+    word |= offset <<% @places[i].shift
+  }
+
+  row[0] = word
+  true
+}
+
+// Like `pack`, for a new row at the end.
+pub inline fn Format.append(self, counters: [u64], edit rows: List<u64>) -> Bool {
+  start = rows.size
+  for _ in 0..@layout.words { rows.push(0) }
+  if @pack(counters, edit rows[start..]) { return true }
+  rows.truncate(start)
+  false
 }
 
 // Merges counters into a row. Returns false for a stray, or if they don't all fit, and then some
@@ -172,15 +190,37 @@ simd fn Format.merge_long(self, edit rows: [u64], clock: Size, other: Size) -> B
   true
 }
 
-fn Format.unpack_each(self, row: [u64], edit counters: [u64]) -> Bool {
+inline fn Format.unpack_each(self, row: [u64], edit counters: [u64]) -> Bool {
   if row[0] >= stray_mark { return false }
-  @layout.unpack(row, @base, edit counters)
+  if row.size > 1 {
+    @layout.unpack(row, @base, edit counters)
+  } else {
+    for i, edit counter in counters { counter = @counter(row, i) }
+  }
+
   true
 }
 
 fn Format.compare_each(self, row: [u64], counters: [u64]) -> (Bool, Bool)? {
   if row[0] >= stray_mark { return none }
-  @layout.compare_to(row, @base, counters)
+  if row.size > 1 { return @layout.compare_to(row, @base, counters) }
+
+  var is_behind = false, is_ahead = false
+  for i, counter in counters {
+    ours = @counter(row, i)
+    is_behind |= ours < counter
+    is_ahead |= ours > counter
+  }
+
+  (is_behind, is_ahead)
+}
+
+fn Format.pack_each(self, counters: [u64], edit row: [u64]) -> Bool {
+  for i, counter in counters {
+    if counter -% @base[i] > @max_offset { return false }
+  }
+
+  @layout.pack(counters, @base, edit row)
 }
 
 fn Format.raise_each(self, edit row: [u64], counters: [u64]) -> Bool {

@@ -30,12 +30,10 @@ pub inline fn read(format: Format, rows: [u64], strays: [u64], clock: Size, edit
 pub fn write(format: Format, edit row: [u64], edit strays: List<u64>, counters: [u64]) {
   require counters.size == format.base.size
 
-  before = row[0]
   if format.pack(counters, edit row) { return }
 
-  if is_stray(before) {
-    row.fill(before)
-    start = start_of(before, counters.size)
+  if is_stray(row[0]) {
+    start = start_of(row[0], counters.size)
     strays[start..start + counters.size].copy_from(counters)
   } else {
     row.fill(stray_mark | u64(strays.size / counters.size))
