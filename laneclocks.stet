@@ -33,6 +33,7 @@ pub type Clocks {
   stray_limit: Size = 0,    // The clocks are repacked when `stray_words` grows past this.
   reviewed_size: Size = 0,  // The size when the lanes' width was last chosen or reviewed.
   held: Box<[HeldTick; slot_count]>? = none,
+  patience: Size = 0,  // How many more changes the held ticks will outlast. At 0, there are none.
   may_be_full: Bool = false,  // Unless this is set, no stored counter is the largest u64.
 }
 
@@ -76,7 +77,7 @@ internal fn Clocks.with_segments(copies: Size, size: Size, segment_bits: Segment
     stray_limit: stray_allowance(row_words),
   }
 
-  clocks.review_holding()
+  clocks.review_length()
   clocks
 }
 
@@ -141,12 +142,12 @@ pub fn Clocks.push(edit self, counters: [u64]) -> Size fails Refusal {
 pub inline fn Clocks.set(edit self, clock: Size, counters: [u64]) fails Refusal {
   require clock < @size
 
-  if counters.size == @copies() and not @is_held(clock) {
+  @check_copies(counters)
+  if @patience > 0 { @settle(clock) }
+  if counters.size == @copies() {
     if @format.pack(counters, edit @rows.chunk(clock, @format.layout.words)) { return }
   }
 
-  @check_copies(counters)
-  @settle(clock)
   @store(clock, counters)
 }
 
@@ -173,8 +174,11 @@ pub fn Clocks.swap_remove(edit self, clock: Size) {
 pub inline fn Clocks.merge(edit self, clock: Size, other: Size) {
   require clock < @size, other < @size
 
-  @settle(clock)
-  @settle(other)
+  if @patience > 0 {
+    @settle(clock)
+    @settle(other)
+  }
+
   if not @format.merge(edit @rows, clock, other) { @merge_strays(clock, other) }
 }
 
@@ -189,12 +193,9 @@ fn Clocks.merge_strays(edit self, clock: Size, other: Size) {
 pub inline fn Clocks.merge_counters(edit self, clock: Size, counters: [u64]) fails Refusal {
   require clock < @size
 
-  if counters.size == @copies() and not @is_held(clock) {
-    if @format.raise(edit @rows, clock, counters) { return }
-  }
-
   @check_copies(counters)
-  @settle(clock)
+  if @patience > 0 { @settle(clock) }
+  if counters.size == @copies() and @format.raise(edit @rows, clock, counters) { return }
   @raise_to(clock, counters)
 }
 
@@ -210,6 +211,7 @@ pub fn Clocks.add_copies(edit self, count: Size) -> Size {
 
   @base.grow_by(count, 0)
   @format = Format.new(@format.layout, @base)
+  @review_length()
   @strays.parallel_each((_, edit whole) => { whole = strays.widened(whole, first, count) })
 
   // Each stray is longer now, but that's no reason to repack any sooner.
@@ -297,12 +299,13 @@ inline fn verdict(is_a_behind: Bool, is_b_behind: Bool) -> Verdict {
 
 // Copies aren't added for a list of counters, since one from a faulty peer could then make every
 // clock huge.
-fn Clocks.check_copies(self, counters: [u64]) fails Refusal {
+inline fn Clocks.check_copies(self, counters: [u64]) fails Refusal {
+  if counters.size <= @copies() { return }
   if unknown_copy(counters, @copies()) is some(number) { fail :unknown_copy(number) }
 }
 
 // Returns the first copy past the known ones that has edits.
-inline fn unknown_copy(counters: [u64], copies: Size) -> Size? {
+fn unknown_copy(counters: [u64], copies: Size) -> Size? {
   for i in copies..counters.size {
     if counters[i] != 0 { return i }
   }
@@ -321,7 +324,7 @@ fn Clocks.append(edit self, counters: [u64]) {
 
   if @size >= 2 * @reviewed_size {
     @review_width()
-    @review_holding()
+    @review_length()
   }
 }
 
@@ -399,6 +402,7 @@ pub spec fn Verdict.means(self, lacks_edits: Bool, has_extra_edits: Bool) -> Boo
 pub spec fn Clocks.edits(self, clock: Int, copy_number: Int) -> Int {
   if not 0 <= copy_number < @base.size { return 0 }
   is_held = clock >= 0
+    and @patience > 0
     and @held is some(slots)
     and slots[clock % slot_count] == HeldTick { clock, copy_number }
   @stored_edits(clock, copy_number) + Int(is_held)
@@ -436,12 +440,8 @@ pub spec fn Clocks.is_well_packed(self, clock: Int) -> Bool {
         and every i in @base.size..lanes { @format.layout.stored(row, i) == 0 }))
 }
 
-// The format's tables are the ones that its layout and the base give.
-pub spec fn Clocks.is_consistent(self) -> Bool {
-  @base.size <= @format.layout.lanes()
-    and @format == Format.new(@format.layout, @base)
-    and @base == @format.base
-}
+// The format has the list's base, and tables that match it.
+pub spec fn Clocks.is_consistent(self) -> Bool { @base == @format.base and @format.is_consistent() }
 
 spec fn Clocks.stored_row(self, clock: Int) -> [u64] {
   start = clock * @format.layout.words

@@ -35,6 +35,12 @@ fn Clocks.review_width(edit self) {
   }
 }
 
+// Sets up the ways of saving time that would cost a short list more than they saved.
+fn Clocks.review_length(edit self) {
+  if @size >= @segment_size() / 64 { @format.add_windows() }
+  if @size >= 4 * @segment_size() { @start_holding() }
+}
+
 // Waiting for new strays in proportion to the rows spreads a repack's cost over many changes. Rows
 // that are pushed later don't add to this, or a base that was chosen from the first few clocks
 // could stay for good.
@@ -85,7 +91,7 @@ fn Clocks.rewrite(edit self, chosen: Fit, other: read Clocks?) {
   @stray_limit = @stray_words + stray_allowance(@rows.size)
   @reviewed_size = @size
   @may_be_full |= @base.has(u64.max_value() - @format.max_offset)
-  @review_holding()
+  @review_length()
 }
 
 fn Clocks.rewrite_wave(edit self, first: Size, before: Rows, other: read Clocks?) {

@@ -12,9 +12,6 @@ part of laneclocks
 // Enough that a tick seldom has to leave its slot before its row has come.
 const slot_count = 256
 
-// A shorter list stays in the processor's cache.
-const fewest_segments_to_hold = 4
-
 type HeldTick { clock: Int, copy_number: Size }
 
 const no_tick = HeldTick { clock: -1, copy_number: 0 }
@@ -26,6 +23,7 @@ pub inline fn Clocks.tick(edit self, clock: Size, copy_number: Size) fails Refus
   @settle_slot(clock % slot_count)
   if not @may_be_full and edit @held is some(slots) {
     slots[clock % slot_count] = HeldTick { clock, copy_number }
+    @patience = slot_count
     @rows.prefetch(clock * @format.layout.words + @format.places[copy_number].word)
     return
   }
@@ -37,15 +35,13 @@ pub inline fn Clocks.tick(edit self, clock: Size, copy_number: Size) fails Refus
   @increment(clock, copy_number)
 }
 
-// Starts to hold ticks if the list is long enough.
-fn Clocks.review_holding(edit self) {
-  if @held is none and @size >= fewest_segments_to_hold * @segment_size() {
-    @held = Box.of([no_tick; slot_count])
-  }
+fn Clocks.start_holding(edit self) {
+  if @held is none { @held = Box.of([no_tick; slot_count]) }
 }
 
 // Returns the copy whose edit a clock's row doesn't have yet.
 inline fn Clocks.held_copy(self, clock: Size) -> Size? {
+  if @patience == 0 { return none }
   slots = try @held
   held = slots[clock % slot_count]
   if held.clock == clock { held.copy_number } else { none }
@@ -54,16 +50,22 @@ inline fn Clocks.held_copy(self, clock: Size) -> Size? {
 inline fn Clocks.is_held(self, clock: Size) -> Bool { @held_copy(clock) is not none }
 
 fn Clocks.held_clocks(self) -> List<Size> {
+  if @patience == 0 { return [] }
   slots = @held else return []
   slots.filter_map(held => Size.of(held.clock))
 }
 
-inline fn Clocks.settle(edit self, clock: Size) {
+// After many changes with no tick between them, this settles every clock, so that later calls don't
+// have to look in the slots.
+fn Clocks.settle(edit self, clock: Size) {
   if @is_held(clock) { @settle_slot(clock % slot_count) }
+  if @patience > 1 { @patience -= 1 } else { @settle_all() }
 }
 
 fn Clocks.settle_all(edit self) {
-  for clock in @held_clocks() { @settle(clock) }
+  if @patience == 0 { return }
+  for slot in 0..slot_count { @settle_slot(slot) }
+  @patience = 0
 }
 
 inline fn Clocks.settle_slot(edit self, slot: Size) {

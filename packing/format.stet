@@ -18,10 +18,8 @@ pub type Format {
   pub readonly max_offset: u64,
   pub readonly misfit_bits: u64,  // A word that has one of these has overflowed, or is a stray's.
   row_mask: Vector,               // All ones for each of a row's words, and 0 for those after it.
-  windows: Box<Windows>?,
+  windows: Box<Windows>? = none,
 }
-
-pub Format is Equal
 
 // Lowers the base where a full lane would pass the largest u64. So no offset stands for a counter
 // that has wrapped, and a counter below the base wraps to more than a lane holds.
@@ -42,8 +40,13 @@ pub fn Format.new(layout: Layout, base: [u64]) -> Format {
     max_offset: width.max_offset(),
     misfit_bits: width.guards | stray_mark,
     row_mask,
-    windows: Windows.new(layout, lowered),
   }
+}
+
+// Makes the calls that take a list of counters faster, for 2 KB of tables. Their answers are the
+// same.
+pub fn Format.add_windows(edit self) {
+  if @windows is none { @windows = Windows.new(@layout, @base) }
 }
 
 pub inline fn Format.counter(self, row: [u64], copy_number: Size) -> u64 {
@@ -225,4 +228,11 @@ fn Format.pack_each(self, counters: [u64], edit row: [u64]) -> Bool {
 
 fn Format.raise_each(self, edit row: [u64], counters: [u64]) -> Bool {
   row[0] < stray_mark and @layout.raise(counters, @base, edit row)
+}
+
+// Whether the tables are the ones that the layout and the base give. This is never compiled.
+pub spec fn Format.is_consistent(self) -> Bool {
+  @base.size <= @layout.lanes()
+    and Format { ..self, windows: none } == Format.new(@layout, @base)
+    and (@windows is none or @windows == Windows.new(@layout, @base))
 }

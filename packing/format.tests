@@ -35,7 +35,8 @@ test "windows give the answers of one lane at a time" (seed: u32, width: Width) 
   var rng = random.new(seed)
   copies = rng.between(7, 33)
   layout = Layout { width, words: copies.ceil_div(width.lanes) }
-  format = Format.new(layout, List.filled_by(copies, _ => rng.next() >> rng.below(64)))
+  var format = Format.new(layout, List.filled_by(copies, _ => rng.next() >> rng.below(64)))
+  format.add_windows()
   clocks = List.filled_by(10, _ => format.any_counters(edit rng))
 
   var rows = List.filled(10 * layout.words, u64.max_value()), plain_rows = copy rows
@@ -67,8 +68,9 @@ test "windows give the answers of one lane at a time" (seed: u32, width: Width) 
 
 test "a stray's row isn't unpacked, compared or raised" {
   copies = each(2, 8, 20)
-  format =
-    Format.new(Layout { width: :bits8, words: copies.ceil_div(8) }, List.filled(copies, u64(0)))
+  layout = Layout { width: :bits8, words: copies.ceil_div(8) }
+  var format = Format.new(layout, List.filled(copies, u64(0)))
+  format.add_windows()
   var rows = List.filled(24, stray_mark), counters = List.filled(copies, u64(1))
   expect not format.unpack(rows, 0, edit counters) and format.compare_to(rows, 0, counters) is none
   expect not format.raise(edit rows, 0, counters) and rows.all(word => word == stray_mark)
