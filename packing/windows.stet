@@ -112,6 +112,10 @@ pub simd fn Windows.raise(self, edit rows: [u64], clock: Size, counters: [u64]) 
 
   if @words == 1 {
     rows[start] = @width.larger(rows[start], theirs[0])
+  } else if @words == 2 {
+    for k in 0..2 { rows[start + k] = @width.larger(rows[start + k], theirs[k]) }
+  } else if @words <= 4 {
+    for k in 0..4 { rows[start + k] = @width.larger(rows[start + k], theirs[k]) }
   } else {
     for k in 0..8 { rows[start + k] = @width.larger(rows[start + k], theirs[k]) }
   }
@@ -132,10 +136,14 @@ inline fn Windows.each_unpacked(
   start = clock * @words
   if start > rows.size - 8 or rows[start] >= stray_mark { return false }
 
-  // Loading one word saves fetching the next line of memory too.
+  // Loading fewer words often saves fetching the next line of memory too.
   var row = [rows[start]; 8]
-  if @words > 1 {
+  if @words > 4 {
     for k in 0..8 { row[k] = rows[start + k] }
+  } else if @words > 2 {
+    for k in 0..8 { row[k] = rows[start + k % 4] }
+  } else if @words > 1 {
+    for k in 0..8 { row[k] = rows[start + k % 2] }
   }
 
   @each_window(copies, (window, first_copy) => {
