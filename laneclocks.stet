@@ -97,7 +97,7 @@ pub fn Clocks.words_used(self) -> Size { @rows.size + @stray_words }
 pub fn Clocks.counter(self, clock: Size, copy_number: Size) -> u64 {
   require clock < @size, copy_number < @copies()
 
-  tested claim if @is_consistent() { result == @edits(clock, copy_number) }
+  claim if @is_consistent() { result == @edits(clock, copy_number) }
 
   row = @row(clock)
   stored = if is_stray(row[0]) {

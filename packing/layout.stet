@@ -34,12 +34,6 @@ pub fn Layout.shift_of(self, copy_number: Size) -> Shift {
   copy_number % @width.lanes * @width.bits
 }
 
-pub fn Layout.offset(self, row: [u64], copy_number: Size) -> u64 {
-  claim result == @stored(row, copy_number)
-
-  @width.offset(row[copy_number / @width.lanes], copy_number % @width.lanes)
-}
-
 // Says whether row a has an offset that's less than row b's.
 pub inline fn Layout.is_behind(self, a: [u64], b: [u64]) -> Bool {
   require a.size == b.size

@@ -1,3 +1,5 @@
+import ./format { Format }
+
 fn shape(copies: Size, offset: u64) -> (Int, Int)? {
   layout = try Layout.smallest(copies, offset)
   (layout.words, layout.width.bits)
@@ -48,5 +50,6 @@ test "unpacking undoes packing" (lanes: List<(u32, u64)>, width: Width) {
   expect layout.pack(counters, base, edit row)
   layout.unpack(row, base, edit unpacked)
   expect unpacked == counters and row.all(word => word & width.guards == 0)
-  for i, offset in offsets { expect layout.offset(row, i) == offset }
+  format = Format.new(layout, base)
+  for i, counter in counters { expect format.counter(row, i) == counter }
 }
