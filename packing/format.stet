@@ -6,7 +6,7 @@
 
 import ./lanes { stray_mark }
 import ./layout { Layout, Shift }
-import ./windows { Vector, Windows, fewest_copies, has_above }
+import ./windows { Vector, Windows, fewest_copies }
 
 // Where a copy's offset is in a row. Adding `unit` to its word adds 1 to it.
 pub data Place { word: Size, shift: Shift, unit: u64 }
@@ -70,14 +70,26 @@ pub inline fn Format.increment(self, edit rows: [u64], start: Size, copy_number:
 pub inline fn Format.compare(self, rows: [u64], a: Size, b: Size) -> (Bool, Bool)? {
   if @layout.words == 1 { return @compare_words(rows, a, b, 1) }
   if @layout.words == 2 { return @compare_words(rows, a, b, 2) }
-  @compare_long(rows, a, b)
+  found = if @layout.words <= 4 {
+    @compare_vectors<4>(rows, a, b)
+  } else {
+    @compare_vectors<8>(rows, a, b)
+  }
+
+  found else @compare_words(rows, a, b, @layout.words)
 }
 
 // Gives a clock the edits of another. Returns false, and changes nothing, if either is a stray.
 pub inline fn Format.merge(self, edit rows: [u64], clock: Size, other: Size) -> Bool {
   if @layout.words == 1 { return @merge_words(edit rows, clock, other, 1) }
   if @layout.words == 2 { return @merge_words(edit rows, clock, other, 2) }
-  @merge_long(edit rows, clock, other)
+  is_merged = if @layout.words <= 4 {
+    @merge_vectors<4>(edit rows, clock, other)
+  } else {
+    @merge_vectors<8>(edit rows, clock, other)
+  }
+
+  is_merged or @merge_words(edit rows, clock, other, @layout.words)
 }
 
 // Returns false for a stray.
@@ -160,33 +172,35 @@ inline fn Format.merge_words(
   true
 }
 
-// A row of up to eight words is loaded as one vector, along with the words that follow it.
-simd fn Format.compare_long(self, rows: [u64], a: Size, b: Size) -> (Bool, Bool)? {
+// Loads each row as a vector of n words, along with any that follow it. Returns none for a stray,
+// or a row that can't be loaded so.
+simd fn Format.compare_vectors<n>(self, rows: [u64], a: Size, b: Size) -> (Bool, Bool)? {
   (start_a, start_b) = (a * @layout.words, b * @layout.words)
-  if @layout.words > 8 or start_a > rows.size - 8 or start_b > rows.size - 8 {
-    return @compare_words(rows, a, b, @layout.words)
-  }
-
+  if @layout.words > n or start_a > rows.size - n or start_b > rows.size - n { return none }
   if (rows[start_a] | rows[start_b]) >= stray_mark { return none }
-  var a_behind = [u64(0); 8], b_behind = [u64(0); 8]
-  for k in 0..8 {
-    a_behind[k] = @layout.width.behind(rows[start_a + k], rows[start_b + k]) & @row_mask[k]
-    b_behind[k] = @layout.width.behind(rows[start_b + k], rows[start_a + k]) & @row_mask[k]
+
+  var a_behind = u32(0), b_behind = u32(0)
+  for k in 0..n {
+    behind = @layout.width.behind(rows[start_a + k], rows[start_b + k]) & @row_mask[k]
+    a_behind |= if behind != 0 { u32(1) << k } else { 0 }
   }
 
-  (has_above(a_behind, 0), has_above(b_behind, 0))
+  for k in 0..n {
+    behind = @layout.width.behind(rows[start_b + k], rows[start_a + k]) & @row_mask[k]
+    b_behind |= if behind != 0 { u32(1) << k } else { 0 }
+  }
+
+  (a_behind != 0, b_behind != 0)
 }
 
-simd fn Format.merge_long(self, edit rows: [u64], clock: Size, other: Size) -> Bool {
+simd fn Format.merge_vectors<n>(self, edit rows: [u64], clock: Size, other: Size) -> Bool {
   (start, other_start) = (clock * @layout.words, other * @layout.words)
-  if @layout.words > 8 or start > rows.size - 8 or other_start > rows.size - 8 {
-    return @merge_words(edit rows, clock, other, @layout.words)
-  }
-
+  if @layout.words > n or start > rows.size - n or other_start > rows.size - n { return false }
   if (rows[start] | rows[other_start]) >= stray_mark { return false }
-  var theirs = [u64(0); 8]
-  for k in 0..8 { theirs[k] = rows[other_start + k] & @row_mask[k] }
-  for k in 0..8 {
+
+  var theirs = [u64(0); n]
+  for k in 0..n { theirs[k] = rows[other_start + k] & @row_mask[k] }
+  for k in 0..n {
     rows[start + k] = @layout.width.larger(rows[start + k], theirs[k])
   }
 

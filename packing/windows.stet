@@ -210,7 +210,7 @@ inline fn Window.gathered(self, fields: Vector) -> Vector {
   moved
 }
 
-pub inline fn has_above(vector: Vector, limit: u64) -> Bool {
+inline fn has_above(vector: Vector, limit: u64) -> Bool {
   var found = u32(0)
   for k in 0..8 {
     found |= if vector[k] > limit { u32(1) << k } else { 0 }
