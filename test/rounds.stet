@@ -1,5 +1,5 @@
 // Takes two replicas through a small version of the ticket's load, beside flat lists of counters.
-// Unlike a test, it runs the vector instructions and the threads, on segments of their real size.
+// Unlike a test, it runs on several threads, and on segments of their real size.
 
 import laneclocks { Clocks, Verdict }
 import random { Rng }
