@@ -16,6 +16,9 @@
 - A list of counters may be shorter than the number of copies, and the missing ones are 0. It may be longer if the extra ones are 0. `compare_to` accepts any list.
 - In `compare_all` and `merge_all`, a clock or a copy that one list lacks has no edits. `compare_all` returns a verdict for each clock of the longer list, and `merge_all` adds the clocks and copies that only the other list has.
 - The base moves back as well as forward, if enough older clocks arrive.
+- An automatic repack of over 16,384 clocks chooses the base and the lanes from a sample, so a few more may stay unpacked than after `repack()`.
+- Where a full lane would pass the largest u64, the base is lower than the oldest clock.
+- In a list of 65,536 clocks or more, `base`, `lane_bits()` and `words_used()` may not show the effect of up to 256 ticks until the next `repack()` or `merge_all`. Counters and verdicts always do.
 - Copies and records are never removed.
 - Two versions of a record with equal clocks are the same version, whatever their values, so the first to arrive stays.
 - `receive` fails with `UnknownRecord` for a record that hasn't been added, and changes nothing.

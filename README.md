@@ -74,31 +74,41 @@ How many words a clock takes depends on how far its counters are above the base:
 | 16 | 7 | 127 |
 | 32 | 1 | 7 |
 
-Past that, it takes more. A few clocks that are far ahead or behind are kept unpacked, so they don't widen the rest. Once enough don't fit, the change that adds one more repacks the list, which takes about 0.3 s for 5 million clocks, and room for a second list. Clocks that draw together don't set that off, so **call `repack()` after replicas catch up,** or after loading a list with `set`. `Versions` takes three more words for a record with one version, besides its clock and value.
+Past that, it takes more. A few clocks that are far ahead or behind are kept unpacked, so they don't widen the rest. Once enough don't fit, the change that adds one more repacks the list in place, which takes 10 to 100 ms for 5 million clocks on four cores. Clocks that draw together don't set that off, so **call `repack()` after replicas catch up,** or after loading a list with `set`. `Versions` takes one more word for a record with one version, besides its clock and value.
 
-These are nanoseconds for each of 5 million clocks, from bench/main.stet on one core of a Xeon. The times in brackets are for a flat list of u64 counters.
+`compare_all`, `merge_all` and repacking use all the cores, whether or not the two lists have the same base, lanes and copies. Set `STET_CORES` to limit that.
+
+These are nanoseconds for each of 5 million clocks, from bench/main.stet on four cores of a Xeon with AVX-512. The times in brackets are for a flat list of u64 counters, on one core.
 
 | | 8 copies, in one word | 16 copies, in two |
 |-|-:|-:|
-| `compare_all` | 2.8 (13) | 4.4 (25) |
-| `merge_all` | 1.8 (11) | 3.2 (22) |
-| `compare`, on scattered pairs | 37 (59) | 44 (68) |
-| `compare_to` | 18 | 37 |
-| `tick` | 10 | 9 |
-| `push` | 29 | 45 |
+| `compare_all` | 0.9 (15) | 1.4 (28) |
+| `merge_all` | 0.6 (12) | 1.2 (29) |
+| `compare`, on scattered pairs | 36 (56) | 50 (79) |
+| `compare_to` | 13 | 22 |
+| `tick` | 5 | 4 |
+| `push` | 28 | 36 |
+| `repack` | 11 | 13 |
 
-`compare_all` and `merge_all` unpack each clock, and are much slower, if the two lists have different layouts or their bases are more than a lane apart.
+bench/load.stet takes four replicas of 5 million clocks through 20 rounds of scattered calls and exchanges, and two stores of 2 million records through 4 million writes:
+
+| | Time | Peak memory |
+|-|-:|-:|
+| Replicas that start with 8 copies | 15 s | 590 MB |
+| Replicas that start with 16 | 16 s | 770 MB |
+| Stores of versions | 3.5 s | 97 MB |
+
+Most of that time is spent waiting for memory, in the scattered compares, merges, `get` and `receive`. A store is quicker if its records got their first versions in order. bench/unusual.stet times tiny lists, and those that the fast paths don't suit.
 
 ## What's proved, and what's tested
 These are proved for every input, of the calls that return:
 - At every lane width, on words whose guards are clear, one subtraction finds a smaller offset exactly when there is one, and merging two words gives the larger offset in each lane.
-- `compare_to` gives the verdict that the clock's unpacked counters give, as `counter` reads them.
-- So does `compare`, if both rows are well packed: a lane for each copy, clear guards, and 0 in the spare lanes. That every change leaves them so is only tested.
-- A new version includes all the edits of each version that's picked for it to replace, and it's turned away as known only if a stored version includes all of its edits. That those belong to the same record, and that just the picked ones are removed, is only tested.
+- `counter` returns what's stored for a clock, in its lane or unpacked, plus any tick that's being held back. That assumes that the list's lookup tables match its base and lanes, which is only tested.
 
 The rest is only tested:
-- Storing, ticking, merging, moving the base, widening, adding copies, `compare_all` and `merge_all` are compared with plain lists of counters, on generated steps and at the edges of the lanes.
+- `compare` and `compare_to` give the verdicts of the unpacked counters, and a new version includes all the edits of each one that's picked for it to replace. These are stated as claims, and checked on the tests' calls.
+- Storing, ticking, merging, moving the base, widening, adding copies, `compare_all` and `merge_all` are compared with plain lists of counters, on generated steps and at the edges of the lanes. The vector code for one clock is also compared with code that takes a lane at a time.
 - Three replicas write while their messages are delayed, repeated and reordered. Each value lists the edits that went into it, and none may be lost.
-- test/millions.stet checks the size and the answers of 3 million clocks.
+- test/rounds.stet compares two replicas of 600,000 clocks with flat counters as they edit and exchange, and test/millions.stet checks the size and the answers of 3 million clocks.
 
 Indexes and sums that the compiler can't prove safe are checked at run time.
