@@ -240,3 +240,26 @@ test "a held tick follows its clock when that takes another number" {
   expect clocks.push([]) == 63
   expect clocks.counters(7) == [0, 1] and clocks.counters(63) == [0, 0]
 }
+
+test "held ticks are all counted once ticking has paused" {
+  var clocks = Clocks.with_segments(2, 64, 3)
+  for clock in 0..32 { clocks.tick(clock, clock % 2) }
+
+  change = each("set", "merge", "merge_counters", "swap_remove")
+  for _ in 0..slot_count {
+    match change {
+      "set" => clocks.set(40, [1])
+      "merge" => clocks.merge(40, 41)
+      "merge_counters" => clocks.merge_counters(40, [1])
+      else => clocks.swap_remove(clocks.push([1]))
+    }
+
+    expect clocks.counters(0) == [1, 0] and clocks.counters(31) == [0, 1]
+  }
+
+  expect clocks.held_clocks().is_empty()
+  for clock in 0..32 {
+    clocks.tick(clock, clock % 2)
+    expect clocks.counter(clock, clock % 2) == 2
+  }
+}

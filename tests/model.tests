@@ -5,7 +5,17 @@ import ../laneclocks { Clocks }
 import ./plain
 import ./samples { Crowd }
 
-type Step = push | set | remove | tick | tick_many | merge | merge_counters | repack | add_copies
+type Step =
+  | push
+  | set
+  | remove
+  | tick
+  | tick_many
+  | pause
+  | merge
+  | merge_counters
+  | repack
+  | add_copies
 
 type Both { clocks: Clocks, model: List<List<u64>>, copies: Size }
 
@@ -27,6 +37,7 @@ fn Both.take_step(edit self, step: Step, crowd: Crowd, edit rng: Rng) {
     }
     :tick => @tick(a, rng.below(@copies))
     :tick_many => for _ in 0..@model.size { @tick(rng.below(@model.size), rng.below(@copies)) }
+    :pause => for _ in 0..300 { @clocks.set(a, @model[a]) }  // This outlasts the held ticks.
     :merge => {
       @clocks.merge(a, b)
       @model[a] = plain.merged(@model[a], @model[b])

@@ -1,0 +1,74 @@
+// Checks that clocks stay at a word or two each, however they got into the list. The segments are
+// small, so that these lists are repacked from a sample, as lists of millions are.
+
+import ../laneclocks { Clocks }
+
+const size = 2048
+const segment_bits = 6
+
+// These clocks fit a word. There are just three, so that a small sample has them all.
+fn usual(clock: Size, era: u64) -> List<u64> { List.filled(8, era + u64(clock % 3)) }
+
+fn list_of(counters: fn(Size) -> List<u64>) -> Clocks {
+  var clocks = Clocks.with_segments(8, 0, segment_bits)
+  for clock in 0..size { _ = clocks.push(counters(clock)) }
+  clocks.repack()
+  clocks
+}
+
+// Two words for each clock, and a quarter more for the strays that set off the next repack.
+const most_words = 2 * size + 2 * size / 4
+
+test "a sample isn't misled by where the unusual clocks are" {
+  (first, step) = each((0, 1), (size / 2, 1), (size - 64, 1), (0, 32), (31, 32))
+  is_ahead = each(true, false)
+  peer = list_of(clock => {
+    is_unusual = first <= clock < first + 64 * step and (clock - first) % step == 0
+    if is_unusual {
+      usual(0, if is_ahead { 1 << 40 } else { 0 })
+    } else {
+      usual(clock, 1 << 20)
+    }
+  })
+
+  var clocks = Clocks.with_segments(8, 0, segment_bits)
+  clocks.merge_all(peer)
+  expect clocks.lane_bits() == 8 and clocks.words_used() == size + 8 * 64
+}
+
+test "clocks that move on a few at a time are repacked along the way" {
+  var clocks = list_of(clock => usual(clock, 0))
+  change = each("set", "merge", "merge_counters")
+  for turn in 0..32 {
+    for clock in turn..size by 32 {
+      counters = usual(clock, 1000)
+      match change {
+        "set" => clocks.set(clock, counters)
+        "merge" => if clock == 0 { clocks.set(0, counters) } else { clocks.merge(clock, 0) }
+        else => clocks.merge_counters(clock, counters)
+      }
+    }
+
+    expect clocks.words_used() <= most_words
+  }
+}
+
+test "exchanges that each make a few strays don't pile them up" {
+  var clocks = list_of(clock => usual(clock, 0))
+  for turn in 0..32 {
+    // One clock in each 32 has moved on, which is few enough for `merge_all` to keep its lanes.
+    peer = list_of(clock => usual(clock, if clock % 32 == turn { 1000 } else { 0 }))
+    clocks.merge_all(peer)
+    expect clocks.words_used() <= most_words
+  }
+}
+
+test "clocks that tick out of their lanes are repacked along the way" {
+  var clocks = list_of(_ => List.filled(8, u64(0)))
+  clocks.set(0, [127])
+  for clock in 1..size {
+    clocks.merge(clock, 0)
+    clocks.tick(clock, 0)
+    expect clocks.words_used() <= most_words
+  }
+}
