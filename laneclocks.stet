@@ -436,7 +436,7 @@ pub spec fn Clocks.is_well_packed(self, clock: Int) -> Bool {
   row.size > 0
     and (is_stray(row[0])
       or (@base.size <= lanes
-        and @format.layout.has_clear_guards(row)
+        and @format.layout.is_clean(row)
         and every i in @base.size..lanes { @format.layout.stored(row, i) == 0 }))
 }
 

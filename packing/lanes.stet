@@ -9,6 +9,8 @@
 // its own to borrow, so no borrow crosses into the next lane, and the guards that are left say
 // which lanes didn't need it.
 
+part proofs/lanes
+
 // Bit 63 is a guard or is unused at every width, so it can mark a word that doesn't hold lanes.
 pub const stray_mark: u64 = 1 << 63
 
@@ -53,35 +55,14 @@ pub inline fn Width.larger(self, a: u64, b: u64) -> u64 {
   a ^ ((a ^ b) & from_b)
 }
 
-pub spec fn Width.has_clear_guards(self, word: u64) -> Bool { word & @guards == 0 }
-
-// One subtraction finds an offset that's behind if there is one, and only then.
-pub proof fn behind_matches_lanes(width: Width, a: u64, b: u64) {
-  require width.has_clear_guards(a), width.has_clear_guards(b)
-
-  claim (width.behind(a, b) != 0)
-    == any lane in 0..width.lanes { width.offset(a, lane) < width.offset(b, lane) }
-
-  prove every lane in 0..width.lanes {
-    width.has_guard(width.behind(a, b), lane) == (width.offset(a, lane) < width.offset(b, lane))
-  }
-
-  some_guard_is_set(width, width.behind(a, b))
+// Whether a word has nothing but offsets, so its guards and its unused bits are clear.
+pub spec fn Width.is_clean(self, word: u64) -> Bool {
+  opaque
+  word & ~(@guards -% (@guards >> (@bits - 1))) == 0
 }
 
-spec fn Width.has_guard(self, word: u64, lane: Int) -> Bool {
-  0 <= lane < @lanes and (word >> (lane * @bits + @bits - 1)) & 1 == 1
-}
-
-proof fn some_guard_is_set(width: Width, word: u64) {
-  require word & ~width.guards == 0
-
-  claim (word != 0) == any lane in 0..32 { width.has_guard(word, lane) } by { cases width }
-}
-
-pub proof fn larger_matches_lanes(width: Width, a: u64, b: u64, lane: Int) {
-  require width.has_clear_guards(a), width.has_clear_guards(b), 0 <= lane < width.lanes
-
-  claim width.has_clear_guards(width.larger(a, b)) by { cases width }
-  claim width.offset(width.larger(a, b), lane) == max(width.offset(a, lane), width.offset(b, lane))
+// The offset in one lane of a word.
+pub spec fn Width.lane(self, word: u64, lane: Int) -> u64 {
+  opaque
+  if 0 <= lane < @lanes { (word >> (lane * @bits)) & @max_offset() } else { 0 }
 }

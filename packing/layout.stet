@@ -1,5 +1,7 @@
 // Where each copy's offset is kept in a clock's row of words.
 
+part proofs/layout
+
 import ./lanes { Width }
 
 pub type Shift = Int where 0 <= it < 64
@@ -38,9 +40,7 @@ pub fn Layout.shift_of(self, copy_number: Size) -> Shift {
 pub inline fn Layout.is_behind(self, a: [u64], b: [u64]) -> Bool {
   require a.size == b.size
 
-  claim if @has_clear_guards(a) and @has_clear_guards(b) {
-    result == any i in 0..a.size * @width.lanes { @stored(a, i) < @stored(b, i) }
-  }
+  claim if @is_clean(a) and @is_clean(b) { result == @lags(a, b) }
 
   var behind = u64(0)
   for at in 0..a.size {
@@ -49,7 +49,7 @@ pub inline fn Layout.is_behind(self, a: [u64], b: [u64]) -> Bool {
     behind |= @width.behind(a[at], b[at])
   }
 
-  proof words_match_copies(self, a, b)
+  proof if @is_clean(a) and @is_clean(b) { words_match_copies(self, a, b) }
   behind != 0
 }
 
@@ -74,6 +74,7 @@ pub inline fn Layout.compare_to(self, row: [u64], base: [u64], counters: [u64]) 
       invariant is_ahead
         == any j in 0..min(i, base.size) { base[j] + @stored(row, j) > counters[j] }
 
+      proof copy_in_word(self, row, at, i)
       counter = base[i] + @width.offset(row[at], i - first)
       is_behind |= counter < counters[i]
       is_ahead |= counter > counters[i]
@@ -87,31 +88,73 @@ pub inline fn Layout.compare_to(self, row: [u64], base: [u64], counters: [u64]) 
 // don't, what's left in the row means nothing.
 pub fn Layout.pack(self, counters: [u64], base: [u64], edit row: [u64]) -> Bool {
   require counters.size == base.size, row.size == @words
+  proved require base.size <= @words * @width.lanes
 
+  spec fits = every i in 0..base.size { base[i] <= counters[i] <= base[i] + @width.max_offset() }
+  claim result == fits
+  claim if result { @has_offsets(row, wrapped_offsets(counters, base)) }
+
+  spec offsets = wrapped_offsets(counters, base)
   var all_offsets = u64(0), is_below = false
   for at in 0..row.size {
+    invariant (not is_below and all_offsets <= @width.max_offset())
+      == every j in 0..min(at * @width.lanes, base.size) {
+        base[j] <= counters[j] and offsets[j] <= @width.max_offset()
+      }
+
+    invariant if fits {
+      every j in 0..at { @is_word_of(row[j], j, offsets) }
+    }
+
     var word = u64(0)
     first = at * @width.lanes
+    spec end = min(first + @width.lanes, base.size)
+    proof none_packed(self, offsets, at)
     for i in reverse first..min(first + @width.lanes, base.size) {
+      invariant (not is_below and all_offsets <= @width.max_offset())
+        == every j in 0..min(first + @width.lanes, base.size) {
+          if j < first or j >= i { base[j] <= counters[j] and offsets[j] <= @width.max_offset() }
+        }
+
+      invariant if fits { @has_run(word, offsets, i, end) }
+
       is_below |= counters[i] < base[i]
       offset = counters[i] -% base[i]
+      proof lanes.union_fits(@width, all_offsets, offset)
+      proof if fits { run_grows(self, word, offsets, i, end) }
       all_offsets |= offset
       word = word.rotate_left(@width.bits) | offset
     }
 
+    proof if fits { run_is_word(self, word, offsets, at) }
     row[at] = word
   }
 
+  proof if fits { words_make_row(self, row, offsets) }
   not is_below and all_offsets <= @width.max_offset()
 }
 
 pub fn Layout.unpack(self, row: [u64], base: [u64], edit counters: [u64]) {
   require counters.size == base.size, row.size == @words
+  proved require base.size <= @words * @width.lanes
+
+  claim every i in 0..base.size { counters[i] == base[i] + @stored(row, i) }
 
   for at in 0..row.size {
+    invariant every j in 0..min(at * @width.lanes, base.size) {
+      counters[j] == base[j] + @stored(row, j)
+    }
+
     var word = row[at]
     first = at * @width.lanes
     for i in first..min(first + @width.lanes, base.size) {
+      invariant every j in 0..min(i, base.size) { counters[j] == base[j] + @stored(row, j) }
+      invariant every lane in 0..@width.lanes - (i - first) {
+        @width.lane(word, lane) == @width.lane(row[at], lane + i - first)
+      }
+
+      proof copy_in_word(self, row, at, i)
+      proof lanes.rotated_down(@width, word)
       counters[i] = base[i] + (word & @width.max_offset())
       word = word.rotate_right(@width.bits)
     }
@@ -121,21 +164,41 @@ pub fn Layout.unpack(self, row: [u64], base: [u64], edit counters: [u64]) {
 // Merges counters into a row, and returns whether they all fit. If not, some may have been merged.
 pub fn Layout.raise(self, counters: [u64], base: [u64], edit row: [u64]) -> Bool {
   require counters.size == base.size, row.size == @words
+  proved require base.size <= @words * @width.lanes, @is_clean(row)
+
+  spec offsets = raising_offsets(counters, base)
+  claim @is_raised(row, old row, offsets, result)
 
   for at in 0..row.size {
+    invariant every j in 0..at { @is_word_raised(row[j], (old row)[j], j, offsets) }
+    invariant every j in at..row.size { row[j] == (old row)[j] }
+
     var word = u64(0), all_offsets = u64(0)
     first = at * @width.lanes
+    spec end = min(first + @width.lanes, base.size)
+    proof none_packed(self, offsets, at)
     for i in reverse first..min(first + @width.lanes, base.size) {
+      invariant if all_offsets <= @width.max_offset() { @has_run(word, offsets, i, end) }
+
       // A counter that's below the base can't raise anything, just as an offset of 0 can't.
       offset = counters[i].saturating_sub(base[i])
+      proof lanes.union_fits(@width, all_offsets, offset)
       all_offsets |= offset
+      proof if all_offsets <= @width.max_offset() { run_grows(self, word, offsets, i, end) }
       word = word.rotate_left(@width.bits) | offset
     }
 
-    if all_offsets > @width.max_offset() { return false }
+    if all_offsets > @width.max_offset() {
+      proof words_raise_row(self, row, old row, offsets, false)
+      return false
+    }
+
+    proof run_is_word(self, word, offsets, at)
+    proof larger_raises_word(self, row[at], word, at, offsets)
     row[at] = @width.larger(row[at], word)
   }
 
+  proof words_raise_row(self, row, old row, offsets, true)
   true
 }
 
@@ -143,47 +206,64 @@ pub fn Layout.raise(self, counters: [u64], base: [u64], edit row: [u64]) -> Bool
 
 // The offset that a row holds for a copy.
 pub spec fn Layout.stored(self, row: [u64], copy_number: Int) -> u64 {
+  opaque
+
+  claim result <= @width.max_offset()
+
   word = row.get(copy_number / @width.lanes) else return 0
-  if copy_number < 0 { 0 } else { @width.offset(word, copy_number % @width.lanes) }
+  if copy_number < 0 { 0 } else { @width.lane(word, copy_number % @width.lanes) }
 }
 
-pub spec fn Layout.has_clear_guards(self, row: [u64]) -> Bool {
-  every word in row { @width.has_clear_guards(word) }
+pub spec fn Layout.is_clean(self, row: [u64]) -> Bool {
+  row.size == @words and every at in 0..row.size { @width.is_clean(row[at]) }
 }
 
-// Looking at whole words finds an offset that's behind just when looking at each copy would.
-proof fn words_match_copies(layout: Layout, a: [u64], b: [u64]) {
-  require a.size == b.size
+// Whether row a has an offset that's less than row b's.
+pub spec fn Layout.lags(self, a: [u64], b: [u64]) -> Bool {
+  any i in 0..@words * @width.lanes { @stored(a, i) < @stored(b, i) }
+}
 
-  spec width = layout.width
-  claim if layout.has_clear_guards(a) and layout.has_clear_guards(b) {
-    (any j in 0..a.size { width.behind(a[j], b[j]) != 0 })
-      == any i in 0..a.size * width.lanes { layout.stored(a, i) < layout.stored(b, i) }
-  }
+// Whether a row holds just these offsets, and 0 in its spare lanes.
+pub spec fn Layout.has_offsets(self, row: [u64], offsets: [u64]) -> Bool {
+  @is_clean(row)
+    and every i in 0..@words * @width.lanes { @stored(row, i) == item_or_zero(offsets, i) }
+}
 
-  if not (layout.has_clear_guards(a) and layout.has_clear_guards(b)) { return }
-  prove every j in 0..a.size {
-    (width.behind(a[j], b[j]) != 0)
-      == any lane in 0..width.lanes { width.offset(a[j], lane) < width.offset(b[j], lane) }
-  } by {
-    lanes.behind_matches_lanes(width, a[j], b[j])
-  }
-
-  prove every j in 0..a.size {
-    every lane in 0..width.lanes {
-      if width.offset(a[j], lane) < width.offset(b[j], lane) {
-        any i in 0..a.size * width.lanes { layout.stored(a, i) < layout.stored(b, i) }
-      }
-    }
-  } by {
-    lane_of_copy(layout, a, j, lane)
+// Whether each lane has the larger of its old offset and the given one. Unless the work is done, a
+// lane may still have its old offset instead.
+pub spec fn Layout.is_raised(
+  self,
+  row: [u64],
+  before: [u64],
+  offsets: [u64],
+  is_done: Bool,
+) -> Bool {
+  @is_clean(row) and every i in 0..@words * @width.lanes {
+    @stored(row, i) == max(@stored(before, i), item_or_zero(offsets, i))
+      or (not is_done and @stored(row, i) == @stored(before, i))
   }
 }
 
-proof fn lane_of_copy(layout: Layout, row: [u64], at: Int, lane: Int) {
-  require 0 <= at < row.size, 0 <= lane < layout.width.lanes
+pub spec fn item_or_zero(items: [u64], at: Int) -> u64 {
+  if 0 <= at < items.size { items[at] } else { 0 }
+}
 
-  spec i = at * layout.width.lanes + lane
-  claim 0 <= i < row.size * layout.width.lanes
-  claim layout.stored(row, i) == layout.width.offset(row[at], lane)
+// A counter that's below the base wraps around.
+pub spec fn wrapped_offsets(counters: [u64], base: [u64]) -> [u64] {
+  opaque
+
+  claim result.size == base.size
+  claim every i in 0..base.size { result[i] == item_or_zero(counters, i) -% base[i] }
+
+  range_list(0, base.size).map(i => item_or_zero(counters, i) -% item_or_zero(base, i))
+}
+
+// A counter that's below the base has an offset of 0.
+pub spec fn raising_offsets(counters: [u64], base: [u64]) -> [u64] {
+  opaque
+
+  claim result.size == base.size
+  claim every i in 0..base.size { result[i] == max(item_or_zero(counters, i) - base[i], 0) }
+
+  range_list(0, base.size).map(i => u64(max(item_or_zero(counters, i) - item_or_zero(base, i), 0)))
 }

@@ -1,0 +1,167 @@
+// How facts about a row's words become facts about its copies.
+
+part of layout
+
+// Which word and lane a copy has.
+pub proof fn place_of_copy(layout: Layout, i: Int) {
+  require 0 <= i < layout.words * layout.width.lanes
+
+  spec (at, lane) = (i / layout.width.lanes, i % layout.width.lanes)
+  claim 0 <= at < layout.words and 0 <= lane < layout.width.lanes
+  claim i == at * layout.width.lanes + lane
+}
+
+pub proof fn copy_in_word(layout: Layout, row: [u64], at: Int, i: Int) {
+  require 0 <= at < row.size, at * layout.width.lanes <= i < (at + 1) * layout.width.lanes
+
+  spec lane = i - at * layout.width.lanes
+  claim 0 <= i < row.size * layout.width.lanes
+  claim layout.stored(row, i) == layout.width.lane(row[at], lane)
+  claim layout.stored(row, i) == layout.width.offset(row[at], lane)
+
+  prove i / layout.width.lanes == at and i % layout.width.lanes == lane
+}
+
+pub proof fn word_of_copy(layout: Layout, row: [u64], i: Int) {
+  require row.size == layout.words, 0 <= i < layout.words * layout.width.lanes
+
+  spec (at, lane) = (i / layout.width.lanes, i % layout.width.lanes)
+  claim 0 <= at < layout.words and 0 <= lane < layout.width.lanes
+  claim i == at * layout.width.lanes + lane
+  claim layout.stored(row, i) == layout.width.lane(row[at], lane)
+
+  place_of_copy(layout, i)
+}
+
+// Looking at whole words finds an offset that's behind just when looking at each copy would.
+pub proof fn words_match_copies(layout: Layout, a: [u64], b: [u64]) {
+  require layout.is_clean(a), layout.is_clean(b)
+
+  spec width = layout.width
+  claim (any j in 0..a.size { width.behind(a[j], b[j]) != 0 }) == layout.lags(a, b)
+
+  prove every j in 0..a.size {
+    (width.behind(a[j], b[j]) != 0)
+      == any lane in 0..width.lanes { width.lane(a[j], lane) < width.lane(b[j], lane) }
+  } by {
+    lanes.behind_matches_lanes(width, a[j], b[j])
+  }
+
+  prove every j in 0..a.size {
+    every lane in 0..width.lanes {
+      if width.lane(a[j], lane) < width.lane(b[j], lane) { layout.lags(a, b) }
+    }
+  } by {
+    copy_in_word(layout, a, j, j * width.lanes + lane)
+    copy_in_word(layout, b, j, j * width.lanes + lane)
+  }
+
+  prove every i in 0..layout.words * width.lanes {
+    if layout.stored(a, i) < layout.stored(b, i) {
+      any j in 0..a.size { width.behind(a[j], b[j]) != 0 }
+    }
+  } by {
+    word_of_copy(layout, a, i)
+    word_of_copy(layout, b, i)
+  }
+}
+
+// Whether this is word `at` of the row that holds these offsets.
+pub spec fn Layout.is_word_of(self, word: u64, at: Int, offsets: [u64]) -> Bool {
+  opaque
+  @width.is_clean(word) and every lane in 0..@width.lanes {
+    @width.lane(word, lane) == item_or_zero(offsets, at * @width.lanes + lane)
+  }
+}
+
+pub proof fn words_make_row(layout: Layout, row: [u64], offsets: [u64]) {
+  require row.size == layout.words
+  require every at in 0..row.size { layout.is_word_of(row[at], at, offsets) }
+
+  claim layout.has_offsets(row, offsets)
+
+  prove every i in 0..layout.words * layout.width.lanes {
+    layout.stored(row, i) == item_or_zero(offsets, i)
+  } by {
+    word_of_copy(layout, row, i)
+    unfold layout.is_word_of(row[i / layout.width.lanes], i / layout.width.lanes, offsets)
+  }
+}
+
+pub spec fn Layout.is_word_raised(self, word: u64, before: u64, at: Int, offsets: [u64]) -> Bool {
+  opaque
+  @width.is_clean(word) and every lane in 0..@width.lanes {
+    @width.lane(word, lane)
+      == max(@width.lane(before, lane), item_or_zero(offsets, at * @width.lanes + lane))
+  }
+}
+
+pub proof fn larger_raises_word(layout: Layout, word: u64, other: u64, at: Int, offsets: [u64]) {
+  require layout.width.is_clean(word), layout.is_word_of(other, at, offsets)
+
+  claim layout.is_word_raised(layout.width.larger(word, other), word, at, offsets)
+
+  lanes.larger_matches_lanes(layout.width, word, other)
+}
+
+pub proof fn words_raise_row(
+  layout: Layout,
+  row: [u64],
+  before: [u64],
+  offsets: [u64],
+  is_done: Bool,
+) {
+  require layout.is_clean(before), row.size == before.size
+  require every at in 0..row.size {
+    layout.is_word_raised(row[at], before[at], at, offsets)
+      or (not is_done and row[at] == before[at])
+  }
+
+  claim layout.is_raised(row, before, offsets, is_done)
+
+  prove every i in 0..layout.words * layout.width.lanes {
+    layout.stored(row, i) == max(layout.stored(before, i), item_or_zero(offsets, i))
+      or (not is_done and layout.stored(row, i) == layout.stored(before, i))
+  } by {
+    word_of_copy(layout, row, i)
+    word_of_copy(layout, before, i)
+    at = i / layout.width.lanes
+    unfold layout.is_word_raised(row[at], before[at], at, offsets)
+  }
+}
+
+// Whether a word has the offsets from `start` up to `end` in its lowest lanes, and nothing else.
+spec fn Layout.has_run(self, word: u64, offsets: [u64], start: Int, end: Int) -> Bool {
+  opaque
+  @width.is_clean(word) and every lane in 0..@width.lanes {
+    @width.lane(word, lane)
+      == if start + lane < end { item_or_zero(offsets, start + lane) } else { 0 }
+  }
+}
+
+proof fn none_packed(layout: Layout, offsets: [u64], at: Int) {
+  spec first = at * layout.width.lanes
+  spec end = min(first + layout.width.lanes, offsets.size)
+  claim layout.has_run(0, offsets, end, end) and layout.has_run(0, offsets, max(first, end), end)
+
+  lanes.zero_is_empty(layout.width)
+}
+
+proof fn run_grows(layout: Layout, word: u64, offsets: [u64], i: Int, end: Int) {
+  require 0 <= i < end <= offsets.size, end - i <= layout.width.lanes
+  require layout.has_run(word, offsets, i + 1, end), offsets[i] <= layout.width.max_offset()
+
+  claim layout.has_run(word.rotate_left(layout.width.bits) | offsets[i], offsets, i, end)
+
+  lanes.rotated_up(layout.width, word, offsets[i])
+}
+
+proof fn run_is_word(layout: Layout, word: u64, offsets: [u64], at: Int) {
+  spec first = at * layout.width.lanes
+  spec end = min(first + layout.width.lanes, offsets.size)
+
+  require layout.has_run(word, offsets, first, end)
+    or layout.has_run(word, offsets, min(first, end), end)
+
+  claim layout.is_word_of(word, at, offsets)
+}
