@@ -440,8 +440,8 @@ pub spec fn Clocks.is_well_packed(self, clock: Int) -> Bool {
         and every i in @base.size..lanes { @format.layout.stored(row, i) == 0 }))
 }
 
-// The format has the list's base, and tables that match it.
-pub spec fn Clocks.is_consistent(self) -> Bool { @base == @format.base and @format.is_consistent() }
+// The format has the list's base.
+pub spec fn Clocks.is_consistent(self) -> Bool { @base == @format.base }
 
 spec fn Clocks.stored_row(self, clock: Int) -> [u64] {
   start = clock * @format.layout.words

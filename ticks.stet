@@ -76,7 +76,7 @@ inline fn Clocks.settle_slot(edit self, slot: Size) {
 
 // Adds 1 to a stored counter that isn't full.
 inline fn Clocks.increment(edit self, clock: Size, copy_number: Size) {
-  if not @format.increment(edit @rows, clock * @format.layout.words, copy_number) {
+  if not @format.increment(edit @rows, clock, copy_number) {
     @increment_unpacked(clock, copy_number)
   }
 }

@@ -8,7 +8,7 @@ test "a counter goes up to the top of its lane, and no further" {
     var counters = copy format.base, rows = [u64(0); 4]
     counters[i] += width.max_offset() - 1
     expect format.layout.pack(counters, format.base, edit rows[2..])
-    expect format.increment(edit rows, 2, i) and not format.increment(edit rows, 2, i)
+    expect format.increment(edit rows, 1, i) and not format.increment(edit rows, 1, i)
     counters[i] += 1
     expect List.filled_by(counters.size, j => format.counter(rows[2..], j)) == counters
   }

@@ -2,7 +2,7 @@
 
 part proofs/layout
 
-import ./lanes { Width }
+import ./lanes { Width, stray_mark }
 
 pub type Shift = Int where 0 <= it < 64
 
@@ -216,6 +216,24 @@ pub spec fn Layout.stored(self, row: [u64], copy_number: Int) -> u64 {
 
 pub spec fn Layout.is_clean(self, row: [u64]) -> Bool {
   row.size == @words and every at in 0..row.size { @width.is_clean(row[at]) }
+}
+
+// Whether a row is clean, and has 0 in the lanes past these copies.
+pub spec fn Layout.is_packed(self, row: [u64], copies: Int) -> Bool {
+  opaque
+
+  claim if result { row.size == @words and row[0] < stray_mark }
+
+  @is_clean(row) and every i in copies..@words * @width.lanes { @stored(row, i) == 0 }
+}
+
+// Whether a row is a stray's.
+pub spec fn Layout.is_marked(self, row: [u64]) -> Bool {
+  opaque
+
+  claim if result { row.size == @words and row[0] >= stray_mark }
+
+  row.size == @words and every at in 0..row.size { row[at] >= stray_mark }
 }
 
 // Whether row a has an offset that's less than row b's.

@@ -33,6 +33,22 @@ pub proof fn zero_is_empty(width: Width) {
   claim every lane in 0..width.lanes { width.lane(0, lane) == 0 }
 }
 
+pub proof fn empty_is_zero(width: Width, word: u64) {
+  require width.is_clean(word), every lane in 0..width.lanes { width.lane(word, lane) == 0 }
+
+  claim word == 0
+
+  zero_is_empty(width)
+  behind_matches_lanes(width, 0, word)
+  only_zero_is_not_ahead(width, word)
+}
+
+proof fn only_zero_is_not_ahead(width: Width, word: u64) {
+  require width.is_clean(word), width.behind(0, word) == 0
+
+  claim word == 0 by { cases width }
+}
+
 // One subtraction finds an offset that's behind if there is one, and only then.
 pub proof fn behind_matches_lanes(width: Width, a: u64, b: u64) {
   require width.is_clean(a), width.is_clean(b)

@@ -165,3 +165,22 @@ proof fn run_is_word(layout: Layout, word: u64, offsets: [u64], at: Int) {
 
   claim layout.is_word_of(word, at, offsets)
 }
+
+pub proof fn larger_words_make_row(layout: Layout, row: [u64], a: [u64], b: [u64]) {
+  require layout.is_clean(a), layout.is_clean(b), row.size == layout.words
+  require every at in 0..row.size { row[at] == layout.width.larger(a[at], b[at]) }
+
+  claim layout.is_clean(row)
+  claim every i in 0..layout.words * layout.width.lanes {
+    layout.stored(row, i) == max(layout.stored(a, i), layout.stored(b, i))
+  } by {
+    word_of_copy(layout, row, i)
+    word_of_copy(layout, a, i)
+    word_of_copy(layout, b, i)
+    lanes.larger_matches_lanes(layout.width, a[i / layout.width.lanes], b[i / layout.width.lanes])
+  }
+
+  prove every at in 0..row.size { layout.width.is_clean(row[at]) } by {
+    lanes.larger_matches_lanes(layout.width, a[at], b[at])
+  }
+}
