@@ -5,7 +5,7 @@
 pub spec fn chunk_of(items: [u64], n: Int, size: Int) -> [u64] {
   opaque
 
-  claim result.size == 0 or result.size == size
+  claim result.size == 0 or (result.size == size and 0 <= n < items.size)
 
   if 0 <= n and 0 <= size and n * size + size <= items.size {
     items[n * size..n * size + size]
@@ -19,6 +19,12 @@ pub spec fn is_same_but(items: [u64], before: [u64], n: Int, size: Int) -> Bool 
   items.size == before.size and every other: Size {
     other == n or chunk_of(items, other, size) == chunk_of(before, other, size)
   }
+}
+
+// Whether a list has no part of a chunk at its end.
+pub spec fn is_whole(items: [u64], size: Int) -> Bool {
+  opaque
+  if size <= 0 { items.size == 0 } else { items.size % size == 0 }
 }
 
 pub proof fn chunk_is_slice(items: [u64], n: Int, size: Int) {
@@ -54,4 +60,92 @@ pub proof fn others_are_same(items: [u64], before: [u64], n: Int, size: Int) {
     chunk_is_slice(before, other, size)
     same_or_apart(other, n, size)
   }
+}
+
+pub proof fn count_of_chunks(items: [u64], count: Int, size: Int) {
+  require size >= 1, items.size == count * size
+
+  claim 0 <= count <= items.size and items.size / size == count and is_whole(items, size)
+  claim every n in 0..count { chunk_of(items, n, size).size == size } by {
+    chunk_is_slice(items, n, size)
+    same_or_apart(n, count, size)
+  }
+
+  claim every n: Size { n < count or chunk_of(items, n, size).size == 0 } by {
+    chunk_is_slice(items, n, size)
+    same_or_apart(count, n, size)
+  }
+}
+
+// Adding to a list leaves its chunks as they were.
+pub proof fn prefix_has_chunks(items: [u64], prefix: [u64], size: Int) {
+  require size >= 1, prefix.size <= items.size, items[..prefix.size] == prefix
+
+  claim every n in 0..prefix.size {
+    chunk_of(prefix, n, size).size == 0 or chunk_of(items, n, size) == chunk_of(prefix, n, size)
+  } by {
+    chunk_is_slice(items, n, size)
+    chunk_is_slice(prefix, n, size)
+  }
+}
+
+// A run of whole chunks has the same ones as its list, numbered from 0.
+pub proof fn run_has_chunks(items: [u64], first: Int, count: Int, size: Int) {
+  require size >= 1, 0 <= first, 0 <= count, (first + count) * size <= items.size
+
+  claim 0 <= first * size <= (first + count) * size
+  claim every n in 0..count {
+    chunk_of(items[first * size..(first + count) * size], n, size)
+      == chunk_of(items, first + n, size)
+  } by {
+    chunk_is_slice(items, first + n, size)
+    chunk_is_slice(items[first * size..(first + count) * size], n, size)
+    same_or_apart(n, count, size)
+  }
+}
+
+pub proof fn chunks_are_counted(items: [u64], size: Int) {
+  require size >= 1
+
+  claim every n in 0..items.size {
+    (chunk_of(items, n, size).size > 0) == (n < items.size / size)
+  } by {
+    chunk_is_slice(items, n, size)
+    same_or_apart(n, items.size / size, size)
+    same_or_apart(items.size / size, n, size)
+  }
+}
+
+pub proof fn chunk_is_replaced(items: [u64], before: [u64], n: Int, chunk: [u64]) {
+  spec size = chunk.size
+
+  require size >= 1, items.size == before.size, 0 <= n * size <= items.size - size
+  require items[n * size..n * size + size] == chunk
+  require every at in 0..items.size { n * size <= at < n * size + size or items[at] == before[at] }
+
+  claim chunk_of(items, n, size) == chunk and is_whole(items, size) == is_whole(before, size)
+  claim is_same_but(items, before, n, size)
+
+  chunk_is_slice(items, n, size)
+  others_are_same(items, before, n, size)
+}
+
+pub proof fn chunk_is_added(items: [u64], chunk: [u64]) {
+  spec size = chunk.size
+
+  require size >= 1, is_whole(items, size)
+
+  spec count = items.size / size
+  claim is_whole(items + chunk, size) and 0 <= count <= items.size
+  claim chunk_of(items, count, size).size == 0 and chunk_of(items + chunk, count, size) == chunk
+  claim every n in 0..items.size {
+    chunk_of(items, n, size).size == 0
+      or chunk_of(items + chunk, n, size) == chunk_of(items, n, size)
+  }
+
+  prove items.size == count * size
+  count_of_chunks(items + chunk, count + 1, size)
+  chunk_is_slice(items, count, size)
+  chunk_is_slice(items + chunk, count, size)
+  prefix_has_chunks(items + chunk, items, size)
 }
