@@ -433,6 +433,10 @@ pub spec fn Format.is_packed(self, row: [u64]) -> Bool { @layout.is_packed(row, 
 // Whether a row is packed or is a stray's.
 pub spec fn Format.is_row(self, row: [u64]) -> Bool { @is_packed(row) or @layout.is_marked(row) }
 
+pub spec fn Format.are_rows(self, rows: [u64], count: Int) -> Bool {
+  every r in 0..count { @is_row(@row(rows, r)) }
+}
+
 // A packed row's counter for a copy. One that the format doesn't have has made no edits.
 pub spec fn Format.counter_in(self, row: [u64], i: Int) -> Int {
   if 0 <= i < @base.size { @base[i] + @layout.stored(row, i) } else { 0 }

@@ -33,6 +33,7 @@ pub proof fn place_in_word(format: Format, at: Int, i: Int) {
 
   require 0 <= i < format.base.size, at * width.lanes <= i < (at + 1) * width.lanes
 
+  claim i / width.lanes == at and i % width.lanes == i - at * width.lanes
   claim format.places[i].word == at
     and format.places[i].shift == (i - at * width.lanes) * width.bits
 
@@ -40,7 +41,7 @@ pub proof fn place_in_word(format: Format, at: Int, i: Int) {
 }
 
 // A counter that's below the base wraps to more than a lane holds.
-proof fn offsets_fit(format: Format, counters: [u64]) {
+pub proof fn offsets_fit(format: Format, counters: [u64]) {
   require counters.size == format.base.size
 
   spec offsets = wrapped_offsets(counters, format.base)
@@ -52,7 +53,7 @@ proof fn offsets_fit(format: Format, counters: [u64]) {
   }
 }
 
-proof fn offsets_make_counters(format: Format, row: [u64], counters: [u64]) {
+pub proof fn offsets_make_counters(format: Format, row: [u64], counters: [u64]) {
   require counters.size == format.base.size, format.fits(counters)
   require format.layout.has_offsets(row, wrapped_offsets(counters, format.base))
 

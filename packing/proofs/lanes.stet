@@ -33,20 +33,21 @@ pub proof fn zero_is_empty(width: Width) {
   claim every lane in 0..width.lanes { width.lane(0, lane) == 0 }
 }
 
-pub proof fn empty_is_zero(width: Width, word: u64) {
-  require width.is_clean(word), every lane in 0..width.lanes { width.lane(word, lane) == 0 }
+pub proof fn lanes_decide_word(width: Width, a: u64, b: u64) {
+  require width.is_clean(a), width.is_clean(b)
+  require every lane in 0..width.lanes { width.lane(a, lane) == width.lane(b, lane) }
 
-  claim word == 0
+  claim a == b
 
-  zero_is_empty(width)
-  behind_matches_lanes(width, 0, word)
-  only_zero_is_not_ahead(width, word)
+  behind_matches_lanes(width, a, b)
+  behind_matches_lanes(width, b, a)
+  one_is_behind(width, a, b)
 }
 
-proof fn only_zero_is_not_ahead(width: Width, word: u64) {
-  require width.is_clean(word), width.behind(0, word) == 0
+proof fn one_is_behind(width: Width, a: u64, b: u64) {
+  require width.is_clean(a), width.is_clean(b)
 
-  claim word == 0 by { cases width }
+  claim a == b or width.behind(a, b) != 0 or width.behind(b, a) != 0 by { cases width }
 }
 
 // One subtraction finds an offset that's behind if there is one, and only then.

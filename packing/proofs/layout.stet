@@ -74,6 +74,14 @@ pub spec fn Layout.is_word_of(self, word: u64, at: Int, offsets: [u64]) -> Bool 
   }
 }
 
+pub proof fn words_are_unique(layout: Layout, a: u64, b: u64, at: Int, offsets: [u64]) {
+  require layout.is_word_of(a, at, offsets), layout.is_word_of(b, at, offsets)
+
+  claim a == b
+
+  lanes.lanes_decide_word(layout.width, a, b)
+}
+
 pub proof fn words_make_row(layout: Layout, row: [u64], offsets: [u64]) {
   require row.size == layout.words
   require every at in 0..row.size { layout.is_word_of(row[at], at, offsets) }
@@ -183,4 +191,48 @@ pub proof fn larger_words_make_row(layout: Layout, row: [u64], a: [u64], b: [u64
   prove every at in 0..row.size { layout.width.is_clean(row[at]) } by {
     lanes.larger_matches_lanes(layout.width, a[at], b[at])
   }
+}
+
+// Whether word `at` has the offsets of its copies before `end`, and nothing else.
+pub spec fn Layout.has_lanes(self, word: u64, at: Int, offsets: [u64], end: Int) -> Bool {
+  opaque
+  @width.is_clean(word) and every lane in 0..@width.lanes {
+    i = at * @width.lanes + lane
+    @width.lane(word, lane) == if i < end { item_or_zero(offsets, i) } else { 0 }
+  }
+}
+
+pub proof fn no_lanes_yet(layout: Layout, at: Int, offsets: [u64], end: Int) {
+  require end <= at * layout.width.lanes
+
+  claim layout.has_lanes(0, at, offsets, end)
+
+  lanes.zero_is_empty(layout.width)
+}
+
+pub proof fn one_more_lane(layout: Layout, word: u64, at: Int, offsets: [u64], i: Int) {
+  require 0 <= at, 0 <= i < offsets.size, offsets[i] <= layout.width.max_offset()
+  require layout.has_lanes(word, at, offsets, i)
+
+  spec field = offsets[i] <<% (i % layout.width.lanes * layout.width.bits)
+  claim layout.has_lanes(
+    if i / layout.width.lanes == at { word | field } else { word },
+    at,
+    offsets,
+    i + 1,
+  )
+
+  if i / layout.width.lanes == at {
+    prove i == at * layout.width.lanes + i % layout.width.lanes
+    lanes.put_in_lane(layout.width, word, offsets[i], i % layout.width.lanes)
+  } else {
+    prove not at * layout.width.lanes <= i < at * layout.width.lanes + layout.width.lanes
+  }
+}
+
+pub proof fn lanes_make_word(layout: Layout, word: u64, at: Int, offsets: [u64], end: Int) {
+  require layout.has_lanes(word, at, offsets, end)
+  require end >= min((at + 1) * layout.width.lanes, offsets.size)
+
+  claim layout.is_word_of(word, at, offsets)
 }

@@ -302,7 +302,8 @@ proof fn row_is_raised(
   prove every at in words..(if words == 1 { 1 } else { 8 }) { theirs[at] == 0 } by {
     mul_monotonic(words, at, layout.width.lanes)
     unfold layout.is_word_of(theirs[at], at, offsets)
-    lanes.empty_is_zero(layout.width, theirs[at])
+    lanes.zero_is_empty(layout.width)
+    lanes.lanes_decide_word(layout.width, theirs[at], 0)
   }
 
   prove every at in 0..rows.size { start <= at < start + words or rows[at] == before[at] } by {
