@@ -149,3 +149,33 @@ pub proof fn chunk_is_added(items: [u64], chunk: [u64]) {
   chunk_is_slice(items + chunk, count, size)
   prefix_has_chunks(items + chunk, items, size)
 }
+
+pub proof fn start_is_same(items: [u64], before: [u64], count: Int, size: Int) {
+  require size >= 1, items.size == before.size
+  require every at in 0..min(count * size, items.size) { items[at] == before[at] }
+
+  claim every n in 0..count { chunk_of(items, n, size) == chunk_of(before, n, size) } by {
+    chunk_is_slice(items, n, size)
+    chunk_is_slice(before, n, size)
+    same_or_apart(n, count, size)
+  }
+}
+
+// Like `run_has_chunks`, for a run that the end of the list may cut short.
+pub proof fn part_has_chunks(items: [u64], run: [u64], first: Int, count: Int, size: Int) {
+  require size >= 1, 0 <= first, 0 <= count
+  require run == items[min(first * size, items.size)..min((first + count) * size, items.size)]
+
+  claim every n in 0..count { chunk_of(run, n, size) == chunk_of(items, first + n, size) } by {
+    chunk_is_slice(items, first + n, size)
+    chunk_is_slice(run, n, size)
+    same_or_apart(n, count, size)
+  }
+
+  claim every total: Size {
+    if items.size == total * size { run.size == (total - first).clamp(0, count) * size }
+  } by {
+    same_or_apart(total, first, size)
+    same_or_apart(total, first + count, size)
+  }
+}

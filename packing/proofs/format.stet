@@ -41,7 +41,7 @@ pub proof fn place_in_word(format: Format, at: Int, i: Int) {
 }
 
 // A counter that's below the base wraps to more than a lane holds.
-pub proof fn offsets_fit(format: Format, counters: [u64]) {
+proof fn offsets_fit(format: Format, counters: [u64]) {
   require counters.size == format.base.size
 
   spec offsets = wrapped_offsets(counters, format.base)
@@ -53,11 +53,25 @@ pub proof fn offsets_fit(format: Format, counters: [u64]) {
   }
 }
 
-pub proof fn offsets_make_counters(format: Format, row: [u64], counters: [u64]) {
+proof fn offsets_make_counters(format: Format, row: [u64], counters: [u64]) {
   require counters.size == format.base.size, format.fits(counters)
   require format.layout.has_offsets(row, wrapped_offsets(counters, format.base))
 
   claim format.holds(row, counters)
+}
+
+pub proof fn words_hold_counters(format: Format, row: [u64], counters: [u64]) {
+  spec offsets = wrapped_offsets(counters, format.base)
+
+  require counters.size == format.base.size, row.size == format.layout.words
+  require every at in 0..row.size { format.layout.is_word_of(row[at], at, offsets) }
+
+  claim format.holds(row, counters)
+
+  layouts.words_make_row(format.layout, row, offsets)
+  prove every i in 0..offsets.size { offsets[i] == format.layout.stored(row, i) }
+  offsets_fit(format, counters)
+  offsets_make_counters(format, row, counters)
 }
 
 proof fn offsets_raise_counters(
