@@ -6,15 +6,16 @@
 
 pub module
 
-part repacking, replicas, ticks
+part meaning, repacking, replicas, ticks, proofs/changes, proofs/segments
 
 import parallel
-import ./packing/blocks { Pairing, block_size }
+import ./packing/blocks { Pairing, block_size, push_range }
+import ./packing/chunks { chunk_of, piece_of }
 import ./packing/columns { Rows }
 import ./packing/fit { Fit }
-import ./packing/format { Format }
-import ./packing/lanes { stray_mark }
-import ./packing/layout { Layout }
+import ./packing/format as formats { Format }
+import ./packing/lanes
+import ./packing/layout { Layout, item_or_zero }
 import ./packing/strays { is_stray, with_zeros }
 
 // A list of clocks, numbered from 0. Asking for a clock or a copy that isn't there panics.
@@ -36,6 +37,9 @@ pub type Clocks {
   patience: Size = 0,  // How many more changes the held ticks will outlast. At 0, there are none.
   may_be_full: Bool = false,  // Unless this is set, no stored counter is the largest u64.
 }
+  claim @base == @format.base and @stored().is_valid()
+  claim every slot in 0..slot_count { @is_slot_valid(slot) }
+  claim @may_be_full or @stored().has_room()
 
 // A segment has 2 to this power clocks.
 internal type SegmentBits = Int where 3 <= it <= 20
@@ -60,11 +64,17 @@ Refusal is Shown {
 
 // Makes `size` clocks that have no edits.
 pub fn Clocks.new(copies: Size, size: Size = 0) -> Clocks {
+  claim result.size == size and result.copies() == copies
+  claim every clock: Size { result.has_counters(clock, []) }
+
   Clocks.with_segments(copies, size, usual_segment_bits)
 }
 
 // With small segments, a test's short list works as a long one does.
 internal fn Clocks.with_segments(copies: Size, size: Size, segment_bits: SegmentBits) -> Clocks {
+  claim result.size == size and result.copies() == copies
+  claim every clock: Size { result.has_counters(clock, []) }
+
   format = Format.new(Layout.tightest(copies), List.filled(copies, u64(0)))
   row_words = size * format.layout.words
   var clocks = Clocks {
@@ -77,6 +87,9 @@ internal fn Clocks.with_segments(copies: Size, size: Size, segment_bits: Segment
     stray_limit: stray_allowance(row_words),
   }
 
+  proof segments_grow(size, segment_bits)
+  proof lanes.lanes_fit_a_word(clocks.format.layout.width)
+  proof zeros_are_valid(clocks.stored())
   clocks.review_length()
   clocks
 }
@@ -97,8 +110,9 @@ pub fn Clocks.words_used(self) -> Size { @rows.size + @stray_words }
 pub fn Clocks.counter(self, clock: Size, copy_number: Size) -> u64 {
   require clock < @size, copy_number < @copies()
 
-  claim if @is_consistent() { result == @edits(clock, copy_number) }
+  claim result == @edits(clock, copy_number)
 
+  proof clock_is_sound(@stored(), clock)
   row = @row(clock)
   stored = if is_stray(row[0]) {
     @stray(clock)[copy_number]
@@ -112,6 +126,8 @@ pub fn Clocks.counter(self, clock: Size, copy_number: Size) -> u64 {
 pub inline fn Clocks.counters(self, clock: Size) -> List<u64> {
   require clock < @size
 
+  claim result.size == @copies() and @has_counters(clock, result)
+
   var counters = copy @base  // This is allocated faster than a list of zeros.
   @read_counters(clock, edit counters)
   counters
@@ -121,11 +137,18 @@ pub inline fn Clocks.counters(self, clock: Size) -> List<u64> {
 pub inline fn Clocks.read_counters(self, clock: Size, edit counters: [u64]) {
   require clock < @size, counters.size >= @copies()
 
+  claim every i in 0..counters.size { counters[i] == @edits(clock, i) }
+
   @read_stored(clock, edit counters)
   if @held_copy(clock) is some(copy_number) { counters[copy_number] += 1 }
 }
 
 inline fn Clocks.read_stored(self, clock: Size, edit counters: [u64]) {
+  proved require clock < @size
+
+  claim every i in 0..counters.size { counters[i] == @stored().edits(clock, i) }
+
+  proof clock_is_sound(@stored(), clock)
   if counters.size > @copies() { counters[@copies()..].fill(0) }
   if not @format.unpack(@rows, clock, edit counters[..@copies()]) {
     counters[..@copies()].copy_from(@stray(clock))
@@ -134,6 +157,16 @@ inline fn Clocks.read_stored(self, clock: Size, edit counters: [u64]) {
 
 // Adds a clock at the end, and returns its number.
 pub fn Clocks.push(edit self, counters: [u64]) -> Size fails Refusal {
+  claim fails == not (old self).knows_copies(counters)
+  claim if succeeds {
+    result == old @size
+      and @size == result + 1
+      and @has_counters(result, counters)
+      and @keeps_others(old self, result)
+  } else {
+    identical(self, old self)
+  }
+
   @check_copies(counters)
   @append(counters)
   @size - 1
@@ -142,47 +175,124 @@ pub fn Clocks.push(edit self, counters: [u64]) -> Size fails Refusal {
 pub inline fn Clocks.set(edit self, clock: Size, counters: [u64]) fails Refusal {
   require clock < @size
 
+  claim fails == not (old self).knows_copies(counters)
+  claim @size == old @size and @keeps_others(old self, clock)
+  claim if succeeds { @has_counters(clock, counters) } else { identical(self, old self) }
+
   @check_copies(counters)
   if @patience > 0 { @settle(clock) }
-  if counters.size == @copies() {
-    if @format.pack(counters, edit @rows.chunk(clock, @format.layout.words)) { return }
-  }
+  if counters.size != @copies() or not @pack(clock, counters) { @store(clock, counters) }
+}
 
-  @store(clock, counters)
+// Returns false, and changes nothing, if the counters don't fit the lanes.
+inline fn Clocks.pack(edit self, clock: Size, counters: [u64]) -> Bool {
+  proved require @can_change(clock) and counters.size == @base.size
+
+  claim @changes_only(old self, clock)
+  claim if result { @has_counters(clock, counters) }
+
+  spec was = @stored()
+  proof clock_is_sound(was, clock)
+  is_packed = @format.pack(counters, edit @rows.chunk(clock, @format.layout.words))
+  proof chunks.chunk_is_slice(@rows, clock, @format.layout.words)
+  proof chunks.others_are_same(@rows, was.rows, clock, @format.layout.words)
+  proof if is_packed { one_row_changed(@stored(), was, clock) } else { prove @rows == was.rows }
+  is_packed
 }
 
 // Removes a clock, and gives its number to the last one, as a List's `swap_remove` does.
 pub fn Clocks.swap_remove(edit self, clock: Size) {
   require clock < @size
 
+  claim @size == old @size - 1 and @copies() == old @copies()
+  claim every kept in 0..@size {
+    every i: Size {
+      @edits(kept, i) == (old self).edits(if kept == clock { @size } else { kept }, i)
+    }
+  }
+
   last = @size - 1
   @settle(clock)
   @settle(last)
-  words = @format.layout.words
+  proof clock_is_sound(@stored(), last)
   if is_stray(@row(last)[0]) and (last >> @segment_bits) != (clock >> @segment_bits) {
     @place(clock, @counters(last))
+    @drop_last(clock, clock)
   } else {
-    @rows.copy_items(last * words, clock * words, words)
+    @drop_last(clock, last)
+  }
+}
+
+// Gives `clock` the row of `source`, which is itself or the last one, and drops the last row.
+inline fn Clocks.drop_last(edit self, clock: Size, source: Size) {
+  proved require @can_change(clock)
+    and @can_change(@size - 1)
+    and (source == clock or source == @size - 1)
+  proved require source >> @segment_bits == clock >> @segment_bits
+    or @format.is_packed(@stored().row(source))
+
+  claim @size == old @size - 1 and @base == old @base
+  claim every kept in 0..@size {
+    every i: Size {
+      @edits(kept, i) == (old self).edits(if kept == clock { source } else { kept }, i)
+    }
   }
 
+  spec was = @stored()
+  proof clock_is_sound(was, clock)
+  proof clock_is_sound(was, @size - 1)
+  (last, words) = (@size - 1, @format.layout.words)
+  is_segment_empty = last % @segment_size() == 0
+  @rows.copy_items(source * words, clock * words, words)
   @size = last
   @rows.truncate(last * words)
-  if last % @segment_size() == 0 { @stray_words -= @strays.remove(@strays.size - 1).size }
+  if is_segment_empty { @stray_words -= @strays.remove(@strays.size - 1).size }
+  proof row_removed(@stored(), was, clock, source)
 }
 
 // Gives a clock all the edits of another one.
 pub inline fn Clocks.merge(edit self, clock: Size, other: Size) {
   require clock < @size, other < @size
 
+  claim @size == old @size and @keeps_others(old self, clock)
+  claim every i: Size {
+    @edits(clock, i) == max((old self).edits(clock, i), (old self).edits(other, i))
+  }
+
   if @patience > 0 {
     @settle(clock)
     @settle(other)
   }
 
-  if not @format.merge(edit @rows, clock, other) { @merge_strays(clock, other) }
+  @merge_settled(clock, other)
+}
+
+inline fn Clocks.merge_settled(edit self, clock: Size, other: Size) {
+  proved require @can_change(clock) and @can_change(other)
+
+  claim @changes_only(old self, clock)
+  claim every i: Size {
+    @edits(clock, i) == max((old self).edits(clock, i), (old self).edits(other, i))
+  }
+
+  spec was = @stored()
+  proof clock_is_sound(was, clock)
+  proof clock_is_sound(was, other)
+  if @format.merge(edit @rows, clock, other) {
+    proof one_row_changed(@stored(), was, clock)
+  } else {
+    @merge_strays(clock, other)
+  }
 }
 
 fn Clocks.merge_strays(edit self, clock: Size, other: Size) {
+  proved require @can_change(clock)
+
+  claim @changes_only(old self, clock)
+  claim every i: Size {
+    @edits(clock, i) == max((old self).edits(clock, i), (old self).edits(other, i))
+  }
+
   with_zeros(@copies(), (edit counters) => {
     @read_counters(other, edit counters)
     @raise_to(clock, counters)
@@ -193,47 +303,85 @@ fn Clocks.merge_strays(edit self, clock: Size, other: Size) {
 pub inline fn Clocks.merge_counters(edit self, clock: Size, counters: [u64]) fails Refusal {
   require clock < @size
 
+  claim fails == not (old self).knows_copies(counters)
+  claim @size == old @size and @keeps_others(old self, clock)
+  claim if succeeds { @has_merged(old self, clock, counters) } else { identical(self, old self) }
+
   @check_copies(counters)
   if @patience > 0 { @settle(clock) }
-  if counters.size == @copies() and @format.raise(edit @rows, clock, counters) { return }
-  @raise_to(clock, counters)
+  if counters.size != @copies() or not @raise_packed(clock, counters) { @raise_to(clock, counters) }
+}
+
+// Returns false for a stray, or if the counters don't all fit, and then some may have been merged.
+inline fn Clocks.raise_packed(edit self, clock: Size, counters: [u64]) -> Bool {
+  proved require @can_change(clock) and counters.size == @base.size
+
+  claim @changes_only(old self, clock)
+  claim every i: Size {
+    before = (old self).edits(clock, i)
+    @edits(clock, i) == max(before, item_or_zero(counters, i))
+      or (not result and @edits(clock, i) == before)
+  }
+
+  spec was = @stored()
+  proof clock_is_sound(was, clock)
+  is_done = @format.raise(edit @rows, clock, counters)
+  proof one_clock_changed(@stored(), was, clock)
+  is_done
 }
 
 // Adds copies that have made no edits, and returns the number of the first. This takes spare lanes
 // if it can, and otherwise repacks.
 pub fn Clocks.add_copies(edit self, count: Size) -> Size {
+  claim result == old @copies() and @copies() == result + count
+  claim @keeps_counters(old self) and @keeps_ticks(old self)
+
   first = @copies()
   if count == 0 { return first }
   if first + count > @format.layout.lanes() {
     @refit(first + count, none)
-    return first
+  } else {
+    @take_lanes(count)
   }
 
+  first
+}
+
+fn Clocks.take_lanes(edit self, count: Size) {
+  claim @copies() == old @copies() + count
+  claim @keeps_counters(old self) and @keeps_ticks(old self)
+
+  spec was = @stored()
+  first = @copies()
   @base.grow_by(count, 0)
   @format = Format.new(@format.layout, @base)
-  @review_length()
   @strays.parallel_each((_, edit whole) => { whole = strays.widened(whole, first, count) })
+  proof lanes.lanes_fit_a_word(@format.layout.width)
+  prove @format.base == @base
+  proof lanes_taken(@stored(), was, count)
+  @review_length()
 
   // Each stray is longer now, but that's no reason to repack any sooner.
   before = @stray_words
   @count_strays()
   @stray_limit += @stray_words - before
-  first
 }
 
 // Says how clock a stands to clock b.
 pub inline fn Clocks.compare(self, a: Size, b: Size) -> Verdict {
   require a < @size, b < @size
 
-  tested claim if @is_consistent() and @is_well_packed(a) and @is_well_packed(b) {
-    result.means(
-      any i in 0..@copies() { @edits(a, i) < @edits(b, i) },
-      any i in 0..@copies() { @edits(a, i) > @edits(b, i) },
-    )
-  }
+  claim @has_verdict(result, a, self, b)
 
   if @is_held(a) or @is_held(b) { return @compare_unpacked(a, self, b) }
+  proof clock_is_sound(@stored(), a)
+  proof clock_is_sound(@stored(), b)
   (is_behind, is_ahead) = @format.compare(@rows, a, b) else return @compare_unpacked(a, self, b)
+  prove every i in 0..@base.size {
+    @edits(a, i) == @format.counter_in(@stored().row(a), i)
+      and @edits(b, i) == @format.counter_in(@stored().row(b), i)
+  }
+
   verdict(is_behind, is_ahead)
 }
 
@@ -241,12 +389,15 @@ pub inline fn Clocks.compare(self, a: Size, b: Size) -> Verdict {
 pub inline fn Clocks.compare_to(self, clock: Size, counters: [u64]) -> Verdict {
   require clock < @size
 
-  tested claim if @is_consistent() {
-    result.means(not @includes(clock, counters), not @is_included_in(clock, counters))
-  }
+  claim result.means(not @includes(clock, counters), not @is_included_in(clock, counters))
 
   if counters.size == @copies() and not @is_held(clock) {
     if @format.compare_to(@rows, clock, counters) is some(found) {
+      proof clock_is_sound(@stored(), clock)
+      prove every i in 0..@base.size {
+        @edits(clock, i) == @format.counter_in(@stored().row(clock), i)
+      }
+
       return verdict(found.0, found.1)
     }
   }
@@ -256,20 +407,44 @@ pub inline fn Clocks.compare_to(self, clock: Size, counters: [u64]) -> Verdict {
 
 // Like `compare_to`, but it also suits a stray, a held tick and a list of any length.
 fn Clocks.compare_resized(self, clock: Size, counters: [u64]) -> Verdict {
-  (is_behind, is_ahead) = with_resized(counters, @copies(), theirs => {
-    if @is_held(clock) { return compare_counters(@counters(clock), theirs) }
-    @format.compare_to(@rows, clock, theirs) else compare_counters(@stray(clock), theirs)
-  })
+  proved require clock < @size
 
+  claim result.means(not @includes(clock, counters), not @is_included_in(clock, counters))
+
+  (is_behind, is_ahead) = with_resized(counters, @copies(), theirs => @compare_exact(clock, theirs))
+  prove is_behind == any i in 0..@base.size { @edits(clock, i) < item_or_zero(counters, i) }
+  prove is_ahead == not @is_included_in(clock, counters)
+  prove every i in @base.size..counters.size { @edits(clock, i) == 0 }
   verdict(is_behind or unknown_copy(counters, @copies()) is not none, is_ahead)
+}
+
+inline fn Clocks.compare_exact(self, clock: Size, theirs: [u64]) -> (Bool, Bool) {
+  proved require clock < @size and theirs.size == @base.size
+
+  claim result.0 == any i in 0..theirs.size { @edits(clock, i) < theirs[i] }
+  claim result.1 == any i in 0..theirs.size { @edits(clock, i) > theirs[i] }
+
+  if @is_held(clock) { return compare_counters(@counters(clock), theirs) }
+  proof clock_is_sound(@stored(), clock)
+  prove every i in 0..theirs.size {
+    @edits(clock, i) == strays.edits(@format, @stored().row(clock), @stored().strays_near(clock), i)
+  }
+
+  @format.compare_to(@rows, clock, theirs) else compare_counters(@stray(clock), theirs)
 }
 
 // Says whether a has a counter that's less than b's, and whether it has a greater one.
 fn compare_counters(a: [u64], b: [u64]) -> (Bool, Bool) {
   require a.size == b.size
 
+  claim result.0 == any i in 0..a.size { a[i] < b[i] }
+  claim result.1 == any i in 0..a.size { a[i] > b[i] }
+
   var is_behind = false, is_ahead = false
   for i, counter in a {
+    invariant is_behind == any j in 0..i { a[j] < b[j] }
+    invariant is_ahead == any j in 0..i { a[j] > b[j] }
+
     is_behind |= counter < b[i]
     is_ahead |= counter > b[i]
   }
@@ -279,6 +454,8 @@ fn compare_counters(a: [u64], b: [u64]) -> (Bool, Bool) {
 
 // Says how a clock stands to one of another list, or of this one. Either may be past the end.
 fn Clocks.compare_unpacked(self, clock: Size, other: Clocks, other_clock: Size) -> Verdict {
+  claim @has_verdict(result, clock, other, other_clock)
+
   copies = max(@copies(), other.copies())
   with_zeros(copies, (edit ours) => with_zeros(copies, (edit theirs) => {
     if clock < @size { @read_counters(clock, edit ours[..@copies()]) }
@@ -286,6 +463,8 @@ fn Clocks.compare_unpacked(self, clock: Size, other: Clocks, other_clock: Size) 
       other.read_counters(other_clock, edit theirs[..other.copies()])
     }
 
+    prove every i in 0..copies { ours[i] == @edits(clock, i) }
+    prove every i in 0..copies { theirs[i] == other.edits(other_clock, i) }
     (is_behind, is_ahead) = compare_counters(ours, theirs)
     verdict(is_behind, is_ahead)
   }))
@@ -294,18 +473,24 @@ fn Clocks.compare_unpacked(self, clock: Size, other: Clocks, other_clock: Size) 
 // A clock is behind if the other has an edit that it lacks. Verdicts are hard to predict, so this
 // looks one up instead of branching.
 inline fn verdict(is_a_behind: Bool, is_b_behind: Bool) -> Verdict {
+  claim result.means(is_a_behind, is_b_behind)
+
   [Verdict.equal, :earlier, :later, :conflicting][Int(is_a_behind) + 2 * Int(is_b_behind)]
 }
 
 // Copies aren't added for a list of counters, since one from a faulty peer could then make every
 // clock huge.
 inline fn Clocks.check_copies(self, counters: [u64]) fails Refusal {
+  claim fails == not @knows_copies(counters)
+
   if counters.size <= @copies() { return }
   if unknown_copy(counters, @copies()) is some(number) { fail :unknown_copy(number) }
 }
 
 // Returns the first copy past the known ones that has edits.
 fn unknown_copy(counters: [u64], copies: Size) -> Size? {
+  claim (result is none) == every i in copies..counters.size { counters[i] == 0 }
+
   for i in copies..counters.size {
     if counters[i] != 0 { return i }
   }
@@ -313,56 +498,98 @@ fn unknown_copy(counters: [u64], copies: Size) -> Size? {
   none
 }
 
-// Adds a clock with counters that have passed `check_copies`.
 fn Clocks.append(edit self, counters: [u64]) {
-  if (@size >> @segment_bits) == @strays.size { @strays.push([]) }
-  @size += 1
-  if counters.size != @copies() or not @format.append(counters, edit @rows) {
-    @rows.grow_by(@format.layout.words, 0)
-    @store(@size - 1, counters)
-  }
+  proved require @knows_copies(counters)
 
+  claim @size == old @size + 1 and @has_counters(old @size, counters)
+  claim @keeps_others(old self, old @size) and @keeps_ticks(old self)
+
+  if not @add_row(counters) { @store(@size - 1, counters) }
   if @size >= 2 * @reviewed_size {
     @review_width()
     @review_length()
   }
 }
 
-// Replaces a clock with counters that have passed `check_copies`, and repacks if it's time to.
+// Adds a packed row, and returns whether it has these counters.
+inline fn Clocks.add_row(edit self, counters: [u64]) -> Bool {
+  claim @size == old @size + 1 and @keeps_others(old self, old @size) and @keeps_ticks(old self)
+  claim @can_change(old @size)
+  claim if result { @has_counters(old @size, counters) }
+
+  spec was = @stored()
+  if (@size >> @segment_bits) == @strays.size { @strays.push([]) }
+  @size += 1
+  is_packed = counters.size == @base.size and @format.append(counters, edit @rows)
+  if not is_packed {
+    @rows.grow_by(@format.layout.words, 0)
+    proof formats.zeros_hold_base(@format, @rows[was.rows.size..])
+  }
+
+  proof row_added(@stored(), was)
+  is_packed
+}
+
+// Replaces a clock, and repacks if it's time to.
 fn Clocks.store(edit self, clock: Size, counters: [u64]) {
+  proved require @can_change(clock) and @knows_copies(counters)
+
+  claim @changes_only(old self, clock) and @has_counters(clock, counters)
+
   with_resized(counters, @copies(), exact => @place(clock, exact))
+  prove @changes_only(old self, clock) and @has_counters(clock, counters)
   @limit_strays()
 }
 
-// Merges counters that have passed `check_copies` into a clock.
+// Merges counters into a clock, and repacks if it's time to.
 fn Clocks.raise_to(edit self, clock: Size, others: [u64]) {
+  proved require @can_change(clock) and @knows_copies(others)
+
+  claim @changes_only(old self, clock) and @has_merged(old self, clock, others)
+
+  with_resized(others, @copies(), exact => @raise_exact(clock, exact))
+  prove @changes_only(old self, clock) and @has_merged(old self, clock, others)
+  @limit_strays()
+}
+
+inline fn Clocks.raise_exact(edit self, clock: Size, others: [u64]) {
+  proved require @can_change(clock)
+
+  claim @changes_only(old self, clock) and @has_merged(old self, clock, others)
+
+  spec was = @stored()
+  proof clock_is_sound(was, clock)
   edit whole = @strays[clock >> @segment_bits]
   before = whole.size
-  with_resized(
-    others,
-    @base.size,
-    exact => strays.raise(@format, edit @rows, edit whole, clock, exact),
-  )
+  strays.raise(@format, edit @rows, edit whole, clock, others)
   @stray_words += whole.size - before
-  @note_full(clock)
-  @limit_strays()
+  if strays.is_full(@format, @rows, whole, clock) { @may_be_full = true }
+  proof one_clock_changed(@stored(), was, clock)
 }
 
 // Packs a clock if it fits, and otherwise makes it a stray.
 fn Clocks.place(edit self, clock: Size, counters: [u64]) {
+  proved require @can_change(clock)
+
+  claim @changes_only(old self, clock) and @has_counters(clock, counters)
+
+  spec was = @stored()
+  proof clock_is_sound(was, clock)
   edit whole = @strays[clock >> @segment_bits]
   before = whole.size
   strays.write(@format, edit @rows.chunk(clock, @format.layout.words), edit whole, counters)
+  proof chunks.chunk_is_slice(@rows, clock, @format.layout.words)
+  proof chunks.others_are_same(@rows, was.rows, clock, @format.layout.words)
   @stray_words += whole.size - before
-  @note_full(clock)
+  if strays.is_full(@format, @rows, whole, clock) { @may_be_full = true }
+  proof one_clock_changed(@stored(), was, clock)
 }
 
-// A packed clock needs no check here, since `rewrite` has looked at what its lanes can hold.
-inline fn Clocks.note_full(edit self, clock: Size) {
-  if is_stray(@row(clock)[0]) and @stray(clock).has(u64.max_value()) { @may_be_full = true }
-}
+fn Clocks.count_strays(edit self) {
+  claim identical(self, Clocks { ..old self, stray_words: @stray_words })
 
-fn Clocks.count_strays(edit self) { @stray_words = @strays.sum(whole => whole.size) }
+  @stray_words = @strays.sum(whole => whole.size)
+}
 
 fn Clocks.segment_size(self) -> Size { 1 << @segment_bits }
 
@@ -372,6 +599,12 @@ inline fn Clocks.row(self, clock: Size) -> [u64] { @rows.chunk(clock, @format.la
 inline fn Clocks.strays_near(self, clock: Size) -> [u64] { @strays[clock >> @segment_bits] }
 
 fn Clocks.stray(self, clock: Size) -> [u64] {
+  proved require clock < @size and strays.number_of(@stored().row(clock)) >= 0
+
+  claim result.size == @base.size
+    and every i in 0..result.size { result[i] == @stored().edits(clock, i) }
+
+  proof clock_is_sound(@stored(), clock)
   strays.counters_of(@format, @rows, @strays_near(clock), clock)
 }
 
@@ -383,71 +616,4 @@ inline fn with_resized<R: Owned>(counters: [u64], copies: Size, use: fn([u64]) -
     padded[..counters.size].copy_from(counters)
     use(padded)
   })
-}
-
-// The claims above are written in terms of these definitions, which are never compiled.
-
-// Whether this is the verdict on a clock that does or doesn't lack some of another's edits, and
-// does or doesn't have some that the other lacks.
-pub spec fn Verdict.means(self, lacks_edits: Bool, has_extra_edits: Bool) -> Bool {
-  match self {
-    :equal => not lacks_edits and not has_extra_edits
-    :earlier => lacks_edits and not has_extra_edits
-    :later => not lacks_edits and has_extra_edits
-    :conflicting => lacks_edits and has_extra_edits
-  }
-}
-
-// A clock's unpacked counter for a copy, which is what `counter` returns.
-pub spec fn Clocks.edits(self, clock: Int, copy_number: Int) -> Int {
-  if not 0 <= copy_number < @base.size { return 0 }
-  is_held = clock >= 0
-    and @patience > 0
-    and @held is some(slots)
-    and slots[clock % slot_count] == HeldTick { clock, copy_number }
-  @stored_edits(clock, copy_number) + Int(is_held)
-}
-
-spec fn Clocks.stored_edits(self, clock: Int, copy_number: Int) -> Int {
-  row = @stored_row(clock)
-  if row.size == 0 or not 0 <= copy_number < @base.size { return 0 }
-  if row[0] >= stray_mark {
-    whole = @strays.get(clock >> @segment_bits) else return 0
-    return Int(whole.get(Int(row[0] - stray_mark) * @base.size + copy_number) else 0)
-  }
-
-  Int(@base[copy_number]) + @format.layout.stored(row, copy_number)
-}
-
-// Whether a clock has all the edits of these counters.
-pub spec fn Clocks.includes(self, clock: Int, counters: [u64]) -> Bool {
-  every i in 0..counters.size { counters[i] <= @edits(clock, i) }
-}
-
-// Whether these counters have all the edits of a clock.
-pub spec fn Clocks.is_included_in(self, clock: Int, counters: [u64]) -> Bool {
-  every i in 0..@base.size { @edits(clock, i) <= (counters.get(i) else 0) }
-}
-
-// A row that isn't a stray's has a lane for each copy, clear guards, and 0 in its spare lanes.
-pub spec fn Clocks.is_well_packed(self, clock: Int) -> Bool {
-  row = @stored_row(clock)
-  lanes = row.size * @format.layout.width.lanes
-  row.size > 0
-    and (is_stray(row[0])
-      or (@base.size <= lanes
-        and @format.layout.is_clean(row)
-        and every i in @base.size..lanes { @format.layout.stored(row, i) == 0 }))
-}
-
-// The format has the list's base.
-pub spec fn Clocks.is_consistent(self) -> Bool { @base == @format.base }
-
-spec fn Clocks.stored_row(self, clock: Int) -> [u64] {
-  start = clock * @format.layout.words
-  if 0 <= start and start + @format.layout.words <= @rows.size {
-    @rows[start..start + @format.layout.words]
-  } else {
-    []
-  }
 }

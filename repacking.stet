@@ -8,27 +8,52 @@ const wave_segments = 32
 // Checking the lanes' width as a list grows only needs a rough idea of its clocks.
 const review_sample_size = 1000
 
+// A change from one format to another, which merges in the other list if there is one.
+type Repack {
+  from: read Format,
+  to: read Format,
+  old_size: Size,
+  size: Size,
+  segment_bits: SegmentBits,
+  other: read Clocks?,
+  was: ProofOnly<Stored>,
+}
+  claim @was.is_valid() and identical(@was.format, @from)
+  claim @was.size == @old_size and @was.segment_bits == @segment_bits
+  claim @size == max(@old_size, @other?.size else 0)
+  claim @to.base.size >= max(@from.base.size, @other?.base.size else 0)
+
 // Advances the base to the oldest clocks, and chooses the lanes' width again. This happens by
 // itself when clocks outgrow their lanes, but not when they draw together and could do with
 // narrower ones, so call it once replicas have caught up. It reads every clock twice, and changes
 // none.
 pub fn Clocks.repack(edit self) {
+  claim @is_like(old self)
+
   @settle_all()
-  @rewrite(@fit_for(@copies(), none, @size), none)
+  @rewrite(@copies(), @fit_for(@copies(), none, @size), none)
 }
 
 // Like `repack`, but it chooses from a sample of a long list. It may also add copies, and merge in
 // another list.
 fn Clocks.refit(edit self, copies: Size, other: read Clocks?) {
-  @rewrite(@fit_for(copies, other, @segment_size()), other)
+  proved require @can_take(copies, other)
+
+  claim @has_taken(old self, copies, other)
+
+  @rewrite(copies, @fit_for(copies, other, @segment_size()), other)
 }
 
 inline fn Clocks.limit_strays(edit self) {
+  claim @is_like(old self) and @keeps_ticks(old self)
+
   if @stray_words > @stray_limit { @refit(@copies(), none) }
 }
 
 // A clock that was worth wider lanes in a short list may be a rarity in a long one.
 fn Clocks.review_width(edit self) {
+  claim @is_like(old self) and @keeps_ticks(old self)
+
   @reviewed_size = @size
   if @fit_for(@copies(), none, review_sample_size).layout.words < @format.layout.words {
     @refit(@copies(), none)
@@ -37,7 +62,13 @@ fn Clocks.review_width(edit self) {
 
 // Sets up the ways of saving time that would cost a short list more than they saved.
 fn Clocks.review_length(edit self) {
-  if @size >= @segment_size() / 64 { @format.add_windows() }
+  claim @is_like(old self) and @keeps_ticks(old self)
+
+  if @size >= @segment_size() / 64 {
+    @format.add_windows()
+    proof tables_added(@stored(), (old self).stored())
+  }
+
   if @size >= 4 * @segment_size() { @start_holding() }
 }
 
@@ -59,98 +90,278 @@ fn Clocks.fit_for(self, copies: Size, other: read Clocks?, sample_size: Size) ->
 }
 
 // Packs the clocks as `chosen` says, each merged with the other list's if there is one.
-fn Clocks.rewrite(edit self, chosen: Fit, other: read Clocks?) {
-  old_format = replace(edit @format, Format.new(chosen.layout, chosen.base))
-  old_size = replace(edit @size, max(@size, other?.size else 0))
-  (old_words, words) = (old_format.layout.words, @format.layout.words)
-  @rows.grow_to(@size * words, 0)
-  @strays.grow_to(@size.ceil_div(@segment_size()), [])
+fn Clocks.rewrite(edit self, copies: Size, chosen: Fit, other: read Clocks?) {
+  require chosen.base.size == copies
+  proved require @can_take(copies, other)
 
-  // Going in this direction, a wave never writes over rows that a later one has yet to read.
-  wave_size = wave_segments * @segment_size()
-  waves = @size.ceil_div(wave_size)
-  var copied = List.filled(min(old_size, wave_size) * old_words, u64(0))
-  for n in 0..waves {
-    first = wave_size * if words > old_words { waves - 1 - n } else { n }
-    old_rows = @rows[min(first, old_size) * old_words..min(first + wave_size, old_size) * old_words]
-    count = old_rows.size
-    copied[..count].parallel_chunks(@segment_size() * old_words, (at, edit words_here) => {
-      words_here.copy_from(old_rows[at..at + words_here.size])
-    })
+  claim @has_taken(old self, copies, other)
 
-    @rewrite_wave(first, Rows { format: old_format, words: copied[..count] }, other)
+  spec was = @stored()
+  format = Format.new(chosen.layout, chosen.base)
+  size = max(@size, other?.size else 0)
+  repack = Repack {
+    from: @format,
+    to: format,
+    old_size: @size,
+    size,
+    segment_bits: @segment_bits,
+    other,
+    was: proof_only(was),
   }
 
-  if @rows.size > @size * words {
-    @rows.truncate(@size * words)
+  proof segments_grow(size, @segment_bits)
+  proof segments_keep_order(@size, size, @segment_bits)
+  @strays.grow_to(size.ceil_div(@segment_size()), [])
+  @rows.grow_to(size * format.layout.words, 0)
+  repack.rewrite_rows(edit @rows, edit @strays)
+  if @rows.size > size * format.layout.words {
+    @rows.truncate(size * format.layout.words)
     @rows.shrink_to_fit()
   }
 
-  @base = @format.base
+  proof repack_is_done(repack, Stored {
+    format,
+    rows: @rows,
+    strays: @strays,
+    segment_bits: @segment_bits,
+    size,
+  })
+
+  @size = size
+  @base = format.base
+  @format = format
+  @may_be_full |= @base.has(u64.max_value() - @format.max_offset) or (other?.may_be_full else false)
   @count_strays()
   @stray_limit = @stray_words + stray_allowance(@rows.size)
   @reviewed_size = @size
-  @may_be_full |= @base.has(u64.max_value() - @format.max_offset)
   @review_length()
 }
 
-fn Clocks.rewrite_wave(edit self, first: Size, before: Rows, other: read Clocks?) {
-  (segment_size, words) = (@segment_size(), @format.layout.words)
-  count = min(@size - first, wave_segments * segment_size)
-  format = @format
-  edit rows = @rows[first * words..(first + count) * words]
-  edit all_strays = @strays[first >> @segment_bits..]
-  parallel.each_index(count.ceil_div(segment_size), segment => {
-    edit new_rows = rows.chunk_up_to(segment, segment_size * words)
-    start = segment * segment_size
-    all_strays[segment] = rewrite_segment(
-      format,
-      edit new_rows,
-      before.within(start, segment_size),
-      all_strays[segment],
-      other,
-      first + start,
+// `rows` starts with the old rows, and has room for the new ones.
+fn Repack.rewrite_rows(self, edit rows: [u64], edit all_strays: [List<u64>]) {
+  spec end = @size * @to.layout.words
+  proved require @was.rows.is_prefix_of(rows) and end <= rows.size
+  proved require all_strays.size == segments_for(@size, @segment_bits)
+  proved require every s in 0..all_strays.size { all_strays[s] == (@was.strays.get(s) else []) }
+
+  claim @has_done(rows[..end], all_strays, 0, all_strays.size)
+
+  segment_size = 1 << @segment_bits
+  (old_words, words) = (@from.layout.words, @to.layout.words)
+  (old_piece, piece) = (segment_size * old_words, segment_size * words)
+  (old_end, new_end) = (@old_size * old_words, @size * words)
+  prove old_end == @was.rows.size
+  proof mul_monotonic(min(words, old_words), max(words, old_words), segment_size)
+
+  // Going in this direction, a wave never writes over rows that a later one has yet to read.
+  is_growing = words > old_words
+  waves = all_strays.size.ceil_div(wave_segments)
+  var copied = List.filled(min(old_end, wave_segments * old_piece), u64(0))
+  for n in 0..waves {
+    spec low = wave_segments * if is_growing { waves - n } else { 0 }
+    spec high = wave_segments * if is_growing { waves } else { n }
+
+    invariant @has_done(rows[..end], all_strays, low, high)
+    invariant every s in 0..all_strays.size {
+      low <= s < high or all_strays[s] == (old all_strays)[s]
+    }
+
+    invariant every at in 0..old_end {
+      (if is_growing { at >= low * old_piece } else { at < high * old_piece })
+        or rows[at] == @was.rows[at]
+    }
+
+    first = wave_segments * if is_growing { waves - 1 - n } else { n }
+    last = first + wave_segments
+    proof mul_monotonic(min(piece, old_piece), max(piece, old_piece), first)
+    proof mul_monotonic(min(piece, old_piece), max(piece, old_piece), last)
+    proof chunks.same_or_apart(last, waves * wave_segments, old_piece)
+    proof segments_cover(@old_size, @size, @segment_bits, waves * wave_segments, old_words)
+    old_rows = rows[min(first * old_piece, old_end)..min(last * old_piece, old_end)]
+    count = old_rows.size
+    copy_in_parallel(edit copied[..count], old_rows, old_piece)
+
+    spec rows_before = rows
+    spec strays_before = all_strays
+    before = Rows { format: @from, words: copied[..count] }
+    proof chunks.part_has_chunks(
+      @was.rows,
+      before.words,
+      first * segment_size,
+      wave_segments * segment_size,
+      old_words,
     )
+    @rewrite_wave(
+      first,
+      before,
+      edit rows[min(first * piece, new_end)..min(last * piece, new_end)],
+      edit all_strays[first..min(last, all_strays.size)],
+    )
+
+    proof chunks.part_has_pieces(rows[..end], first, wave_segments, piece)
+    proof chunks.other_pieces_are_same(rows[..end], rows_before[..end], first, last, piece)
+    prove @has_done(rows[..end], all_strays, first, last)
+  }
+}
+
+inline fn copy_in_parallel(edit to: [u64], from: [u64], piece: Size) {
+  require to.size == from.size
+
+  claim to == from
+
+  to.parallel_chunks(piece, (at, edit words) => words.copy_from(from[at..at + words.size]))
+}
+
+// Rewrites the segments from `first` on, given a copy of their old rows.
+fn Repack.rewrite_wave(
+  self,
+  first: Size,
+  before: Rows,
+  edit rows: [u64],
+  edit all_strays: [List<u64>],
+) {
+  spec size = 1 << @segment_bits
+  proved require @are_old_rows(before, first * size, wave_segments * size)
+    and all_strays.size <= wave_segments
+  proved require every s in 0..all_strays.size {
+    all_strays[s] == (@was.strays.get(first + s) else [])
+  }
+
+  claim every s in 0..all_strays.size {
+    @is_done(piece_of(rows, s, size * @to.layout.words), all_strays[s], first + s)
+  }
+
+  segment_size = 1 << @segment_bits
+  piece = segment_size * @to.layout.words
+  parallel.each_index(all_strays.size, segment => {
+    invariant every s in 0..segment { @is_done(piece_of(rows, s, piece), all_strays[s], first + s) }
+    invariant every s in segment..all_strays.size { all_strays[s] == (old all_strays)[s] }
+
+    spec rows_before = rows
+    proof chunks.piece_is_slice(rows, segment, piece)
+    proof chunks.piece_is_short(rows, segment, segment_size, @to.layout.words)
+    proof chunks.same_or_apart(segment, wave_segments, segment_size)
+    all_strays[segment] = @rewrite_segment(
+      first + segment,
+      before.within(segment * segment_size, segment_size),
+      all_strays[segment],
+      edit rows.chunk_up_to(segment, piece),
+    )
+
+    proof chunks.piece_is_slice(rows, segment, piece)
+    proof chunks.other_pieces_are_same(rows, rows_before, segment, segment + 1, piece)
   })
 }
 
-// Fills in the rows of the segment that starts at clock `first`, and returns its strays.
-fn rewrite_segment(
-  format: Format,
-  edit rows: [u64],
+// Fills in a segment's rows, and returns its strays.
+fn Repack.rewrite_segment(
+  self,
+  segment: Size,
   before: Rows,
   old_strays: [u64],
-  other: read Clocks?,
-  first: Size,
+  edit rows: [u64],
 ) -> List<u64> {
-  words = format.layout.words
-  count = rows.size / words
+  spec size = 1 << @segment_bits
+  proved require @are_old_rows(before, segment * size, size)
+    and rows.size / @to.layout.words <= size
+  proved require old_strays == (@was.strays.get(segment) else [])
+
+  claim @is_done(rows, result, segment)
+
+  first = segment * (1 << @segment_bits)
+  count = rows.size / @to.layout.words
   var sources = List<Rows>(), left = List<Size>(), new_strays = List<u64>()
   if before.count() > 0 { sources.push(before) }
-  if other is some(peer) and peer.size > first { sources.push(peer.rows_of(first, count)) }
-  columns.pack(sources, format, edit rows, edit left)
+  if @other is some(peer) and peer.size > first { sources.push(peer.rows_of(first, count)) }
+  columns.pack(sources, @to, edit rows, edit left)
+  prove every r in 0..count {
+    left.has(r)
+      or (@to.is_packed(@to.row(rows, r)) and @is_row_done(@to.row(rows, r), [], first + r))
+  } by {
+    if not left.has(r) {
+      sources_are_merged(self, before, sources, @to.row(rows, r), first, count, r)
+    }
+  }
 
-  old_count = before.count()
-  with_zeros(format.base.size, (edit counters) => {
-    for row in left {
-      if row < old_count {
-        strays.read(before.format, before.words, old_strays, row, edit counters)
-      } else {
-        counters.fill(0)
-      }
+  with_zeros(@to.base.size, (edit counters) => {
+    for n, row in left {
+      invariant @has_done_rows(rows, new_strays, first, left[n..])
 
-      if other is some(peer) { peer.raise_buffer(first + row, edit counters) }
-      edit new_row = rows.chunk(row, words)
-      new_row.fill(0)
-      strays.write(format, edit new_row, edit new_strays, counters)
+      @read_merged(before, old_strays, segment, row, edit counters)
+      spec rows_before = rows
+      spec strays_before = new_strays
+      overwrite(@to, edit rows, edit new_strays, row, counters)
+      proof one_more_row_done(
+        self,
+        rows,
+        new_strays,
+        rows_before,
+        strays_before,
+        first,
+        left[n..],
+        counters,
+      )
     }
   })
 
   new_strays
 }
 
+// Reads what a row of a segment should hold.
+inline fn Repack.read_merged(
+  self,
+  before: Rows,
+  old_strays: [u64],
+  segment: Size,
+  row: Size,
+  edit counters: [u64],
+) {
+  spec size = 1 << @segment_bits
+  proved require @are_old_rows(before, segment * size, size) and row < size
+  proved require old_strays == (@was.strays.get(segment) else [])
+
+  claim every i in 0..counters.size {
+    counters[i] == merged_edits(@was, @other, segment * size + row, i)
+  }
+
+  clock = segment * (1 << @segment_bits) + row
+  if clock < @old_size {
+    proof clock_is_in(segment, row, @segment_bits)
+    proof clock_is_sound(@was, clock)
+    strays.read(before.format, before.words, old_strays, row, edit counters)
+  } else {
+    counters.fill(0)
+  }
+
+  if @other is some(peer) { peer.raise_buffer(clock, edit counters) }
+}
+
+// Writes a clock over a row whose contents mean nothing.
+inline fn overwrite(
+  format: Format,
+  edit rows: [u64],
+  edit whole: List<u64>,
+  clock: Size,
+  counters: [u64],
+) {
+  proved require chunks.is_whole(whole, format.base.size)
+
+  claim is_overwritten(format, rows, whole, old rows, old whole, clock, counters)
+
+  edit row = rows.chunk(clock, format.layout.words)
+  row.fill(0)
+  proof formats.zeros_hold_base(format, row)
+  strays.write(format, edit row, edit whole, counters)
+  proof chunks.chunk_is_slice(rows, clock, format.layout.words)
+  proof chunks.others_are_same(rows, old rows, clock, format.layout.words)
+}
+
 // Merges a clock into a buffer that has room for all the copies.
 fn Clocks.raise_buffer(self, clock: Size, edit counters: [u64]) {
+  claim every i in 0..counters.size {
+    counters[i] == max((old counters)[i], @stored().edits(clock, i))
+  }
+
   with_zeros(counters.size, (edit own) => {
     @read_or_zero(clock, edit own)
     for i, edit counter in counters { counter = max(counter, own[i]) }

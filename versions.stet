@@ -127,9 +127,7 @@ pub fn Versions.write(edit self, record: Size, seen: [Version<T>], take value: T
 
 // Returns all of a record's entries, or none if one has an edit that isn't in these counters.
 inline fn Versions.all_if_included(self, record: Size, counters: [u64]) -> Outdated? {
-  tested claim if @clocks.is_consistent() and result is some(outdated) {
-    outdated.is_included_in(@clocks, counters)
-  }
+  claim if result is some(outdated) { outdated.is_included_in(@clocks, counters) }
 
   var outdated = Outdated {}, next = @first_entry(record)
   while next is some(entry) {
@@ -144,12 +142,10 @@ inline fn Versions.all_if_included(self, record: Size, counters: [u64]) -> Outda
 // Returns the record's entries whose edits are all in these counters, or none if one of its entries
 // already has all of theirs.
 inline fn Versions.outdated_by(self, record: Size, counters: [u64]) -> Outdated? {
-  tested claim if @clocks.is_consistent() {
-    if result is some(outdated) {
-      outdated.is_included_in(@clocks, counters)
-    } else {
-      any entry in 0..@clocks.size { @clocks.includes(entry, counters) }
-    }
+  claim if result is some(outdated) {
+    outdated.is_included_in(@clocks, counters)
+  } else {
+    any entry in 0..@clocks.size { @clocks.includes(entry, counters) }
   }
 
   var outdated = Outdated {}, next = @first_entry(record)

@@ -21,6 +21,16 @@ pub spec fn is_same_but(items: [u64], before: [u64], n: Int, size: Int) -> Bool 
   }
 }
 
+// Like `chunk_of`, but the end of the list may cut it short, as it does for `chunk_up_to`.
+pub spec fn piece_of(items: [u64], n: Int, size: Int) -> [u64] {
+  opaque
+  if 0 <= n and 0 <= size {
+    items[min(n * size, items.size)..min(n * size + size, items.size)]
+  } else {
+    []
+  }
+}
+
 // Whether a list has no part of a chunk at its end.
 pub spec fn is_whole(items: [u64], size: Int) -> Bool {
   opaque
@@ -89,18 +99,28 @@ pub proof fn prefix_has_chunks(items: [u64], prefix: [u64], size: Int) {
   }
 }
 
-// A run of whole chunks has the same ones as its list, numbered from 0.
-pub proof fn run_has_chunks(items: [u64], first: Int, count: Int, size: Int) {
-  require size >= 1, 0 <= first, 0 <= count, (first + count) * size <= items.size
+pub proof fn front_has_chunks(items: [u64], count: Int, size: Int) {
+  require size >= 1, 0 <= count <= items.size / size
 
-  claim 0 <= first * size <= (first + count) * size
+  claim 0 <= count * size <= items.size
   claim every n in 0..count {
-    chunk_of(items[first * size..(first + count) * size], n, size)
-      == chunk_of(items, first + n, size)
+    chunk_of(items[..count * size], n, size) == chunk_of(items, n, size)
+  }
+
+  mul_monotonic(count, items.size / size, size)
+  part_has_chunks(items, items[..count * size], 0, count, size)
+}
+
+pub proof fn end_is_same(items: [u64], before: [u64], count: Int, size: Int) {
+  require size >= 1, 0 <= count, items.size == before.size
+  require every at in count * size..items.size { items[at] == before[at] }
+
+  claim every n: Size {
+    n < count or chunk_of(items, n, size) == chunk_of(before, n, size)
   } by {
-    chunk_is_slice(items, first + n, size)
-    chunk_is_slice(items[first * size..(first + count) * size], n, size)
-    same_or_apart(n, count, size)
+    chunk_is_slice(items, n, size)
+    chunk_is_slice(before, n, size)
+    same_or_apart(count, n, size)
   }
 }
 
@@ -161,7 +181,7 @@ pub proof fn start_is_same(items: [u64], before: [u64], count: Int, size: Int) {
   }
 }
 
-// Like `run_has_chunks`, for a run that the end of the list may cut short.
+// A run of chunks has the same ones as its list, numbered from 0, unless the list ends first.
 pub proof fn part_has_chunks(items: [u64], run: [u64], first: Int, count: Int, size: Int) {
   require size >= 1, 0 <= first, 0 <= count
   require run == items[min(first * size, items.size)..min((first + count) * size, items.size)]
@@ -178,4 +198,62 @@ pub proof fn part_has_chunks(items: [u64], run: [u64], first: Int, count: Int, s
     same_or_apart(total, first, size)
     same_or_apart(total, first + count, size)
   }
+}
+
+pub proof fn piece_is_slice(items: [u64], n: Int, size: Int) {
+  require 0 <= n, 0 <= size
+
+  claim 0 <= n * size
+  claim piece_of(items, n, size)
+    == items[min(n * size, items.size)..min(n * size + size, items.size)]
+}
+
+// Changing the pieces from `start` up to `end` leaves the others alone.
+pub proof fn other_pieces_are_same(items: [u64], before: [u64], start: Int, end: Int, size: Int) {
+  require 0 <= size, items.size == before.size
+  require every at in 0..items.size { start * size <= at < end * size or items[at] == before[at] }
+
+  claim every n: Size {
+    start <= n < end or piece_of(items, n, size) == piece_of(before, n, size)
+  } by {
+    piece_is_slice(items, n, size)
+    piece_is_slice(before, n, size)
+    same_or_apart(n, start, size)
+    same_or_apart(end, n, size)
+  }
+}
+
+pub proof fn part_has_pieces(items: [u64], first: Int, count: Int, size: Int) {
+  require 0 <= first, 0 <= count, 0 <= size
+
+  spec run = items[min(first * size, items.size)..min((first + count) * size, items.size)]
+  claim every n in 0..count { piece_of(run, n, size) == piece_of(items, first + n, size) } by {
+    piece_is_slice(items, first + n, size)
+    piece_is_slice(run, n, size)
+    same_or_apart(n, count, size)
+  }
+}
+
+// Piece n of a list of `total` chunks, with `count` chunks to a piece.
+pub proof fn piece_has_chunks(items: [u64], total: Size, n: Int, count: Int, size: Int) {
+  require size >= 1, 0 <= n, 0 <= count, items.size == total * size
+
+  spec piece = piece_of(items, n, count * size)
+  claim every r in 0..count {
+    chunk_of(piece, r, size) == chunk_of(items, n * count + r, size)
+  }
+
+  claim piece.size / size == (total - n * count).clamp(0, count)
+
+  piece_is_slice(items, n, count * size)
+  part_has_chunks(items, piece, n * count, count, size)
+  count_of_chunks(piece, (total - n * count).clamp(0, count), size)
+}
+
+pub proof fn piece_is_short(items: [u64], n: Int, count: Int, size: Int) {
+  require size >= 1, 0 <= n, 0 <= count
+
+  claim piece_of(items, n, count * size).size / size <= count
+
+  piece_is_slice(items, n, count * size)
 }

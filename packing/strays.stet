@@ -98,6 +98,52 @@ pub fn raise(format: Format, edit rows: [u64], edit strays: List<u64>, clock: Si
   proof chunks.others_are_same(rows, partway, clock, format.layout.words)
 }
 
+// Adds 1 to one of a stray's counters, and returns it.
+pub inline fn increment(
+  format: Format,
+  rows: [u64],
+  edit strays: [u64],
+  clock: Size,
+  copy_number: Size,
+) -> u64 {
+  spec row = format.row(rows, clock)
+  proved require is_sound(format, row, strays) and is_whole(strays, format.base.size)
+  proved require number_of(row) >= 0 and copy_number < format.base.size
+
+  claim is_rewritten(format, row, strays, row, old strays)
+  claim every i: Size {
+    edits(format, row, strays, i) == edits(format, row, old strays, i) + Int(i == copy_number)
+  }
+
+  claim result == edits(format, row, strays, copy_number)
+
+  proof chunks.chunk_is_slice(rows, clock, format.layout.words)
+  proof chunks.chunk_is_slice(strays, number_of(row), format.base.size)
+  start = start_of(rows[clock * format.layout.words], format.base.size)
+  strays[start + copy_number] += 1
+  proof chunks.chunk_is_replaced(
+    strays,
+    old strays,
+    number_of(row),
+    strays[start..start + format.base.size],
+  )
+  strays[start + copy_number]
+}
+
+// Whether a clock is a stray that has the largest u64 as a counter.
+pub inline fn is_full(format: Format, rows: [u64], strays: [u64], clock: Size) -> Bool {
+  spec row = format.row(rows, clock)
+  proved require is_sound(format, row, strays)
+
+  claim result
+    or format.is_packed(row)
+    or every i: Size { edits(format, row, strays, i) < u64.max_value() }
+
+  proof chunks.chunk_is_slice(rows, clock, format.layout.words)
+  is_stray(rows[clock * format.layout.words])
+    and counters_of(format, rows, strays, clock).has(u64.max_value())
+}
+
 // Starts to fetch a clock's counters if it's a stray.
 pub inline fn prefetch(format: Format, rows: [u64], strays: [u64], clock: Size) {
   word = rows[clock * format.layout.words]
@@ -188,8 +234,9 @@ pub spec fn is_rewritten(
     }
 }
 
-// Whether these are `count` sound rows that share a list of strays, and none of the strays in it.
-pub spec fn is_segment(format: Format, rows: [u64], strays: [u64], count: Int) -> Bool {
+// Whether these rows are sound with one list of strays, and no two share a stray.
+pub spec fn is_segment(format: Format, rows: [u64], strays: [u64]) -> Bool {
+  count = rows.size / format.layout.words
   is_whole(strays, format.base.size)
     and (every r in 0..count { is_sound(format, format.row(rows, r), strays) })
     and every a in 0..count {
@@ -209,4 +256,22 @@ pub spec fn is_widened(wider: [u64], strays: [u64], copies: Int, count: Int) -> 
 pub spec fn is_padded(longer: [u64], counters: [u64], count: Int) -> Bool {
   longer.size == counters.size + count
     and every i in 0..longer.size { longer[i] == item_or_zero(counters, i) }
+}
+
+// Rewriting one row leaves any other that's apart from it as it was.
+pub proof fn other_is_kept(
+  format: Format,
+  row: [u64],
+  strays: [u64],
+  old_row: [u64],
+  old_strays: [u64],
+  other: [u64],
+) {
+  require is_rewritten(format, row, strays, old_row, old_strays)
+  require is_sound(format, other, old_strays), are_apart(other, old_row)
+
+  claim is_sound(format, other, strays) and are_apart(other, row)
+  claim every i: Size {
+    edits(format, other, strays, i) == edits(format, other, old_strays, i)
+  }
 }

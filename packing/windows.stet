@@ -260,10 +260,9 @@ inline fn Windows.unpacked(
   stored: ProofOnly<List<u64>>,
   first_copy: Size,
 ) -> Vector {
-  proved require window.matches(@layout(), @base, first_copy)
+  proved require window.matches(@layout(), @base, first_copy) and first_copy + 8 <= @base.size
   proved require stored.size == @words and every k in 0..@words { row[k] == stored[k] }
 
-  claim first_copy + 8 <= @base.size
   claim every i in first_copy..first_copy + 8 {
     result[i - first_copy] == @base[i] + @layout().stored(stored, i)
   }

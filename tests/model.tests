@@ -105,7 +105,6 @@ test "packed clocks agree with plain ones after every step" (seed: u32, steps: L
   for step in steps {
     both.take_step(step, crowd, edit rng)
     both.expect_agreement(edit rng)
-    claim both.clocks.is_consistent()  // The other claims say nothing of a list that isn't.
   }
 }
 
@@ -127,7 +126,6 @@ test "two long replicas agree with plain ones as they edit and exchange" (seed: 
     }
 
     replica.expect_agreement(edit rng)
-    claim replica.clocks.is_consistent()
     replicas.edit_two(1 - round % 2, round % 2, (ours, peer) => ours.exchange(peer))
   }
 

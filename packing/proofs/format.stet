@@ -74,6 +74,19 @@ pub proof fn words_hold_counters(format: Format, row: [u64], counters: [u64]) {
   offsets_make_counters(format, row, counters)
 }
 
+pub proof fn zeros_hold_base(format: Format, row: [u64]) {
+  require row.size == format.layout.words, every word in row { word == 0 }
+
+  claim format.holds(row, format.base)
+
+  lanes.zero_is_empty(format.layout.width)
+  prove every i in 0..row.size * format.layout.width.lanes {
+    format.layout.stored(row, i) == 0
+  } by {
+    layouts.word_of_copy(format.layout, row, i)
+  }
+}
+
 proof fn offsets_raise_counters(
   format: Format,
   row: [u64],
