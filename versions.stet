@@ -4,19 +4,17 @@
 pub module
 
 import ./laneclocks { Clocks, Refusal }
-import ./packing/links { Links }
+import ./packing/chains { Chains }
 
 // What replicas send each other.
 pub data Version<T: Owned> { record: Size, counters: List<u64>, value: T }
 
-// Records are numbered from 0. Entry n has clock n, value n and link n, and each record's entries
-// form a linked list, whose last link names the record.
+// Records are numbered from 0. Entry n has clock n and value n.
 pub type Versions<T: Owned> {
   pub readonly own_copy: Size,
   pub readonly clocks: Clocks,
   entry_values: List<T>,
-  next_links: Links,
-  first_links: Links,          // This is 0 for a record that has no versions.
+  chains: Chains,
   entries_in_order: Size = 0,  // How many entries were given their own record's number.
 }
 
@@ -45,20 +43,14 @@ UnseenVersion is Shown {
 pub fn Versions.new(own_copy: Size, copies: Size, records: Size) -> Versions<T> {
   require own_copy < copies
 
-  Versions {
-    own_copy,
-    clocks: Clocks.new(copies),
-    entry_values: [],
-    next_links: Links.zeros(0),
-    first_links: Links.zeros(records),
-  }
+  Versions { own_copy, clocks: Clocks.new(copies), entry_values: [], chains: Chains.new(records) }
 }
 
-pub fn Versions.records(self) -> Size { @first_links.count() }
+pub fn Versions.records(self) -> Size { @chains.records() }
 
 // Returns the number of the first new record.
 pub fn Versions.add_records(edit self, count: Size) -> Size {
-  @first_links.add_zeros(count)
+  @chains.add_records(count)
   @records() - count
 }
 
@@ -73,10 +65,10 @@ pub fn Versions.get<T: Owned + Copy>(self, record: Size) -> List<Version<T>> {
   first = @first_entry(record) else return []
 
   // A list that's made with its first item is allocated faster than one that grows.
-  var found: List<Version<T>> = [@version(record, first)], next = @entry_after(first)
+  var found: List<Version<T>> = [@version(record, first)], next = @chains.after(first)
   while next is some(entry) {
     found.push(@version(record, entry))
-    next = @entry_after(entry)
+    next = @chains.after(entry)
   }
 
   found
@@ -131,7 +123,7 @@ inline fn Versions.all_if_included(self, record: Size, counters: [u64]) -> Outda
 
   var outdated = Outdated {}, next = @first_entry(record)
   while next is some(entry) {
-    next = @entry_after(entry)
+    next = @chains.after(entry)
     if @clocks.compare_to(entry, counters) is :later | :conflicting { return none }
     outdated.add(entry)
   }
@@ -150,7 +142,7 @@ inline fn Versions.outdated_by(self, record: Size, counters: [u64]) -> Outdated?
 
   var outdated = Outdated {}, next = @first_entry(record)
   while next is some(entry) {
-    next = @entry_after(entry)
+    next = @chains.after(entry)
     match @clocks.compare_to(entry, counters) {
       :equal | :later => return none
       :earlier => outdated.add(entry)
@@ -173,10 +165,7 @@ inline fn Versions.keep(
   reused = outdated.lowest else {
     entry = @clocks.push(counters)
     @entry_values.push(value)
-    @next_links.push(
-      if @first_entry(record) is some(first) { link_to(first) } else { end_of(record) }
-    )
-    @first_links.set(record, link_to(entry))
+    @chains.add(record)
     @entries_in_order += Int(entry == record)
     return
   }
@@ -189,35 +178,16 @@ inline fn Versions.keep(
   for entry in reverse outdated.others.sorted() { discard(@remove(entry)) }
 }
 
-// The entry mustn't be its record's only one.
 fn Versions.remove(edit self, entry: Size) -> T {
-  @redirect(entry, @next_links.get(entry))
-  last = @entry_values.size - 1
-  if entry != last { @redirect(last, link_to(entry)) }
+  @chains.swap_remove(entry)
   @clocks.swap_remove(entry)
-  @next_links.swap_remove(entry)
   @entry_values.swap_remove(entry)
-}
-
-// Changes the link that leads to an entry.
-fn Versions.redirect(edit self, entry: Size, link: u64) {
-  var last = entry
-  while @entry_after(last) is some(next) { last = next }
-  record = Int(@next_links.get(last) / 2)
-
-  var previous: Size? = none, current = @first_entry(record)
-  while current != entry {
-    at = current else panic("an entry is in its record's list")
-    (previous, current) = (at, @entry_after(at))
-  }
-
-  if previous is some(at) { @next_links.set(at, link) } else { @first_links.set(record, link) }
 }
 
 inline fn Versions.first_entry(self, record: Size) -> Size? {
   // Where records get their first versions in order, the entry can come from memory with the link.
   if 2 * @entries_in_order > @clocks.size { @prefetch(record) }
-  entry = try entry_at(@first_links.get(record))
+  entry = try @chains.first(record)
   @prefetch(entry)
   entry
 }
@@ -225,18 +195,7 @@ inline fn Versions.first_entry(self, record: Size) -> Size? {
 inline fn Versions.prefetch(self, entry: Size) {
   @clocks.prefetch(entry)
   @entry_values.prefetch(entry)
-  @next_links.prefetch(entry)
-}
-
-inline fn Versions.entry_after(self, entry: Size) -> Size? { entry_at(@next_links.get(entry)) }
-
-// A link that leads to an entry is odd, and one that ends a record's list is even.
-inline fn link_to(entry: Size) -> u64 { u64(2 * entry + 1) }
-
-inline fn end_of(record: Size) -> u64 { u64(2 * record) }
-
-inline fn entry_at(link: u64) -> Size? {
-  if link % 2 == 1 { Int(link / 2) } else { none }
+  @chains.prefetch(entry)
 }
 
 inline fn Outdated.add(edit self, entry: Size) {
