@@ -5,6 +5,7 @@ pub module
 
 import ./laneclocks { Clocks, Refusal }
 import ./packing/chains { Chains }
+import ./packing/layout { item_or_zero }
 
 // What replicas send each other.
 pub data Version<T: Owned> { record: Size, counters: List<u64>, value: T }
@@ -17,10 +18,23 @@ pub type Versions<T: Owned> {
   chains: Chains,
   entries_in_order: Size = 0,  // How many entries were given their own record's number.
 }
+  claim @clocks.size == @chains.count() and @entry_values.size == @chains.count()
+  claim @own_copy < @clocks.base.size
+
+  // No edit is ever lost. Each version that was here is still here, or is included in one that is.
+  claim every pub method {
+    @records() >= old @records() and every was in 0..(old self).clocks.size {
+      any entry in 0..@clocks.size { @supersedes(entry, old self, was) }
+    }
+  }
 
 // The entries that a new version replaces. It takes the place of the lowest. There's seldom
 // another, so this seldom allocates.
 type Outdated { lowest: Size? = none, others: List<Size> = [] }
+  claim every other in @others { @lowest is some(lowest) and lowest < other }
+  claim every j in 0..@others.size {
+    every i in 0..j { @others[i] != @others[j] }
+  }
 
 // `known` means that a version here already has all of its edits, so nothing has changed. `kept`
 // has the values of the versions that it replaced.
@@ -43,6 +57,8 @@ UnseenVersion is Shown {
 pub fn Versions.new(own_copy: Size, copies: Size, records: Size) -> Versions<T> {
   require own_copy < copies
 
+  claim result.records() == records and result.clocks.size == 0
+
   Versions { own_copy, clocks: Clocks.new(copies), entry_values: [], chains: Chains.new(records) }
 }
 
@@ -50,23 +66,54 @@ pub fn Versions.records(self) -> Size { @chains.records() }
 
 // Returns the number of the first new record.
 pub fn Versions.add_records(edit self, count: Size) -> Size {
+  claim result == old @records() and @records() == result + count and @keeps_entries(old self)
+
   @chains.add_records(count)
   @records() - count
 }
 
-pub fn Versions.add_copies(edit self, count: Size) -> Size { @clocks.add_copies(count) }
+pub fn Versions.add_copies(edit self, count: Size) -> Size {
+  claim @records() == old @records() and @keeps_entries(old self)
 
-pub fn Versions.repack(edit self) { @clocks.repack() }
+  @clocks.add_copies(count)
+}
+
+pub fn Versions.repack(edit self) {
+  claim @records() == old @records() and @keeps_entries(old self)
+
+  @clocks.repack()
+}
 
 // Returns a record's versions, in no particular order. If there are several, they all conflict.
 pub fn Versions.get<T: Owned + Copy>(self, record: Size) -> List<Version<T>> {
   require record < @records()
+
+  claim every found in result {
+    found.record == record and any entry in 0..@clocks.size { @is_version(entry, found) }
+  }
+
+  claim every entry in 0..@clocks.size {
+    if @chains.is_of(entry, record) {
+      any found in result { @is_version(entry, found) }
+    }
+  }
 
   first = @first_entry(record) else return []
 
   // A list that's made with its first item is allocated faster than one that grows.
   var found: List<Version<T>> = [@version(record, first)], next = @chains.after(first)
   while next is some(entry) {
+    invariant @is_walking(record, next)
+    invariant every one in found {
+      one.record == record and any at in 0..@clocks.size { @is_version(at, one) }
+    }
+
+    invariant every at in 0..@clocks.size {
+      if @is_passed(at, record, next) {
+        any one in found { @is_version(at, one) }
+      }
+    }
+
     found.push(@version(record, entry))
     next = @chains.after(entry)
   }
@@ -75,12 +122,30 @@ pub fn Versions.get<T: Owned + Copy>(self, record: Size) -> List<Version<T>> {
 }
 
 inline fn Versions.version<T: Owned + Copy>(self, record: Size, entry: Size) -> Version<T> {
+  proved require @chains.is_of(entry, record)
+
+  claim result.record == record and @is_version(entry, result)
+
   Version { record, counters: @clocks.counters(entry), value: @entry_values[entry] }
 }
 
 // Takes in a version from another copy. Versions may come late, twice, or in any order.
 pub fn Versions.receive(edit self, take version: Version<T>) -> Received<T>
     fails UnknownRecord | Refusal {
+  spec is_known = any entry in 0..(old self).clocks.size {
+    (old self).chains.is_of(entry, (old version).record)
+      and (old self).clocks.includes(entry, (old version).counters)
+  }
+
+  claim fails
+    == (version.record >= old @records() or not (old self).clocks.knows_copies(version.counters))
+  claim if succeeds { (result is :known) == is_known }
+  claim if succeeds and result is :kept(_) {
+    any entry in 0..@clocks.size { @is_version(entry, version) and @has_put(old self, entry) }
+  } else {
+    identical(self, old self)
+  }
+
   Version { record, counters, value } = take version
   if record >= @records() { fail UnknownRecord { record } }
   outdated = @outdated_by(record, counters) else return :known
@@ -99,30 +164,99 @@ pub fn Versions.write(edit self, record: Size, seen: [Version<T>], take value: T
     fails UnseenVersion | Refusal {
   require record < @records(), seen.all(version => version.record == record)
 
+  spec has_seen_all = every entry in 0..(old self).clocks.size {
+    if (old self).chains.is_of(entry, record) {
+      every i: Size {
+        (old self).clocks.edits(entry, i) <= seen_edits(seen, seen.size, i)
+      }
+    }
+  }
+
+  claim fails UnseenVersion == not has_seen_all
+  claim succeeds
+    == (has_seen_all
+      and seen_edits(seen, seen.size, @own_copy) < u64.max_value()
+      and every i: Size {
+        i < (old self).clocks.base.size or seen_edits(seen, seen.size, i) == 0
+      })
+
+  // The new version has all that was seen and one more edit, and is the record's only one.
+  claim if succeeds {
+    any entry in 0..@clocks.size {
+      @has_put(old self, entry)
+        and @chains.is_of(entry, record)
+        and identical(@entry_values[entry], value)
+        and (every i: Size {
+          @clocks.edits(entry, i) == seen_edits(seen, seen.size, i) + Int(i == @own_copy)
+        })
+        and every other in 0..@clocks.size { other == entry or not @chains.is_of(other, record) }
+    }
+  } else {
+    identical(self, old self)
+  }
+
   var copies = @clocks.copies()
-  for version in seen { copies = max(copies, version.counters.size) }
+  for n, version in seen {
+    invariant copies >= @clocks.base.size
+      and every done in 0..n { seen[done].counters.size <= copies }
+
+    copies = max(copies, version.counters.size)
+  }
 
   // Most clocks are short enough for the stack.
   var short = [u64(0); 16], long = List<u64>()
   if copies > short.size { long.grow_by(copies, 0) }
   edit counters = if copies > short.size { long[..] } else { short[..copies] }
-  for version in seen {
-    for i, counter in version.counters { counters[i] = max(counters[i], counter) }
-  }
+  merge_seen(seen, edit counters)
 
   // Keeping an unseen version beside the new one wouldn't be safe. If it was made at this copy, the
   // new counter would cover it, and other replicas would discard it.
   outdated = @all_if_included(record, counters) else fail UnseenVersion { record }
   counters[@own_copy] = counters[@own_copy].checked_add(1) else fail Refusal.counter_full(@own_copy)
+  prove every i: Size {
+    item_or_zero(counters, i) == seen_edits(seen, seen.size, i) + Int(i == @own_copy)
+  }
+
   @keep(record, counters, value, outdated, (take _) => {})
+}
+
+inline fn merge_seen<T: Owned>(seen: [Version<T>], edit counters: [u64]) {
+  proved require every counter in counters { counter == 0 }
+
+  claim every i: Size { item_or_zero(counters, i) == seen_edits(seen, seen.size, i) }
+
+  for n, version in seen {
+    invariant every i: Size { item_or_zero(counters, i) == seen_edits(seen, n, i) }
+
+    for at, counter in version.counters {
+      invariant at <= counters.size
+      invariant every i: Size {
+        item_or_zero(counters, i) == seen_edits(seen, n + Int(i < at), i)
+      }
+
+      counters[at] = max(counters[at], counter)
+    }
+  }
 }
 
 // Returns all of a record's entries, or none if one has an edit that isn't in these counters.
 inline fn Versions.all_if_included(self, record: Size, counters: [u64]) -> Outdated? {
-  claim if result is some(outdated) { outdated.is_included_in(@clocks, counters) }
+  claim (result is not none) == every entry in 0..@clocks.size {
+    if @chains.is_of(entry, record) { @clocks.is_included_in(entry, counters) }
+  }
+
+  claim if result is some(outdated) {
+    every entry: Size { outdated.has(entry) == @chains.is_of(entry, record) }
+  }
 
   var outdated = Outdated {}, next = @first_entry(record)
   while next is some(entry) {
+    invariant @is_walking(record, next)
+    invariant every at: Size { outdated.has(at) == @is_passed(at, record, next) }
+    invariant every at: Size {
+      if @is_passed(at, record, next) { @clocks.is_included_in(at, counters) }
+    }
+
     next = @chains.after(entry)
     if @clocks.compare_to(entry, counters) is :later | :conflicting { return none }
     outdated.add(entry)
@@ -134,14 +268,23 @@ inline fn Versions.all_if_included(self, record: Size, counters: [u64]) -> Outda
 // Returns the record's entries whose edits are all in these counters, or none if one of its entries
 // already has all of theirs.
 inline fn Versions.outdated_by(self, record: Size, counters: [u64]) -> Outdated? {
-  claim if result is some(outdated) {
-    outdated.is_included_in(@clocks, counters)
-  } else {
-    any entry in 0..@clocks.size { @clocks.includes(entry, counters) }
+  claim (result is none) == any entry in 0..@clocks.size {
+    @chains.is_of(entry, record) and @clocks.includes(entry, counters)
   }
+
+  claim if result is some(outdated) { @are_outdated(outdated, record, counters) }
 
   var outdated = Outdated {}, next = @first_entry(record)
   while next is some(entry) {
+    invariant @is_walking(record, next)
+    invariant every at: Size {
+      outdated.has(at) == (@is_passed(at, record, next) and @clocks.is_included_in(at, counters))
+    }
+
+    invariant every at: Size {
+      if @is_passed(at, record, next) { not @clocks.includes(at, counters) }
+    }
+
     next = @chains.after(entry)
     match @clocks.compare_to(entry, counters) {
       :equal | :later => return none
@@ -162,23 +305,81 @@ inline fn Versions.keep(
   take outdated: Outdated,
   discard: fn(take T),
 ) fails Refusal {
+  proved require @are_outdated(outdated, record, counters)
+
+  spec newest = (old outdated).lowest else (old self).clocks.size
+  claim fails == not (old self).clocks.knows_copies(counters)
+  claim @records() == old @records()
+  claim if succeeds {
+    @chains.is_of(newest, record)
+      and @clocks.has_counters(newest, counters)
+      and identical(@entry_values[newest], value)
+      and @has_put(old self, newest)
+  } else {
+    identical(self, old self)
+  }
+
   reused = outdated.lowest else {
     entry = @clocks.push(counters)
     @entry_values.push(value)
     @chains.add(record)
     @entries_in_order += Int(entry == record)
+    prove every was in 0..entry { @is_entry(was, old self, was) }
+    prove every was in 0..entry { not @supersedes(entry, old self, was) }
     return
   }
 
   @clocks.set(reused, counters)
   discard(replace(edit @entry_values[reused], value))
-  if outdated.others.is_empty() { return }
+  spec replaced = self
+  prove every was in 0..@clocks.size { was == reused or @is_entry(was, old self, was) }
+  if not outdated.others.is_empty() { @remove_all(outdated.others, discard) }
+  prove @has_removed(replaced, outdated.others)
+  prove @is_entry(reused, replaced, reused)
+  prove every was in 0..replaced.clocks.size {
+    @supersedes(reused, old self, was) == outdated.has(was)
+  }
+
+  prove every entry in 0..@clocks.size {
+    every was in 0..replaced.clocks.size {
+      if @is_entry(entry, replaced, was) {
+        (entry == reused) == (was == reused)
+          and (entry == reused or @is_entry(entry, old self, was))
+      }
+    }
+  }
+}
+
+fn Versions.remove_all(edit self, entries: [Size], discard: fn(take T)) {
+  proved require every entry in entries { entry < @clocks.size }
+  proved require every j in 0..entries.size {
+    every i in 0..j { entries[i] != entries[j] }
+  }
+
+  claim @has_removed(old self, entries) and @records() == old @records()
 
   // Removing an entry renumbers the last one, so the highest numbers have to go first.
-  for entry in reverse outdated.others.sorted() { discard(@remove(entry)) }
+  in_order = entries.sorted()
+  prove every j in 0..in_order.size {
+    every i in 0..j { in_order[i] < in_order[j] }
+  }
+
+  for at, entry in reverse in_order {
+    invariant @has_removed(old self, in_order[at..]) and @records() == old @records()
+
+    spec before = self
+    discard(@remove(entry))
+    proof one_more_removed(self, before, old self, in_order[at..])
+  }
+
+  prove every entry: Size { entries.has(entry) == in_order.has(entry) }
 }
 
 fn Versions.remove(edit self, entry: Size) -> T {
+  proved require entry < @clocks.size
+
+  claim @has_swap_removed(old self, entry) and @records() == old @records()
+
   @chains.swap_remove(entry)
   @clocks.swap_remove(entry)
   @entry_values.swap_remove(entry)
@@ -199,6 +400,10 @@ inline fn Versions.prefetch(self, entry: Size) {
 }
 
 inline fn Outdated.add(edit self, entry: Size) {
+  proved require not @has(entry)
+
+  claim every other: Size { @has(other) == (other == entry or (old self).has(other)) }
+
   if @lowest is some(lowest) {
     @others.push(max(lowest, entry))
     @lowest = min(lowest, entry)
@@ -207,8 +412,115 @@ inline fn Outdated.add(edit self, entry: Size) {
   }
 }
 
-// Whether these counters have all the edits of each entry.
-spec fn Outdated.is_included_in(self, clocks: Clocks, counters: [u64]) -> Bool {
-  (if @lowest is some(entry) { clocks.is_included_in(entry, counters) } else { true })
-    and every entry in @others { clocks.is_included_in(entry, counters) }
+// The rest is only for the claims, and is never compiled.
+
+// Whether an entry holds this version.
+pub spec fn Versions.is_version(self, entry: Int, version: Version<T>) -> Bool {
+  @chains.is_of(entry, version.record)
+    and @clocks.has_counters(entry, version.counters)
+    and identical(@entry_values[entry], version.value)
+}
+
+// Whether an entry is the one that had the number `was`, with the same record, counters and value.
+pub spec fn Versions.is_entry(self, entry: Int, before: Versions<T>, was: Int) -> Bool {
+  0 <= entry < @entry_values.size
+    and 0 <= was < before.entry_values.size
+    and @chains.is_entry(entry, before.chains, was)
+    and identical(@entry_values[entry], before.entry_values[was])
+    and every i: Size { @clocks.edits(entry, i) == before.clocks.edits(was, i) }
+}
+
+// Whether an entry has the record and all the edits of the one that had the number `was`.
+pub spec fn Versions.supersedes(self, entry: Int, before: Versions<T>, was: Int) -> Bool {
+  @chains.is_of(entry, before.chains.record_of(was))
+    and every i: Size { before.clocks.edits(was, i) <= @clocks.edits(entry, i) }
+}
+
+pub spec fn Versions.keeps_entries(self, before: Versions<T>) -> Bool {
+  @clocks.size == before.clocks.size
+    and every entry in 0..@clocks.size { @is_entry(entry, before, entry) }
+}
+
+// Whether the entries are `newest` and just those from before that it doesn't supersede.
+pub spec fn Versions.has_put(self, before: Versions<T>, newest: Int) -> Bool {
+  (every was in 0..before.clocks.size {
+    @supersedes(newest, before, was)
+      or any entry in 0..@clocks.size { @is_entry(entry, before, was) }
+  })
+    and every entry in 0..@clocks.size {
+      entry == newest or any was in 0..before.clocks.size {
+        @is_entry(entry, before, was) and not @supersedes(newest, before, was)
+      }
+    }
+}
+
+// A copy's largest counter in the first `count` versions.
+pub spec fn seen_edits<T: Owned>(seen: [Version<T>], count: Int, i: Int) -> u64 {
+  decreases count
+
+  if not 0 < count <= seen.size { return 0 }
+  max(seen_edits(seen, count - 1, i), item_or_zero(seen[count - 1].counters, i))
+}
+
+spec fn Outdated.has(self, entry: Size) -> Bool { @lowest == entry or @others.has(entry) }
+
+// Whether these are just the record's entries whose edits are all in these counters.
+spec fn Versions.are_outdated(self, outdated: Outdated, record: Int, counters: [u64]) -> Bool {
+  every entry: Size {
+    outdated.has(entry)
+      == (@chains.is_of(entry, record) and @clocks.is_included_in(entry, counters))
+  }
+}
+
+spec fn Versions.is_walking(self, record: Int, next: Size?) -> Bool {
+  if next is some(entry) { @chains.is_of(entry, record) }
+}
+
+// Whether a walk through a record's entries that has come to `next` has been to this one.
+spec fn Versions.is_passed(self, entry: Int, record: Int, next: Size?) -> Bool {
+  @chains.is_of(entry, record) and not @chains.is_ahead(entry, next)
+}
+
+spec fn Versions.has_swap_removed(self, before: Versions<T>, entry: Int) -> Bool {
+  @clocks.size == before.clocks.size - 1 and every kept in 0..@clocks.size {
+    @is_entry(kept, before, if kept == entry { @clocks.size } else { kept })
+  }
+}
+
+// Whether just these entries are gone. Those with lower numbers than any of them still have theirs.
+spec fn Versions.has_removed(self, before: Versions<T>, gone: [Size]) -> Bool {
+  (every was in 0..before.clocks.size {
+    @is_entry(was, before, was) or any entry in gone { entry <= was }
+  })
+    and (every was in 0..before.clocks.size {
+      gone.has(was) or any entry in 0..@clocks.size { @is_entry(entry, before, was) }
+    })
+    and every entry in 0..@clocks.size {
+      any was in 0..before.clocks.size { @is_entry(entry, before, was) and not gone.has(was) }
+    }
+}
+
+proof fn one_more_removed<T: Owned>(
+  now: Versions<T>,
+  before: Versions<T>,
+  start: Versions<T>,
+  gone: [Size],
+) {
+  require gone.size > 0, gone[0] < start.clocks.size, every entry in gone[1..] { gone[0] < entry }
+  require before.has_removed(start, gone[1..]), now.has_swap_removed(before, gone[0])
+
+  claim now.has_removed(start, gone)
+
+  (removed, last) = (gone[0], now.clocks.size)
+  prove before.is_entry(removed, start, removed)
+  prove every was: Size { gone.has(was) == (was == removed or gone[1..].has(was)) }
+  prove every was in 0..start.clocks.size {
+    every entry in 0..before.clocks.size {
+      if before.is_entry(entry, start, was) {
+        (entry == removed) == (was == removed)
+          and (entry == removed
+            or now.is_entry(if entry == last { removed } else { entry }, start, was))
+      }
+    }
+  }
 }

@@ -49,7 +49,11 @@ test "a record keeps just the versions that no other includes" (seed: u32) {
   for value in 0..60 {
     counters = List.filled_by(4, _ => u64(value / 12 + rng.below(4)) * scale)
     sent.push(Version { record: rng.below(3), counters, value })
-    _ = versions.receive(sent[value])
+    before = versions.values(sent[value].record)
+    if versions.receive(sent[value]) is :kept(discarded) {
+      expect (discarded + versions.values(sent[value].record)).sorted() == before + [value]
+    }
+
     if value % 16 == 0 { versions.repack() }
 
     // Of two versions with equal clocks, the first to arrive stays.
