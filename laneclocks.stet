@@ -87,8 +87,6 @@ internal fn Clocks.with_segments(copies: Size, size: Size, segment_bits: Segment
     stray_limit: stray_allowance(row_words),
   }
 
-  proof segments_grow(size, segment_bits)
-  proof lanes.lanes_fit_a_word(clocks.format.layout.width)
   proof zeros_are_valid(clocks.stored())
   clocks.review_length()
   clocks
@@ -148,7 +146,6 @@ inline fn Clocks.read_stored(self, clock: Size, edit counters: [u64]) {
 
   claim every i in 0..counters.size { counters[i] == @stored().edits(clock, i) }
 
-  proof clock_is_sound(@stored(), clock)
   if counters.size > @copies() { counters[@copies()..].fill(0) }
   if not @format.unpack(@rows, clock, edit counters[..@copies()]) {
     counters[..@copies()].copy_from(@stray(clock))
@@ -192,7 +189,6 @@ inline fn Clocks.pack(edit self, clock: Size, counters: [u64]) -> Bool {
   claim if result { @has_counters(clock, counters) }
 
   spec was = @stored()
-  proof clock_is_sound(was, clock)
   is_packed = @format.pack(counters, edit @rows.chunk(clock, @format.layout.words))
   proof chunks.chunk_is_slice(@rows, clock, @format.layout.words)
   proof chunks.others_are_same(@rows, was.rows, clock, @format.layout.words)
@@ -239,8 +235,6 @@ inline fn Clocks.drop_last(edit self, clock: Size, source: Size) {
   }
 
   spec was = @stored()
-  proof clock_is_sound(was, clock)
-  proof clock_is_sound(was, @size - 1)
   (last, words) = (@size - 1, @format.layout.words)
   is_segment_empty = last % @segment_size() == 0
   @rows.copy_items(source * words, clock * words, words)
@@ -356,7 +350,6 @@ fn Clocks.take_lanes(edit self, count: Size) {
   @base.grow_by(count, 0)
   @format = Format.new(@format.layout, @base)
   @strays.parallel_each((_, edit whole) => { whole = strays.widened(whole, first, count) })
-  proof lanes.lanes_fit_a_word(@format.layout.width)
   prove @format.base == @base
   proof lanes_taken(@stored(), was, count)
   @review_length()
@@ -377,10 +370,6 @@ pub inline fn Clocks.compare(self, a: Size, b: Size) -> Verdict {
   proof clock_is_sound(@stored(), a)
   proof clock_is_sound(@stored(), b)
   (is_behind, is_ahead) = @format.compare(@rows, a, b) else return @compare_unpacked(a, self, b)
-  prove every i in 0..@base.size {
-    @edits(a, i) == @format.counter_in(@stored().row(a), i)
-      and @edits(b, i) == @format.counter_in(@stored().row(b), i)
-  }
 
   verdict(is_behind, is_ahead)
 }
@@ -394,9 +383,6 @@ pub inline fn Clocks.compare_to(self, clock: Size, counters: [u64]) -> Verdict {
   if counters.size == @copies() and not @is_held(clock) {
     if @format.compare_to(@rows, clock, counters) is some(found) {
       proof clock_is_sound(@stored(), clock)
-      prove every i in 0..@base.size {
-        @edits(clock, i) == @format.counter_in(@stored().row(clock), i)
-      }
 
       return verdict(found.0, found.1)
     }
@@ -412,9 +398,6 @@ fn Clocks.compare_resized(self, clock: Size, counters: [u64]) -> Verdict {
   claim result.means(not @includes(clock, counters), not @is_included_in(clock, counters))
 
   (is_behind, is_ahead) = with_resized(counters, @copies(), theirs => @compare_exact(clock, theirs))
-  prove is_behind == any i in 0..@base.size { @edits(clock, i) < item_or_zero(counters, i) }
-  prove is_ahead == not @is_included_in(clock, counters)
-  prove every i in @base.size..counters.size { @edits(clock, i) == 0 }
   verdict(is_behind or unknown_copy(counters, @copies()) is not none, is_ahead)
 }
 
@@ -426,9 +409,6 @@ inline fn Clocks.compare_exact(self, clock: Size, theirs: [u64]) -> (Bool, Bool)
 
   if @is_held(clock) { return compare_counters(@counters(clock), theirs) }
   proof clock_is_sound(@stored(), clock)
-  prove every i in 0..theirs.size {
-    @edits(clock, i) == strays.edits(@format, @stored().row(clock), @stored().strays_near(clock), i)
-  }
 
   @format.compare_to(@rows, clock, theirs) else compare_counters(@stray(clock), theirs)
 }
@@ -442,9 +422,6 @@ fn compare_counters(a: [u64], b: [u64]) -> (Bool, Bool) {
 
   var is_behind = false, is_ahead = false
   for i, counter in a {
-    invariant is_behind == any j in 0..i { a[j] < b[j] }
-    invariant is_ahead == any j in 0..i { a[j] > b[j] }
-
     is_behind |= counter < b[i]
     is_ahead |= counter > b[i]
   }
@@ -463,8 +440,6 @@ fn Clocks.compare_unpacked(self, clock: Size, other: Clocks, other_clock: Size) 
       other.read_counters(other_clock, edit theirs[..other.copies()])
     }
 
-    prove every i in 0..copies { ours[i] == @edits(clock, i) }
-    prove every i in 0..copies { theirs[i] == other.edits(other_clock, i) }
     (is_behind, is_ahead) = compare_counters(ours, theirs)
     verdict(is_behind, is_ahead)
   }))
@@ -537,7 +512,6 @@ fn Clocks.store(edit self, clock: Size, counters: [u64]) {
   claim @changes_only(old self, clock) and @has_counters(clock, counters)
 
   with_resized(counters, @copies(), exact => @place(clock, exact))
-  prove @changes_only(old self, clock) and @has_counters(clock, counters)
   @limit_strays()
 }
 
@@ -548,7 +522,6 @@ fn Clocks.raise_to(edit self, clock: Size, others: [u64]) {
   claim @changes_only(old self, clock) and @has_merged(old self, clock, others)
 
   with_resized(others, @copies(), exact => @raise_exact(clock, exact))
-  prove @changes_only(old self, clock) and @has_merged(old self, clock, others)
   @limit_strays()
 }
 
@@ -604,7 +577,6 @@ fn Clocks.stray(self, clock: Size) -> [u64] {
   claim result.size == @base.size
     and every i in 0..result.size { result[i] == @stored().edits(clock, i) }
 
-  proof clock_is_sound(@stored(), clock)
   strays.counters_of(@format, @rows, @strays_near(clock), clock)
 }
 

@@ -34,9 +34,6 @@ pub fn a_tick_is_later(edit clocks: Clocks, clock: Size, copy_number: Size) -> B
 
   before = clocks.counters(clock)
   clocks.tick(clock, copy_number)
-  prove not clocks.is_included_in(clock, before) by {
-    prove clocks.edits(clock, copy_number) > before[copy_number]
-  }
 
   clocks.compare_to(clock, before) == :later
 }

@@ -182,7 +182,6 @@ fn Repack.rewrite_rows(self, edit rows: [u64], edit all_strays: [List<u64>]) {
     copy_in_parallel(edit copied[..count], old_rows, old_piece)
 
     spec rows_before = rows
-    spec strays_before = all_strays
     before = Rows { format: @from, words: copied[..count] }
     proof chunks.part_has_chunks(
       @was.rows,
@@ -350,7 +349,6 @@ inline fn overwrite(
 
   edit row = rows.chunk(clock, format.layout.words)
   row.fill(0)
-  proof formats.zeros_hold_base(format, row)
   strays.write(format, edit row, edit whole, counters)
   proof chunks.chunk_is_slice(rows, clock, format.layout.words)
   proof chunks.others_are_same(rows, old rows, clock, format.layout.words)

@@ -90,7 +90,6 @@ fn Clocks.merge_stored(edit self, other: Clocks) {
   }
 
   for clock in @size..other.size {
-    invariant @is_between(old self, other) and @holds_no_ticks() and @includes_stored(other, clock)
     invariant @size == clock and @base.size == copies
 
     @append(other.counters(clock))
@@ -119,17 +118,6 @@ fn Clocks.compare_segment(
     paired.compare(our_rows.words, their_rows.words, edit codes, edit left)
   } else {
     columns.compare(our_rows, their_rows, edit codes, edit left)
-  }
-
-  prove every r in 0..done {
-    left.has(r)
-      or blocks.is_code(
-        codes[r],
-        @format,
-        @stored().row(first + r),
-        other.format,
-        other.stored().row(first + r),
-      )
   }
 
   decode(codes, edit found[..done])
@@ -161,8 +149,6 @@ simd fn decode(codes: [u8], edit verdicts: [Verdict]) {
 
   // Looking each one up, as `verdict` does, wouldn't become vector code.
   for i, code in codes {
-    invariant every r in 0..i { is_decoded(verdicts[r], codes[r]) }
-
     verdicts[i] = if code < 2 {
       if code == 0 { :equal } else { :earlier }
     } else {
@@ -334,8 +320,6 @@ fn Clocks.rows_of(self, first: Size, count: Size) -> Rows {
     result.words.size == count * @format.layout.words and @format.are_rows(result.words, count)
   }
 
-  prove @rows.size == @size * @format.layout.words
-  prove every clock in 0..@size { @format.is_row(@stored().row(clock)) }
   Rows { format: @format, words: @rows }.within(first, count)
 }
 

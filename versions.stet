@@ -104,9 +104,6 @@ pub fn Versions.get<T: Owned + Copy>(self, record: Size) -> List<Version<T>> {
   var found: List<Version<T>> = [@version(record, first)], next = @chains.after(first)
   while next is some(entry) {
     invariant @is_walking(record, next)
-    invariant every one in found {
-      one.record == record and any at in 0..@clocks.size { @is_version(at, one) }
-    }
 
     invariant every at in 0..@clocks.size {
       if @is_passed(at, record, next) {
@@ -225,17 +222,8 @@ inline fn merge_seen<T: Owned>(seen: [Version<T>], edit counters: [u64]) {
 
   claim every i: Size { item_or_zero(counters, i) == seen_edits(seen, seen.size, i) }
 
-  for n, version in seen {
-    invariant every i: Size { item_or_zero(counters, i) == seen_edits(seen, n, i) }
-
-    for at, counter in version.counters {
-      invariant at <= counters.size
-      invariant every i: Size {
-        item_or_zero(counters, i) == seen_edits(seen, n + Int(i < at), i)
-      }
-
-      counters[at] = max(counters[at], counter)
-    }
+  for version in seen {
+    for at, counter in version.counters { counters[at] = max(counters[at], counter) }
   }
 }
 
@@ -360,9 +348,6 @@ fn Versions.remove_all(edit self, entries: [Size], discard: fn(take T)) {
 
   // Removing an entry renumbers the last one, so the highest numbers have to go first.
   in_order = entries.sorted()
-  prove every j in 0..in_order.size {
-    every i in 0..j { in_order[i] < in_order[j] }
-  }
 
   for at, entry in reverse in_order {
     invariant @has_removed(old self, in_order[at..]) and @records() == old @records()

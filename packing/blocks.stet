@@ -43,8 +43,6 @@ pub fn Pairing.new(ours: Format, theirs: Format) -> Pairing? {
   spec our_gaps = gaps(ours.base, theirs.base)
   spec their_gaps = gaps(theirs.base, ours.base)
   var our_lifts = [u64(0); 64], their_lifts = [u64(0); 64], row_bits = [u64(0); 8]
-  proof no_lifts_yet(layout, our_lifts, our_gaps)
-  proof no_lifts_yet(layout, their_lifts, their_gaps)
   for i in 0..max(ours.base.size, theirs.base.size) {
     invariant has_lifts(our_lifts, layout, our_gaps, i)
     invariant has_lifts(their_lifts, layout, their_gaps, i)
@@ -61,7 +59,6 @@ pub fn Pairing.new(ours: Format, theirs: Format) -> Pairing? {
   for k in 0..8 {
     invariant every j in 0..k { is_run_of_bits(row_bits[j], j * layout.words, layout.words) }
 
-    proof run_of_bits(k, layout.words)
     row_bits[k] = ((u64(1) << layout.words) - 1) << (k * layout.words)
   }
 
@@ -100,16 +97,7 @@ inline fn repeat_lifts(edit lifts: [u64; 64], layout: Layout, all: ProofOnly<Lis
 
   claim are_lifts(lifts, layout, all)
 
-  prove every at in 0..layout.words { layout.is_word_of(lifts[at], at, all) } by {
-    layouts.lanes_make_word(layout, lifts[at], at, all, all.size)
-  }
-
-  for at in layout.words..block_size * layout.words {
-    invariant every j in 0..at { layout.is_word_of(lifts[j], j % layout.words, all) }
-
-    prove (at - layout.words) % layout.words == at % layout.words
-    lifts[at] = lifts[at - layout.words]
-  }
+  for at in layout.words..block_size * layout.words { lifts[at] = lifts[at - layout.words] }
 }
 
 // Fills in a code for each pair of rows, and adds those that it can't judge to `left`.
@@ -129,9 +117,6 @@ pub simd fn Pairing.compare(
   blocks = codes.size / block_size
   for block in 0..blocks {
     invariant every r in left { r < codes.size }
-    invariant every r in 0..block * block_size {
-      left.has(r) or @is_judged(codes[r], ours, theirs, r)
-    }
 
     (behind, ahead, misfits) = @compare_block(ours, theirs, block)
     edit found = codes.chunk(block, block_size)
@@ -207,7 +192,6 @@ pub simd fn Pairing.merge(self, edit ours: [u64], theirs: [u64], edit left: List
   rows = ours.size / @words
   for block in 0..rows / block_size {
     invariant every r in left { r < count }
-    invariant @has_merged_words(ours, old ours, theirs, block * @words * 8)
     invariant every r in 0..block * block_size { left.has(r) or @fits_row(old ours, theirs, r) }
 
     misfits = @merge_block(edit ours, theirs, block, proof_only(old ours))
@@ -328,15 +312,6 @@ pub inline fn push_set_bits(bits: u64, first: Size, edit positions: List<Size>) 
       if has_bit(rest, j) { has_bit(bits, j) }
     }
 
-    invariant every r: Size {
-      positions.has(r)
-        == ((old positions).has(r)
-          or (first <= r < first + 64
-            and has_bit(bits, r - first)
-            and not has_bit(rest, r - first)))
-    }
-
-    proof lowest_bit_is_cleared(rest)
     positions.push(first + rest.trailing_zeros())
     rest &= rest - 1
   }
@@ -347,13 +322,7 @@ pub inline fn push_range(start: Size, end: Size, edit positions: List<Size>) {
     positions.has(r) == ((old positions).has(r) or start <= r < end)
   }
 
-  for position in start..end {
-    invariant every r: Size {
-      positions.has(r) == ((old positions).has(r) or start <= r < min(position, end))
-    }
-
-    positions.push(position)
-  }
+  for position in start..end { positions.push(position) }
 }
 
 // Moves the bits up to make room for eight more.

@@ -138,11 +138,7 @@ fn Chains.source_of(self, entry: Size) -> Source {
   }
 
   var last = entry
-  while @after(last) is some(next) {
-    invariant @is_of(last, @record_of(entry))
-
-    last = next
-  }
+  while @after(last) is some(next) { last = next }
 
   record = Int(@next_links.get(last) / 2)
   var source = Source.first_of(record), current = @first(record)
@@ -151,8 +147,6 @@ fn Chains.source_of(self, entry: Size) -> Source {
       :first_of(first) => first == record and current == entry_at(@first_links.item(record))
       :after(other) => other < @count() and current == entry_at(@next_links.item(other))
     }
-
-    invariant if current is some(at) { at < @count() }
 
     at = current else panic("an entry is in its record's list")
     (source, current) = (:after(at), @after(at))

@@ -52,9 +52,6 @@ pub proof fn same_or_apart(a: Int, b: Int, size: Int) {
 
   claim if a < b { a * size + size <= b * size }
   claim if b < a { b * size + size <= a * size }
-
-  if a < b { mul_monotonic(a + 1, b, size) }
-  if b < a { mul_monotonic(b + 1, a, size) }
 }
 
 pub proof fn others_are_same(items: [u64], before: [u64], n: Int, size: Int) {
@@ -62,29 +59,15 @@ pub proof fn others_are_same(items: [u64], before: [u64], n: Int, size: Int) {
   require every at in 0..items.size { n * size <= at < n * size + size or items[at] == before[at] }
 
   claim is_same_but(items, before, n, size)
-
-  prove every other: Size {
-    other == n or chunk_of(items, other, size) == chunk_of(before, other, size)
-  } by {
-    chunk_is_slice(items, other, size)
-    chunk_is_slice(before, other, size)
-    same_or_apart(other, n, size)
-  }
 }
 
 pub proof fn count_of_chunks(items: [u64], count: Int, size: Int) {
   require size >= 1, items.size == count * size
 
   claim 0 <= count <= items.size and items.size / size == count and is_whole(items, size)
-  claim every n in 0..count { chunk_of(items, n, size).size == size } by {
-    chunk_is_slice(items, n, size)
-    same_or_apart(n, count, size)
-  }
+  claim every n in 0..count { chunk_of(items, n, size).size == size }
 
-  claim every n: Size { n < count or chunk_of(items, n, size).size == 0 } by {
-    chunk_is_slice(items, n, size)
-    same_or_apart(count, n, size)
-  }
+  claim every n: Size { n < count or chunk_of(items, n, size).size == 0 }
 }
 
 // Adding to a list leaves its chunks as they were.
@@ -93,9 +76,6 @@ pub proof fn prefix_has_chunks(items: [u64], prefix: [u64], size: Int) {
 
   claim every n in 0..prefix.size {
     chunk_of(prefix, n, size).size == 0 or chunk_of(items, n, size) == chunk_of(prefix, n, size)
-  } by {
-    chunk_is_slice(items, n, size)
-    chunk_is_slice(prefix, n, size)
   }
 }
 
@@ -106,9 +86,6 @@ pub proof fn front_has_chunks(items: [u64], count: Int, size: Int) {
   claim every n in 0..count {
     chunk_of(items[..count * size], n, size) == chunk_of(items, n, size)
   }
-
-  mul_monotonic(count, items.size / size, size)
-  part_has_chunks(items, items[..count * size], 0, count, size)
 }
 
 pub proof fn end_is_same(items: [u64], before: [u64], count: Int, size: Int) {
@@ -117,10 +94,6 @@ pub proof fn end_is_same(items: [u64], before: [u64], count: Int, size: Int) {
 
   claim every n: Size {
     n < count or chunk_of(items, n, size) == chunk_of(before, n, size)
-  } by {
-    chunk_is_slice(items, n, size)
-    chunk_is_slice(before, n, size)
-    same_or_apart(count, n, size)
   }
 }
 
@@ -129,10 +102,6 @@ pub proof fn chunks_are_counted(items: [u64], size: Int) {
 
   claim every n in 0..items.size {
     (chunk_of(items, n, size).size > 0) == (n < items.size / size)
-  } by {
-    chunk_is_slice(items, n, size)
-    same_or_apart(n, items.size / size, size)
-    same_or_apart(items.size / size, n, size)
   }
 }
 
@@ -145,9 +114,6 @@ pub proof fn chunk_is_replaced(items: [u64], before: [u64], n: Int, chunk: [u64]
 
   claim chunk_of(items, n, size) == chunk and is_whole(items, size) == is_whole(before, size)
   claim is_same_but(items, before, n, size)
-
-  chunk_is_slice(items, n, size)
-  others_are_same(items, before, n, size)
 }
 
 pub proof fn chunk_is_added(items: [u64], chunk: [u64]) {
@@ -162,23 +128,6 @@ pub proof fn chunk_is_added(items: [u64], chunk: [u64]) {
     chunk_of(items, n, size).size == 0
       or chunk_of(items + chunk, n, size) == chunk_of(items, n, size)
   }
-
-  prove items.size == count * size
-  count_of_chunks(items + chunk, count + 1, size)
-  chunk_is_slice(items, count, size)
-  chunk_is_slice(items + chunk, count, size)
-  prefix_has_chunks(items + chunk, items, size)
-}
-
-pub proof fn start_is_same(items: [u64], before: [u64], count: Int, size: Int) {
-  require size >= 1, items.size == before.size
-  require every at in 0..min(count * size, items.size) { items[at] == before[at] }
-
-  claim every n in 0..count { chunk_of(items, n, size) == chunk_of(before, n, size) } by {
-    chunk_is_slice(items, n, size)
-    chunk_is_slice(before, n, size)
-    same_or_apart(n, count, size)
-  }
 }
 
 // A run of chunks has the same ones as its list, numbered from 0, unless the list ends first.
@@ -186,17 +135,10 @@ pub proof fn part_has_chunks(items: [u64], run: [u64], first: Int, count: Int, s
   require size >= 1, 0 <= first, 0 <= count
   require run == items[min(first * size, items.size)..min((first + count) * size, items.size)]
 
-  claim every n in 0..count { chunk_of(run, n, size) == chunk_of(items, first + n, size) } by {
-    chunk_is_slice(items, first + n, size)
-    chunk_is_slice(run, n, size)
-    same_or_apart(n, count, size)
-  }
+  claim every n in 0..count { chunk_of(run, n, size) == chunk_of(items, first + n, size) }
 
   claim every total: Size {
     if items.size == total * size { run.size == (total - first).clamp(0, count) * size }
-  } by {
-    same_or_apart(total, first, size)
-    same_or_apart(total, first + count, size)
   }
 }
 
@@ -215,11 +157,6 @@ pub proof fn other_pieces_are_same(items: [u64], before: [u64], start: Int, end:
 
   claim every n: Size {
     start <= n < end or piece_of(items, n, size) == piece_of(before, n, size)
-  } by {
-    piece_is_slice(items, n, size)
-    piece_is_slice(before, n, size)
-    same_or_apart(n, start, size)
-    same_or_apart(end, n, size)
   }
 }
 
@@ -227,11 +164,7 @@ pub proof fn part_has_pieces(items: [u64], first: Int, count: Int, size: Int) {
   require 0 <= first, 0 <= count, 0 <= size
 
   spec run = items[min(first * size, items.size)..min((first + count) * size, items.size)]
-  claim every n in 0..count { piece_of(run, n, size) == piece_of(items, first + n, size) } by {
-    piece_is_slice(items, first + n, size)
-    piece_is_slice(run, n, size)
-    same_or_apart(n, count, size)
-  }
+  claim every n in 0..count { piece_of(run, n, size) == piece_of(items, first + n, size) }
 }
 
 // Piece n of a list of `total` chunks, with `count` chunks to a piece.
@@ -244,16 +177,10 @@ pub proof fn piece_has_chunks(items: [u64], total: Size, n: Int, count: Int, siz
   }
 
   claim piece.size / size == (total - n * count).clamp(0, count)
-
-  piece_is_slice(items, n, count * size)
-  part_has_chunks(items, piece, n * count, count, size)
-  count_of_chunks(piece, (total - n * count).clamp(0, count), size)
 }
 
 pub proof fn piece_is_short(items: [u64], n: Int, count: Int, size: Int) {
   require size >= 1, 0 <= n, 0 <= count
 
   claim piece_of(items, n, count * size).size / size <= count
-
-  piece_is_slice(items, n, count * size)
 }

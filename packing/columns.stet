@@ -32,7 +32,6 @@ pub fn Rows.within(self, first: Size, count: Size) -> Rows {
 
   start = min(first * @format.layout.words, @words.size)
   words = @words[start..].first_items(count * @format.layout.words)
-  proof chunks.part_has_chunks(@words, words, first, count, @format.layout.words)
   Rows { format: @format, words }
 }
 
@@ -47,17 +46,12 @@ pub simd fn compare(ours: Rows, theirs: Rows, edit codes: [u8], edit left: List<
 
   var our_tile = new_tile(ours.format), their_tile = new_tile(theirs.format)
   for tile in 0..codes.size / tile_size {
-    invariant our_tile.size == ours.format.layout.words
-      and their_tile.size == theirs.format.layout.words
     invariant every r in left { r < codes.size }
     invariant every r in 0..tile * tile_size { left.has(r) or is_judged(codes[r], ours, theirs, r) }
 
     misfits = either(ours.load(tile, edit our_tile), theirs.load(tile, edit their_tile))
     edit found = codes.chunk(tile, tile_size)
     compare_tiles(ours.format, our_tile, theirs.format, their_tile, edit found)
-    prove every k in 0..tile_size {
-      has_bit32(misfits, k) or is_judged(found[k], ours, theirs, tile * tile_size + k)
-    }
 
     leave(tile, misfits, edit left)
   }
@@ -107,11 +101,6 @@ inline fn note_differences(a: Column, b: Column, edit lacking: Column, edit extr
   }
 
   for k in 0..tile_size {
-    invariant every j in 0..tile_size {
-      (lacking[j] != 0) == ((old lacking)[j] != 0 or (j < k and a[j] < b[j]))
-        and (extra[j] != 0) == ((old extra)[j] != 0 or (j < k and a[j] > b[j]))
-    }
-
     larger = max(a[k], b[k])
     lacking[k] |= larger ^ a[k]
     extra[k] |= larger ^ b[k]
@@ -135,21 +124,14 @@ pub simd fn pack(sources: [Rows], format: Format, edit rows: [u64], edit left: L
 
   var loaded = sources.map(source => new_tile(source.format)), packed = new_tile(format)
   for tile in 0..tiles {
-    invariant packed.size == format.layout.words and have_room(loaded, sources)
     invariant every r in left { r < count }
     invariant every r in 0..tile * tile_size {
       left.has(r) or is_highest(format, format.row(rows, r), sources, r)
     }
 
-    spec before = rows
     stray_rows = load_all(sources, tile, edit loaded)
     misfits = pack_tile(sources, loaded, format, edit packed, proof_only(tile * tile_size))
     store(packed, tile, edit rows)
-    prove every k in 0..tile_size {
-      has_bit32(stray_rows, k)
-        or has_bit32(misfits, k)
-        or is_highest(format, format.row(rows, tile * tile_size + k), sources, tile * tile_size + k)
-    }
 
     leave(tile, either(stray_rows, misfits), edit left)
   }
@@ -168,7 +150,6 @@ inline fn load_all(sources: [Rows], tile: Size, edit loaded: [List<Column>]) -> 
 
   var stray_rows = u32(0)
   for n, source in sources {
-    invariant have_room(loaded, sources) and are_loaded(loaded, sources, tile * tile_size, n)
     invariant every k in 0..tile_size {
       has_bit32(stray_rows, k) or has_no_strays(sources, tile * tile_size + k, n)
     }
@@ -246,11 +227,6 @@ inline fn pack_column(
   var fields = [u64(0); tile_size]
   lane_count = format.layout.width.lanes
   spec end = max(word * lane_count, min((word + 1) * lane_count, format.base.size))
-  prove every k in 0..tile_size {
-    format.layout.has_lanes(0, word, wanted(format, sources, first + k), word * lane_count)
-  } by {
-    layouts.no_lanes_yet(format.layout, word, wanted(format, sources, first + k), word * lane_count)
-  }
 
   for i in word * lane_count..min((word + 1) * lane_count, format.base.size) {
     invariant every k in 0..tile_size {
@@ -366,7 +342,6 @@ inline fn Rows.load(self, tile: Size, edit columns: [Column]) -> u32 {
     else => turn_to_columns(@words, tile, columns.size, edit columns)
   }
 
-  proof tile_has_rows(@words, tile, columns)
   above(columns[0], stray_mark - 1)
 }
 
@@ -386,9 +361,6 @@ inline fn store(columns: [Column], tile: Size, edit rows: [u64]) {
     2 => turn_to_rows(columns, 2, edit rows.chunk(tile, 2 * tile_size))
     else => turn_to_rows(columns, columns.size, edit rows.chunk(tile, columns.size * tile_size))
   }
-
-  proof tile_has_rows(rows, tile, columns)
-  proof chunks.start_is_same(rows, old rows, tile * tile_size, columns.size)
 }
 
 inline fn turn_to_columns(rows: [u64], tile: Size, words: Size, edit columns: [Column]) {
@@ -403,11 +375,7 @@ inline fn turn_to_columns(rows: [u64], tile: Size, words: Size, edit columns: [C
     }
 
     edit column = columns[word]
-    for k in 0..tile_size {
-      invariant every j in 0..k { column[j] == item_or_zero(part_rows, j * words + word) }
-
-      column[k] = part_rows[k * words + word]
-    }
+    for k in 0..tile_size { column[k] = part_rows[k * words + word] }
   }
 }
 
@@ -417,17 +385,7 @@ inline fn turn_to_rows(columns: [Column], words: Size, edit rows: [u64]) {
   claim is_turned(rows, columns, tile_size)
 
   for k in 0..tile_size {
-    invariant is_turned(rows, columns, k)
-
-    spec before = rows
-    for word in 0..words {
-      invariant every x in 0..min(k * words, rows.size) { rows[x] == before[x] }
-      invariant every at in 0..word { item_or_zero(rows, k * words + at) == columns[at][k] }
-
-      rows[k * words + word] = columns[word][k]
-    }
-
-    proof one_more_row(rows, before, columns, k)
+    for word in 0..words { rows[k * words + word] = columns[word][k] }
   }
 }
 
@@ -446,11 +404,6 @@ inline fn counters(format: Format, columns: [Column], copy_number: Size) -> Colu
 
     // This never wraps, since the base leaves room for a full lane.
     for k in 0..tile_size {
-      invariant every j in 0..k {
-        found[j] == format.counter_in(row_in(columns, j), copy_number)
-      }
-
-      proof formats.find_copy(format, row_in(columns, k), copy_number)
       found[k] = base +% ((column[k] >> place.shift) & format.max_offset)
     }
   }
@@ -463,8 +416,6 @@ inline fn above(column: Column, limit: u64) -> u32 {
 
   var rows = u32(0)
   for k in 0..tile_size {
-    invariant every j in 0..tile_size { has_bit32(rows, j) == (j < k and column[j] > limit) }
-
     rows |= if column[k] > limit { u32(1) << k } else { 0 }
   }
 
@@ -484,7 +435,6 @@ inline fn leave(tile: Size, rows: u32, edit left: List<Size>) {
       == ((old left).has(r) or (first <= r < first + tile_size and has_bit32(rows, r - first)))
   }
 
-  prove every k in 0..64 { has_bit(rows, k) == (k < 32 and has_bit32(rows, k)) }
   blocks.push_set_bits(rows, tile * tile_size, edit left)
 }
 

@@ -74,7 +74,6 @@ pub inline fn Format.counter(self, row: [u64], copy_number: Size) -> u64 {
   claim if row.size == @layout.words { result == @counter_in(row, copy_number) }
 
   place = @places[copy_number]
-  proof find_copy(self, row, copy_number)
   @base[copy_number] + ((row[place.word] >> place.shift) & @max_offset)
 }
 
@@ -150,7 +149,6 @@ pub inline fn Format.unpack(self, rows: [u64], clock: Size, edit counters: [u64]
     if windows.unpack(rows, clock, edit counters) { return true }
   }
 
-  proof chunks.chunk_is_slice(rows, clock, @layout.words)
   @unpack_each(rows.chunk(clock, @layout.words), edit counters)
 }
 
@@ -165,7 +163,6 @@ pub inline fn Format.compare_to(self, rows: [u64], clock: Size, counters: [u64])
     if windows.compare(rows, clock, counters) is some(found) { return found }
   }
 
-  proof chunks.chunk_is_slice(rows, clock, @layout.words)
   @compare_each(rows.chunk(clock, @layout.words), counters)
 }
 
@@ -177,7 +174,6 @@ pub inline fn Format.pack(self, counters: [u64], edit row: [u64]) -> Bool {
   claim if result { @holds(row, counters) } else { row == old row }
 
   spec offsets = wrapped_offsets(counters, @base)
-  proof offsets_fit(self, counters)
   if counters.size >= fewest_copies and @windows is some(windows) {
     packed = windows.pack(counters) else return false
     for at, edit word in row { word = packed[at] }
@@ -188,10 +184,7 @@ pub inline fn Format.pack(self, counters: [u64], edit row: [u64]) -> Bool {
 
   if row.size > 1 { return @pack_each(counters, edit row) }
   var word = u64(0)
-  proof lanes.zero_is_empty(@layout.width)
   for i, counter in counters {
-    invariant every j in 0..i { offsets[j] <= @max_offset }
-    invariant @layout.width.is_clean(word)
     invariant every lane in 0..@layout.width.lanes {
       @layout.width.lane(word, lane) == if lane < i { offsets[lane] } else { 0 }
     }
@@ -204,9 +197,7 @@ pub inline fn Format.pack(self, counters: [u64], edit row: [u64]) -> Bool {
   }
 
   row[0] = word
-  prove @layout.is_word_of(word, 0, offsets)
   proof layouts.words_make_row(@layout, row, offsets)
-  proof offsets_make_counters(self, row, counters)
   true
 }
 
@@ -243,7 +234,6 @@ pub inline fn Format.raise(self, edit rows: [u64], clock: Size, counters: [u64])
   claim is_same_but(rows, old rows, clock, @layout.words)
   claim @is_raised(@row(rows, clock), @row(old rows, clock), counters, result)
 
-  proof chunks.chunk_is_slice(rows, clock, @layout.words)
   if counters.size >= fewest_copies and @windows is some(windows) {
     if windows.raise(edit rows, clock, counters) {
       proof offsets_raise_counters(self, @row(rows, clock), @row(old rows, clock), counters, true)
@@ -252,8 +242,6 @@ pub inline fn Format.raise(self, edit rows: [u64], clock: Size, counters: [u64])
   }
 
   is_done = @raise_each(edit rows.chunk(clock, @layout.words), counters)
-  proof chunks.chunk_is_slice(rows, clock, @layout.words)
-  proof chunks.others_are_same(rows, old rows, clock, @layout.words)
   is_done
 }
 
@@ -281,7 +269,6 @@ inline fn Format.merge_words(
 
   (start, other_start) = (clock * words, other * words)
   if (rows[start] | rows[other_start]) >= stray_mark { return false }
-  proof chunks.same_or_apart(clock, other, words)
   for at in 0..words {
     invariant @has_larger_words(rows, old rows, start, other_start, at)
 
@@ -383,9 +370,6 @@ fn Format.compare_each(self, row: [u64], counters: [u64]) -> (Bool, Bool)? {
 
   var is_behind = false, is_ahead = false
   for i, counter in counters {
-    invariant is_behind == any j in 0..i { @counter_in(row, j) < counters[j] }
-    invariant is_ahead == any j in 0..i { @counter_in(row, j) > counters[j] }
-
     ours = @counter(row, i)
     is_behind |= ours < counter
     is_ahead |= ours > counter
@@ -401,13 +385,10 @@ fn Format.pack_each(self, counters: [u64], edit row: [u64]) -> Bool {
   claim if result { @holds(row, counters) } else { row == old row }
 
   for i, counter in counters {
-    invariant every j in 0..i { @base[j] <= counters[j] <= @base[j] + @max_offset }
-
     if counter -% @base[i] > @max_offset { return false }
   }
 
   is_packed = @layout.pack(counters, @base, edit row)
-  proof offsets_make_counters(self, row, counters)
   is_packed
 }
 
@@ -418,7 +399,6 @@ fn Format.raise_each(self, edit row: [u64], counters: [u64]) -> Bool {
 
   if row[0] >= stray_mark { return false }
   is_done = @layout.raise(counters, @base, edit row)
-  proof offsets_raise_counters(self, row, old row, counters, is_done)
   is_done
 }
 

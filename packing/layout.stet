@@ -62,11 +62,6 @@ pub inline fn Layout.compare_to(self, row: [u64], base: [u64], counters: [u64]) 
 
   var is_behind = false, is_ahead = false
   for at in 0..row.size {
-    invariant is_behind
-      == any j in 0..min(at * @width.lanes, base.size) { base[j] + @stored(row, j) < counters[j] }
-    invariant is_ahead
-      == any j in 0..min(at * @width.lanes, base.size) { base[j] + @stored(row, j) > counters[j] }
-
     first = at * @width.lanes
     for i in first..min(first + @width.lanes, base.size) {
       invariant is_behind
@@ -102,14 +97,9 @@ pub fn Layout.pack(self, counters: [u64], base: [u64], edit row: [u64]) -> Bool 
         base[j] <= counters[j] and offsets[j] <= @width.max_offset()
       }
 
-    invariant if fits {
-      every j in 0..at { @is_word_of(row[j], j, offsets) }
-    }
-
     var word = u64(0)
     first = at * @width.lanes
     spec end = min(first + @width.lanes, base.size)
-    proof none_packed(self, offsets, at)
     for i in reverse first..min(first + @width.lanes, base.size) {
       invariant (not is_below and all_offsets <= @width.max_offset())
         == every j in 0..min(first + @width.lanes, base.size) {
@@ -126,7 +116,6 @@ pub fn Layout.pack(self, counters: [u64], base: [u64], edit row: [u64]) -> Bool 
       word = word.rotate_left(@width.bits) | offset
     }
 
-    proof if fits { run_is_word(self, word, offsets, at) }
     row[at] = word
   }
 
@@ -153,7 +142,6 @@ pub fn Layout.unpack(self, row: [u64], base: [u64], edit counters: [u64]) {
         @width.lane(word, lane) == @width.lane(row[at], lane + i - first)
       }
 
-      proof copy_in_word(self, row, at, i)
       proof lanes.rotated_down(@width, word)
       counters[i] = base[i] + (word & @width.max_offset())
       word = word.rotate_right(@width.bits)
@@ -170,13 +158,11 @@ pub fn Layout.raise(self, counters: [u64], base: [u64], edit row: [u64]) -> Bool
   claim @is_raised(row, old row, offsets, result)
 
   for at in 0..row.size {
-    invariant every j in 0..at { @is_word_raised(row[j], (old row)[j], j, offsets) }
     invariant every j in at..row.size { row[j] == (old row)[j] }
 
     var word = u64(0), all_offsets = u64(0)
     first = at * @width.lanes
     spec end = min(first + @width.lanes, base.size)
-    proof none_packed(self, offsets, at)
     for i in reverse first..min(first + @width.lanes, base.size) {
       invariant if all_offsets <= @width.max_offset() { @has_run(word, offsets, i, end) }
 
@@ -193,12 +179,10 @@ pub fn Layout.raise(self, counters: [u64], base: [u64], edit row: [u64]) -> Bool
       return false
     }
 
-    proof run_is_word(self, word, offsets, at)
     proof larger_raises_word(self, row[at], word, at, offsets)
     row[at] = @width.larger(row[at], word)
   }
 
-  proof words_raise_row(self, row, old row, offsets, true)
   true
 }
 

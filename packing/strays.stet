@@ -15,7 +15,6 @@ pub inline fn is_stray(word: u64) -> Bool { word >= stray_mark }
 pub inline fn start_of(word: u64, copies: Size) -> Size {
   claim if is_stray(word) { result == (word - stray_mark) * copies }
 
-  prove if is_stray(word) { word & ~stray_mark == word - stray_mark }
   Int(word & ~stray_mark) * copies
 }
 
@@ -26,8 +25,6 @@ pub inline fn counters_of(format: Format, rows: [u64], strays: [u64], clock: Siz
   claim result.size == format.base.size
   claim every i in 0..result.size { result[i] == edits(format, row, strays, i) }
 
-  proof chunks.chunk_is_slice(rows, clock, format.layout.words)
-  proof chunks.chunk_is_slice(strays, number_of(row), format.base.size)
   start = start_of(rows[clock * format.layout.words], format.base.size)
   strays[start..start + format.base.size]
 }
@@ -62,12 +59,9 @@ pub fn write(format: Format, edit row: [u64], edit strays: List<u64>, counters: 
     strays[start..start + counters.size].copy_from(counters)
     proof chunks.chunk_is_replaced(strays, old strays, number_of(row), counters)
   } else {
-    spec number = strays.size / counters.size
-    prove stray_mark | u64(number) == stray_mark + number
     row.fill(stray_mark | u64(strays.size / counters.size))
     strays.extend(counters)
     proof chunks.chunk_is_added(old strays, counters)
-    prove format.layout.is_marked(row) and number_of(row) == number
   }
 }
 
@@ -118,7 +112,6 @@ pub inline fn increment(
   claim result == edits(format, row, strays, copy_number)
 
   proof chunks.chunk_is_slice(rows, clock, format.layout.words)
-  proof chunks.chunk_is_slice(strays, number_of(row), format.base.size)
   start = start_of(rows[clock * format.layout.words], format.base.size)
   strays[start + copy_number] += 1
   proof chunks.chunk_is_replaced(
@@ -139,7 +132,6 @@ pub inline fn is_full(format: Format, rows: [u64], strays: [u64], clock: Size) -
     or format.is_packed(row)
     or every i: Size { edits(format, row, strays, i) < u64.max_value() }
 
-  proof chunks.chunk_is_slice(rows, clock, format.layout.words)
   is_stray(rows[clock * format.layout.words])
     and counters_of(format, rows, strays, clock).has(u64.max_value())
 }
@@ -166,17 +158,10 @@ pub fn widened(strays: [u64], copies: Size, count: Size) -> List<u64> {
       is_padded(chunk_of(wider, done, copies + count), chunk_of(strays, done, copies), count)
     }
 
-    spec before = wider
     wider.extend(strays.chunk(n, copies))
     wider.grow_by(count, 0)
-    proof chunks.count_of_chunks(before, n, copies + count)
-    proof chunks.prefix_has_chunks(wider, before, copies + count)
-    proof chunks.chunk_is_slice(wider, n, copies + count)
-    proof chunks.chunk_is_slice(strays, n, copies)
   }
 
-  proof chunks.count_of_chunks(wider, strays.size / copies, copies + count)
-  proof chunks.chunks_are_counted(strays, copies)
   wider
 }
 

@@ -60,11 +60,7 @@ pub fn Windows.new(layout: Layout, base: [u64]) -> Box<Windows>? {
   if not fewest_copies <= base.size <= most_copies or layout.words > 8 { return none }
 
   var inner = [Window {}; 3]
-  for n in 0..(base.size - 1) / 8 {
-    invariant every done in 0..n { inner[done].matches(layout, base, 8 * done) }
-
-    inner[n] = Window.new(layout, base, 8 * n)
-  }
+  for n in 0..(base.size - 1) / 8 { inner[n] = Window.new(layout, base, 8 * n) }
 
   Box.of(Windows {
     width: layout.width,
@@ -86,7 +82,6 @@ fn Window.new(layout: Layout, base: [u64], first_copy: Size) -> Window {
   var window = Window {}
   for k in reverse 0..8 {
     invariant k == 8 or first_copy + 8 <= base.size
-    invariant every j in k..8 { window.has_place(layout, base, first_copy, j) }
     invariant every j in k..8 { window.has_partners(j) }
     invariant every w in 0..8 { window.has_leader(w, k) }
 
@@ -274,11 +269,8 @@ inline fn Windows.unpacked(
       counters[j] == @base[first_copy + j] + @layout().stored(stored, first_copy + j)
     }
 
-    invariant every j in k..8 { counters[j] == row[window.words[j]] }
-
     prove window.has_place(@layout(), @base, first_copy, k)
     proof layouts.word_of_copy(@layout(), stored, first_copy + k)
-    proof lanes.lane_is_offset(@width, counters[k], (first_copy + k) % @width.lanes)
 
     // This never wraps, since the base leaves room for a full lane.
     counters[k] = window.base[k] +% ((counters[k] >> window.shifts[k]) & @max_offset)
@@ -345,12 +337,10 @@ inline fn Windows.packed(
   })
 
   if has_above(all_offsets, @max_offset) { return none }
-  prove fits(offsets, @max_offset)
   prove every i in 0..offsets.size { @has_drafted(row, i, offsets) }
   if @words == 1 {
     var word = u64(0)
     for k in 0..8 {
-      invariant is_part(@width, word, 0, offsets)
       invariant every j in 0..k { covers(@width, word, row[j], 0, offsets) }
 
       proof parts_join(@width, word, row[k], 0, offsets)
@@ -398,11 +388,6 @@ inline fn Windows.draft(
   spec is_fit = fits(offsets, @max_offset)
   var fields = [u64(0); 8]
   for k in 0..8 {
-    invariant every j in 0..8 {
-      (all_offsets[j] <= @max_offset)
-        == ((old all_offsets)[j] <= @max_offset and (j >= k or found[j] <= @max_offset))
-    }
-
     invariant if is_fit {
       every j in 0..k {
         is_part(@width, fields[j], window.words[j], offsets)
@@ -420,12 +405,10 @@ inline fn Windows.draft(
   prove every k in 0..8 {
     window.words[k] == (first_copy + k) / @width.lanes and window.words[k] < @words
   } by {
-    prove window.has_place(@layout(), @base, first_copy, k)
     layouts.place_of_copy(@layout(), first_copy + k)
   }
 
   if @words > 1 { fields = @gathered(window, fields, offsets, first_copy) }
-  prove if is_fit { @is_draft(fields, offsets) }
   prove if is_fit {
     every k in 0..8 { @has_drafted(fields, first_copy + k, offsets) }
   }
@@ -466,10 +449,6 @@ inline fn Windows.gathered(
 
   var joined = copy fields, moved = [u64(0); 8]
   for step in 0..3 {
-    invariant if is_fit {
-      window.has_joined(@width, joined, 1 << step, offsets, first_copy)
-    }
-
     spec before = joined
     for k in 0..8 { moved[k] = joined[window.partners[step][k]] }
     for k in 0..8 { joined[k] |= moved[k] }
@@ -491,8 +470,6 @@ inline fn has_above(vector: Vector, limit: u64) -> Bool {
 
   var found = u32(0)
   for k in 0..8 {
-    invariant (found == 0) == every j in 0..k { vector[j] <= limit }
-
     found |= if vector[k] > limit { u32(1) << k } else { 0 }
   }
 

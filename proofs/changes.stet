@@ -5,25 +5,18 @@ part of laneclocks
 proof fn segment_is_there(clock: Int, size: Int, segment_bits: SegmentBits) {
   require 0 <= clock < size
 
-  claim 0 <= clock >> segment_bits < segments_for(size, segment_bits) by { cases segment_bits }
+  claim 0 <= clock >> segment_bits < segments_for(size, segment_bits)
 }
 
 proof fn segments_grow(size: Int, segment_bits: SegmentBits) {
   require 0 <= size
 
   spec is_new = size % (1 << segment_bits) == 0
-  claim segments_for(size + 1, segment_bits) == segments_for(size, segment_bits) + Int(is_new) by {
-    cases segment_bits
-  }
+  claim segments_for(size + 1, segment_bits) == segments_for(size, segment_bits) + Int(is_new)
 
-  claim (size >> segment_bits == segments_for(size, segment_bits)) == is_new by {
-    cases segment_bits
-  }
+  claim (size >> segment_bits == segments_for(size, segment_bits)) == is_new
 
-  claim segments_for(size, segment_bits)
-      == (size + (1 << segment_bits) - 1) / (1 << segment_bits) by {
-    cases segment_bits
-  }
+  claim segments_for(size, segment_bits) == (size + (1 << segment_bits) - 1) / (1 << segment_bits)
 }
 
 // What a valid list says about one of its clocks.
@@ -41,9 +34,6 @@ proof fn clock_is_sound(stored: Stored, clock: Int) {
   claim every i: Size {
     stored.edits(clock, i) == strays.edits(stored.format, row, stored.strays_near(clock), i)
   }
-
-  segment_is_there(clock, stored.size, stored.segment_bits)
-  chunks.chunk_is_slice(stored.rows, clock, words)
 }
 
 proof fn one_clock_changed(now: Stored, was: Stored, clock: Int) {
@@ -70,12 +60,8 @@ proof fn one_clock_changed(now: Stored, was: Stored, clock: Int) {
 
   claim every other: Size {
     every i: Size { other == clock or now.edits(other, i) == was.edits(other, i) }
-  } by {
-    unfold now.edits(other, i)
-    unfold was.edits(other, i)
   }
 
-  unfold was.is_valid()
   segment_is_there(clock, was.size, was.segment_bits)
   prove every other in 0..was.size {
     other == clock
@@ -111,7 +97,6 @@ proof fn one_row_changed(now: Stored, was: Stored, clock: Int) {
     every i: Size { other == clock or now.edits(other, i) == was.edits(other, i) }
   }
 
-  clock_is_sound(was, clock)
   one_clock_changed(now, was, clock)
 }
 
@@ -129,13 +114,7 @@ proof fn zeros_are_valid(stored: Stored) {
   prove every clock in 0..stored.size {
     stored.format.is_packed(stored.row(clock))
       and stored.format.holds(stored.row(clock), stored.format.base)
-  } by {
-    chunks.same_or_apart(clock, stored.size, stored.format.layout.words)
-    chunks.chunk_is_slice(stored.rows, clock, stored.format.layout.words)
-    formats.zeros_hold_base(stored.format, stored.row(clock))
   }
-
-  prove every whole in stored.strays { chunks.is_whole(whole, stored.format.base.size) }
 }
 
 proof fn row_added(now: Stored, was: Stored) {
@@ -157,22 +136,14 @@ proof fn row_added(now: Stored, was: Stored) {
     every i: Size {
       clock == was.size or now.edits(clock, i) == was.edits(clock, i)
     }
-  } by {
-    unfold now.edits(clock, i)
-    unfold was.edits(clock, i)
   }
 
-  unfold was.is_valid()
   segments_grow(was.size, was.segment_bits)
-  chunks.count_of_chunks(was.rows, was.size, words)
   chunks.prefix_has_chunks(now.rows, was.rows, words)
   chunks.chunk_is_slice(now.rows, was.size, words)
-  prove now.row(was.size) == now.rows[was.rows.size..]
   prove every clock in 0..was.size {
     now.row(clock) == was.row(clock) and now.strays_near(clock) == was.strays_near(clock)
   }
-
-  prove every s in 0..now.strays.size { chunks.is_whole(now.strays[s], now.format.base.size) }
 }
 
 // The last row is dropped, and `clock` has the row that `source` had.

@@ -5,22 +5,13 @@ part of laneclocks
 proof fn clock_is_in(segment: Int, row: Int, segment_bits: SegmentBits) {
   require 0 <= segment, 0 <= row < 1 << segment_bits
 
-  claim (segment * (1 << segment_bits) + row) >> segment_bits == segment by { cases segment_bits }
-}
-
-proof fn segment_has_clock(clock: Int, segment_bits: SegmentBits) {
-  require 0 <= clock
-
-  spec first = (clock >> segment_bits) * (1 << segment_bits)
-  claim 0 <= first <= clock < first + (1 << segment_bits) by { cases segment_bits }
+  claim (segment * (1 << segment_bits) + row) >> segment_bits == segment
 }
 
 proof fn segments_keep_order(smaller: Int, larger: Int, segment_bits: SegmentBits) {
   require 0 <= smaller <= larger
 
-  claim 0 <= segments_for(smaller, segment_bits) <= segments_for(larger, segment_bits) by {
-    cases segment_bits
-  }
+  claim 0 <= segments_for(smaller, segment_bits) <= segments_for(larger, segment_bits)
 }
 
 proof fn segments_cover(
@@ -32,12 +23,8 @@ proof fn segments_cover(
 ) {
   require 0 <= smaller <= size, segments_for(size, segment_bits) <= segments, words >= 0
 
-  claim smaller <= segments * (1 << segment_bits) by { cases segment_bits }
+  claim smaller <= segments * (1 << segment_bits)
   claim smaller * words <= segments * ((1 << segment_bits) * words)
-
-  prove smaller <= segments * (1 << segment_bits) by { cases segment_bits }
-
-  mul_monotonic(smaller, segments * (1 << segment_bits), words)
 }
 
 // A segment's rows.
@@ -88,16 +75,6 @@ proof fn clock_has_row(stored: Stored, clock: Int) {
   claim clock == segment * (1 << stored.segment_bits) + row
   claim 0 <= row < stored.piece(segment).size / stored.format.layout.words
   claim stored.row(clock) == stored.format.row(stored.piece(segment), row)
-
-  segment_is_there(clock, stored.size, stored.segment_bits)
-  segment_has_clock(clock, stored.segment_bits)
-  chunks.piece_has_chunks(
-    stored.rows,
-    stored.size,
-    segment,
-    1 << stored.segment_bits,
-    stored.format.layout.words,
-  )
 }
 
 proof fn segments_make_list(stored: Stored) {
@@ -194,11 +171,6 @@ proof fn source_has_edits(stored: Stored, clock: Int) {
   claim if row.size > 0 and strays.number_of(row) < 0 {
     every i: Size { stored.edits(clock, i) == stored.format.counter_in(row, i) }
   }
-
-  unfold stored.is_valid()
-  chunks.chunk_is_slice(stored.rows, clock, stored.format.layout.words)
-  chunks.same_or_apart(stored.size, clock, stored.format.layout.words)
-  if clock < stored.size { clock_is_sound(stored, clock) }
 }
 
 proof fn sources_are_merged(
@@ -225,7 +197,6 @@ proof fn sources_are_merged(
 
   claim repack.to.is_packed(row) and repack.is_row_done(row, [], first + r)
 
-  unfold columns.is_highest(repack.to, row, sources, r)
   source_has_edits(repack.was, first + r)
   if repack.other is some(peer) { source_has_edits(peer.stored(), first + r) }
   chunks.chunks_are_counted(before.words, before.format.layout.words)
@@ -265,10 +236,6 @@ proof fn one_more_row_done(
         and strays.is_sound(format, format.row(rows, r), whole)
         and strays.are_apart(format.row(rows, r), row)
         and repack.is_row_done(format.row(rows, r), whole, first + r))
-  } by {
-    if not left.has(r) {
-      strays.other_is_kept(format, row, whole, [], old_whole, format.row(old_rows, r))
-    }
   }
 }
 
@@ -293,8 +260,6 @@ proof fn repack_is_done(repack: Repack, now: Stored) {
       unfold now.edits(clock, i)
       row = row_of(clock, now.segment_bits)
       prove repack.is_row_done(now.format.row(now.piece(segment), row), now.strays[segment], clock)
-    } else {
-      prove merged_edits(repack.was, repack.other, clock, i) == 0
     }
   }
 
@@ -326,7 +291,6 @@ proof fn code_is_verdict(ours: Clocks, theirs: Clocks, clock: Size, code: u8, fo
   claim ours.is_judged_unless_held(found, theirs, clock)
 
   if ours.holds_tick(clock) or theirs.holds_tick(clock) { return }
-  unfold blocks.is_code(code, ours.format, a, theirs.format, b)
   source_has_edits(ours.stored(), clock)
   source_has_edits(theirs.stored(), clock)
   prove every i in 0..max(ours.base.size, theirs.base.size) {
@@ -454,7 +418,6 @@ proof fn packed_rows_are_merged(
         merge.other.stored().row(first + r),
         not left.has(r),
       )
-      source_has_edits(merge.other.stored(), first + r)
     }
   }
 }
@@ -489,7 +452,6 @@ proof fn one_more_row_merged(
   claim merge.has_done_rows(rows, whole, first, left[1..])
 
   prove every r: Size { left.has(r) == (r == left[0] or left[1..].has(r)) }
-  prove merge.is_row_done(old_row, old_whole, first + left[0], false)
   prove merge.is_row_done(row, whole, first + left[0], true)
   prove every r in 0..rows.size / format.layout.words {
     r == left[0]

@@ -25,46 +25,9 @@ spec fn are_lifts(lifts: [u64; 64], layout: Layout, all: [u64]) -> Bool {
   every j in 0..min(8 * layout.words, 64) { layout.is_word_of(lifts[j], j % layout.words, all) }
 }
 
-proof fn no_lifts_yet(layout: Layout, lifts: [u64; 64], all: [u64]) {
-  require every at in 0..64 { lifts[at] == 0 }
-
-  claim every at in 0..64 { layout.has_lanes(lifts[at], at, all, 0) } by {
-    layouts.no_lanes_yet(layout, at, all, 0)
-  }
-}
-
 spec fn is_run_of_bits(bits: u64, start: Int, count: Int) -> Bool {
   opaque
   every j in 0..64 { has_bit(bits, j) == (start <= j < start + count) }
-}
-
-proof fn run_of_bits(k: Int, words: Int) {
-  require 0 <= k < 8, 1 <= words <= 8
-
-  spec bits = ((u64(1) <<% words) -% 1) <<% (k * words)
-  claim bits == ((1 << words) - 1) << (k * words) by { cases words, k }
-  claim is_run_of_bits(bits, k * words, words) by { cases words, k }
-}
-
-proof fn mask_picks_run(bits: u64, mask: u64, start: Int, count: Int) {
-  require is_run_of_bits(mask, start, count), 0 <= start, start + count <= 64
-
-  claim (bits & mask != 0) == any j in start..start + count { has_bit(bits, j) }
-
-  common_bit(bits, mask)
-}
-
-proof fn common_bit(a: u64, b: u64) {
-  claim (a & b != 0) == any j in 0..64 { has_bit(a, j) and has_bit(b, j) }
-}
-
-proof fn lowest_bit_is_cleared(bits: u64) {
-  require bits != 0
-
-  claim 0 <= bits.trailing_zeros() < 64 and has_bit(bits, bits.trailing_zeros())
-  claim every j in 0..64 {
-    has_bit(bits & (bits -% 1), j) == (has_bit(bits, j) and j != bits.trailing_zeros())
-  }
 }
 
 // These are about word x of the two lists.
@@ -108,7 +71,6 @@ proof fn lifts_repeat(paired: Pairing, first_row: Int, j: Int) {
   claim paired.our_lifts[j] == paired.our_lift(x) and paired.their_lifts[j] == paired.their_lift(x)
 
   (layout, at) = (paired.ours.layout, j % paired.words)
-  prove x % paired.words == at and at % paired.words == at by { cases paired.words }
   layouts.words_are_unique(
     layout,
     paired.our_lifts[j],
@@ -180,9 +142,6 @@ proof fn bits_of_row(paired: Pairing, bits: u64, k: Int) {
   claim 0 <= k * paired.words and k * paired.words + paired.words <= 8 * paired.words
   claim (bits & paired.row_bits[k] != 0)
     == any j in k * paired.words..k * paired.words + paired.words { has_bit(bits, j) }
-
-  chunks.same_or_apart(k, 8, paired.words)
-  mask_picks_run(bits, paired.row_bits[k], k * paired.words, paired.words)
 }
 
 proof fn bits_fit_row(
@@ -201,12 +160,6 @@ proof fn bits_fit_row(
   }
 
   claim paired.fits_row(ours, theirs, block * 8 + k)
-
-  bits_of_row(paired, misfits, k)
-  first = (block * 8 + k) * paired.words
-  prove every x in first..first + paired.words { paired.fits_at(ours, theirs, x) } by {
-    prove not has_bit(misfits, x - start)
-  }
 }
 
 // A pair of words that fits is from two packed rows, and lifting them adds each copy's gap.
@@ -231,8 +184,6 @@ proof fn word_is_lifted(paired: Pairing, ours: [u64], theirs: [u64], r: Int, at:
     width.lane(paired.our_sum(ours, x), lane)
       == paired.ours.layout.stored(a, i)
         + item_or_zero(gaps(paired.ours.base, paired.theirs.base), i)
-  } by {
-    layouts.copy_in_word(paired.ours.layout, a, at, at * width.lanes + lane)
   }
 
   claim every lane in 0..width.lanes {
@@ -240,15 +191,10 @@ proof fn word_is_lifted(paired: Pairing, ours: [u64], theirs: [u64], r: Int, at:
     width.lane(paired.their_sum(theirs, x), lane)
       == paired.ours.layout.stored(b, i)
         + item_or_zero(gaps(paired.theirs.base, paired.ours.base), i)
-  } by {
-    layouts.copy_in_word(paired.ours.layout, b, at, at * width.lanes + lane)
   }
 
-  chunks.chunk_is_slice(ours, r, paired.words)
-  chunks.chunk_is_slice(theirs, r, paired.words)
   prove x % paired.words == at and at % paired.words == at by { cases paired.words }
   prove a[at] == item_or_zero(ours, x) and b[at] == item_or_zero(theirs, x)
-  unfold paired.fits_at(ours, theirs, x)
   prove a[at] < stray_mark and b[at] < stray_mark
   prove paired.ours.is_packed(a) and paired.theirs.is_packed(b)
   prove paired.ours.layout.is_word_of(
@@ -359,7 +305,6 @@ proof fn bits_judge_row(
   spec code = code_of(behind & paired.row_bits[k], ahead & paired.row_bits[k])
   claim paired.is_judged(code, ours, theirs, r)
 
-  bits_fit_row(paired, ours, theirs, block, k, misfits)
   bits_of_row(paired, behind, k)
   bits_of_row(paired, ahead, k)
   first = r * paired.words
@@ -427,7 +372,6 @@ proof fn words_merge_row(
   (layout, first) = (paired.ours.layout, r * paired.words)
   chunks.chunk_is_slice(ours, r, paired.words)
   chunks.chunk_is_slice(before, r, paired.words)
-  chunks.same_or_apart(r, blocks * 8, paired.words)
   prove every at in 0..paired.words {
     (paired.fits_at(before, theirs, first + at)
         and row[at] == paired.merged_at(before, theirs, first + at))
@@ -441,8 +385,6 @@ proof fn words_merge_row(
       }
     }
 
-    prove row[0] == a[0] and not is_done
-    prove row == a
     return
   }
 
@@ -456,11 +398,8 @@ proof fn words_merge_row(
           + max(paired.theirs.counter_in(b, i) - paired.ours.counter_in(a, i), 0)
       or (not is_done and layout.stored(row, i) == layout.stored(a, i))
   } by {
-    layouts.word_of_copy(layout, row, i)
-    layouts.word_of_copy(layout, a, i)
     at = i / paired.width.lanes
     if paired.fits_at(before, theirs, first + at) { word_is_merged(paired, before, theirs, r, at) }
-    unfold paired.lead(before, theirs, r, i)
   }
 
   prove paired.ours.is_packed(row)

@@ -29,42 +29,6 @@ spec fn is_tile(rows: [u64], tile: Int, columns: [Column]) -> Bool {
     and is_turned(rows[start..start + size], columns, tile_size)
 }
 
-proof fn one_more_row(rows: [u64], before: [u64], columns: [Column], k: Int) {
-  require 0 <= k < tile_size, rows.size == before.size, is_turned(before, columns, k)
-  require every x in 0..min(k * columns.size, rows.size) { rows[x] == before[x] }
-  require every at in 0..columns.size {
-    item_or_zero(rows, k * columns.size + at) == columns[at][k]
-  }
-
-  claim is_turned(rows, columns, k + 1)
-
-  prove every j in 0..k { j * columns.size + columns.size <= k * columns.size } by {
-    chunks.same_or_apart(j, k, columns.size)
-  }
-}
-
-proof fn tile_has_rows(rows: [u64], tile: Int, columns: [Column]) {
-  require columns.size >= 1, 0 <= tile, is_tile(rows, tile, columns)
-
-  claim every k in 0..tile_size {
-    chunk_of(rows, tile * tile_size + k, columns.size) == row_in(columns, k)
-  } by {
-    tile_has_row(rows, tile, columns, k)
-  }
-}
-
-proof fn tile_has_row(rows: [u64], tile: Int, columns: [Column], k: Int) {
-  require columns.size >= 1, 0 <= tile, is_tile(rows, tile, columns), 0 <= k < tile_size
-
-  spec row = chunk_of(rows, tile * tile_size + k, columns.size)
-  claim row == row_in(columns, k)
-
-  chunks.chunk_is_slice(rows, tile * tile_size + k, columns.size)
-  chunks.same_or_apart(k, tile_size, columns.size)
-  prove row.size == columns.size
-  prove every at in 0..columns.size { row[at] == columns[at][k] }
-}
-
 // Whether row a has a lower counter than row b for one of the first `count` copies.
 spec fn lags(ours: Format, a: [u64], theirs: Format, b: [u64], count: Int) -> Bool {
   decreases count

@@ -11,23 +11,6 @@ spec fn are_places(places: [Place], layout: Layout) -> Bool {
   }
 }
 
-// A copy's place leads to its offset.
-pub proof fn find_copy(format: Format, row: [u64], i: Int) {
-  require 0 <= i < format.base.size
-
-  spec place = format.places[i]
-  claim place.word < format.layout.words
-  claim if row.size == format.layout.words {
-    (row[place.word] >> place.shift) & format.max_offset == format.layout.stored(row, i)
-  }
-
-  layouts.place_of_copy(format.layout, i)
-  if row.size == format.layout.words {
-    layouts.word_of_copy(format.layout, row, i)
-    lanes.lane_is_offset(format.layout.width, row[place.word], i % format.layout.width.lanes)
-  }
-}
-
 pub proof fn place_in_word(format: Format, at: Int, i: Int) {
   spec width = format.layout.width
 
@@ -36,21 +19,6 @@ pub proof fn place_in_word(format: Format, at: Int, i: Int) {
   claim i / width.lanes == at and i % width.lanes == i - at * width.lanes
   claim format.places[i].word == at
     and format.places[i].shift == (i - at * width.lanes) * width.bits
-
-  prove i / width.lanes == at and i % width.lanes == i - at * width.lanes
-}
-
-// A counter that's below the base wraps to more than a lane holds.
-proof fn offsets_fit(format: Format, counters: [u64]) {
-  require counters.size == format.base.size
-
-  spec offsets = wrapped_offsets(counters, format.base)
-  claim format.fits(counters) == every i in 0..offsets.size { offsets[i] <= format.max_offset }
-
-  prove every i in 0..offsets.size {
-    (offsets[i] <= format.max_offset)
-      == (format.base[i] <= counters[i] <= format.base[i] + format.max_offset)
-  }
 }
 
 proof fn offsets_make_counters(format: Format, row: [u64], counters: [u64]) {
@@ -69,22 +37,12 @@ pub proof fn words_hold_counters(format: Format, row: [u64], counters: [u64]) {
   claim format.holds(row, counters)
 
   layouts.words_make_row(format.layout, row, offsets)
-  prove every i in 0..offsets.size { offsets[i] == format.layout.stored(row, i) }
-  offsets_fit(format, counters)
-  offsets_make_counters(format, row, counters)
 }
 
 pub proof fn zeros_hold_base(format: Format, row: [u64]) {
   require row.size == format.layout.words, every word in row { word == 0 }
 
   claim format.holds(row, format.base)
-
-  lanes.zero_is_empty(format.layout.width)
-  prove every i in 0..row.size * format.layout.width.lanes {
-    format.layout.stored(row, i) == 0
-  } by {
-    layouts.word_of_copy(format.layout, row, i)
-  }
 }
 
 proof fn offsets_raise_counters(
@@ -129,12 +87,10 @@ proof fn word_is_incremented(
   (layout, width) = (format.layout, format.layout.width)
   layouts.place_of_copy(layout, copy_number)
   chunks.chunk_is_slice(rows, clock, layout.words)
-  chunks.chunk_is_slice(before, clock, layout.words)
   chunks.others_are_same(rows, before, clock, layout.words)
   prove rows[at] < stray_mark and rows[at] & width.guards == 0
   prove old_row[place.word] == before[at]
   prove format.is_packed(old_row)
-  lanes.lanes_fit_a_word(width)
   lanes.shifted_to_lane(width, 1, copy_number % width.lanes)
   prove rows[at] == before[at] +% place.unit
   lanes.sum_matches_lanes(width, before[at], place.unit)
@@ -142,7 +98,6 @@ proof fn word_is_incremented(
   prove every i in 0..layout.words * width.lanes {
     layout.stored(row, i) == layout.stored(old_row, i) + Int(i == copy_number)
   } by {
-    layouts.word_of_copy(layout, row, i)
     layouts.word_of_copy(layout, old_row, i)
   }
 }
@@ -163,7 +118,6 @@ proof fn neither_is_marked(format: Format, rows: [u64], a: Int, b: Int) {
   claim format.is_packed(format.row(rows, a)) and format.is_packed(format.row(rows, b))
 
   chunks.chunk_is_slice(rows, a, words)
-  chunks.chunk_is_slice(rows, b, words)
 }
 
 proof fn words_compare_rows(format: Format, rows: [u64], a: Int, b: Int) {
@@ -188,8 +142,6 @@ proof fn words_compare_rows(format: Format, rows: [u64], a: Int, b: Int) {
   )
 
   neither_is_marked(format, rows, a, b)
-  chunks.chunk_is_slice(rows, a, words)
-  chunks.chunk_is_slice(rows, b, words)
   prove every k in 0..words {
     row_a[k] == item_or_zero(rows, a * words + k) and row_b[k] == item_or_zero(rows, b * words + k)
   }
@@ -230,9 +182,6 @@ proof fn words_merge_rows(format: Format, rows: [u64], before: [u64], clock: Int
     (format.row(rows, clock), format.row(before, clock), format.row(before, other))
   neither_is_marked(format, before, clock, other)
   chunks.chunk_is_slice(rows, clock, words)
-  chunks.chunk_is_slice(before, clock, words)
-  chunks.chunk_is_slice(before, other, words)
   chunks.others_are_same(rows, before, clock, words)
-  prove every at in 0..words { row[at] == format.layout.width.larger(ours[at], theirs[at]) }
   layouts.larger_words_make_row(format.layout, row, ours, theirs)
 }

@@ -2,18 +2,6 @@
 
 part of lanes
 
-pub proof fn lanes_fit_a_word(width: Width) {
-  claim width.lanes * width.bits <= 64 by { cases width }
-  claim 1 <= width.max_offset() < stray_mark by { cases width }
-}
-
-pub proof fn lane_is_offset(width: Width, word: u64, lane: Int) {
-  require 0 <= lane < width.lanes
-
-  claim 0 <= lane * width.bits < 64 by { cases width }
-  claim width.lane(word, lane) == (word >> (lane * width.bits)) & width.max_offset()
-}
-
 pub proof fn lane_is_bounded(width: Width, word: u64, lane: Int) {
   about width.lane(word, lane)
 
@@ -25,12 +13,7 @@ pub proof fn clean_word_has_no_mark(width: Width, word: u64) {
 
   about width.is_clean(word)
 
-  claim word < stray_mark and word & width.guards == 0 by { cases width }
-}
-
-pub proof fn zero_is_empty(width: Width) {
-  claim width.is_clean(0)
-  claim every lane in 0..width.lanes { width.lane(0, lane) == 0 }
+  claim word < stray_mark and word & width.guards == 0
 }
 
 pub proof fn lanes_decide_word(width: Width, a: u64, b: u64) {
@@ -47,7 +30,7 @@ pub proof fn lanes_decide_word(width: Width, a: u64, b: u64) {
 proof fn one_is_behind(width: Width, a: u64, b: u64) {
   require width.is_clean(a), width.is_clean(b)
 
-  claim a == b or width.behind(a, b) != 0 or width.behind(b, a) != 0 by { cases width }
+  claim a == b or width.behind(a, b) != 0 or width.behind(b, a) != 0
 }
 
 // One subtraction finds an offset that's behind if there is one, and only then.
@@ -85,7 +68,7 @@ proof fn some_guard_is_set(width: Width, word: u64) {
 pub proof fn larger_matches_lanes(width: Width, a: u64, b: u64) {
   require width.is_clean(a), width.is_clean(b)
 
-  claim width.is_clean(width.larger(a, b)) by { cases width }
+  claim width.is_clean(width.larger(a, b))
   claim every lane in 0..width.lanes {
     width.lane(width.larger(a, b), lane) == max(width.lane(a, lane), width.lane(b, lane))
   } by {
@@ -100,9 +83,7 @@ proof fn larger_in_lane(width: Width, a: u64, b: u64, lane: Int) {
 }
 
 // This holds of any word, even a stray's.
-pub proof fn zero_raises_nothing(width: Width, word: u64) {
-  claim width.larger(word, 0) == word by { cases width }
-}
+pub proof fn zero_raises_nothing(width: Width, word: u64) { claim width.larger(word, 0) == word }
 
 pub proof fn union_matches_lanes(width: Width, a: u64, b: u64) {
   claim width.is_clean(a | b) == (width.is_clean(a) and width.is_clean(b))
@@ -112,9 +93,7 @@ pub proof fn union_matches_lanes(width: Width, a: u64, b: u64) {
 }
 
 pub proof fn union_fits(width: Width, a: u64, b: u64) {
-  claim (a | b <= width.max_offset()) == (a <= width.max_offset() and b <= width.max_offset()) by {
-    cases width
-  }
+  claim (a | b <= width.max_offset()) == (a <= width.max_offset() and b <= width.max_offset())
 }
 
 // An offset that's shifted to a lane touches no other.
@@ -122,11 +101,9 @@ pub proof fn shifted_to_lane(width: Width, offset: u64, lane: Int) {
   require offset <= width.max_offset(), 0 <= lane < width.lanes
 
   spec word = offset <<% (lane * width.bits)
-  claim width.is_clean(word) by { cases width }
+  claim width.is_clean(word)
   claim every other in 0..width.lanes {
     width.lane(word, other) == if other == lane { offset } else { 0 }
-  } by {
-    cases width
   }
 }
 
@@ -162,18 +139,14 @@ proof fn rotation_moves_lanes(width: Width, word: u64) {
   require width.is_clean(word), width.lane(word, width.lanes - 1) == 0
 
   spec moved = word.rotate_left(width.bits)
-  claim width.is_clean(moved) and width.lane(moved, 0) == 0 by { cases width }
-  claim every lane in 1..width.lanes { width.lane(moved, lane) == width.lane(word, lane - 1) } by {
-    cases width
-  }
+  claim width.is_clean(moved) and width.lane(moved, 0) == 0
+  claim every lane in 1..width.lanes { width.lane(moved, lane) == width.lane(word, lane - 1) }
 }
 
 pub proof fn rotated_down(width: Width, word: u64) {
   claim word & width.max_offset() == width.lane(word, 0)
   claim every lane in 0..width.lanes - 1 {
     width.lane(word.rotate_right(width.bits), lane) == width.lane(word, lane + 1)
-  } by {
-    cases width
   }
 }
 

@@ -18,8 +18,6 @@ pub proof fn copy_in_word(layout: Layout, row: [u64], at: Int, i: Int) {
   claim 0 <= i < row.size * layout.width.lanes
   claim layout.stored(row, i) == layout.width.lane(row[at], lane)
   claim layout.stored(row, i) == layout.width.offset(row[at], lane)
-
-  prove i / layout.width.lanes == at and i % layout.width.lanes == lane
 }
 
 pub proof fn word_of_copy(layout: Layout, row: [u64], i: Int) {
@@ -29,8 +27,6 @@ pub proof fn word_of_copy(layout: Layout, row: [u64], i: Int) {
   claim 0 <= at < layout.words and 0 <= lane < layout.width.lanes
   claim i == at * layout.width.lanes + lane
   claim layout.stored(row, i) == layout.width.lane(row[at], lane)
-
-  place_of_copy(layout, i)
 }
 
 // Looking at whole words finds an offset that's behind just when looking at each copy would.
@@ -53,16 +49,6 @@ pub proof fn words_match_copies(layout: Layout, a: [u64], b: [u64]) {
     }
   } by {
     copy_in_word(layout, a, j, j * width.lanes + lane)
-    copy_in_word(layout, b, j, j * width.lanes + lane)
-  }
-
-  prove every i in 0..layout.words * width.lanes {
-    if layout.stored(a, i) < layout.stored(b, i) {
-      any j in 0..a.size { width.behind(a[j], b[j]) != 0 }
-    }
-  } by {
-    word_of_copy(layout, a, i)
-    word_of_copy(layout, b, i)
   }
 }
 
@@ -87,13 +73,6 @@ pub proof fn words_make_row(layout: Layout, row: [u64], offsets: [u64]) {
   require every at in 0..row.size { layout.is_word_of(row[at], at, offsets) }
 
   claim layout.has_offsets(row, offsets)
-
-  prove every i in 0..layout.words * layout.width.lanes {
-    layout.stored(row, i) == item_or_zero(offsets, i)
-  } by {
-    word_of_copy(layout, row, i)
-    unfold layout.is_word_of(row[i / layout.width.lanes], i / layout.width.lanes, offsets)
-  }
 }
 
 pub spec fn Layout.is_word_raised(self, word: u64, before: u64, at: Int, offsets: [u64]) -> Bool {
@@ -126,16 +105,6 @@ pub proof fn words_raise_row(
   }
 
   claim layout.is_raised(row, before, offsets, is_done)
-
-  prove every i in 0..layout.words * layout.width.lanes {
-    layout.stored(row, i) == max(layout.stored(before, i), item_or_zero(offsets, i))
-      or (not is_done and layout.stored(row, i) == layout.stored(before, i))
-  } by {
-    word_of_copy(layout, row, i)
-    word_of_copy(layout, before, i)
-    at = i / layout.width.lanes
-    unfold layout.is_word_raised(row[at], before[at], at, offsets)
-  }
 }
 
 // Whether a word has the offsets from `start` up to `end` in its lowest lanes, and nothing else.
@@ -147,14 +116,6 @@ spec fn Layout.has_run(self, word: u64, offsets: [u64], start: Int, end: Int) ->
   }
 }
 
-proof fn none_packed(layout: Layout, offsets: [u64], at: Int) {
-  spec first = at * layout.width.lanes
-  spec end = min(first + layout.width.lanes, offsets.size)
-  claim layout.has_run(0, offsets, end, end) and layout.has_run(0, offsets, max(first, end), end)
-
-  lanes.zero_is_empty(layout.width)
-}
-
 proof fn run_grows(layout: Layout, word: u64, offsets: [u64], i: Int, end: Int) {
   require 0 <= i < end <= offsets.size, end - i <= layout.width.lanes
   require layout.has_run(word, offsets, i + 1, end), offsets[i] <= layout.width.max_offset()
@@ -162,16 +123,6 @@ proof fn run_grows(layout: Layout, word: u64, offsets: [u64], i: Int, end: Int) 
   claim layout.has_run(word.rotate_left(layout.width.bits) | offsets[i], offsets, i, end)
 
   lanes.rotated_up(layout.width, word, offsets[i])
-}
-
-proof fn run_is_word(layout: Layout, word: u64, offsets: [u64], at: Int) {
-  spec first = at * layout.width.lanes
-  spec end = min(first + layout.width.lanes, offsets.size)
-
-  require layout.has_run(word, offsets, first, end)
-    or layout.has_run(word, offsets, min(first, end), end)
-
-  claim layout.is_word_of(word, at, offsets)
 }
 
 pub proof fn larger_words_make_row(layout: Layout, row: [u64], a: [u64], b: [u64]) {
@@ -182,9 +133,6 @@ pub proof fn larger_words_make_row(layout: Layout, row: [u64], a: [u64], b: [u64
   claim every i in 0..layout.words * layout.width.lanes {
     layout.stored(row, i) == max(layout.stored(a, i), layout.stored(b, i))
   } by {
-    word_of_copy(layout, row, i)
-    word_of_copy(layout, a, i)
-    word_of_copy(layout, b, i)
     lanes.larger_matches_lanes(layout.width, a[i / layout.width.lanes], b[i / layout.width.lanes])
   }
 
@@ -202,14 +150,6 @@ pub spec fn Layout.has_lanes(self, word: u64, at: Int, offsets: [u64], end: Int)
   }
 }
 
-pub proof fn no_lanes_yet(layout: Layout, at: Int, offsets: [u64], end: Int) {
-  require end <= at * layout.width.lanes
-
-  claim layout.has_lanes(0, at, offsets, end)
-
-  lanes.zero_is_empty(layout.width)
-}
-
 pub proof fn one_more_lane(layout: Layout, word: u64, at: Int, offsets: [u64], i: Int) {
   require 0 <= at, 0 <= i < offsets.size, offsets[i] <= layout.width.max_offset()
   require layout.has_lanes(word, at, offsets, i)
@@ -223,10 +163,7 @@ pub proof fn one_more_lane(layout: Layout, word: u64, at: Int, offsets: [u64], i
   )
 
   if i / layout.width.lanes == at {
-    prove i == at * layout.width.lanes + i % layout.width.lanes
     lanes.put_in_lane(layout.width, word, offsets[i], i % layout.width.lanes)
-  } else {
-    prove not at * layout.width.lanes <= i < at * layout.width.lanes + layout.width.lanes
   }
 }
 

@@ -51,15 +51,7 @@ proof fn words_are_in_order(window: Window, layout: Layout, base: [u64], first_c
 
   claim every j in 0..8 {
     every k in 0..j { window.words[k] <= window.words[j] }
-  } by {
-    division_keeps_order(first_copy + k, first_copy + j, layout.width.lanes)
   }
-}
-
-proof fn division_keeps_order(a: Int, b: Int, divisor: Int) {
-  require 0 <= a <= b, divisor >= 1
-
-  claim a / divisor <= b / divisor
 }
 
 // Whether each lane of a word is empty, or has the offset that belongs there in word `at`.
@@ -88,8 +80,6 @@ spec fn covers(width: Width, word: u64, other: u64, at: Int, offsets: [u64]) -> 
 
 proof fn zero_is_part(width: Width, offsets: [u64]) {
   claim every at in 0..8 { is_part(width, 0, at, offsets) }
-
-  lanes.zero_is_empty(width)
 }
 
 proof fn field_is_part(width: Width, i: Int, offsets: [u64]) {
@@ -117,15 +107,6 @@ proof fn parts_join(width: Width, a: u64, b: u64, at: Int, offsets: [u64]) {
   } by {
     union_of_alike(width.lane(a, lane), width.lane(b, lane))
   }
-
-  prove every i in 0..offsets.size {
-    if i / width.lanes == at
-        and (has_copy(width, a, i, offsets) or has_copy(width, b, i, offsets)) {
-      has_copy(width, a | b, i, offsets)
-    }
-  } by {
-    prove i == at * width.lanes + i % width.lanes
-  }
 }
 
 proof fn parts_make_word(layout: Layout, word: u64, at: Int, offsets: [u64]) {
@@ -135,15 +116,6 @@ proof fn parts_make_word(layout: Layout, word: u64, at: Int, offsets: [u64]) {
   }
 
   claim layout.is_word_of(word, at, offsets)
-
-  width = layout.width
-  prove every lane in 0..width.lanes {
-    width.lane(word, lane) == item_or_zero(offsets, at * width.lanes + lane)
-  } by {
-    i = at * width.lanes + lane
-    prove i / width.lanes == at and i % width.lanes == lane
-    if i < offsets.size { prove has_copy(width, word, i, offsets) }
-  }
 }
 
 // While a row of one word is being packed, all eight items are parts of that word.
@@ -226,14 +198,7 @@ proof fn reach_doubles(
 
   width = windows.width
   words_are_in_order(window, windows.layout(), windows.base, first_copy)
-  prove every k in 0..8 { window.partners[step][k] == window.partner(k, 1 << step) } by {
-    prove window.has_partners(k)
-    cases step
-  }
-
-  prove every k in 0..8 { window.words[k] == (first_copy + k) / width.lanes } by {
-    prove window.has_place(windows.layout(), windows.base, first_copy, k)
-  }
+  prove every k in 0..8 { window.partners[step][k] == window.partner(k, 1 << step) }
 
   prove every k in 0..8 {
     is_part(width, joined[k], window.words[k], offsets)
@@ -256,17 +221,11 @@ proof fn leaders_have_words(
   require window.has_joined(windows.width, joined, 8, offsets, first_copy)
   require every k in 0..8 { row[k] == joined[window.leaders[k]] & window.is_used[k] }
 
-  claim every k in 0..8 { is_part(windows.width, row[k], k, offsets) } by {
-    prove window.has_leader(k, 0)
-  }
+  claim every k in 0..8 { is_part(windows.width, row[k], k, offsets) }
 
   claim every k in 0..8 {
     has_copy(windows.width, row[window.words[k]], first_copy + k, offsets)
-  } by {
-    prove window.has_leader(window.words[k], 0)
   }
-
-  zero_is_part(windows.width, offsets)
 }
 
 // The words past a row's end hold no copies, so they're 0 and leave the rows after it alone.
@@ -297,12 +256,7 @@ proof fn row_is_raised(
   claim old_row.size > 0 and old_row[0] == before[start]
   claim if layout.is_clean(old_row) { layout.is_raised(row, old_row, offsets, true) }
 
-  chunks.chunk_is_slice(rows, clock, words)
-  chunks.chunk_is_slice(before, clock, words)
   prove every at in words..(if words == 1 { 1 } else { 8 }) { theirs[at] == 0 } by {
-    mul_monotonic(words, at, layout.width.lanes)
-    unfold layout.is_word_of(theirs[at], at, offsets)
-    lanes.zero_is_empty(layout.width)
     lanes.lanes_decide_word(layout.width, theirs[at], 0)
   }
 
@@ -310,7 +264,6 @@ proof fn row_is_raised(
     lanes.zero_raises_nothing(layout.width, before[at])
   }
 
-  chunks.others_are_same(rows, before, clock, words)
   if layout.is_clean(old_row) {
     prove every at in 0..words { layout.is_word_raised(row[at], old_row[at], at, offsets) } by {
       layouts.larger_raises_word(layout, old_row[at], theirs[at], at, offsets)
