@@ -40,6 +40,7 @@ pub type Clocks {
   claim @base == @format.base and @stored().is_valid()
   claim every slot in 0..slot_count { @is_slot_valid(slot) }
   claim @may_be_full or @stored().has_room()
+  claim @stray_words == @strays.sum(whole => whole.size)
 
 // A segment has 2 to this power clocks.
 internal type SegmentBits = Int where 3 <= it <= 20
@@ -103,7 +104,11 @@ pub fn Clocks.copies(self) -> Size { @base.size }
 pub fn Clocks.lane_bits(self) -> Int { @format.layout.width.bits }
 
 // The 64-bit words that all the clocks take, apart from the base and any spare capacity.
-pub fn Clocks.words_used(self) -> Size { @rows.size + @stray_words }
+pub fn Clocks.words_used(self) -> Size {
+  claim result == @rows.size + @strays.sum(whole => whole.size)
+
+  @rows.size + @stray_words
+}
 
 pub fn Clocks.counter(self, clock: Size, copy_number: Size) -> u64 {
   require clock < @size, copy_number < @copies()
@@ -352,12 +357,11 @@ fn Clocks.take_lanes(edit self, count: Size) {
   @strays.parallel_each((_, edit whole) => { whole = strays.widened(whole, first, count) })
   prove @format.base == @base
   proof lanes_taken(@stored(), was, count)
-  @review_length()
 
   // Each stray is longer now, but that's no reason to repack any sooner.
-  before = @stray_words
-  @count_strays()
+  before = replace(edit @stray_words, words_in(@strays))
   @stray_limit += @stray_words - before
+  @review_length()
 }
 
 // Says how clock a stands to clock b.
@@ -558,11 +562,7 @@ fn Clocks.place(edit self, clock: Size, counters: [u64]) {
   proof one_clock_changed(@stored(), was, clock)
 }
 
-fn Clocks.count_strays(edit self) {
-  claim identical(self, Clocks { ..old self, stray_words: @stray_words })
-
-  @stray_words = @strays.sum(whole => whole.size)
-}
+fn words_in(all_strays: [List<u64>]) -> Size { all_strays.sum(whole => whole.size) }
 
 fn Clocks.segment_size(self) -> Size { 1 << @segment_bits }
 

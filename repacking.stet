@@ -131,7 +131,7 @@ fn Clocks.rewrite(edit self, copies: Size, chosen: Fit, other: read Clocks?) {
   @base = format.base
   @format = format
   @may_be_full |= @base.has(u64.max_value() - @format.max_offset) or (other?.may_be_full else false)
-  @count_strays()
+  @stray_words = words_in(@strays)
   @stray_limit = @stray_words + stray_allowance(@rows.size)
   @reviewed_size = @size
   @review_length()

@@ -203,7 +203,7 @@ fn Clocks.merge_in_place(edit self, other: Clocks) -> Bool {
   is_done = not is_merged.has(false)
   proof merge_is_done(merge, @stored(), is_merged, is_done)
   @may_be_full |= other.may_be_full
-  @count_strays()
+  @stray_words = words_in(@strays)
   is_done
 }
 

@@ -73,6 +73,7 @@ pub fn Versions.add_records(edit self, count: Size) -> Size {
 }
 
 pub fn Versions.add_copies(edit self, count: Size) -> Size {
+  claim result == old @clocks.copies() and @clocks.copies() == result + count
   claim @records() == old @records() and @keeps_entries(old self)
 
   @clocks.add_copies(count)
