@@ -263,3 +263,12 @@ test "held ticks are all counted once ticking has paused" {
     expect clocks.counter(clock, clock % 2) == 2
   }
 }
+
+// A repack would tidy up afterward, but the list would have taken nine times its memory meanwhile.
+test "a merge gives up its lanes before it has made strays of many clocks" {
+  var clocks = Clocks.with_segments(8, 1024, 6), peer = Clocks.with_segments(8, 1024, 6)
+  for clock in 0..1024 { peer.set(clock, [u64(100 + clock % 2 * 100)]) }
+  peer.repack()
+  expect clocks.pairing_with(peer) is not none
+  expect not clocks.merge_in_place(peer) and clocks.words_used() < 2 * 1024
+}

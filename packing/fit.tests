@@ -56,3 +56,9 @@ test "clocks that are too far apart for any lane don't get wide rows as well" {
   var rng = random.new(1)
   expect fit_for(List.filled_by(200, _ => List.filled_by(8, _ => rng.next()))).layout.words == 1
 }
+
+test "each part of a long list counts" {
+  var clocks = List.filled(3 * part_size, List.filled(8, u64(5000)))
+  for n in 0..3 { clocks[n * part_size + 7][n] = 4990 }
+  expect fit_for(clocks).base[..4] == [4990, 4990, 4990, 5000]
+}

@@ -72,3 +72,19 @@ test "clocks that tick out of their lanes are repacked along the way" {
     expect clocks.words_used() <= most_words
   }
 }
+
+test "adding a copy doesn't put off the next repack" {
+  var clocks = Clocks.with_segments(11, size, segment_bits)
+  for clock in 0..8 { clocks.set(clock, [1_000_000]) }
+  _ = clocks.add_copies(1)
+  for n in 0..500 {
+    clocks.set(100, [u64(n % 2 * 1_000_000)])
+    expect clocks.words_used() <= size + size / 4 + 9 * 12
+  }
+}
+
+test "`repack` finds a base that suits every clock, even those that a sample would miss" {
+  oldest = each(1, size / 2 + 1, size - 1)
+  clocks = list_of(clock => usual(clock, if clock == oldest { 990 } else { 1000 }))
+  expect clocks.words_used() == size
+}
