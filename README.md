@@ -101,14 +101,31 @@ bench/load.stet takes four replicas of 5 million clocks through 20 rounds of sca
 Most of that time is spent waiting for memory, in the scattered compares, merges, `get` and `receive`. A store is quicker if its records got their first versions in order. bench/unusual.stet times tiny lists, and those that the fast paths don't suit.
 
 ## What's proved, and what's tested
-These are proved for every input, of the calls that return:
-- At every lane width, on words whose guards are clear, one subtraction finds a smaller offset exactly when there is one, and merging two words gives the larger offset in each lane.
-- `counter` returns what's stored for a clock, in its lane or unpacked, plus any tick that's being held back. That assumes that the list's lookup tables match its base and lanes, which is only tested.
+The proofs are about the code that callers run, including the vector code, the held ticks and the repacks that happen by themselves. They hold for every list and store that the calls can make. meaning.stet defines the words that the claims on clocks use, and proved.stet has some rules about several calls.
 
-The rest is only tested:
-- `compare` and `compare_to` give the verdicts of the unpacked counters, and a new version includes all the edits of each one that's picked for it to replace. These are stated as claims, and checked on the tests' calls.
-- Storing, ticking, merging, moving the base, widening, adding copies, `compare_all` and `merge_all` are compared with plain lists of counters, on generated steps and at the edges of the lanes. The vector code for one clock is also compared with code that takes a lane at a time.
-- Three replicas write while their messages are delayed, repeated and reordered. Each value lists the edits that went into it, and none may be lost.
-- test/rounds.stet compares two replicas of 600,000 clocks with flat counters as they edit and exchange, and test/millions.stet checks the size and the answers of 3 million clocks.
+**Proved of `Clocks`**
+- `counter`, `counters` and `read_counters` return a clock's counters. They're 0 in a new list, and what you gave after `push` or `set`.
+- `compare`, `compare_to` and `compare_all` give the verdicts of those unpacked counters.
+- `repack` and `add_copies` change no counter, and a new copy has no edits. No other call changes any counter but those that it's asked to, even if it moves the base or the lanes. `swap_remove` gives the last clock's counters to the number that's freed.
+- `merge`, `merge_counters` and `merge_all` give each copy the larger of its two counters.
+- `tick` adds exactly 1, and is refused just when the counter is the largest u64. `push`, `set` and `merge_counters` are refused just when they're given edits by an unknown copy. A refused call changes no counter.
+- `words_used` counts all the rows and all the unpacked clocks.
 
-Indexes and sums that the compiler can't prove safe are checked at run time.
+**Proved of `Versions`**
+- After any call, each version that was there is still there, or its record has one that includes all of its edits.
+- `receive` fails just for an unknown record or copy. Otherwise it returns `:known` just when a version of that record already includes the new one. If none does, it keeps the new one, and discards just those of that record that it includes. The others keep their records, counters and values.
+- `write` fails with `UnseenVersion` just when the record has an edit that's in none of the versions that it was given. Its only other failures are for a full counter and an unknown copy. If it succeeds, the record has one version, with all that was seen and one more edit by this copy, and other records are as they were.
+- A call that fails or returns `:known` changes nothing, and `add_records`, `add_copies` and `repack` change no version.
+- `get` returns all of a record's versions, and no others.
+
+**Where the proofs stop**
+- They cover the calls that return. That a valid call doesn't panic or run forever is only tested. Indexes and sums that the compiler can't prove safe are checked at run time, and so is that a repack's chosen base has a counter for each copy, and a lane for each.
+- `Versions` is proved for the types of value that this package gives it, such as Int. Its code never looks inside a value.
+- They're about one list or one store, and the arguments that it's given. That replicas agree on the numbers of clocks and copies, and don't share an `own_copy`, is up to you.
+
+**Only tested**
+- That clocks take a word or two each. The proofs hold whatever base and lanes are chosen, so they say nothing about the choice or when it's made. tests/memory.tests checks it through samples, ticks and exchanges, and test/millions.stet on 3 million clocks.
+- That replicas lose no edit between them, and agree once every message has arrived. Three replicas write while their messages are delayed, repeated and reordered.
+- The values that `receive` returns, that `get` lists each version only once, and which failure or copy a refusal names, apart from `UnseenVersion`.
+
+Tests also compare the calls with plain lists of counters on generated steps, and test/rounds.stet does that for 600,000 clocks on real threads.

@@ -37,6 +37,7 @@ pub type Clocks {
   patience: Size = 0,  // How many more changes the held ticks will outlast. At 0, there are none.
   may_be_full: Bool = false,  // Unless this is set, no stored counter is the largest u64.
 }
+  // Every call has to keep these, so the other claims need no conditions. See meaning.stet.
   claim @base == @format.base and @stored().is_valid()
   claim every slot in 0..slot_count { @is_slot_valid(slot) }
   claim @may_be_full or @stored().has_room()

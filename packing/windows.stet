@@ -20,7 +20,7 @@ type Index = Int where 0 <= it < 8
 pub type Windows {
   pub readonly width: Width,
   pub readonly words: Size,
-  pub readonly base: List<u64>,
+  pub readonly base: List<u64>,  // Only the claims read this.
   max_offset: u64,
   inner: [Window; 3],
   last: Window,
