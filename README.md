@@ -6,6 +6,8 @@ A clock has one edit counter for each copy of a record. Comparing two clocks say
 
 Add it to a program with `stet add PATH/TO/laneclocks local/laneclocks`. To see it work, build the demo with `stet build demo/main.stet -o tmp/demo`, and run `tmp/demo`.
 
+A program that imports it proves some of its claims again, so that program's first `stet prove` takes a minute or two. slow/importer.sh checks that it passes.
+
 ## Clocks
 `Clocks` is a list of clocks. Clocks and copies are numbered from 0, and your replicas have to agree on the numbers.
 

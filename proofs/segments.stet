@@ -387,7 +387,7 @@ proof fn packed_rows_are_merged(
   spec format = merge.format
   spec total = rows.size / format.layout.words
 
-  require rows.size == before.size, merge.was.has_rows(before, whole, first)
+  require rows.size <= 1 << 56, rows.size == before.size, merge.was.has_rows(before, whole, first)
   require count == (merge.other.size - first).clamp(0, total)
   require every r in count..total { format.row(rows, r) == format.row(before, r) }
   require every r in 0..count {
@@ -403,6 +403,8 @@ proof fn packed_rows_are_merged(
 
   claim merge.has_done_rows(rows, whole, first, left)
 
+  // A program that imports the package proves this again, and only just does without the step.
+  prove total <= rows.size
   prove every r in 0..total {
     row = format.row(rows, r)
     strays.is_sound(format, row, whole)
