@@ -36,6 +36,17 @@ test "a sample isn't misled by where the unusual clocks are" {
   expect clocks.lane_bits() == 8 and clocks.words_used() == size + 8 * 64
 }
 
+test "a list isn't fitted to its busy clocks when those are every twentieth" {
+  (count, busy) = (19_740, each(0, 19))
+  var clocks = Clocks.new(8)
+  for clock in 0..count {
+    _ = clocks.push(usual(clock, if clock % 20 == busy { 1 << 40 } else { 0 }))
+  }
+
+  clocks.repack()
+  expect clocks.words_used() == count + 8 * count / 20
+}
+
 test "clocks that move on a few at a time are repacked along the way" {
   var clocks = list_of(clock => usual(clock, 0))
   change = each("set", "merge", "merge_counters")
