@@ -62,3 +62,25 @@ test "each part of a long list counts" {
   for n in 0..3 { clocks[n * part_size + 7][n] = 4990 }
   expect fit_for(clocks).base[..4] == [4990, 4990, 4990, 5000]
 }
+
+// Records are often numbered so that one kind comes at a regular step. Each copy here stands for
+// one place in the step, and its median is 1 if most of the sample is from that place.
+test "no clocks that come at a regular step take over a sample, whatever the list's size" {
+  step = each(8, 10, 12)
+  for n in 100..2000 {
+    typical = typical_clock(n * step, step, (clock, edit counters) => {
+      for i, edit counter in counters { counter = u64(Int(clock % step == i)) }
+    })
+
+    expect not typical.has(1)
+  }
+}
+
+test "a sample has its share of any run of clocks" (extra: u32, start: u32, length: u32) {
+  size = 100 + Int(extra)
+  first = Int(start) % size
+  run = Int(length) % (size - first + 1)
+  found = List.filled_by(100, n => sampled(n, 100, size))
+  expect found.all(clock => clock < size)
+  expect (found.count(clock => first <= clock < first + run) - 100 * run / size).abs() <= 4
+}
