@@ -7,6 +7,7 @@
 // The choice only affects memory and speed, since a clock that doesn't fit it is kept whole.
 
 import parallel
+import random
 import ./layout { Layout }
 
 const median_sample_size = 63
@@ -106,11 +107,12 @@ fn typical_clock(size: Size, copies: Size, read: pure fn(Size, edit [u64])) -> L
   List.filled_by(copies, i => columns[i * count + count / 2])
 }
 
-// Returns the nth of `count` clocks. It steps by the golden ratio, since even steps could land on
-// every busy one.
+// Returns a clock from the nth of `count` equal parts of the list. Its place there is scrambled,
+// since at some sizes any regular step lands on every busy clock.
 fn sampled(n: Size, count: Size, size: Size) -> Size {
   if count == size { return n }
-  Int((u64(n) *% 0x9e37_79b9_7f4a_7c15).mul_high(u64(size)))
+  var rng = random.new(n)
+  (n * size + rng.below(size)) / count
 }
 
 inline fn Band.include(edit self, clocks: Size, lowest: [u64], highest: [u64]) {
