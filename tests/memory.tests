@@ -99,3 +99,15 @@ test "`repack` finds a base that suits every clock, even those that a sample wou
   clocks = list_of(clock => usual(clock, if clock == oldest { 990 } else { 1000 }))
   expect clocks.words_used() == size
 }
+
+test "one clock that's just past the lanes doesn't widen them for the rest" {
+  copies = each(8, 16)
+  var clocks = Clocks.with_segments(copies, size, segment_bits)
+  for clock in 0..size {
+    clocks.set(clock, List.filled_by(copies, i => u64((clock * 7 + i * 13) % 128)))
+  }
+
+  while clocks.counter(5, 0) < 128 { clocks.tick(5, 0) }
+  clocks.repack()
+  expect clocks.words_used() == size * copies / 8 + copies
+}
