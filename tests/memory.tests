@@ -1,6 +1,7 @@
 // Checks that clocks stay at a word or two each, however they got into the list. The segments are
 // small, so that these lists are repacked from a sample, as lists of millions are.
 
+import random
 import ../laneclocks { Clocks }
 
 const size = 2048
@@ -110,4 +111,40 @@ test "one clock that's just past the lanes doesn't widen them for the rest" {
   while clocks.counter(5, 0) < 128 { clocks.tick(5, 0) }
   clocks.repack()
   expect clocks.words_used() == size * copies / 8 + copies
+}
+
+// The crowd fits a word or two, as README's table says, and may fill its lanes or lean to one end.
+// The choice needn't be the very best, so it may waste a 32nd of a word for each clock.
+test "a few unusual clocks cost only their own words, however near or far they are" (seed: u32) {
+  var rng = random.new(seed)
+  (copies, words, reach) = try rng.choice([
+    (4, 1, 32_767),
+    (8, 1, 127),
+    (8, 2, 32_767),
+    (16, 1, 7),
+    (16, 2, 127),
+    (32, 1, 1),
+    (32, 2, 7),
+  ])
+  (lowest, spread, lean) = (1 << 30, reach - rng.below(reach / 2 + 1), rng.below(3))
+  var clocks = Clocks.with_segments(copies, 0, segment_bits)
+  for _ in 0..size / 4 {
+    _ = clocks.push(List.filled_by(copies, _ => {
+      (a, b) = (rng.below(spread + 1), rng.below(spread + 1))
+      u64(lowest + [a, min(a, b), max(a, b)][lean])
+    }))
+  }
+
+  unusual = rng.below(4)
+  for _ in 0..unusual {
+    clock = rng.below(clocks.size)
+    var counters = clocks.counters(clock)
+    gap = 1 + rng.below(reach << try rng.choice([0, 0, 1, 10]))
+    counters[rng.below(copies)] =
+      u64(if rng.below(2) == 0 { lowest - gap } else { lowest + spread + gap })
+    clocks.set(clock, counters)
+  }
+
+  clocks.repack()
+  expect clocks.words_used() <= clocks.size * words + unusual * copies + clocks.size / 32
 }
