@@ -25,13 +25,13 @@ type Repack {
 
 // Advances the base to the oldest clocks, and chooses the lanes' width again. This happens by
 // itself when clocks outgrow their lanes, but not when they draw together and could do with
-// narrower ones, so call it once replicas have caught up. It reads every clock twice, and changes
-// none.
+// narrower ones, so call it once replicas have caught up. It reads every clock at least twice, and
+// changes none.
 pub fn Clocks.repack(edit self) {
   claim @is_like(old self)
 
   @settle_all()
-  @rewrite(@copies(), @fit_for(@copies(), none, @size), none)
+  @rewrite(@copies(), @fit_for(@copies(), none, @size, is_snug: true), none)
 }
 
 // Like `repack`, but it chooses from a sample of a long list. It may also add copies, and merge in
@@ -41,7 +41,7 @@ fn Clocks.refit(edit self, copies: Size, other: read Clocks?) {
 
   claim @has_taken(old self, copies, other)
 
-  @rewrite(copies, @fit_for(copies, other, @segment_size()), other)
+  @rewrite(copies, @fit_for(copies, other, @segment_size(), @suits_snug_fit(other)), other)
 }
 
 inline fn Clocks.limit_strays(edit self) {
@@ -55,9 +55,8 @@ fn Clocks.review_width(edit self) {
   claim @is_like(old self) and @keeps_ticks(old self)
 
   @reviewed_size = @size
-  if @fit_for(@copies(), none, review_sample_size).layout.words < @format.layout.words {
-    @refit(@copies(), none)
-  }
+  chosen = @fit_for(@copies(), none, review_sample_size, @suits_snug_fit(none))
+  if chosen.layout.words < @format.layout.words { @refit(@copies(), none) }
 }
 
 // Sets up the ways of saving time that would cost a short list more than they saved.
@@ -77,11 +76,25 @@ fn Clocks.review_length(edit self) {
 // could stay for good.
 fn stray_allowance(row_words: Size) -> Size { row_words / 4 }
 
-fn Clocks.fit_for(self, copies: Size, other: read Clocks?, sample_size: Size) -> Fit {
+// Finding a snug fit can take much longer than rewriting a short list. And where strays have piled
+// up, the clocks are moving on, and would outgrow it at once.
+fn Clocks.suits_snug_fit(self, other: read Clocks?) -> Bool {
+  max(@size, other?.size else 0) >= 4 * @segment_size()
+    and @stray_words <= stray_allowance(@rows.size)
+}
+
+fn Clocks.fit_for(
+  self,
+  copies: Size,
+  other: read Clocks?,
+  sample_size: Size,
+  is_snug: Bool,
+) -> Fit {
   fit.choose_by_sample(
     max(@size, other?.size else 0),
     sample_size,
     copies,
+    is_snug,
     (clock, edit counters) => {
       @read_or_zero(clock, edit counters)
       if other is some(peer) { peer.raise_buffer(clock, edit counters) }

@@ -4,6 +4,10 @@
 // and one busy clock widen every lane. So clocks are sorted into bands by their distance from a
 // typical clock, and the outer bands are left out when it's cheaper to keep them unpacked.
 //
+// An unusual clock that's only just too far out can share a band with much of the crowd. So where
+// that may have cost something, a snug fit draws the bands again, so that one ends where a lane
+// does.
+//
 // The choice only affects memory and speed, since a clock that doesn't fit it is kept whole.
 
 import parallel
@@ -11,6 +15,9 @@ import random
 import ./layout { Layout }
 
 const median_sample_size = 63
+
+// The ends of a crowd take a larger sample to find than its median does.
+const range_sample_size = 2048
 
 // A list is surveyed in parts of about this many clocks, on all the cores.
 const part_size = 2048
@@ -24,22 +31,56 @@ pub data Fit { base: List<u64>, layout: Layout }
 // The lowest and highest counter for each copy, among some clocks. With no clocks, both are empty.
 type Band { clocks: Size = 0, lowest: List<u64> = [], highest: List<u64> = [] }
 
+type Choice { fit: Fit, cost: Int }
+
 // `read` fills a buffer with the counters of one of the clocks.
-pub fn choose(size: Size, copies: Size, read: pure fn(Size, edit [u64])) -> Fit {
+pub fn choose(size: Size, copies: Size, is_snug: Bool, read: pure fn(Size, edit [u64])) -> Fit {
   // Leaving every clock out only wins if they're too far apart for any lane.
-  var best = Fit { base: List.filled(copies, u64(0)), layout: Layout.tightest(copies) }
-  var best_cost = size * (best.layout.words + unpacked_cost * copies), inner = Band {}
-  for band in bands(size, copies, read) {
+  var layout = Layout.tightest(copies)
+  var best = Choice {
+    fit: Fit { base: List.filled(copies, u64(0)), layout },
+    cost: cost_of(layout, size, 0, copies),
+  }
+
+  if size == 0 { return best.fit }
+  near_typical = bands(size, typical_clock(size, copies, read), read)
+  best.improve(near_typical, size, copies)
+
+  // Saving less than this isn't worth reading the clocks again.
+  least_saving = size / 32
+  while is_snug and size * layout.words + least_saving < best.cost {
+    // Lanes that hold the typical clock can't reach any further than these bands.
+    in_reach = near_typical[..layout.width.bits].sum(band => band.clocks)
+    if cost_of(layout, size, in_reach, copies) + least_saving < best.cost {
+      center = per_copy(range_sample_size, size, copies, read, column => {
+        middle_of_fullest(column, layout.width.max_offset())
+      })
+
+      best.improve(bands(size, center, read), size, copies)
+    }
+
+    layout = Layout.smallest(copies, layout.width.max_offset() + 1) else break
+  }
+
+  best.fit
+}
+
+// Tries packing just the innermost band, then the two innermost, and so on.
+fn Choice.improve(edit self, all_bands: [Band], size: Size, copies: Size) {
+  var inner = Band {}
+  for band in all_bands {
     if band.clocks == 0 { continue }
     inner.include(band.clocks, band.lowest, band.highest)
     layout = Layout.smallest(copies, inner.spread()) else break
-    cost = size * layout.words + unpacked_cost * (size - inner.clocks) * copies
-    if cost > best_cost { continue }
-    best = Fit { base: inner.lowest, layout }
-    best_cost = cost
+    cost = cost_of(layout, size, inner.clocks, copies)
+    if cost > @cost { continue }
+    @fit = Fit { base: inner.lowest, layout }
+    @cost = cost
   }
+}
 
-  best
+fn cost_of(layout: Layout, size: Size, packed: Size, copies: Size) -> Int {
+  size * layout.words + unpacked_cost * (size - packed) * copies
 }
 
 // Chooses from at most `sample_size` of the clocks, in a time that doesn't grow with the list.
@@ -47,20 +88,19 @@ pub fn choose_by_sample(
   size: Size,
   sample_size: Size,
   copies: Size,
+  is_snug: Bool,
   read: pure fn(Size, edit [u64]),
 ) -> Fit {
   count = min(size, sample_size)
-  choose(count, copies, (n, edit counters) => read(sampled(n, count, size), edit counters))
+  choose(count, copies, is_snug, (n, edit counters) => read(sampled(n, count, size), edit counters))
 }
 
-// Band n has the clocks whose distance from the typical one takes n bits.
-fn bands(size: Size, copies: Size, read: pure fn(Size, edit [u64])) -> List<Band> {
-  if size == 0 { return [] }
-
-  typical = typical_clock(size, copies, read)
+// Band n has the clocks whose distance from the center takes n bits. The center lies just below its
+// counters, so bands 0 to n span just what a lane of n + 2 bits holds.
+fn bands(size: Size, center: [u64], read: pure fn(Size, edit [u64])) -> List<Band> {
   parts = min(size.ceil_div(part_size), most_parts)
   var surveys = parallel.filled_by(parts, n => {
-    survey(n * size / parts, (n + 1) * size / parts, typical, read)
+    survey(n * size / parts, (n + 1) * size / parts, center, read)
   })
 
   var found = surveys.remove(parts - 1)
@@ -77,15 +117,17 @@ fn bands(size: Size, copies: Size, read: pure fn(Size, edit [u64])) -> List<Band
 simd fn survey(
   start: Size,
   end: Size,
-  typical: [u64],
+  center: [u64],
   read: pure fn(Size, edit [u64]),
 ) -> List<Band> {
-  var found = List.filled(65, Band {}), counters = List.filled(typical.size, u64(0))
+  var found = List.filled(65, Band {}), counters = List.filled(center.size, u64(0))
   for clock in start..end {
     read(clock, edit counters)
     var distance_bits = u64(0)
     for i, counter in counters {
-      distance_bits |= max(counter, typical[i]) - min(counter, typical[i])
+      distance_bits |= max(counter, center[i])
+        - min(counter, center[i])
+        - u64(Int(counter < center[i]))
     }
 
     found[distance_bits.bit_width()].include(1, counters, counters)
@@ -96,7 +138,30 @@ simd fn survey(
 
 // Returns each copy's median counter in a sample of the clocks.
 fn typical_clock(size: Size, copies: Size, read: pure fn(Size, edit [u64])) -> List<u64> {
-  count = min(size, median_sample_size)
+  per_copy(median_sample_size, size, copies, read, column => column[column.size / 2])
+}
+
+// Returns the center of the lane that would hold the most of these sorted counters. Any room that
+// it has to spare is shared between its ends, for the counters that weren't in the sample.
+fn middle_of_fullest(column: [u64], max_offset: u64) -> u64 {
+  var low = 0, best = (0, 0)
+  for high, counter in column {
+    while counter - column[low] > max_offset { low += 1 }
+    if high - low > best.1 - best.0 { best = (low, high) }
+  }
+
+  column[best.0] + (column[best.1] - column[best.0]).ceil_div(2)
+}
+
+// Returns what `pick` makes of each copy's counters in a sample of the clocks, once they're sorted.
+fn per_copy(
+  sample_size: Size,
+  size: Size,
+  copies: Size,
+  read: pure fn(Size, edit [u64]),
+  pick: fn([u64]) -> u64,
+) -> List<u64> {
+  count = min(size, sample_size)
   var columns = List.filled(copies * count, u64(0)), counters = List.filled(copies, u64(0))
   for n in 0..count {
     read(sampled(n, count, size), edit counters)
@@ -104,7 +169,7 @@ fn typical_clock(size: Size, copies: Size, read: pure fn(Size, edit [u64])) -> L
   }
 
   for i in 0..copies { columns[i * count..(i + 1) * count].sort() }
-  List.filled_by(copies, i => columns[i * count + count / 2])
+  List.filled_by(copies, i => pick(columns.chunk(i, count)))
 }
 
 // Returns a clock from the nth of `count` equal parts of the list. Its place there is scrambled,

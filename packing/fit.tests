@@ -1,7 +1,7 @@
 import random
 
 fn fit_for(clocks: [List<u64>]) -> Fit {
-  choose(clocks.size, 8, (clock, edit counters) => counters.copy_from(clocks[clock]))
+  choose(clocks.size, 8, is_snug: true, (clock, edit counters) => counters.copy_from(clocks[clock]))
 }
 
 // A thousand clocks, whose counters go from 5,000 to 5,099.

@@ -65,6 +65,17 @@ test "clocks that move on a few at a time are repacked along the way" {
   }
 }
 
+test "a crowd that keeps moving on isn't repacked at every step" {
+  var rng = random.new(1), clocks = Clocks.with_segments(8, 4 * size, 11), repacks = 0
+  for now in 1..=400 {
+    before = clocks.base[0]
+    for _ in 0..clocks.size / 20 { clocks.merge_counters(rng.below(clocks.size), [u64(now); 8]) }
+    repacks += Int(clocks.base[0] != before)
+  }
+
+  expect 1 <= repacks <= 20
+}
+
 test "exchanges that each make a few strays don't pile them up" {
   var clocks = list_of(clock => usual(clock, 0))
   for turn in 0..32 {
@@ -111,6 +122,19 @@ test "one clock that's just past the lanes doesn't widen them for the rest" {
   while clocks.counter(5, 0) < 128 { clocks.tick(5, 0) }
   clocks.repack()
   expect clocks.words_used() == size * copies / 8 + copies
+}
+
+test "nor do a few of them, in a long list that's pushed or that catches up" {
+  var peer = Clocks.with_segments(16, 0, 9), clocks = Clocks.with_segments(16, 0, 9)
+  for clock in 0..2 * size {
+    // With so few different counters, a small sample has them all.
+    var counters = List.filled_by(16, i => u64([0, 30, 60, 90, 127][(clock + i) % 5]))
+    if clock % 256 == 5 { counters[0] = 140 }
+    _ = peer.push(counters)
+  }
+
+  clocks.merge_all(peer)
+  expect peer.lane_bits() == 8 and clocks.words_used() == 2 * peer.size + 16 * peer.size / 256
 }
 
 // The crowd fits a word or two, as README's table says, and may fill its lanes or lean to one end.
