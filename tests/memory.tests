@@ -172,3 +172,10 @@ test "a few unusual clocks cost only their own words, however near or far they a
   clocks.repack()
   expect clocks.words_used() <= clocks.size * words + unusual * copies + clocks.size / 32
 }
+
+test "the base still advances in a list that was once much longer" {
+  var clocks = Clocks.with_segments(8, 40 * size, segment_bits)
+  while clocks.size > size { clocks.swap_remove(clocks.size - 1) }
+  for clock in 0..size { clocks.merge_counters(clock, usual(clock, 1000)) }
+  expect clocks.words_used() <= most_words
+}
