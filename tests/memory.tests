@@ -179,3 +179,32 @@ test "the base still advances in a list that was once much longer" {
   for clock in 0..size { clocks.merge_counters(clock, usual(clock, 1000)) }
   expect clocks.words_used() <= most_words
 }
+
+type Phase = grow | lose_first | lose_last | lose_scattered | move_on
+
+// One clock in 64 is busy, and the rest fit two words. A list may lose half its clocks before it's
+// repacked, so it may have twice the strays that a growing one would.
+test "clocks stay small as a list grows, shrinks and moves on" (seed: u32, phases: [Phase; 5]) {
+  var rng = random.new(seed), clocks = Clocks.with_segments(8, 2 * size, 8), era = u64(0)
+  for phase in phases {
+    if phase == :move_on {
+      era += 1000
+      for clock in 0..clocks.size { clocks.merge_counters(clock, [era; 8]) }
+    } else if phase == :grow {
+      while clocks.size < 2 * size {
+        _ = clocks.push([if clocks.size % 64 == 0 { 1 << 40 } else { era }; 8])
+      }
+    } else {
+      left = 100 + rng.below(200)
+      while clocks.size > left {
+        clocks.swap_remove(match phase {
+          :lose_first => 0
+          :lose_last => clocks.size - 1
+          else => rng.below(clocks.size)
+        })
+      }
+    }
+
+    expect clocks.words_used() <= 3 * clocks.size + clocks.size / 2
+  }
+}
