@@ -87,6 +87,7 @@ internal fn Clocks.with_segments(copies: Size, size: Size, segment_bits: Segment
     segment_bits,
     strays: List.filled(size.ceil_div(1 << segment_bits), []),
     stray_limit: stray_allowance(row_words),
+    reviewed_size: size,
   }
 
   proof zeros_are_valid(clocks.stored())
@@ -223,6 +224,8 @@ pub fn Clocks.swap_remove(edit self, clock: Size) {
   } else {
     @drop_last(clock, last)
   }
+
+  @review_removals()
 }
 
 // Gives `clock` the row of `source`, which is itself or the last one, and drops the last row.

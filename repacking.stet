@@ -8,6 +8,9 @@ const wave_segments = 32
 // Checking the lanes' width as a list grows only needs a rough idea of its clocks.
 const review_sample_size = 1000
 
+// A tiny list could halve at every other call, and has little memory to give back.
+const fewest_removals = 64
+
 // A change from one format to another, which merges in the other list if there is one.
 type Repack {
   from: read Format,
@@ -57,6 +60,16 @@ fn Clocks.review_width(edit self) {
   @reviewed_size = @size
   chosen = @fit_for(@copies(), none, review_sample_size, @suits_snug_fit(none))
   if chosen.layout.words < @format.layout.words { @refit(@copies(), none) }
+}
+
+// A list that has lost half its clocks still has their memory and their strays, and a limit on
+// strays that was set for all of them.
+fn Clocks.review_removals(edit self) {
+  claim @is_like(old self) and @keeps_ticks(old self)
+
+  if @reviewed_size - @size <= max(@size, fewest_removals) { return }
+  @refit(@copies(), none)
+  @rows.shrink_to_fit()
 }
 
 // Sets up the ways of saving time that would cost a short list more than they saved.
