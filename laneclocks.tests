@@ -231,6 +231,16 @@ test "a long list refuses the tick after the last, however its counter got so hi
   expect clocks.counters(5) == [most, 0]
 }
 
+test "a refused tick doesn't count another that's held" {
+  var clocks = Clocks.with_segments(8, 512, 3)
+  clocks.set(slot_count, [127])
+  clocks.tick(slot_count, 0)
+  clocks.set(0, [most])
+  before = clocks
+  expect clocks.tick(0, 0) fails :counter_full(0)
+  expect clocks.words_used() == before.words_used() and clocks == before
+}
+
 test "a held tick follows its clock when that takes another number" {
   var clocks = Clocks.with_segments(2, 64, 3)
   clocks.tick(63, 1)
