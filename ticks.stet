@@ -21,7 +21,7 @@ pub inline fn Clocks.tick(edit self, clock: Size, copy_number: Size) fails Refus
   require clock < @size, copy_number < @copies()
 
   claim fails == ((old self).edits(clock, copy_number) == u64.max_value())
-  claim if succeeds { @has_ticked(old self, clock, copy_number) } else { @is_like(old self) }
+  claim if succeeds { @has_ticked(old self, clock, copy_number) } else { identical(self, old self) }
 
   @settle_slot(clock % slot_count)
   if not @may_be_full and edit @held is some(slots) {
