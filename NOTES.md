@@ -18,7 +18,7 @@
 - The base moves back as well as forward, if enough older clocks arrive.
 - An automatic repack of over 16,384 clocks chooses the base and the lanes from a sample, so a few more may stay unpacked than after `repack()`.
 - Where a full lane would pass the largest u64, the base is lower than the oldest clock.
-- In a list of 65,536 clocks or more, `base`, `lane_bits()` and `words_used()` may not show the effect of up to 256 ticks until the next `repack()` or `merge_all`. Counters and verdicts always do. So a tick that's refused may still change those three, by counting an earlier one.
+- In a list of 65,536 clocks or more, `base`, `lane_bits()` and `words_used()` may not show the effect of up to 256 ticks until the next `repack()` or `merge_all`. Counters and verdicts always do.
 - Copies and records are never removed.
 - Two versions of a record with equal clocks are the same version, whatever their values, so the first to arrive stays.
 - `receive` fails with `UnknownRecord` for a record that hasn't been added, and changes nothing.

@@ -23,16 +23,17 @@ pub inline fn Clocks.tick(edit self, clock: Size, copy_number: Size) fails Refus
   claim fails == ((old self).edits(clock, copy_number) == u64.max_value())
   claim if succeeds { @has_ticked(old self, clock, copy_number) } else { identical(self, old self) }
 
+  // A held tick may have filled the counter without setting `may_be_full` yet.
+  if (@may_be_full or @is_held(clock)) and @counter(clock, copy_number) == u64.max_value() {
+    fail :counter_full(copy_number)
+  }
+
   @settle_slot(clock % slot_count)
   if not @may_be_full and edit @held is some(slots) {
     slots[clock % slot_count] = HeldTick { clock, copy_number }
     @patience = slot_count
     @rows.prefetch(clock * @format.layout.words + @format.places[copy_number].word)
     return
-  }
-
-  if @may_be_full and @counter(clock, copy_number) == u64.max_value() {
-    fail :counter_full(copy_number)
   }
 
   @increment(clock, copy_number)
