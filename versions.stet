@@ -21,6 +21,9 @@ pub type Versions<T: Owned> {
   claim @clocks.size == @chains.count() and @entry_values.size == @chains.count()
   claim @own_copy < @clocks.base.size
 
+  // Writing as another copy would reuse its counters, and one of the two edits would be lost.
+  claim every pub method { @own_copy == old @own_copy }
+
   // No edit is ever lost. Each version that was here is still here, or is included in one that is.
   claim every pub method {
     @records() >= old @records() and every was in 0..(old self).clocks.size {
@@ -57,6 +60,7 @@ UnseenVersion is Shown {
 pub fn Versions.new(own_copy: Size, copies: Size, records: Size) -> Versions<T> {
   require own_copy < copies
 
+  claim result.own_copy == own_copy and result.clocks.copies() == copies
   claim result.records() == records and result.clocks.size == 0
 
   Versions { own_copy, clocks: Clocks.new(copies), entry_values: [], chains: Chains.new(records) }
@@ -67,6 +71,7 @@ pub fn Versions.records(self) -> Size { @chains.records() }
 // Returns the number of the first new record.
 pub fn Versions.add_records(edit self, count: Size) -> Size {
   claim result == old @records() and @records() == result + count and @keeps_entries(old self)
+  claim @clocks.copies() == old @clocks.copies()
 
   @chains.add_records(count)
   @records() - count
@@ -80,7 +85,7 @@ pub fn Versions.add_copies(edit self, count: Size) -> Size {
 }
 
 pub fn Versions.repack(edit self) {
-  claim @records() == old @records() and @keeps_entries(old self)
+  claim @keeps_shape(old self) and @keeps_entries(old self)
 
   @clocks.repack()
 }
@@ -137,6 +142,8 @@ pub fn Versions.receive(edit self, take version: Version<T>) -> Received<T>
 
   claim fails
     == (version.record >= old @records() or not (old self).clocks.knows_copies(version.counters))
+  claim fails UnknownRecord == (version.record >= old @records())
+  claim @keeps_shape(old self)
   claim if succeeds { (result is :known) == is_known }
   claim if succeeds and result is :kept(_) {
     any entry in 0..@clocks.size { @is_version(entry, version) and @has_put(old self, entry) }
@@ -170,6 +177,7 @@ pub fn Versions.write(edit self, record: Size, seen: [Version<T>], take value: T
     }
   }
 
+  claim @keeps_shape(old self)
   claim fails UnseenVersion == not has_seen_all
   claim succeeds
     == (has_seen_all
@@ -298,7 +306,7 @@ inline fn Versions.keep(
 
   spec newest = (old outdated).lowest else (old self).clocks.size
   claim fails == not (old self).clocks.knows_copies(counters)
-  claim @records() == old @records()
+  claim @keeps_shape(old self)
   claim if succeeds {
     @chains.is_of(newest, record)
       and @clocks.has_counters(newest, counters)
@@ -345,13 +353,13 @@ fn Versions.remove_all(edit self, entries: [Size], discard: fn(take T)) {
     every i in 0..j { entries[i] != entries[j] }
   }
 
-  claim @has_removed(old self, entries) and @records() == old @records()
+  claim @has_removed(old self, entries) and @keeps_shape(old self)
 
   // Removing an entry renumbers the last one, so the highest numbers have to go first.
   in_order = entries.sorted()
 
   for at, entry in reverse in_order {
-    invariant @has_removed(old self, in_order[at..]) and @records() == old @records()
+    invariant @has_removed(old self, in_order[at..]) and @keeps_shape(old self)
 
     spec before = self
     discard(@remove(entry))
@@ -364,7 +372,7 @@ fn Versions.remove_all(edit self, entries: [Size], discard: fn(take T)) {
 fn Versions.remove(edit self, entry: Size) -> T {
   proved require entry < @clocks.size
 
-  claim @has_swap_removed(old self, entry) and @records() == old @records()
+  claim @has_swap_removed(old self, entry) and @keeps_shape(old self)
 
   @chains.swap_remove(entry)
   @clocks.swap_remove(entry)
@@ -420,6 +428,11 @@ pub spec fn Versions.is_entry(self, entry: Int, before: Versions<T>, was: Int) -
 pub spec fn Versions.supersedes(self, entry: Int, before: Versions<T>, was: Int) -> Bool {
   @chains.is_of(entry, before.chains.record_of(was))
     and every i: Size { before.clocks.edits(was, i) <= @clocks.edits(entry, i) }
+}
+
+// Whether the store has as many records and copies as before.
+pub spec fn Versions.keeps_shape(self, before: Versions<T>) -> Bool {
+  @records() == before.records() and @clocks.copies() == before.clocks.copies()
 }
 
 pub spec fn Versions.keeps_entries(self, before: Versions<T>) -> Bool {

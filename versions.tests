@@ -102,6 +102,15 @@ test "a write may use what was read before a copy was added" {
   expect versions.get(0) == [version([2, 0], "green tea")]
 }
 
+test "a store still writes as its own copy after it has grown and been repacked" {
+  var versions = Versions<Text>.new(own_copy: 1, copies: 2, records: 1)
+  _ = versions.add_copies(1)
+  _ = versions.add_records(1)
+  versions.repack()
+  versions.write(1, [], "tea")
+  expect versions.get(1) == [version([0, 1, 0], "tea", record: 1)]
+}
+
 test "a write is refused if its counter is full, or if it has seen an unknown copy" {
   var versions = Versions<Text>.new(own_copy: 0, copies: 1, records: 1)
   expect versions.write(0, [version([0, 1], "tea")], "jam") fails :unknown_copy(1)
