@@ -56,6 +56,7 @@ test "counters may be as far apart as a u64 allows" {
 test "edits by a copy that hasn't been added are refused" {
   var clocks = Clocks.new(2)
   expect clocks.push([1, 2, 0, 4]) fails :unknown_copy(3)
+  expect clocks.push([1, 2, 0, 4, 5, 0]) fails :unknown_copy(3)
   expect clocks.size == 0
   expect clocks.push([1, 2, 0, 0]) == 0 and clocks.counters(0) == [1, 2]
 }

@@ -119,6 +119,12 @@ test "a write is refused if its counter is full, or if it has seen an unknown co
   expect versions.values(0) == ["tea"]
 }
 
+test "a write whose counter is full names the store's own copy" {
+  var versions = Versions<Text>.new(own_copy: 1, copies: 3, records: 1)
+  _ = versions.receive(version([u64.max_value(); 3], "tea"))
+  expect versions.write(0, versions.get(0), "jam") fails :counter_full(1)
+}
+
 test "a write settles many conflicts among many copies, and leaves other records alone" {
   copies = each(5, 16, 17, 40)
   var versions = Versions<Text>.new(own_copy: 0, copies, records: 2)
