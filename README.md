@@ -76,7 +76,7 @@ How many words a clock takes depends on how far its counters are above the base:
 | 16 | 7 | 127 |
 | 32 | 1 | 7 |
 
-Past that, it takes more. A few clocks that are far ahead or behind are kept unpacked, so they don't widen the rest. Once enough don't fit, the change that adds one more repacks the list in place, which takes 10 to 100 ms for 5 million clocks on four cores. Clocks that draw together don't set that off, so **call `repack()` after replicas catch up,** or after loading a list with `set`. `Versions` takes one more word for a record with one version, besides its clock and value.
+Past that, it takes more. A few clocks that are far ahead or behind are kept unpacked, so they don't widen the rest. Once enough don't fit, the change that adds one more repacks the list in place, which takes 10 to 100 ms for 5 million clocks on four cores. So does `swap_remove`, once a list has lost most of its clocks. Clocks that draw together don't set that off, so **call `repack()` after replicas catch up,** or after loading a list with `set`. `Versions` takes one more word for a record with one version, besides its clock and value.
 
 `compare_all`, `merge_all` and repacking use all the cores, whether or not the two lists have the same base, lanes and copies. Set `STET_CORES` to limit that.
 
@@ -88,7 +88,7 @@ These are nanoseconds for each of 5 million clocks, from bench/main.stet on four
 | `merge_all` | 0.6 (12) | 1.2 (29) |
 | `compare`, on scattered pairs | 36 (56) | 50 (79) |
 | `compare_to` | 13 | 22 |
-| `tick` | 5 | 4 |
+| `tick` | 6 | 5 |
 | `push` | 28 | 36 |
 | `repack` | 11 | 13 |
 
@@ -110,11 +110,12 @@ The proofs are about the code that callers run, including the vector code, the h
 - `compare`, `compare_to` and `compare_all` give the verdicts of those unpacked counters.
 - `repack` and `add_copies` change no counter, and a new copy has no edits. No other call changes any counter but those that it's asked to, even if it moves the base or the lanes. `swap_remove` gives the last clock's counters to the number that's freed.
 - `merge`, `merge_counters` and `merge_all` give each copy the larger of its two counters.
-- `tick` adds exactly 1, and is refused just when the counter is the largest u64. `push`, `set` and `merge_counters` are refused just when they're given edits by an unknown copy. A refused call changes no counter.
+- `tick` adds exactly 1, and is refused just when the counter is the largest u64. `push`, `set` and `merge_counters` are refused just when they're given edits by an unknown copy. A refused call changes nothing.
 - `words_used` counts all the rows and all the unpacked clocks.
 
 **Proved of `Versions`**
 - After any call, each version that was there is still there, or its record has one that includes all of its edits.
+- A store keeps the `own_copy` that it was made with, and only `add_records` and `add_copies` change how many records and copies it has.
 - `receive` fails just for an unknown record or copy. Otherwise it returns `:known` just when a version of that record already includes the new one. If none does, it keeps the new one, and discards just those of that record that it includes. The others keep their records, counters and values.
 - `write` fails with `UnseenVersion` just when the record has an edit that's in none of the versions that it was given. Its only other failures are for a full counter and an unknown copy. If it succeeds, the record has one version, with all that was seen and one more edit by this copy, and other records are as they were.
 - A call that fails or returns `:known` changes nothing, and `add_records`, `add_copies` and `repack` change no version.
@@ -126,8 +127,8 @@ The proofs are about the code that callers run, including the vector code, the h
 - They're about one list or one store, and the arguments that it's given. That replicas agree on the numbers of clocks and copies, and don't share an `own_copy`, is up to you.
 
 **Only tested**
-- That clocks take a word or two each. The proofs hold whatever base and lanes are chosen, so they say nothing about the choice or when it's made. tests/memory.tests checks it through samples, ticks and exchanges, and test/millions.stet on 3 million clocks.
+- That clocks take a word or two each. The proofs hold whatever base and lanes are chosen, so they say nothing about the choice or when it's made. tests/memory.tests checks it through samples, ticks, exchanges and removals, with unusual clocks at any distance, and test/millions.stet on 3 million clocks.
 - That replicas lose no edit between them, and agree once every message has arrived. Three replicas write while their messages are delayed, repeated and reordered.
-- The values that `receive` returns, that `get` lists each version only once, and which failure or copy a refusal names, apart from `UnseenVersion`.
+- The values that `receive` returns, that `get` lists each version only once, which copy or record a failure names, and whether a `Refusal` is `:unknown_copy` or `:counter_full`.
 
 Tests also compare the calls with plain lists of counters on generated steps, and test/rounds.stet does that for 600,000 clocks on real threads.
