@@ -1,10 +1,7 @@
 # Notes
 
 ## Open questions
-- **How many copies is "a word or two" for?** The spec doesn't say, and no packing can promise it for any number of copies, or for counters that are far apart. Here it holds while the counters of most clocks are close enough to the base to fit two words of lanes, as with 8 copies within 32,767 edits, or 16 within 127. Past that a clock takes more words, and nothing is refused.
-- **Should one unusual clock widen everyone's lanes?** The spec says that lanes widen "when needed". Here that means when it's cheaper than keeping the few clocks that don't fit unpacked, so that one busy or forgotten record can't multiply the size of millions.
-- **Should the lanes narrow by themselves once clocks have caught up?** Here the caller has to call `repack()`. Until then, the lanes stay wide enough for both the old counters and the new: a store of 8 copies that catches up on 100,000 edits, a record at a time, is left at 3 words for each clock where 1 would do. The alternative is to count changes and look again every so often, which adds work to every change, and pauses that the caller didn't ask for.
-- **Are peers trusted?** Here they are. Honest replicas give a record at most one version for each copy, but `receive` sets no limit, and its time grows with their number: 20,000 for one record take 3 s in all. A peer that sends the largest u64 as this copy's counter also stops this copy from ever writing that record. The alternative is to refuse such versions.
+There are none.
 
 ## What must always hold
 1. Every verdict of earlier, later, equal or conflicting is the one that unpacked counters would give.
@@ -12,9 +9,17 @@
 3. A merged clock has every edit of both clocks, and no edit that neither had.
 4. A version is discarded only when another that's kept includes all of its edits.
 5. A counter never wraps around or spills into its neighbor, and a change that's refused changes nothing.
-6. Millions of clocks take a word or two each, even if a few are far ahead or far behind.
+6. Millions of clocks take a word or two each, within README's table, even if a few are far ahead or far behind.
+7. A store that receives what was found for its summary holds just what it would if it had been sent every version of those records, even if it has written or received since.
+8. Nothing is found that the summary's store already included.
+9. Clocks that go to bytes and back keep every counter, and later releases still read the bytes.
+10. No bytes, even forged ones, cause a panic, take memory far beyond their own size, or give a list or a summary that breaks these rules.
 
 ## Other rules
+- Past README's table, a clock takes more words, and nothing is refused.
+- Lanes widen only when that's cheaper than keeping the clocks that don't fit unpacked, so one busy or forgotten record can't multiply the size of millions.
+- Narrowing the lanes is left to the caller. Until `repack()`, they stay wide enough for both the old counters and the new.
+- The versions that peers send are trusted. `receive` sets no limit on how many a record has, and its time grows with their number. A peer that sends the largest u64 as this copy's counter stops this copy from writing that record.
 - A list of counters may be shorter than the number of copies, and the missing ones are 0. It may be longer if the extra ones are 0. `compare_to` accepts any list.
 - In `compare_all` and `merge_all`, a clock or a copy that one list lacks has no edits. `compare_all` returns a verdict for each clock of the longer list, and `merge_all` adds the clocks and copies that only the other list has.
 - The base moves back as well as forward, if enough older clocks arrive.
@@ -26,3 +31,8 @@
 - Two versions of a record with equal clocks are the same version, whatever their values, so the first to arrive stays.
 - `receive` fails with `UnknownRecord` for a record that hasn't been added, and changes nothing.
 - `write` panics if it's given a version of another record.
+- For a million clocks or more, a list's bytes take at most 5% more than its words in use.
+- For a million records or more, nearly all with one version, a summary's bytes take at most a quarter more than its clocks' words. A piece's size and time go by the records in it.
+- A summary covers its records even if its store hasn't added them. A range that ends before it starts is empty.
+- A peer lacks a version unless one of its own versions of that record includes it. So a version with no edits is found only if the peer has no version of its record.
+- Reading refuses bytes that are cut short, have more at the end, have a byte changed, are of the other kind or are in an unknown format.
