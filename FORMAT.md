@@ -15,3 +15,21 @@ Numbers are unsigned and little-endian, on every machine. A word is a number of 
 | 4 | The CRC-32C of all the bytes before it |
 
 The first 8 bytes will mean the same in every format. The checksum catches accidents, and not forgeries.
+
+## A list of clocks
+The body is all words.
+
+| Words | What they hold |
+|-:|-|
+| 1 | `bits`, the width of a lane: 2 to 10, 12, 16, 21, 32 or 64 |
+| 1 | `copies`, the number of copies |
+| 1 | The number of clocks |
+| `copies` | Each copy's base, which is at most 2^64 - 2^(`bits` - 1) |
+| A row for each clock | The clocks, in order |
+| The rest | The unpacked clocks, each of which is `copies` counters |
+
+A word has `lanes` = 64 / `bits` lanes, rounded down. A row has `copies` / `lanes` words, rounded up, and at least one.
+
+In a packed row, copy `i` has lane `i % lanes` of word `i / lanes`, and lane 0 has a word's lowest bits. The copy's counter is its base plus the number in that lane. The top bit of each lane is 0, and so is any bit that isn't in a copy's lane.
+
+In any other row, the top bit of every word is 1. The rest of its first word is the number of its unpacked clock, counting from 0. That's higher than the number in any row before it.

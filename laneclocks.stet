@@ -6,7 +6,7 @@
 
 pub module
 
-part meaning, repacking, replicas, ticks, proofs/changes, proofs/segments
+part meaning, repacking, replicas, saving, ticks, proofs/changes, proofs/segments
 
 import parallel
 import ./packing/blocks { Pairing, block_size, push_range }
@@ -14,8 +14,10 @@ import ./packing/chunks { chunk_of, piece_of }
 import ./packing/columns { Rows }
 import ./packing/fit { Fit }
 import ./packing/format as formats { Format }
+import ./packing/frames
 import ./packing/lanes
 import ./packing/layout { Layout, item_or_zero }
+import ./packing/snapshot { Snapshot }
 import ./packing/strays { is_stray, with_zeros }
 
 // A list of clocks, numbered from 0. Asking for a clock or a copy that isn't there panics.

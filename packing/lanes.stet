@@ -37,6 +37,9 @@ pub table Width | bits: LaneBits | lanes: LaneCount | guards: u64 {
 
 pub fn Width.max_offset(self) -> u64 { (u64(1) << (@bits - 1)) - 1 }
 
+// The bits of all the lanes, but for their guards.
+pub inline fn Width.offset_bits(self) -> u64 { @guards -% (@guards >> (@bits - 1)) }
+
 pub fn Width.offset(self, word: u64, lane: Int) -> u64 {
   require 0 <= lane < @lanes
 

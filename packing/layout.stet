@@ -36,6 +36,14 @@ pub fn Layout.shift_of(self, copy_number: Size) -> Shift {
   copy_number % @width.lanes * @width.bits
 }
 
+// Says whether a row has no bits set but those of these copies' offsets. Only its last word may
+// have spare lanes.
+pub inline fn Layout.has_only_offsets(self, row: [u64], copies: Size) -> Bool {
+  used_bits = (copies - (@words - 1) * @width.lanes) * @width.bits
+  row.all(word => word & ~@width.offset_bits() == 0)
+    and (used_bits >= 64 or row[@words - 1] >> used_bits == 0)
+}
+
 // Says whether row a has an offset that's less than row b's.
 pub inline fn Layout.is_behind(self, a: [u64], b: [u64]) -> Bool {
   require a.size == b.size

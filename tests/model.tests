@@ -16,8 +16,9 @@ type Step =
   | merge_counters
   | repack
   | add_copies
+  | read_back
 
-type Both { clocks: Clocks, model: List<List<u64>>, copies: Size }
+type Both { clocks: Clocks, model: List<List<u64>>, copies: Size, segment_bits: Int }
 
 fn Both.take_step(edit self, step: Step, crowd: Crowd, edit rng: Rng) {
   (a, b) = (rng.below(@model.size), rng.below(@model.size))
@@ -47,6 +48,7 @@ fn Both.take_step(edit self, step: Step, crowd: Crowd, edit rng: Rng) {
       @model[a] = plain.merged(@model[a], counters)
     }
     :repack => @clocks.repack()
+    :read_back => @clocks = Clocks.read_with_segments(@clocks.to_bytes(), @segment_bits)
     :add_copies => {
       count = rng.below(3)
       expect @clocks.add_copies(count) == @copies
@@ -93,11 +95,13 @@ test "packed clocks agree with plain ones after every step" (seed: u32, steps: L
   var rng = random.new(seed)
   copies = samples.any_copies(edit rng)
   crowd = samples.any_crowd(edit rng)
+  segment_bits = samples.any_segment_bits(edit rng)
 
   var both = Both {
-    clocks: Clocks.with_segments(copies, 1, samples.any_segment_bits(edit rng)),
+    clocks: Clocks.with_segments(copies, 1, segment_bits),
     model: [plain.padded([], copies)],
     copies,
+    segment_bits,
   }
 
   both.take_step(:set, crowd, edit rng)
@@ -114,7 +118,7 @@ test "two long replicas agree with plain ones as they edit and exchange" (seed: 
   copies = [2, 8, 11][rng.below(3)]
   crowd = samples.any_crowd(edit rng)
   model = List.filled(300, plain.padded([], copies))
-  var first = Both { clocks: Clocks.with_segments(copies, 300, 3), model, copies }
+  var first = Both { clocks: Clocks.with_segments(copies, 300, 3), model, copies, segment_bits: 3 }
   for _ in 0..300 { first.take_step(:set, crowd, edit rng) }
 
   var replicas = [first, first]
