@@ -3,9 +3,12 @@
 
 pub module
 
+part syncing
+
 import ./laneclocks { Clocks, Refusal }
 import ./packing/chains { Chains }
 import ./packing/layout { item_or_zero }
+import ./packing/snapshot { Snapshot }
 
 // What replicas send each other.
 pub data Version<T: Owned> { record: Size, counters: List<u64>, value: T }

@@ -41,6 +41,18 @@ pub fn Snapshot.add_counters(edit self, counters: [u64]) {
   @size += 1
 }
 
+// Whether a clock has all the edits of these counters, of which there's at least one for each copy.
+pub inline fn Snapshot.includes(self, clock: Size, counters: [u64]) -> Bool {
+  copies = @format.base.size
+  if counters[copies..].any(counter => counter != 0) { return false }
+  if @format.compare_to(@rows, clock, counters[..copies]) is some(found) { return not found.0 }
+  for i, counter in strays.counters_of(@format, @rows, @unpacked, clock) {
+    if counter < counters[i] { return false }
+  }
+
+  true
+}
+
 pub fn Snapshot.byte_size(self) -> Size {
   8 * (heading_words + @format.base.size + @rows.size + @unpacked.size)
 }

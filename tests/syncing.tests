@@ -1,0 +1,177 @@
+// Checks what's found for a summary, by the ticket's cases and against plain lists of counters.
+
+import random { Rng }
+import ../versions { Summary, Version, Versions }
+import ./plain
+import ./samples { Crowd }
+
+type Store = Versions<Text>
+
+// A version's value is its clock, so equal versions have equal values.
+fn version(record: Size, counters: [u64]) -> Version<Text> {
+  Version { record, counters: copy counters, value: "{record}: {counters}" }
+}
+
+fn store_of(own_copy: Size, copies: Size, records: Size, held: [Version<Text>]) -> Store {
+  var store = Store.new(own_copy, copies, records)
+  receive_all(edit store, held)
+  store
+}
+
+fn receive_all(edit store: Store, sent: [Version<Text>]) {
+  for one in sent { _ = store.receive(copy one) }
+}
+
+fn in_order(all: [Version<Text>]) -> List<Version<Text>> {
+  all.sorted_by(one => (one.record, one.counters))
+}
+
+fn held_by(store: Store) -> List<Version<Text>> {
+  in_order(List.filled_by(store.records(), record => store.get(record)).flatten())
+}
+
+fn found(store: Store, summary: Summary) -> List<Version<Text>> { store.lacked_by(summary) }
+
+fn new_phone() -> Store {
+  store_of(0, 2, 5, [
+    version(0, [1, 0]),
+    version(1, [2, 0]),
+    version(2, [1, 0]),
+    version(3, [1, 0]),
+  ])
+}
+
+fn new_laptop() -> Store {
+  store_of(1, 2, 5, [
+    version(0, [1, 0]),
+    version(1, [1, 0]),
+    version(2, [1, 1]),
+    version(3, [0, 1]),
+    version(4, [0, 1]),
+  ])
+}
+
+test "a phone and a laptop send each other just what's lacking" {
+  var phone = new_phone(), laptop = new_laptop()
+  (for_laptop, for_phone) = (found(phone, laptop.summary()), found(laptop, phone.summary()))
+  expect for_laptop == [version(1, [2, 0]), version(3, [1, 0])]
+  expect for_phone == [version(2, [1, 1]), version(3, [0, 1]), version(4, [0, 1])]
+
+  receive_all(edit laptop, for_laptop)
+  receive_all(edit phone, for_phone)
+  expect held_by(phone) == held_by(laptop) and phone.get(3).size == 2
+  expect found(phone, laptop.summary()) == [] and found(laptop, phone.summary()) == []
+}
+
+test "a piece finds only its own records" {
+  (phone, laptop) = (new_phone(), new_laptop())
+  expect found(laptop, phone.summary_of(0, 3)) == [version(2, [1, 1])]
+  expect found(laptop, phone.summary_of(3, 100)) == [version(3, [0, 1]), version(4, [0, 1])]
+
+  (start, end) = each((0, 0), (3, 3), (4, 2), (99, 200), (Size.largest(), Size.largest()))
+  expect found(laptop, phone.summary_of(start, end)) == []
+}
+
+test "a write after the summary is kept beside what's found for it" {
+  var laptop = new_laptop()
+  summary = laptop.summary()
+  laptop.write(1, laptop.get(1), "later")
+  receive_all(edit laptop, found(new_phone(), summary))
+  expect laptop.get(1).map(one => one.counters).sorted() == [[1, 1], [2, 0]]
+}
+
+test "a version is lacking if it takes two of the peer's to cover its edits" {
+  peer = store_of(1, 2, 1, [version(0, [2, 0]), version(0, [0, 2])])
+  store = store_of(0, 2, 1, [version(0, [2, 0]), version(0, [1, 1])])
+  expect found(store, peer.summary()) == [version(0, [1, 1])]
+}
+
+test "a record or a copy that either side hasn't added has no edits there" {
+  small = store_of(0, 2, 1, [version(0, [3, 1])])
+  large = store_of(1, 3, 3, [version(0, [2, 1, 0]), version(0, [0, 0, 1]), version(2, [1, 0, 0])])
+  expect found(large, small.summary()) == [version(0, [0, 0, 1]), version(2, [1, 0, 0])]
+  expect found(large, small.summary_of(1, 10)) == [version(2, [1, 0, 0])]
+  expect found(small, large.summary()) == [version(0, [3, 1])]
+
+  summary = each(large.summary(), large.summary_of(0, 0))
+  expect summary.records == 3 and summary.copies() == 3
+}
+
+test "a version with no edits is lacking only if the peer has none of its record" {
+  store = store_of(0, 2, 2, [version(0, [0, 0]), version(1, [0, 0])])
+  peer = store_of(1, 2, 2, [version(0, [0, 1])])
+  expect found(store, peer.summary()) == [version(1, [0, 0])]
+}
+
+fn any_version(store: Store, crowd: Crowd, edit rng: Rng) -> Version<Text> {
+  copies = store.clocks.copies()
+  version(rng.below(store.records()), crowd.any_clock(edit rng, copies))
+}
+
+// The two have much in common, but may differ in their records, copies, bases and lanes.
+fn any_pair(crowd: Crowd, edit rng: Rng) -> [Store; 2] {
+  var common = Store.new(0, samples.any_copies(edit rng), 1 + rng.below(any_record_limit(edit rng)))
+  for _ in 0..rng.below(300) { _ = common.receive(any_version(common, crowd, edit rng)) }
+
+  var pair = [common, common]
+  for edit store in pair {
+    if rng.below(4) == 0 { _ = store.add_copies(1 + rng.below(3)) }
+    if rng.below(4) == 0 { _ = store.add_records(1 + rng.below(3)) }
+    for _ in 0..rng.below(20) { _ = store.receive(any_version(store, crowd, edit rng)) }
+    if rng.below(4) == 0 { store.repack() }
+  }
+
+  pair
+}
+
+fn any_record_limit(edit rng: Rng) -> Size { [4, 40, 2000][rng.below(3)] }
+
+fn any_summary(store: Store, edit rng: Rng) -> Summary {
+  if rng.below(2) == 0 { return store.summary() }
+  start = rng.below(store.records() + 2)
+  store.summary_of(start, start + rng.below(store.records() + 4))
+}
+
+fn covered_by(summary: Summary, store: Store) -> List<Version<Text>> {
+  held_by(store).filter(one => summary.start <= one.record < summary.end)
+}
+
+test "just what's lacking is found, once each and in order of record" (seed: u32) {
+  var rng = random.new(seed)
+  [store, peer] = any_pair(samples.any_crowd(edit rng), edit rng)
+  summary = any_summary(peer, edit rng)
+  lacking = covered_by(summary, store).filter(ours => {
+    ours.record >= peer.records()
+      or not peer.get(ours.record).any(theirs => plain.includes(theirs.counters, ours.counters))
+  })
+
+  sent = found(store, summary)
+  expect in_order(sent) == lacking and sent.map(one => one.record).is_sorted()
+}
+
+test "receiving what was found is as good as receiving everything, even much later" (seed: u32) {
+  var rng = random.new(seed)
+  crowd = samples.any_crowd(edit rng)
+  pair = any_pair(crowd, edit rng)
+  var peer = copy pair[1]
+  (store, summary) = (pair[0], any_summary(peer, edit rng))
+  sent = found(store, summary)
+
+  _ = peer.add_records(max(store.records() - peer.records(), 0))
+  _ = peer.add_copies(max(store.clocks.copies() - peer.clocks.copies(), 0))
+  for one in sent.first_items(5) {
+    var trial = copy peer
+    expect trial.receive(copy one) is :kept(_)
+  }
+
+  for _ in 0..rng.below(10) {
+    _ = peer.receive(any_version(peer, crowd, edit rng))
+    record = rng.below(peer.records())
+    peer.write(record, peer.get(record), "later") catch :counter_full(_) {}
+  }
+
+  var sent_everything = copy peer
+  receive_all(edit sent_everything, covered_by(summary, store))
+  receive_all(edit peer, sent)
+  expect held_by(peer) == held_by(sent_everything)
+}
