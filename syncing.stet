@@ -15,6 +15,38 @@ pub type Summary {
 // How many copies its store has.
 pub fn Summary.copies(self) -> Size { @clocks.format.base.size }
 
+// In a summary's bytes, these four words come before its clocks. See FORMAT.md.
+const heading_size = 32
+
+// Returns bytes that `from_bytes` can read on any machine, in this release or a later one.
+pub fn Summary.to_bytes(self) -> List<u8> {
+  clock_bytes = @clocks.byte_size()
+  var bytes = frames.start(heading_size + clock_bytes + gaps.most_bytes(@start, @owners))
+  for number in [@records, @start, @end, clock_bytes] { bytes.put_le64(u64(number)) }
+  @clocks.write(edit bytes)
+  gaps.write(@start, @owners, edit bytes)
+  frames.finish(edit bytes, :summary)
+  bytes
+}
+
+// Reads what `to_bytes` returned. It's safe to give this any bytes at all.
+pub fn Summary.from_bytes(bytes: [u8]) -> Summary fails BadBytes {
+  body = frames.open(bytes, :summary)
+  (records, start, end) = (size_at(body, 0), size_at(body, 8), size_at(body, 16))
+  clocks_end = heading_size + size_at(body, 24)
+  if clocks_end > body.size { fail :malformed }
+
+  clocks = Snapshot.read(body[heading_size..clocks_end])
+  owners = gaps.read(body[clocks_end..], start, clocks.size, min(end, records)) else fail :malformed
+  Summary { records, start, end, clocks, owners }
+}
+
+fn size_at(body: [u8], at: Size) -> Size fails BadBytes {
+  word = body.le64(at) else fail :malformed
+  if word > u64(Size.largest()) { fail :malformed }
+  Int(word)
+}
+
 // Returns a summary that covers every record, even those that haven't been added here.
 pub fn Versions.summary(self) -> Summary { @summary_of(0, Size.largest()) }
 

@@ -5,8 +5,10 @@ pub module
 
 part syncing
 
-import ./laneclocks { Clocks, Refusal }
+import ./laneclocks { BadBytes, Clocks, Refusal }
 import ./packing/chains { Chains }
+import ./packing/frames
+import ./packing/gaps
 import ./packing/layout { item_or_zero }
 import ./packing/snapshot { Snapshot }
 

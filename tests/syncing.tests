@@ -1,7 +1,9 @@
 // Checks what's found for a summary, by the ticket's cases and against plain lists of counters.
 
 import random { Rng }
+import ../laneclocks { Clocks }
 import ../versions { Summary, Version, Versions }
+import ./forging
 import ./plain
 import ./samples { Crowd }
 
@@ -30,7 +32,11 @@ fn held_by(store: Store) -> List<Version<Text>> {
   in_order(List.filled_by(store.records(), record => store.get(record)).flatten())
 }
 
-fn found(store: Store, summary: Summary) -> List<Version<Text>> { store.lacked_by(summary) }
+fn sent_over(summary: Summary) -> Summary { Summary.from_bytes(summary.to_bytes()) }
+
+fn found(store: Store, summary: Summary) -> List<Version<Text>> {
+  store.lacked_by(sent_over(summary))
+}
 
 fn new_phone() -> Store {
   store_of(0, 2, 5, [
@@ -93,7 +99,7 @@ test "a record or a copy that either side hasn't added has no edits there" {
   expect found(large, small.summary_of(1, 10)) == [version(2, [1, 0, 0])]
   expect found(small, large.summary()) == [version(0, [3, 1])]
 
-  summary = each(large.summary(), large.summary_of(0, 0))
+  summary = sent_over(each(large.summary(), large.summary_of(0, 0)))
   expect summary.records == 3 and summary.copies() == 3
 }
 
@@ -174,4 +180,72 @@ test "receiving what was found is as good as receiving everything, even much lat
   receive_all(edit sent_everything, covered_by(summary, store))
   receive_all(edit peer, sent)
   expect held_by(peer) == held_by(sent_everything)
+}
+
+// These were worked out from FORMAT.md. Every later release has to read them.
+test "format 1 of a summary is as it's documented" {
+  bytes = forging.from_hex([
+    "4c414e45020001008800000000000000900100000000000002000000000000000000000000000001",
+    "50000000000000002000000000000000020000000000000003000000000000000a00000000000000",
+    "14000000000000000100000002000000000000000000008000000000030000000000000000000000",
+    "63000000000000000100ff2d023bb258",
+  ])
+  summary = Summary.from_bytes(bytes)
+  expect (summary.records, summary.copies(), summary.start) == (400, 2, 2)
+  expect summary.to_bytes() == bytes
+
+  // It has just these versions, so one more edit by either copy is lacking.
+  held = [version(3, [11, 22]), version(3, [0, 99]), version(303, [10, 23])]
+  expect store_of(0, 2, 400, held).lacked_by(summary) == []
+  for one in held {
+    for i in 0..2 {
+      var later = copy one
+      later.counters[i] += 1
+      expect store_of(0, 2, 400, [later]).lacked_by(summary) == [later]
+    }
+  }
+}
+
+test "a summary's bytes are refused if they're cut, added to or changed anywhere" {
+  for bad in forging.every_damage(new_laptop().summary().to_bytes()) {
+    expect Summary.from_bytes(bad) fails _
+  }
+}
+
+test "a summary isn't read as a list, or a list as a summary" {
+  laptop = new_laptop()
+  expect Clocks.from_bytes(laptop.summary().to_bytes()) fails :wrong_kind
+  expect Summary.from_bytes(laptop.clocks.to_bytes()) fails :wrong_kind
+}
+
+// It has two clocks of one copy, which take 48 bytes.
+fn forged(heading: [u64], gaps: [u8]) -> Summary {
+  body = forging.bytes_of(heading) + forging.bytes_of([64, 1, 2, 0, 7, 8]) + gaps
+  Summary.from_bytes(forging.framed(body, 2))
+}
+
+test "a forged summary is refused if it breaks any one rule" {
+  expect forged([5, 1, 5, 48], [0, 3]).records == 5
+
+  too_large: u64 = (1 << 56) + 1
+  expect forged([too_large, 1, 5, 48], [0, 3]) fails :malformed
+  expect forged([5, 1, too_large, 48], [0, 3]) fails :malformed
+  expect forged([5, 1, 5, each(0, 40, 51, u64.max_value())], [0, 3]) fails :malformed
+  expect forged([4, 1, 5, 48], [0, 3]) fails :malformed  // Its store lacks the last record.
+  expect forged([5, 1, 4, 48], [0, 3]) fails :malformed  // It doesn't cover the last record.
+  expect forged([5, 1, 5, 48], [0]) fails :malformed
+  expect forged([5, 1, 5, 48], [0, 1, 1]) fails :malformed
+  expect Summary.from_bytes(forging.framed([], 2)) fails :malformed
+}
+
+test "a forged summary that's accepted only finds versions that it covers" (seed: u32) {
+  var rng = random.new(seed), laptop = new_laptop()
+  _ = laptop.receive(version(3, [u64.max_value(), 0]))
+  for _ in 0..30 {
+    bytes = forging.forge(laptop.summary().to_bytes(), edit rng)
+    summary = Summary.from_bytes(bytes) catch _ { continue }
+    covered = covered_by(summary, laptop)
+    expect laptop.lacked_by(summary).all(one => covered.has(one))
+    expect summary.to_bytes() == bytes
+  }
 }
