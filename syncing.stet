@@ -2,6 +2,9 @@
 
 part of versions
 
+// How many records ahead their entries are fetched.
+const prefetch_distance = 32
+
 // The clocks of a store's versions, without their values. It covers the records from `start` up to
 // `end`, even those that its store hadn't added.
 pub type Summary {
@@ -60,6 +63,7 @@ pub fn Versions.summary_of(self, start: Size, end: Size) -> Summary {
   var clocks = @clocks.new_snapshot(capacity), owners = List<Size>()
   owners.reserve_exact(capacity)
   for record in start..stop {
+    @prefetch_ahead(record)
     var next = @chains.first(record)
     while next is some(entry) {
       @clocks.add_to(edit clocks, entry)
@@ -78,6 +82,7 @@ pub fn Versions.lacked_by<T: Owned + Copy>(self, peer: Summary) -> List<Version<
   var found = List<Version<T>>(), counters = List.filled(@clocks.copies(), u64(0)), last = 0
   counters.grow_to(peer.copies(), 0)
   for record in peer.start..min(peer.end, @records()) {
+    @prefetch_ahead(record)
     first = last
     while last < peer.owners.size and peer.owners[last] == record { last += 1 }
 
@@ -92,6 +97,15 @@ pub fn Versions.lacked_by<T: Owned + Copy>(self, peer: Summary) -> List<Version<
   }
 
   found
+}
+
+// Unless records got their first versions in order, a walk through them would wait for each entry.
+inline fn Versions.prefetch_ahead(self, record: Size) {
+  if record < @records() - prefetch_distance
+      and @chains.first(record + prefetch_distance) is some(entry) {
+    @clocks.prefetch(entry)
+    @chains.prefetch(entry)
+  }
 }
 
 // Whether one of the clocks from `first` up to `last` includes an entry. `counters` is a buffer
