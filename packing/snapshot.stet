@@ -19,6 +19,9 @@ pub type Snapshot {
 // The width of a lane, the number of copies and the number of clocks.
 const heading_words = 3
 
+// With fewer clocks, a format's windows would take more memory than the rows do.
+const fewest_for_windows = 256
+
 // Makes an empty snapshot, with room for `capacity` clocks.
 pub fn Snapshot.new(format: Format, capacity: Size) -> Snapshot {
   // The bytes don't give a row's size, so that a forged list can't have huge ones.
@@ -79,7 +82,8 @@ pub fn Snapshot.read(bytes: [u8]) -> Snapshot fails BadBytes {
   base = get_words(bytes, heading_words, rows_start)
   if base.any(low => low > u64.max_value() - width.max_offset()) { fail :malformed }
 
-  format = Format.new(layout, base)
+  var format = Format.new(layout, base)
+  if size >= fewest_for_windows { format.add_windows() }
   rows = get_words(bytes, rows_start, rows_end)
   unpacked = get_words(bytes, rows_end, bytes.size / 8)
   if not are_sound(format, Int(size), rows, unpacked) { fail :malformed }
