@@ -41,33 +41,38 @@ internal inline fn Clocks.add_to(self, edit snapshot: Snapshot, clock: Size) {
   }
 }
 
-fn Clocks.from_snapshot(snapshot: Snapshot, segment_bits: SegmentBits) -> Clocks {
-  format = snapshot.format
-  var clocks = Clocks {
-    size: snapshot.size,
-    base: format.base,
-    format,
-    rows: List.filled(snapshot.rows.size, u64(0)),
-    segment_bits,
-    strays: List.filled(snapshot.size.ceil_div(1 << segment_bits), []),
-    may_be_full: format.base.has(u64.max_value() - format.max_offset),
-
-    // These two don't start afresh, or a list that's often read back might never be repacked. Its
-    // strays count towards the limit, and its lanes are reviewed at the next power of two.
-    stray_limit: stray_allowance(snapshot.rows.size),
-    reviewed_size: (1 << snapshot.size.bit_width()) / 2,
+// The list takes over the snapshot's rows, and then gets its strays one at a time.
+fn Clocks.from_snapshot(take snapshot: Snapshot, segment_bits: SegmentBits) -> Clocks {
+  Split { format, size, rows, marks, unpacked } = snapshot.split()
+  var clocks = Clocks.with_rows(format, size, rows, segment_bits)
+  for mark in marks {
+    clocks.place(mark.clock, unpacked.chunk(mark.number, clocks.copies()))
   }
 
-  for clock in 0..snapshot.size { clocks.load(snapshot, clock) }
   clocks.review_length()
   clocks
 }
 
-inline fn Clocks.load(edit self, snapshot: Snapshot, clock: Size) {
-  row = snapshot.rows.chunk(clock, @format.layout.words)
-  if is_stray(row[0]) {
-    @place(clock, strays.counters_of(snapshot.format, snapshot.rows, snapshot.unpacked, clock))
-  } else {
-    for at, edit word in @rows.chunk(clock, @format.layout.words) { word = row[at] }
+fn Clocks.with_rows(
+  take format: Format,
+  size: Size,
+  take rows: List<u64>,
+  segment_bits: SegmentBits,
+) -> Clocks {
+  // These two don't start afresh, or a list that's often read back might never be repacked. Its
+  // strays will count towards the limit, and its lanes are reviewed at the next power of two.
+  stray_limit = stray_allowance(rows.size)
+  reviewed_size = (1 << size.bit_width()) / 2
+
+  Clocks {
+    size,
+    base: format.base,
+    may_be_full: format.base.has(u64.max_value() - format.max_offset),
+    format,
+    rows,
+    segment_bits,
+    strays: List.filled(size.ceil_div(1 << segment_bits), []),
+    stray_limit,
+    reviewed_size,
   }
 }

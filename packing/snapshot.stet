@@ -16,6 +16,18 @@ pub type Snapshot {
   pub readonly unpacked: List<u64> = [],
 }
 
+// A snapshot that has been taken apart. Every row is packed, and `marks` has the clocks whose rows
+// are only standing in for strays.
+pub data Split {
+  format: Format,
+  size: Size,
+  rows: List<u64>,
+  marks: List<Mark>,
+  unpacked: List<u64>,
+}
+
+pub data Mark { clock: Size, number: Size }
+
 // The width of a lane, the number of copies and the number of clocks.
 const heading_words = 3
 
@@ -54,6 +66,20 @@ pub inline fn Snapshot.includes(self, clock: Size, counters: [u64]) -> Bool {
   }
 
   true
+}
+
+pub fn Snapshot.split(take self) -> Split {
+  Snapshot { format, size, rows, unpacked } = take self
+  var packed = rows, marks = List<Mark>()
+  for clock in 0..size {
+    edit row = packed.chunk(clock, format.layout.words)
+    if is_stray(row[0]) {
+      marks.push(Mark { clock, number: Int(row[0] - stray_mark) })
+      row.fill(0)
+    }
+  }
+
+  Split { format, size, rows: packed, marks, unpacked }
 }
 
 pub fn Snapshot.byte_size(self) -> Size {
