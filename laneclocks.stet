@@ -17,7 +17,7 @@ import ./packing/format as formats { Format }
 import ./packing/frames
 import ./packing/lanes
 import ./packing/layout { Layout, item_or_zero }
-import ./packing/snapshot { Snapshot, Split }
+import ./packing/snapshot { Contents, Snapshot, Split, contents_in }
 import ./packing/strays { is_stray, with_zeros }
 
 // A list of clocks, numbered from 0. Asking for a clock or a copy that isn't there panics.

@@ -2,6 +2,7 @@
 // to return true. They use only what the package offers, so they also check that its claims add up.
 
 import ./laneclocks { Clocks, Verdict }
+import ./packing/frames { is_damaged }
 import ./versions { Version, Versions }
 
 // Moving the base or changing the lanes never changes a verdict.
@@ -44,6 +45,23 @@ pub fn a_merged_list_lacks_nothing(edit ours: Clocks, theirs: Clocks, clock: Siz
 
   ours.merge_all(theirs)
   ours.compare_all(theirs)[clock] is :equal | :later
+}
+
+// A list's bytes can always be read, and it comes back with every counter.
+pub fn a_list_comes_back(clocks: Clocks) -> ProofOnly<Bool> {
+  claim succeeds and result
+
+  back = Clocks.from_bytes(clocks.to_bytes())
+  proof_only(back.is_like(clocks))
+}
+
+pub fn a_damaged_list_is_refused(clocks: Clocks, bad: [u8]) -> ProofOnly<Bool> {
+  claim if succeeds { result }
+
+  good = clocks.to_bytes()
+  _ = Clocks.from_bytes(bad)
+  proof if is_damaged(bad, good) { frames.damage_shows(bad, good, :clocks, :clocks) }
+  proof_only(not is_damaged(bad, good))
 }
 
 // A message that comes twice is only taken once.

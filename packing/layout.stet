@@ -39,6 +39,12 @@ pub fn Layout.shift_of(self, copy_number: Size) -> Shift {
 // Says whether a row has no bits set but those of these copies' offsets. Only its last word may
 // have spare lanes.
 pub inline fn Layout.has_only_offsets(self, row: [u64], copies: Size) -> Bool {
+  proved require row.size == @words
+    and (@words - 1) * @width.lanes <= copies <= @words * @width.lanes
+
+  claim result == @is_packed(row, copies)
+
+  proof last_word_has_spares(self, row, copies)
   used_bits = (copies - (@words - 1) * @width.lanes) * @width.bits
   row.all(word => word & ~@width.offset_bits() == 0)
     and (used_bits >= 64 or row[@words - 1] >> used_bits == 0)

@@ -117,6 +117,26 @@ proof fn zeros_are_valid(stored: Stored) {
   }
 }
 
+proof fn packed_rows_are_valid(stored: Stored) {
+  spec format = stored.format
+
+  require stored.rows.size == stored.size * format.layout.words
+  require stored.strays.size == stored.size.ceil_div(1 << stored.segment_bits)
+  require every whole in stored.strays { whole.size == 0 }
+  require every clock in 0..stored.size { format.is_packed(stored.row(clock)) }
+
+  claim stored.is_valid()
+  claim every clock in 0..stored.size {
+    every i: Size {
+      stored.edits(clock, i) == format.counter_in(stored.row(clock), i)
+    }
+  }
+
+  claim format.base.has(u64.max_value() - format.max_offset) or stored.has_room()
+
+  segments_grow(stored.size, stored.segment_bits)
+}
+
 proof fn row_added(now: Stored, was: Stored) {
   spec words = was.format.layout.words
 

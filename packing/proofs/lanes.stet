@@ -172,3 +172,29 @@ pub proof fn difference_matches_lanes(width: Width, a: u64, b: u64) {
     cases width
   }
 }
+
+pub proof fn high_lanes_are_empty(width: Width, word: u64, used: Int) {
+  require width.is_clean(word), 0 <= used <= width.lanes
+
+  claim (used * width.bits >= 64 or word >> (used * width.bits) == 0)
+    == every lane in used..width.lanes { width.lane(word, lane) == 0 }
+
+  decreases width.lanes - used
+
+  one_lane_is_empty(width, word, used)
+  if used < width.lanes { high_lanes_are_empty(width, word, used + 1) }
+}
+
+spec fn Width.ends_before(self, word: u64, lane: Int) -> Bool {
+  lane >= 0 and (lane * @bits >= 64 or word >> (lane * @bits) == 0)
+}
+
+proof fn one_lane_is_empty(width: Width, word: u64, lane: Int) {
+  require width.is_clean(word), 0 <= lane <= width.lanes
+
+  claim width.ends_before(word, lane)
+      == (lane == width.lanes
+        or (width.lane(word, lane) == 0 and width.ends_before(word, lane + 1))) by {
+    cases width
+  }
+}

@@ -173,3 +173,31 @@ pub proof fn lanes_make_word(layout: Layout, word: u64, at: Int, offsets: [u64],
 
   claim layout.is_word_of(word, at, offsets)
 }
+
+// A clean row's spare lanes hold 0 just when its last word has no bits past the lanes in use.
+proof fn last_word_has_spares(layout: Layout, row: [u64], copies: Int) {
+  spec width = layout.width
+  spec used = copies - (layout.words - 1) * width.lanes
+
+  require row.size == layout.words, 0 <= used <= width.lanes
+
+  claim layout.is_packed(row, copies)
+    == (layout.is_clean(row)
+      and (used * width.bits >= 64 or row[layout.words - 1] >> (used * width.bits) == 0))
+
+  if layout.is_clean(row) {
+    last = layout.words - 1
+    lanes.high_lanes_are_empty(width, row[last], used)
+    prove every lane in used..width.lanes {
+      layout.stored(row, last * width.lanes + lane) == width.lane(row[last], lane)
+    } by {
+      copy_in_word(layout, row, last, last * width.lanes + lane)
+    }
+
+    prove every i in copies..layout.words * width.lanes {
+      layout.stored(row, i) == width.lane(row[last], i - last * width.lanes)
+    } by {
+      copy_in_word(layout, row, last, i)
+    }
+  }
+}

@@ -1,0 +1,91 @@
+// How a snapshot's rows and words add up to its contents.
+
+part of snapshot
+
+spec fn words_for(width: Width, copies: Int) -> Int {
+  opaque
+
+  claim result >= 1
+  claim if copies >= 0 { (result - 1) * width.lanes <= copies <= result * width.lanes }
+  claim result <= max(copies, 1)
+
+  max((copies + width.lanes - 1) / width.lanes, 1)
+}
+
+spec fn words_in(bytes: [u8], start: Int, end: Int) -> List<u64> {
+  opaque
+
+  claim if 0 <= start <= end and 8 * end <= bytes.size {
+    result.size == end - start
+      and every n in 0..result.size { result[n] == bytes.load_le64(8 * (start + n)) }
+  }
+
+  if not (0 <= start <= end and 8 * end <= bytes.size) { return [] }
+  range_list(start, end).map(n => bytes.le64(8 * n) else 0)
+}
+
+spec fn has_words(bytes: [u8], at: Int, words: [u64]) -> Bool {
+  0 <= at <= bytes.size - 8 * words.size
+    and every n in 0..words.size { bytes.load_le64(at + 8 * n) == words[n] }
+}
+
+proof fn words_are_read(bytes: [u8], at: Int, start: Int, words: [u64]) {
+  require 0 <= at, 0 <= start, has_words(bytes, at + 8 * start, words)
+
+  claim words_in(bytes[at..], start, start + words.size) == words
+}
+
+proof fn words_hold_contents(bytes: [u8], at: Int, contents: Contents) {
+  spec rows_start = heading_words + contents.base.size
+  spec rows_end = rows_start + contents.rows.size
+
+  require contents.is_valid(), 0 <= at, contents.base.size <= Size.largest()
+  require bytes.size == at + 8 * (rows_end + contents.unpacked.size)
+  require bytes.load_le64(at) == contents.layout.width.bits
+  require bytes.load_le64(at + 8) == contents.base.size, bytes.load_le64(at + 16) == contents.size
+  require has_words(bytes, at + 8 * heading_words, contents.base)
+  require has_words(bytes, at + 8 * rows_start, contents.rows)
+  require has_words(bytes, at + 8 * rows_end, contents.unpacked)
+
+  claim contents_in(bytes[at..]) == contents
+
+  words_are_read(bytes, at, heading_words, contents.base)
+  words_are_read(bytes, at, rows_start, contents.rows)
+  words_are_read(bytes, at, rows_end, contents.unpacked)
+}
+
+// What valid contents say about one clock, in the words that a list's rows use.
+proof fn clock_is_sound(format: Format, contents: Contents, clock: Int) {
+  require contents.is_valid(), contents.layout == format.layout, contents.base == format.base
+  require 0 <= clock < contents.size
+
+  spec row = format.row(contents.rows, clock)
+  claim strays.is_sound(format, row, contents.unpacked)
+  claim every i: Size {
+    contents.edits(clock, i) == strays.edits(format, row, contents.unpacked, i)
+  }
+}
+
+proof fn row_added(format: Format, now: Contents, was: Contents, row: [u64]) {
+  require was.is_valid(), was.layout == format.layout, was.base == format.base
+  require now
+    == Contents { ..was, size: was.size + 1, rows: was.rows + row, unpacked: now.unpacked }
+  require strays.is_rewritten(format, row, now.unpacked, [], was.unpacked)
+
+  claim now.is_valid()
+  claim every i: Size {
+    now.edits(was.size, i) == strays.edits(format, row, now.unpacked, i)
+  }
+
+  claim every clock in 0..was.size {
+    every i: Size { now.edits(clock, i) == was.edits(clock, i) }
+  }
+
+  unfold was.is_valid()
+  chunks.prefix_has_chunks(now.rows, was.rows, format.layout.words)
+  chunks.chunk_is_slice(now.rows, was.size, format.layout.words)
+  if was.base.size > 0 { chunks.chunks_are_counted(was.unpacked, was.base.size) }
+  prove now.row(was.size) == row
+  prove every clock in 0..was.size { now.row(clock) == was.row(clock) }
+  prove now.has_sound_rows(now.size)
+}
