@@ -71,3 +71,56 @@ pub fn a_repeat_is_known(edit store: Versions<Text>, version: Version<Text>) -> 
   _ = store.receive(version)
   store.receive(version) is :known
 }
+
+// Nothing is found that the summary's store already included.
+pub fn what_is_found_is_new(
+  ours: Versions<Text>,
+  edit theirs: Versions<Text>,
+  start: Size,
+  end: Size,
+  n: Size,
+) -> Bool {
+  claim if succeeds { result }
+
+  summary = theirs.summary_of(start, end)
+  version = copy ours.lacked_by(summary)[n]
+  proof versions.lacking_means_unknown(summary, theirs, ours, version)
+  theirs.receive(version) is :kept(_)
+}
+
+// Sending a version that wasn't found would change nothing, whatever the summary's store has done
+// since. The claim under Versions says that every call keeps `has_lost_nothing`.
+pub fn what_is_not_found_is_known(
+  ours: Versions<Text>,
+  earlier: Versions<Text>,
+  edit theirs: Versions<Text>,
+  start: Size,
+  end: Size,
+  record: Size,
+  n: Size,
+) -> ProofOnly<Bool> {
+  require start <= record < end
+
+  claim result
+
+  spec has_lost_nothing = every was in 0..earlier.clocks.size {
+    any entry in 0..theirs.clocks.size { theirs.supersedes(entry, earlier, was) }
+  }
+
+  summary = earlier.summary_of(start, end)
+  found = ours.lacked_by(summary)
+  version = copy ours.get(record)[n]
+  spec is_found = any one in found {
+    any entry in 0..ours.clocks.size {
+      ours.is_version(entry, one) and ours.is_version(entry, version)
+    }
+  }
+
+  proof versions.lacking_means_unknown(summary, earlier, ours, version)
+  proof if has_lost_nothing and not is_found {
+    versions.known_stays_known(theirs, earlier, version)
+  }
+
+  is_known = (theirs.receive(version) is :known) catch _ { false }
+  proof_only(if has_lost_nothing { is_found or is_known })
+}

@@ -12,8 +12,9 @@ pub type Summary {
   pub readonly start: Size,
   pub readonly end: Size,
   clocks: Snapshot,
-  owners: List<Size>,  // Each clock's record. These are in order.
+  owners: List<Size>,  // Each clock's record.
 }
+  claim @owners.size == @clocks.size and gaps.are_in_order(@owners, @start, min(@end, @records))
 
 // How many copies its store has.
 pub fn Summary.copies(self) -> Size { @clocks.format.base.size }
@@ -51,11 +52,17 @@ fn size_at(body: [u8], at: Size) -> Size fails BadBytes {
 }
 
 // Returns a summary that covers every record, even those that haven't been added here.
-pub fn Versions.summary(self) -> Summary { @summary_of(0, Size.largest()) }
+pub fn Versions.summary(self) -> Summary {
+  claim result.start == 0 and result.end == Size.largest() and result.is_of(self)
+
+  @summary_of(0, Size.largest())
+}
 
 // Returns a summary of the records from `start` up to, but not including, `end`. The range may be
 // empty, or go past the last record.
 pub fn Versions.summary_of(self, start: Size, end: Size) -> Summary {
+  claim result.start == start and result.end == end and result.is_of(self)
+
   stop = min(end, @records())
 
   // A whole summary's size is known, and a piece usually has a clock for each record.
@@ -63,9 +70,34 @@ pub fn Versions.summary_of(self, start: Size, end: Size) -> Summary {
   var clocks = @clocks.new_snapshot(capacity), owners = List<Size>()
   owners.reserve_exact(capacity)
   for record in start..stop {
+    invariant @clocks.is_source_of(clocks) and owners.size == clocks.size
+    invariant gaps.are_in_order(owners, start, min(record, stop))
+    invariant every clock in 0..owners.size {
+      any at in 0..@clocks.size { @has_clock(at, clocks, owners, clock) }
+    }
+
+    invariant every at in 0..@clocks.size {
+      if start <= @chains.record_of(at) < record {
+        any clock in 0..owners.size { @has_clock(at, clocks, owners, clock) }
+      }
+    }
+
     @prefetch_ahead(record)
     var next = @chains.first(record)
     while next is some(entry) {
+      invariant @is_walking(record, next)
+      invariant @clocks.is_source_of(clocks) and owners.size == clocks.size
+      invariant gaps.are_in_order(owners, start, record + 1)
+      invariant every clock in 0..owners.size {
+        any at in 0..@clocks.size { @has_clock(at, clocks, owners, clock) }
+      }
+
+      invariant every at in 0..@clocks.size {
+        if start <= @chains.record_of(at) < record or @is_passed(at, record, next) {
+          any clock in 0..owners.size { @has_clock(at, clocks, owners, clock) }
+        }
+      }
+
       @clocks.add_to(edit clocks, entry)
       owners.push(record)
       next = @chains.after(entry)
@@ -79,15 +111,49 @@ pub fn Versions.summary_of(self, start: Size, end: Size) -> Summary {
 // lacks a version unless one of its own for that record includes all of its edits. They're in order
 // of record, and the peer can `receive` them once it has this store's records and copies.
 pub fn Versions.lacked_by<T: Owned + Copy>(self, peer: Summary) -> List<Version<T>> {
+  claim @are_all_lacking(result, peer)
+  claim every entry in 0..@clocks.size {
+    if peer.lacks(self, entry) {
+      any one in result { @is_version(entry, one) }
+    }
+  }
+
+  claim every b in 0..result.size {
+    every a in 0..b { result[a].record <= result[b].record }
+  }
+
   var found = List<Version<T>>(), counters = List.filled(@clocks.copies(), u64(0)), last = 0
   counters.grow_to(peer.copies(), 0)
   for record in peer.start..min(peer.end, @records()) {
+    invariant 0 <= last <= peer.owners.size
+      and every clock in 0..peer.owners.size { (clock < last) == (peer.owners[clock] < record) }
+    invariant @are_all_lacking(found, peer) and are_sorted_below(found, record)
+    invariant every at in 0..@clocks.size {
+      if peer.lacks(self, at) and @chains.record_of(at) < record {
+        any one in found { @is_version(at, one) }
+      }
+    }
+
     @prefetch_ahead(record)
     first = last
-    while last < peer.owners.size and peer.owners[last] == record { last += 1 }
+    while last < peer.owners.size and peer.owners[last] == record {
+      invariant first <= last <= peer.owners.size
+        and every clock in first..last { peer.owners[clock] == record }
+
+      last += 1
+    }
 
     var next = @chains.first(record)
     while next is some(entry) {
+      invariant @is_walking(record, next)
+      invariant @are_all_lacking(found, peer) and are_sorted_below(found, record + 1)
+      invariant every at in 0..@clocks.size {
+        if peer.lacks(self, at)
+            and (@chains.record_of(at) < record or @is_passed(at, record, next)) {
+          any one in found { @is_version(at, one) }
+        }
+      }
+
       if not @is_among(entry, peer.clocks, first, last, edit counters) {
         found.push(@version(record, entry))
       }
@@ -118,6 +184,10 @@ inline fn Versions.is_among(
   last: Size,
   edit counters: [u64],
 ) -> Bool {
+  proved require last <= theirs.size
+
+  claim result == any clock in first..last { @is_within(entry, theirs, clock) }
+
   if first == last { return false }
   @clocks.read_counters(entry, edit counters)
   for clock in first..last {
@@ -125,4 +195,58 @@ inline fn Versions.is_among(
   }
 
   false
+}
+
+// The rest is only for the claims, and is never compiled.
+
+// Whether it tells of a store's records and copies, and has the clocks of just those of its
+// versions that it covers.
+pub spec fn Summary.is_of<T: Owned>(self, store: Versions<T>) -> Bool {
+  @records == store.records()
+    and @copies() == store.clocks.copies()
+    and (every clock in 0..@owners.size {
+      any entry in 0..store.clocks.size { store.has_clock(entry, @clocks, @owners, clock) }
+    })
+    and every entry in 0..store.clocks.size {
+      if @start <= store.chains.record_of(entry) < @end {
+        any clock in 0..@owners.size { store.has_clock(entry, @clocks, @owners, clock) }
+      }
+    }
+}
+
+// Whether it covers the record of a store's entry, and has no clock there that includes the entry.
+pub spec fn Summary.lacks<T: Owned>(self, store: Versions<T>, entry: Int) -> Bool {
+  record = store.chains.record_of(entry)
+  @start <= record < @end and every clock in 0..@owners.size {
+    @owners[clock] != record or not store.is_within(entry, @clocks, clock)
+  }
+}
+
+spec fn Versions.has_clock(self, entry: Int, clocks: Snapshot, owners: [Size], clock: Int) -> Bool {
+  0 <= clock < owners.size
+    and @chains.is_of(entry, owners[clock])
+    and every i: Size { clocks.edits(clock, i) == @clocks.edits(entry, i) }
+}
+
+spec fn Versions.is_within(self, entry: Int, theirs: Snapshot, clock: Int) -> Bool {
+  every i: Size { @clocks.edits(entry, i) <= theirs.edits(clock, i) }
+}
+
+spec fn Versions.are_all_lacking(self, found: [Version<T>], peer: Summary) -> Bool {
+  every one in found {
+    any entry in 0..@clocks.size { @is_version(entry, one) and peer.lacks(self, entry) }
+  }
+}
+
+spec fn are_sorted_below<T: Owned>(found: [Version<T>], limit: Int) -> Bool {
+  every b in 0..found.size {
+    found[b].record < limit and every a in 0..b { found[a].record <= found[b].record }
+  }
+}
+
+// Whether one of a store's versions of the same record includes this one.
+pub spec fn Versions.knows(self, version: Version<T>) -> Bool {
+  any entry in 0..@clocks.size {
+    @chains.is_of(entry, version.record) and @clocks.includes(entry, version.counters)
+  }
 }

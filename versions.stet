@@ -3,7 +3,7 @@
 
 pub module
 
-part syncing
+part syncing, proofs/syncing
 
 import ./laneclocks { BadBytes, Clocks, Refusal }
 import ./packing/chains { Chains }
