@@ -3,7 +3,7 @@
 
 import ./laneclocks { Clocks, Verdict }
 import ./packing/frames { is_damaged }
-import ./versions { Version, Versions }
+import ./versions { Summary, Version, Versions }
 
 // Moving the base or changing the lanes never changes a verdict.
 pub fn repacking_keeps_verdicts(edit clocks: Clocks, a: Size, b: Size) -> Bool {
@@ -72,6 +72,41 @@ pub fn a_repeat_is_known(edit store: Versions<Text>, version: Version<Text>) -> 
   store.receive(version) is :known
 }
 
+// A summary's bytes can always be read, and it comes back saying just the same.
+pub fn a_summary_comes_back(summary: Summary) -> ProofOnly<Bool> {
+  claim succeeds and result
+
+  back = Summary.from_bytes(summary.to_bytes())
+  proof_only(back.is_like(summary))
+}
+
+pub fn a_damaged_summary_is_refused(summary: Summary, bad: [u8]) -> ProofOnly<Bool> {
+  claim if succeeds { result }
+
+  good = summary.to_bytes()
+  _ = Summary.from_bytes(bad)
+  proof if is_damaged(bad, good) { frames.damage_shows(bad, good, :summary, :summary) }
+  proof_only(not is_damaged(bad, good))
+}
+
+pub fn nothing_is_read_as_both_kinds(bytes: [u8]) {
+  claim fails
+
+  _ = Clocks.from_bytes(bytes)
+  _ = Summary.from_bytes(bytes)
+  proof frames.kinds_differ(bytes)
+}
+
+// A summary that has been to bytes and back is still its store's.
+fn sent_summary(store: Versions<Text>, start: Size, end: Size) -> Summary {
+  claim succeeds and result.start == start and result.end == end and result.is_of(store)
+
+  made = store.summary_of(start, end)
+  arrived = Summary.from_bytes(made.to_bytes())
+  proof versions.like_summaries_agree(arrived, made, store)
+  arrived
+}
+
 // Nothing is found that the summary's store already included.
 pub fn what_is_found_is_new(
   ours: Versions<Text>,
@@ -82,7 +117,7 @@ pub fn what_is_found_is_new(
 ) -> Bool {
   claim if succeeds { result }
 
-  summary = theirs.summary_of(start, end)
+  summary = sent_summary(theirs, start, end)
   version = copy ours.lacked_by(summary)[n]
   proof versions.lacking_means_unknown(summary, theirs, ours, version)
   theirs.receive(version) is :kept(_)
@@ -101,13 +136,13 @@ pub fn what_is_not_found_is_known(
 ) -> ProofOnly<Bool> {
   require start <= record < end
 
-  claim result
+  claim succeeds and result
 
   spec has_lost_nothing = every was in 0..earlier.clocks.size {
     any entry in 0..theirs.clocks.size { theirs.supersedes(entry, earlier, was) }
   }
 
-  summary = earlier.summary_of(start, end)
+  summary = sent_summary(earlier, start, end)
   found = ours.lacked_by(summary)
   version = copy ours.get(record)[n]
   spec is_found = any one in found {

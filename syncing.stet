@@ -24,17 +24,31 @@ const heading_size = 32
 
 // Returns bytes that `from_bytes` can read on any machine, in this release or a later one.
 pub fn Summary.to_bytes(self) -> List<u8> {
+  claim frames.is_framed(result, :summary) and @is_saved_in(frames.body_of(result))
+
   clock_bytes = @clocks.byte_size()
   var bytes = frames.start(heading_size + clock_bytes + gaps.most_bytes(@start, @owners))
   for number in [@records, @start, @end, clock_bytes] { bytes.put_le64(u64(number)) }
+  spec heading = bytes
   @clocks.write(edit bytes)
+  spec with_clocks = bytes
   gaps.write(@start, @owners, edit bytes)
+  spec body = bytes[frames.header_size..]
+  prove body[heading_size..heading_size + clock_bytes] == with_clocks[heading.size..]
+  prove body[heading_size + clock_bytes..] == bytes[with_clocks.size..]
+  prove @is_saved_in(body)
   frames.finish(edit bytes, :summary)
   bytes
 }
 
 // Reads what `to_bytes` returned. It's safe to give this any bytes at all.
 pub fn Summary.from_bytes(bytes: [u8]) -> Summary fails BadBytes {
+  spec is_framed = frames.is_framed(bytes, :summary)
+  claim if succeeds { is_framed and result.is_saved_in(frames.body_of(bytes)) }
+  claim every saved: Summary {
+    if is_framed and saved.is_saved_in(frames.body_of(bytes)) { succeeds and result.is_like(saved) }
+  }
+
   body = frames.open(bytes, :summary)
   (records, start, end) = (size_at(body, 0), size_at(body, 8), size_at(body, 16))
   clocks_end = heading_size + size_at(body, 24)
@@ -212,6 +226,26 @@ pub spec fn Summary.is_of<T: Owned>(self, store: Versions<T>) -> Bool {
         any clock in 0..@owners.size { store.has_clock(entry, @clocks, @owners, clock) }
       }
     }
+}
+
+// Whether two summaries say just the same.
+pub spec fn Summary.is_like(self, other: Summary) -> Bool {
+  (@records, @start, @end) == (other.records, other.start, other.end)
+    and @owners == other.owners
+    and @clocks.contents() == other.clocks.contents()
+}
+
+// Whether FORMAT.md says that this is the summary in a frame's body.
+pub spec fn Summary.is_saved_in(self, body: [u8]) -> Bool {
+  if body.size < heading_size { return false }
+  clocks_end = heading_size + Int(body.load_le64(24))
+  body.load_le64(0) == @records
+    and body.load_le64(8) == @start
+    and body.load_le64(16) == @end
+    and clocks_end <= body.size
+    and contents_in(body[heading_size..clocks_end]) == @clocks.contents()
+    and gaps.are_same(@owners, gaps.numbers_in(body[clocks_end..], @start))
+    and body[clocks_end..].last() != gaps.more
 }
 
 // Whether it covers the record of a store's entry, and has no clock there that includes the entry.

@@ -10,7 +10,7 @@ import ./packing/chains { Chains }
 import ./packing/frames
 import ./packing/gaps
 import ./packing/layout { item_or_zero }
-import ./packing/snapshot { Snapshot }
+import ./packing/snapshot { Snapshot, contents_in }
 
 // What replicas send each other.
 pub data Version<T: Owned> { record: Size, counters: List<u64>, value: T }

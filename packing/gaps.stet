@@ -2,7 +2,7 @@
 //
 // Each byte is added to a running total. Unless it's `more`, the total is then the next number.
 
-const more: u8 = 255
+pub const more: u8 = 255
 
 // The most bytes that `write` will append.
 pub fn most_bytes(start: Size, numbers: [Size]) -> Size {

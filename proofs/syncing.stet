@@ -42,3 +42,16 @@ pub proof fn known_stays_known<T: Owned>(
   claim now.knows(version)
   claim version.record < now.records() and now.clocks.knows_copies(version.counters)
 }
+
+pub proof fn like_summaries_agree<T: Owned>(summary: Summary, other: Summary, store: Versions<T>) {
+  require summary.is_like(other), other.is_of(store)
+
+  claim summary.is_of(store)
+
+  prove every entry in 0..store.clocks.size {
+    every clock in 0..summary.owners.size {
+      store.has_clock(entry, summary.clocks, summary.owners, clock)
+        == store.has_clock(entry, other.clocks, other.owners, clock)
+    }
+  }
+}
