@@ -49,6 +49,8 @@ pub fn Summary.from_bytes(bytes: [u8]) -> Summary fails BadBytes {
     if is_framed and saved.is_saved_in(frames.body_of(bytes)) { succeeds and result.is_like(saved) }
   }
 
+  claim never panics
+
   body = frames.open(bytes, :summary)
   (records, start, end) = (size_at(body, 0), size_at(body, 8), size_at(body, 16))
   clocks_end = heading_size + size_at(body, 24)

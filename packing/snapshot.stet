@@ -337,10 +337,12 @@ pub spec fn is_split(
   count: Int,
 ) -> Bool {
   (every mark in marks {
-    mark.clock < count and every i: Size {
-      item_or_zero(chunk_of(was.unpacked, mark.number, was.base.size), i)
-        == was.edits(mark.clock, i)
-    }
+    mark.clock < count
+      and chunk_of(was.unpacked, mark.number, was.base.size).size > 0
+      and every i: Size {
+        item_or_zero(chunk_of(was.unpacked, mark.number, was.base.size), i)
+          == was.edits(mark.clock, i)
+      }
   })
     and every clock in 0..count {
       format.is_packed(format.row(rows, clock))
