@@ -118,8 +118,6 @@ pub proof fn damage_shows(bad: [u8], good: [u8], kind: Kind, read_as: Kind) {
     } by {
       if bad == good.with_item_at(at, bad[at]) { change_shows(bad, good, kind, read_as, at) }
     }
-  } else if bad.size >= header_size {
-    loads_same(bad, 8, good, 8)
   }
 }
 
@@ -130,14 +128,7 @@ proof fn change_shows(bad: [u8], good: [u8], kind: Kind, read_as: Kind, at: Int)
   claim not is_framed(bad, read_as)
 
   end = good.size - checksum_size
-  if at < end {
-    crc.crc32c_shows_change(0, good[..end], at, bad[at])
-    prove bad[..end] == good[..end].with_item_at(at, bad[at])
-    prove bad.load_le32(end) == good.load_le32(end)
-  } else {
-    prove bad[..end] == good[..end]
-    prove bad.load_le32(end) != good.load_le32(end)
-  }
+  if at < end { crc.crc32c_shows_change(0, good[..end], at, bad[at]) }
 }
 
 pub proof fn kinds_differ(bytes: [u8]) {

@@ -19,10 +19,10 @@ pub fn write(start: Size, numbers: [Size], edit out: List<u8>) {
   var total = start
   spec var written: List<u8> = []
   for n, number in numbers {
+    // The bytes so far read back as the numbers so far.
     invariant out == old out + written and are_same(numbers[..n], numbers_in(written, start))
     invariant total == start + written.sum()
       and total == if n == 0 { start } else { numbers[n - 1] }
-    invariant written.last() != more
 
     while number - total >= more {
       invariant out == old out + written and are_same(numbers[..n], numbers_in(written, start))
@@ -58,7 +58,6 @@ pub fn read(bytes: [u8], start: Size, count: Size, limit: Size) -> List<Size>? {
     invariant are_in_order(numbers, start, min(total + 1, limit))
 
     total += byte
-    prove bytes[..at + 1][..at] == bytes[..at]
     if total >= limit { return none }
     if byte != more { numbers.push(total) }
   }

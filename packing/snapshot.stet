@@ -57,11 +57,7 @@ pub inline fn Snapshot.add_row(edit self, row: [u64]) {
   claim every i: Size { @edits(old @size, i) == @format.counter_in(row, i) }
 
   spec was = @contents()
-  for at, word in row {
-    invariant @rows == was.rows + row[..at]
-
-    @rows.push(word)
-  }
+  for word in row { @rows.push(word) }
 
   @size += 1
   proof row_added(@format, @contents(), was, row)
@@ -74,7 +70,6 @@ pub fn Snapshot.add_counters(edit self, counters: [u64]) {
   spec was = @contents()
   start = @rows.size
   @rows.grow_by(@format.layout.words, 0)
-  proof formats.zeros_hold_base(@format, @rows[start..])
   strays.write(@format, edit @rows[start..], edit @unpacked, counters)
   @size += 1
   proof row_added(@format, @contents(), was, @rows[start..])
@@ -225,12 +220,7 @@ fn put_words(edit out: List<u8>, words: [u64]) {
 
   start = out.size
   out.grow_by(8 * words.size, 0)
-  for at, word in words {
-    invariant out.size == start + 8 * words.size and out[..start] == old out
-    invariant every done in 0..at { out.load_le64(start + 8 * done) == words[done] }
-
-    out.store_le64(start + 8 * at, word)
-  }
+  for at, word in words { out.store_le64(start + 8 * at, word) }
 }
 
 fn get_words(bytes: [u8], start: Size, end: Size) -> List<u64> {

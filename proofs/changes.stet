@@ -133,8 +133,6 @@ proof fn packed_rows_are_valid(stored: Stored) {
   }
 
   claim format.base.has(u64.max_value() - format.max_offset) or stored.has_room()
-
-  segments_grow(stored.size, stored.segment_bits)
 }
 
 proof fn row_added(now: Stored, was: Stored) {

@@ -193,8 +193,5 @@ proof fn one_lane_is_empty(width: Width, word: u64, lane: Int) {
   require width.is_clean(word), 0 <= lane <= width.lanes
 
   claim width.ends_before(word, lane)
-      == (lane == width.lanes
-        or (width.lane(word, lane) == 0 and width.ends_before(word, lane + 1))) by {
-    cases width
-  }
+    == (lane == width.lanes or (width.lane(word, lane) == 0 and width.ends_before(word, lane + 1)))
 }

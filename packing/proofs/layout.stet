@@ -190,14 +190,6 @@ proof fn last_word_has_spares(layout: Layout, row: [u64], copies: Int) {
     lanes.high_lanes_are_empty(width, row[last], used)
     prove every lane in used..width.lanes {
       layout.stored(row, last * width.lanes + lane) == width.lane(row[last], lane)
-    } by {
-      copy_in_word(layout, row, last, last * width.lanes + lane)
-    }
-
-    prove every i in copies..layout.words * width.lanes {
-      layout.stored(row, i) == width.lane(row[last], i - last * width.lanes)
-    } by {
-      copy_in_word(layout, row, last, i)
     }
   }
 }

@@ -29,12 +29,6 @@ spec fn has_words(bytes: [u8], at: Int, words: [u64]) -> Bool {
     and every n in 0..words.size { bytes.load_le64(at + 8 * n) == words[n] }
 }
 
-proof fn words_are_read(bytes: [u8], at: Int, start: Int, words: [u64]) {
-  require 0 <= at, 0 <= start, has_words(bytes, at + 8 * start, words)
-
-  claim words_in(bytes[at..], start, start + words.size) == words
-}
-
 proof fn words_hold_contents(bytes: [u8], at: Int, contents: Contents) {
   spec rows_start = heading_words + contents.base.size
   spec rows_end = rows_start + contents.rows.size
@@ -48,10 +42,6 @@ proof fn words_hold_contents(bytes: [u8], at: Int, contents: Contents) {
   require has_words(bytes, at + 8 * rows_end, contents.unpacked)
 
   claim contents_in(bytes[at..]) == contents
-
-  words_are_read(bytes, at, heading_words, contents.base)
-  words_are_read(bytes, at, rows_start, contents.rows)
-  words_are_read(bytes, at, rows_end, contents.unpacked)
 }
 
 // What valid contents say about one clock, in the words that a list's rows use.
@@ -82,10 +72,7 @@ proof fn row_added(format: Format, now: Contents, was: Contents, row: [u64]) {
   }
 
   unfold was.is_valid()
-  chunks.prefix_has_chunks(now.rows, was.rows, format.layout.words)
   chunks.chunk_is_slice(now.rows, was.size, format.layout.words)
   if was.base.size > 0 { chunks.chunks_are_counted(was.unpacked, was.base.size) }
-  prove now.row(was.size) == row
   prove every clock in 0..was.size { now.row(clock) == was.row(clock) }
-  prove now.has_sound_rows(now.size)
 }
