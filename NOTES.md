@@ -35,4 +35,6 @@ There are none.
 - For a million records or more, nearly all with one version, a summary's bytes take at most a quarter more than its clocks' words. A piece's size and time go by the records in it.
 - A summary covers its records even if its store hasn't added them. A range that ends before it starts is empty.
 - A peer lacks a version unless one of its own versions of that record includes it. So a version with no edits is found only if the peer has no version of its record.
+- A summary's number of records isn't checked, since a piece can't show it. A caller that doesn't trust a peer has to limit it before adding them.
+- A list that's read back has the base and the lanes that it was saved with, and isn't repacked until it's changed. Its unpacked clocks count towards that, so one with many may be repacked by its first change that adds another.
 - Reading refuses bytes that are cut short, have more at the end, have a byte changed, are of the other kind or are in an unknown format.

@@ -31,7 +31,8 @@ fn main() {
 |-|-|
 | `Clocks.new(copies, size = 0)` | Makes `size` clocks that have no edits. |
 | `push(counters)`, `set(clock, counters)`, `swap_remove(clock)` | Change the list, as a List's methods do. |
-| `counter(clock, copy)`, `counters(clock)`, `read_counters(clock, edit buffer)` | Unpack a clock, to save it or send it. |
+| `counter(clock, copy)`, `counters(clock)`, `read_counters(clock, edit buffer)` | Unpack a clock. |
+| `to_bytes()`, `Clocks.from_bytes(bytes)` | Save or send the whole list, still packed, and read it back. |
 | `tick(clock, copy)` | Counts an edit. |
 | `compare(a, b)`, `merge(a, b)` | Say how a stands to b, or give a all of b's edits. |
 | `compare_to(clock, counters)`, `merge_counters(clock, counters)` | Do the same with a peer's counters. |
@@ -64,6 +65,65 @@ fn main() {
 Give `write` the versions that its value was worked out from. If another has arrived since, it fails with `UnseenVersion`, so that the other isn't lost. `receive` takes versions late, twice or in any order, and returns the values that it discarded. There are also `add_records`, `add_copies` and `repack`.
 
 No two replicas may share an `own_copy`. After a restart, `receive` all the versions that you saved before you write. A replica that has lost some of its own writes needs a new copy number, or it would use their counters again.
+
+## Syncing between machines
+A `Summary` has the clock of each of a store's versions, and no values. Send one to a peer, and it can tell just which of its versions you lack. Doing that both ways brings two stores level:
+
+```stet
+import local/laneclocks/versions { Summary, Version, Versions }
+
+// The reply to a summary. Send it in any format that suits your values.
+data Reply { records: Size, copies: Size, lacking: List<Version<Text>> }
+
+fn reply_to(summary_bytes: [u8], store: Versions<Text>) -> Reply {
+  lacking = store.lacked_by(Summary.from_bytes(summary_bytes))
+  Reply { records: store.records(), copies: store.clocks.copies(), lacking }
+}
+
+fn take_in(take reply: Reply, edit store: Versions<Text>) {
+  _ = store.add_records(max(reply.records - store.records(), 0))
+  _ = store.add_copies(max(reply.copies - store.clocks.copies(), 0))
+  for version in take reply.lacking { _ = store.receive(version) }
+}
+
+fn main() {
+  var phone = Versions<Text>.new(own_copy: 0, copies: 1, records: 1)
+  var laptop = Versions<Text>.new(own_copy: 1, copies: 2, records: 2)
+  phone.write(0, [], "tea")
+  laptop.write(1, [], "jam")
+
+  take_in(reply_to(phone.summary().to_bytes(), laptop), edit phone)   // This sends only jam.
+  take_in(reply_to(laptop.summary().to_bytes(), phone), edit laptop)  // This sends only tea.
+  Console.print("{phone.get(1)[0].value} and {laptop.get(0)[0].value}")  // jam and tea
+}
+```
+
+| Call | What it does |
+|-|-|
+| `store.summary()` | Covers every record, even those that the store hasn't added. |
+| `store.summary_of(start, end)` | Covers the records from `start` up to, but not including, `end`, so that a large store can sync in pieces. The range may be empty, or go past the last record. |
+| `summary.to_bytes()`, `Summary.from_bytes(bytes)` | Send a summary, and read it back. |
+| `summary.records`, `summary.copies()` | Say how many its store has, so that a peer can add any that it's missing. |
+| `store.lacked_by(summary)` | Returns the store's versions of the covered records that no version in the summary includes, in order of record. |
+
+A store may go on writing and receiving while it waits for the reply. A record or a copy that either side hasn't added has no edits there, but `receive` needs both to have been added. Nothing can check how many a peer says that it has, so if you don't trust it, set a limit of your own before you add them.
+
+Both kinds of `from_bytes` fail with a `BadBytes`, which can be shown, if the bytes are cut short, have more at the end, have a byte changed, are of the other kind or are in an unknown format. Forged bytes may be accepted, but only as a sound list or summary, and reading them takes at most about five times their size in memory. FORMAT.md describes the bytes, which later releases will still read.
+
+These are from bench/sync.stet, on one core of an AMD EPYC, with 8 copies:
+
+| | Bytes | Time |
+|-|-:|-:|
+| `to_bytes` of 5 million clocks, which would be 320 MB unpacked | 40.0 MB | 22 ms |
+| `from_bytes` of those | | 18 ms |
+| Pushing them one by one instead | | 50 to 70 ms |
+| A whole exchange, which finds 1,000 edits among 2 million records | 18.0 MB, and 1,000 versions | 40 ms |
+| Sending every version instead, within one process | 2 million versions | 83 ms |
+| The exchange, if the records were first written in a shuffled order | 18.0 MB, and 1,000 versions | 55 ms |
+| Sending every version instead | 2 million versions | 520 ms |
+| An exchange for a piece of 10,000 records | 90 KB, and 5 versions | 0.3 ms |
+
+A summary takes about one byte for each version, besides its clock's words. Both directions of a two-way sync cost the same.
 
 ## Memory and speed
 How many words a clock takes depends on how far its counters are above the base:
@@ -121,14 +181,25 @@ The proofs are about the code that callers run, including the vector code, the h
 - A call that fails or returns `:known` changes nothing, and `add_records`, `add_copies` and `repack` change no version.
 - `get` returns all of a record's versions, and no others.
 
+**Proved of bytes and summaries**
+- The bytes of a list can always be read back, and give the same size, copies and counters, including any held ticks. So can a summary's, and it then says just what it did.
+- Those bytes are refused if they're cut short, have more at the end or have any one byte changed. No bytes can be read as both kinds.
+- Whatever bytes are accepted, all the proofs above hold of the list that they give.
+- No bytes make `Summary.from_bytes` panic. Nor do any make `Clocks.from_bytes` panic, leaving out the step that stores an unpacked clock, which `set` also uses and which is only tested.
+- A summary has its store's numbers of records and copies, the clock of each version of the records that it covers, and no others.
+- `lacked_by` returns every version of a covered record that none of the summary's clocks for that record includes, and no others, with their values and in order of record.
+- The summary's store, as it was, wouldn't say `:known` to any version that's found. It would say `:known` to each version of a covered record that isn't found, whatever it has written or received since, so sending those would change nothing.
+
 **Where the proofs stop**
-- They cover the calls that return. That a valid call doesn't panic or run forever is only tested. Indexes and sums that the compiler can't prove safe are checked at run time, and so is that a repack's chosen base has a counter for each copy, and a lane for each.
+- They cover the calls that return. Except as said of reading bytes, that a valid call doesn't panic or run forever is only tested. Indexes and sums that the compiler can't prove safe are checked at run time, and so is that a repack's chosen base has a counter for each copy, and a lane for each, and that a list's rows have no word to spare when it's saved or summarized.
 - `Versions` is proved for the types of value that this package gives it, such as Int. Its code never looks inside a value.
 - They're about one list or one store, and the arguments that it's given. That replicas agree on the numbers of clocks and copies, and don't share an `own_copy`, is up to you.
 
 **Only tested**
 - That clocks take a word or two each. The proofs hold whatever base and lanes are chosen, so they say nothing about the choice or when it's made. tests/memory.tests checks it through samples, ticks, exchanges and removals, with unusual clocks at any distance, and test/millions.stet on 3 million clocks.
 - That replicas lose no edit between them, and agree once every message has arrived. Three replicas write while their messages are delayed, repeated and reordered.
-- The values that `receive` returns, that `get` lists each version only once, which copy or record a failure names, and whether a `Refusal` is `:unknown_copy` or `:counter_full`.
+- How many bytes a list or a summary takes, and how many words a list takes once it's read back. test/exchange.stet checks those for millions. Reading checks each size against the bytes that are left before it allocates, and its memory was only measured by hand.
+- That the bytes are the ones that FORMAT.md describes, which reason a `BadBytes` gives, and that an unknown format is refused as such.
+- The values that `receive` returns, that `get` and `lacked_by` list each version only once, which copy or record a failure names, and whether a `Refusal` is `:unknown_copy` or `:counter_full`.
 
 Tests also compare the calls with plain lists of counters on generated steps, and test/rounds.stet does that for 600,000 clocks on real threads.

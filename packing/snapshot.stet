@@ -58,7 +58,6 @@ pub inline fn Snapshot.add_row(edit self, row: [u64]) {
 
   spec was = @contents()
   for word in row { @rows.push(word) }
-
   @size += 1
   proof row_added(@format, @contents(), was, row)
 }
