@@ -1,7 +1,7 @@
 # Notes
 
 ## Open questions
-There are none.
+- **What should a batch do when its cap falls among one record's conflicting versions?** The ticket fills a batch to the cap, and carries on from the next record. That would skip the rest of that record's versions, which breaks rule 7, and carrying on from the same record would break rule 12. So a batch never splits a record. It stops short of the cap, and leaves that record to the next batch. If it's the first record that has anything to send, the batch is all of that record's lacking versions, and is **over the cap**. A cap that's never passed would need a place to carry on from that can be inside a record.
 
 ## What must always hold
 1. Every verdict of earlier, later, equal or conflicting is the one that unpacked counters would give.
@@ -10,10 +10,12 @@ There are none.
 4. A version is discarded only when another that's kept includes all of its edits.
 5. A counter never wraps around or spills into its neighbor, and a change that's refused changes nothing.
 6. Millions of clocks take a word or two each, within README's table, even if a few are far ahead or far behind.
-7. A store that receives what was found for its summary holds just what it would if it had been sent every version of those records, even if it has written or received since.
+7. A store that receives what was found for its summary, at once or in batches, holds just what it would if it had been sent every version of those records, even if it has written or received since.
 8. Nothing is found that the summary's store already included.
 9. Clocks that go to bytes and back keep every counter, and later releases still read the bytes.
 10. No bytes, even forged ones, cause a panic, take memory far beyond their own size, or give a list or a summary that breaks these rules.
+11. A batch has only versions that the peer lacks, and asking for one changes nothing.
+12. Going through a store in batches comes to an end, and no version comes twice.
 
 ## Other rules
 - Past README's table, a clock takes more words, and nothing is refused.
@@ -35,6 +37,10 @@ There are none.
 - For a million records or more, nearly all with one version, a summary's bytes take at most a quarter more than its clocks' words. A piece's size and time go by the records in it.
 - A summary covers its records even if its store hasn't added them. A range that ends before it starts is empty.
 - A peer lacks a version unless one of its own versions of that record includes it. So a version with no edits is found only if the peer has no version of its record.
+- A batch that reaches the cap, or stops short of a record that doesn't fit, carries on from the record after its last version's, even if the next batch will be empty. Any other says that there's no more.
+- A batch's start that's before the summary's range counts as the start of that range. One past the range, or past the store's last record, gives an empty batch and no more. A cap of 0 panics.
+- Each batch is of the store as it then is, so a change to a record that's been passed waits for the next sync.
+- A batch's time goes by the records that it passes, and not by the whole store or the whole summary.
 - A summary's number of records isn't checked, since a piece can't show it. A caller that doesn't trust a peer has to limit it before adding them.
 - A list that's read back has the base and the lanes that it was saved with, and isn't repacked until it's changed. Its unpacked clocks count towards that, so one with many may be repacked by its first change that adds another.
 - Reading refuses bytes that are cut short, have more at the end, have a byte changed, are of the other kind or are in an unknown format.
