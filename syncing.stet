@@ -138,14 +138,36 @@ pub fn Versions.lacked_by<T: Owned + Copy>(self, peer: Summary) -> List<Version<
     every a in 0..b { result[a].record <= result[b].record }
   }
 
-  var found = List<Version<T>>(), counters = List.filled(@clocks.copies(), u64(0)), last = 0
+  @batch_lacked_by(peer, 0, Size.largest()).versions
+}
+
+// Some of the versions that a peer lacks, in order of record. `next` is the record to carry on
+// from, or none if there's no more.
+pub data Batch<T: Owned> { versions: List<Version<T>>, next: Size? }
+
+// Returns the first versions that `lacked_by` would, from the record `start` on, up to `cap`.
+//
+// Carrying on from the next record would lose the rest of a record that was split, so none ever is.
+// A batch stops short of a record whose lacking versions don't all fit. If it would then be empty,
+// it has just those versions instead, and is over the cap.
+pub fn Versions.batch_lacked_by<T: Owned + Copy>(
+  self,
+  peer: Summary,
+  start: Size,
+  cap: Size,
+) -> Batch<T> {
+  require cap > 0
+
+  from = max(start, peer.start)
+  var found = List<Version<T>>(), counters = List.filled(@clocks.copies(), u64(0))
   counters.grow_to(peer.copies(), 0)
-  for record in peer.start..min(peer.end, @records()) {
+  var last = peer.owners.partition_point(owner => owner < from)
+  for record in from..min(peer.end, @records()) {
     invariant 0 <= last <= peer.owners.size
       and every clock in 0..peer.owners.size { (clock < last) == (peer.owners[clock] < record) }
     invariant @are_all_lacking(found, peer) and are_sorted_below(found, record)
     invariant every at in 0..@clocks.size {
-      if peer.lacks(self, at) and @chains.record_of(at) < record {
+      if peer.lacks(self, at) and start <= @chains.record_of(at) < record {
         any one in found { @is_version(at, one) }
       }
     }
@@ -159,13 +181,14 @@ pub fn Versions.lacked_by<T: Owned + Copy>(self, peer: Summary) -> List<Version<
       last += 1
     }
 
+    found_before = found.size
     var next = @chains.first(record)
     while next is some(entry) {
       invariant @is_walking(record, next)
       invariant @are_all_lacking(found, peer) and are_sorted_below(found, record + 1)
       invariant every at in 0..@clocks.size {
         if peer.lacks(self, at)
-            and (@chains.record_of(at) < record or @is_passed(at, record, next)) {
+            and (start <= @chains.record_of(at) < record or @is_passed(at, record, next)) {
           any one in found { @is_version(at, one) }
         }
       }
@@ -176,9 +199,14 @@ pub fn Versions.lacked_by<T: Owned + Copy>(self, peer: Summary) -> List<Version<
 
       next = @chains.after(entry)
     }
+
+    if found.size >= cap {
+      if found.size > cap and found_before > 0 { found.truncate(found_before) }
+      return Batch { next: found[found.size - 1].record + 1, versions: found }
+    }
   }
 
-  found
+  Batch { versions: found, next: none }
 }
 
 // Unless records got their first versions in order, a walk through them would wait for each entry.
