@@ -1,10 +1,12 @@
 // Checks the batches that are found for a summary.
 
+import random { Rng }
 import sim
 import tasks
-import ../versions { Batch, Version, Versions }
-
-type Store = Versions<Text>
+import ../versions { Batch, Summary, Version }
+import ./plain
+import ./samples
+import ./stores { Store, held_by, receive_all, store_of, version }
 
 fn written(record: Size) -> Version<Text> {
   Version { record, counters: [0, 1], value: "record {record}" }
@@ -69,31 +71,21 @@ test "a cap of 0 panics" {
   }
 }
 
-fn version(record: Size, counters: [u64]) -> Version<Text> {
-  Version { record, counters: copy counters, value: "{record}: {counters}" }
-}
-
-fn store_of(held: [Version<Text>]) -> Store {
-  var store = new_phone()
-  for one in held { _ = store.receive(copy one) }
-  store
-}
-
 // A record's versions come in no particular order.
 fn in_order(batch: Batch<Text>) -> Batch<Text> {
-  Batch { ..batch, versions: batch.versions.sorted_by(one => (one.record, one.counters)) }
+  Batch { ..batch, versions: stores.in_order(batch.versions) }
 }
 
 test "of a record's conflicting versions, only those that are lacking count" {
-  summary = store_of([version(0, [2, 0])]).summary()
-  store = store_of([version(0, [2, 0]), version(0, [1, 1]), version(1, [0, 1])])
+  summary = store_of(0, 2, 10, [version(0, [2, 0])]).summary()
+  store = store_of(0, 2, 10, [version(0, [2, 0]), version(0, [1, 1]), version(1, [0, 1])])
   expect store.batch_lacked_by(summary, 0, 1) == Batch { versions: [version(0, [1, 1])], next: 1 }
   expect store.batch_lacked_by(summary, 1, 1) == Batch { versions: [version(1, [0, 1])], next: 2 }
 }
 
 test "a record whose versions don't all fit is left to the next batch" {
   held = [version(1, [1, 0]), version(9, [0, 1]), version(9, [1, 0])]
-  (store, summary) = (store_of(held), new_phone().summary())
+  (store, summary) = (store_of(0, 2, 10, held), new_phone().summary())
   expect store.batch_lacked_by(summary, 0, 2) == Batch { versions: held[..1], next: 2 }
   expect in_order(store.batch_lacked_by(summary, 2, 2)) == Batch { versions: held[1..], next: 10 }
   expect in_order(store.batch_lacked_by(summary, 0, 3)) == Batch { versions: held, next: 10 }
@@ -101,6 +93,66 @@ test "a record whose versions don't all fit is left to the next batch" {
 
 test "a record with more lacking versions than the cap comes whole, in a batch of its own" {
   held = [version(3, [0, 2]), version(3, [1, 1]), version(3, [2, 0]), version(4, [1, 0])]
-  batch = store_of(held).batch_lacked_by(new_phone().summary(), 0, each(1, 2))
+  batch = store_of(0, 2, 10, held).batch_lacked_by(new_phone().summary(), 0, each(1, 2))
   expect in_order(batch) == Batch { versions: held[..3], next: 4 }
+}
+
+// Works a batch out from plain lists of counters. `peer` is the store that the summary was made of.
+fn plain_batch(store: Store, peer: Store, summary: Summary, start: Size, cap: Size) -> Batch<Text> {
+  lacking = stores.covered_by(summary, store).filter(ours => {
+    ours.record >= start
+      and (ours.record >= peer.records()
+        or not peer.get(ours.record).any(theirs => plain.includes(theirs.counters, ours.counters)))
+  })
+
+  if lacking.size < cap { return Batch { versions: lacking, next: none } }
+  first_left_out = lacking.get(cap)?.record else Size.largest()
+  whole = lacking.filter(one => one.record < first_left_out or one.record == lacking[0].record)
+  Batch { versions: whole, next: whole[whole.size - 1].record + 1 }
+}
+
+fn any_cap(edit rng: Rng) -> Size { 1 + rng.below([2, 8, 100][rng.below(3)]) }
+
+test "a batch is the one that plain lists give" (seed: u32) {
+  var rng = random.new(seed)
+  [store, peer] = stores.any_pair(samples.any_crowd(edit rng), edit rng)
+  for asker in [peer, new_phone()] {
+    summary = stores.any_summary(asker, edit rng)
+    for _ in 0..8 {
+      (start, cap) = (rng.below(store.records() + 2), any_cap(edit rng))
+      batch = store.batch_lacked_by(summary, start, cap)
+      expect in_order(batch) == plain_batch(store, asker, summary, start, cap)
+      expect batch.versions.map(one => one.record).is_sorted()
+    }
+  }
+}
+
+test "batches end, repeat nothing and lose nothing, even while the store changes" (seed: u32) {
+  var rng = random.new(seed)
+  crowd = samples.any_crowd(edit rng)
+  var store = copy stores.any_pair(crowd, edit rng)[0], sent = List<Version<Text>>()
+  var peer = Store.new(0, store.clocks.copies(), store.records())
+  receive_all(edit peer, held_by(store).filter(_ => rng.below(2) == 0))
+  summary = stores.any_summary(peer, edit rng)
+  (at_first, is_changing) = (stores.covered_by(summary, store), rng.below(2) == 0)
+  all_at_once = store.lacked_by(summary)
+
+  var next: Size? = 0
+  while next is some(start) {
+    batch = store.batch_lacked_by(summary, start, any_cap(edit rng))
+    if batch.next is some(later) { expect start < later <= store.records() }
+    for one in batch.versions {
+      expect not sent.has(one)
+      sent.push(one)
+    }
+
+    next = batch.next
+    if is_changing {
+      _ = store.receive(stores.any_version(store, crowd, edit rng))
+    }
+  }
+
+  if not is_changing { expect sent == all_at_once }
+  receive_all(edit peer, sent)
+  for one in at_first { expect peer.receive(copy one) is :known }
 }

@@ -1,35 +1,14 @@
 // Checks what's found for a summary, by the ticket's cases and against plain lists of counters.
 
-import random { Rng }
+import random
 import ../laneclocks { Clocks }
-import ../versions { Summary, Version, Versions }
+import ../versions { Summary, Version }
 import ./forging
 import ./plain
-import ./samples { Crowd }
-
-type Store = Versions<Text>
-
-// A version's value is its clock, so equal versions have equal values.
-fn version(record: Size, counters: [u64]) -> Version<Text> {
-  Version { record, counters: copy counters, value: "{record}: {counters}" }
-}
-
-fn store_of(own_copy: Size, copies: Size, records: Size, held: [Version<Text>]) -> Store {
-  var store = Store.new(own_copy, copies, records)
-  receive_all(edit store, held)
-  store
-}
-
-fn receive_all(edit store: Store, sent: [Version<Text>]) {
-  for one in sent { _ = store.receive(copy one) }
-}
-
-fn in_order(all: [Version<Text>]) -> List<Version<Text>> {
-  all.sorted_by(one => (one.record, one.counters))
-}
-
-fn held_by(store: Store) -> List<Version<Text>> {
-  in_order(List.filled_by(store.records(), record => store.get(record)).flatten())
+import ./samples
+import ./stores {
+  Store, any_pair, any_summary, any_version, covered_by, held_by, in_order, receive_all, store_of,
+  version,
 }
 
 fn sent_over(summary: Summary) -> Summary { Summary.from_bytes(summary.to_bytes()) }
@@ -107,39 +86,6 @@ test "a version with no edits is lacking only if the peer has none of its record
   store = store_of(0, 2, 2, [version(0, [0, 0]), version(1, [0, 0])])
   peer = store_of(1, 2, 2, [version(0, [0, 1])])
   expect found(store, peer.summary()) == [version(1, [0, 0])]
-}
-
-fn any_version(store: Store, crowd: Crowd, edit rng: Rng) -> Version<Text> {
-  copies = store.clocks.copies()
-  version(rng.below(store.records()), crowd.any_clock(edit rng, copies))
-}
-
-// The two have much in common, but may differ in their records, copies, bases and lanes.
-fn any_pair(crowd: Crowd, edit rng: Rng) -> [Store; 2] {
-  var common = Store.new(0, samples.any_copies(edit rng), 1 + rng.below(any_record_limit(edit rng)))
-  for _ in 0..rng.below(300) { _ = common.receive(any_version(common, crowd, edit rng)) }
-
-  var pair = [common, common]
-  for edit store in pair {
-    if rng.below(4) == 0 { _ = store.add_copies(1 + rng.below(3)) }
-    if rng.below(4) == 0 { _ = store.add_records(1 + rng.below(3)) }
-    for _ in 0..rng.below(20) { _ = store.receive(any_version(store, crowd, edit rng)) }
-    if rng.below(4) == 0 { store.repack() }
-  }
-
-  pair
-}
-
-fn any_record_limit(edit rng: Rng) -> Size { [4, 40, 2000][rng.below(3)] }
-
-fn any_summary(store: Store, edit rng: Rng) -> Summary {
-  if rng.below(2) == 0 { return store.summary() }
-  start = rng.below(store.records() + 2)
-  store.summary_of(start, start + rng.below(store.records() + 4))
-}
-
-fn covered_by(summary: Summary, store: Store) -> List<Version<Text>> {
-  held_by(store).filter(one => summary.start <= one.record < summary.end)
 }
 
 test "just what's lacking is found, once each and in order of record" (seed: u32) {
