@@ -46,6 +46,33 @@ fn send_lacking(ours: Versions<Int>, edit theirs: Versions<Int>) {
   for version in take lacking { _ = theirs.receive(version) }
 }
 
+fn count_in_batches(ours: Versions<Int>, summary: Summary, cap: Size) -> Size {
+  var count = 0, next: Size? = 0
+  while next is some(start) {
+    batch = ours.batch_lacked_by(summary, start, cap)
+    count += batch.versions.size
+    next = batch.next
+  }
+
+  count
+}
+
+// The peer's summary has a clock for each record, or none.
+fn find_in_batches() {
+  var ours = Versions<Int>.new(0, 8, record_count)
+  for record in 0..record_count { ours.write(record, [], record) }
+  summaries = [Versions<Int>.new(1, 8, 0).summary(), ours.summary()]
+  for record in 0..record_count { ours.write(record, ours.get(record), 0) }
+
+  for summary in summaries {
+    Console.print("Every version, for a summary of {summary.records.with_commas()} records")
+    _ = timed("at once", () => ours.lacked_by(summary).size)
+    for cap in [10_000, 100, 1] {
+      _ = timed("in batches of {cap.with_commas()}", () => count_in_batches(ours, summary, cap))
+    }
+  }
+}
+
 type Order = ascending | shuffled
 
 fn Order.records(self, seed: Int) -> List<Size> {
@@ -78,4 +105,6 @@ fn main() {
   for our_order in Order.all {
     for their_order in Order.all { sync_stores(our_order, their_order) }
   }
+
+  find_in_batches()
 }

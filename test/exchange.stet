@@ -85,9 +85,38 @@ fn sync_stores(step: Size) {
   ensure(found_for(ours, theirs.summary(), most_bytes) == edits, "conflicts hid the edits")
 }
 
+fn send_in_batches() {
+  var ours = Versions<Int>.new(0, 8, record_count), theirs = Versions<Int>.new(1, 8, record_count)
+  for record in 0..record_count { ours.write(record, [], record) }
+
+  summary = Summary.from_bytes(theirs.summary().to_bytes())
+  for n in 0..200 {
+    batch = ours.batch_lacked_by(summary, n * 10_000, 10_000)
+    ensure(batch.versions.size == 10_000, "a batch isn't full")
+    ensure(batch.next == (n + 1) * 10_000, "a batch carries on from the wrong record")
+    for version in take batch.versions { _ = theirs.receive(version) }
+  }
+
+  last = ours.batch_lacked_by(summary, record_count, 10_000)
+  ensure(last.versions.is_empty() and last.next is none, "the batches didn't end")
+  long_summary = theirs.summary()
+  ensure(ours.lacked_by(long_summary).is_empty(), "a version wasn't sent")
+
+  // These take under a second. If a batch's time went by the store or the summary, they'd take
+  // many minutes.
+  for record in 0..record_count { ours.write(record, ours.get(record), -record) }
+  deadline = Clock.monotonic() + 30s
+  for record in 0..record_count {
+    batch = ours.batch_lacked_by(long_summary, record, 1)
+    ensure(batch.versions[0].value == -record and batch.next == record + 1, "an edit wasn't found")
+    ensure(Clock.monotonic() < deadline, "small batches are too slow")
+  }
+}
+
 fn main() {
   save_a_list_with_a_held_tick()
   save_awkward_lists()
   sync_stores(1)
   sync_stores(1_234_567)
+  send_in_batches()
 }
