@@ -159,3 +159,75 @@ pub fn what_is_not_found_is_known(
   is_known = (theirs.receive(version) is :known) catch _ { false }
   proof_only(if has_lost_nothing { is_found or is_known })
 }
+
+// A batch has nothing that the summary's store already included.
+pub fn what_is_in_a_batch_is_new(
+  ours: Versions<Text>,
+  edit theirs: Versions<Text>,
+  start: Size,
+  end: Size,
+  from: Size,
+  cap: Size,
+  n: Size,
+) -> Bool {
+  claim if succeeds { result }
+
+  summary = sent_summary(theirs, start, end)
+  version = copy ours.batch_lacked_by(summary, from, cap).versions[n]
+  proof versions.lacking_means_unknown(summary, theirs, ours, version)
+  theirs.receive(version) is :kept(_)
+}
+
+// No record is in two batches, so no version is, however the store has changed between them.
+// `from` is where the earlier batch said to carry on, or any record after that.
+pub fn later_batches_repeat_nothing(
+  earlier: Versions<Text>,
+  later: Versions<Text>,
+  summary: Summary,
+  start: Size,
+  from: Size,
+  cap: Size,
+) -> ProofOnly<Bool> {
+  claim result
+
+  first = earlier.batch_lacked_by(summary, start, cap)
+  second = later.batch_lacked_by(summary, from, cap)
+  proof_only(
+    if first.next is some(next) and next <= from {
+      every a in first.versions {
+        every b in second.versions { a.record < b.record }
+      }
+    }
+  )
+}
+
+// Going through a store takes at most one batch more than it has records, and no version that the
+// peer lacks falls between two of them.
+pub fn batches_end_and_miss_nothing(
+  store: Versions<Text>,
+  summary: Summary,
+  cap: Size,
+  entry: Size,
+) -> ProofOnly<Bool> {
+  require entry < store.clocks.size
+
+  claim result
+
+  var next: Size? = 0, batch_count = 0
+  spec var is_sent = false
+  while next is some(start) {
+    invariant if next is some(from) {
+      batch_count <= from <= store.records()
+    } else {
+      batch_count <= store.records() + 1
+    }
+
+    invariant is_sent or not summary.lacks(store, entry) or store.is_to_come(entry, next)
+
+    batch = store.batch_lacked_by(summary, start, cap)
+    spec is_sent = is_sent or any one in batch.versions { store.is_version(entry, one) }
+    (next, batch_count) = (batch.next, batch_count + 1)
+  }
+
+  proof_only(batch_count <= store.records() + 1 and (is_sent or not summary.lacks(store, entry)))
+}

@@ -158,6 +158,32 @@ pub fn Versions.batch_lacked_by<T: Owned + Copy>(
 ) -> Batch<T> {
   require cap > 0
 
+  // It has just the lacking versions of the records that it passes, in order.
+  spec stop = result.next else Size.largest()
+  claim @are_all_lacking(result.versions, peer) and are_sorted_between(result.versions, start, stop)
+  claim every entry in 0..@clocks.size {
+    if peer.lacks(self, entry) and start <= @chains.record_of(entry) < stop {
+      any one in result.versions { @is_version(entry, one) }
+    }
+  }
+
+  spec size = result.versions.size
+  claim if result.next is some(next) {
+    size > 0 and next == result.versions[size - 1].record + 1 and start < next <= @records()
+  } else {
+    size < cap
+  }
+
+  // Only a record that has several lacking versions takes it over the cap, or stops it short.
+  claim if size > cap {
+    every one in result.versions { one.record == stop - 1 }
+  }
+
+  claim if size < cap and result.next is not none { peer.lacks_several(self, stop) }
+
+  // No list is long enough to reach the largest cap.
+  claim if cap == Size.largest() { result.next is none }
+
   from = max(start, peer.start)
   var found = List<Version<T>>(), counters = List.filled(@clocks.copies(), u64(0))
   counters.grow_to(peer.copies(), 0)
@@ -165,7 +191,8 @@ pub fn Versions.batch_lacked_by<T: Owned + Copy>(
   for record in from..min(peer.end, @records()) {
     invariant 0 <= last <= peer.owners.size
       and every clock in 0..peer.owners.size { (clock < last) == (peer.owners[clock] < record) }
-    invariant @are_all_lacking(found, peer) and are_sorted_below(found, record)
+    invariant @are_all_lacking(found, peer) and are_sorted_between(found, start, record)
+    invariant found.size < cap
     invariant every at in 0..@clocks.size {
       if peer.lacks(self, at) and start <= @chains.record_of(at) < record {
         any one in found { @is_version(at, one) }
@@ -185,7 +212,12 @@ pub fn Versions.batch_lacked_by<T: Owned + Copy>(
     var next = @chains.first(record)
     while next is some(entry) {
       invariant @is_walking(record, next)
-      invariant @are_all_lacking(found, peer) and are_sorted_below(found, record + 1)
+      invariant @are_all_lacking(found, peer) and are_sorted_between(found, start, record + 1)
+      invariant found_before <= found.size
+        and every n in 0..found.size { (n < found_before) == (found[n].record < record) }
+      invariant found.size == found_before
+        or any at in 0..@clocks.size { peer.lacks(self, at) and @is_passed(at, record, next) }
+      invariant found.size <= found_before + 1 or peer.lacks_several(self, record)
       invariant every at in 0..@clocks.size {
         if peer.lacks(self, at)
             and (start <= @chains.record_of(at) < record or @is_passed(at, record, next)) {
@@ -286,6 +318,15 @@ pub spec fn Summary.lacks<T: Owned>(self, store: Versions<T>, entry: Int) -> Boo
   }
 }
 
+// Whether it lacks two or more versions of some record, from `start` on.
+pub spec fn Summary.lacks_several<T: Owned>(self, store: Versions<T>, start: Int) -> Bool {
+  any a in 0..store.clocks.size {
+    @lacks(store, a) and start <= store.chains.record_of(a) and any b in 0..store.clocks.size {
+      a != b and @lacks(store, b) and store.chains.record_of(a) == store.chains.record_of(b)
+    }
+  }
+}
+
 spec fn Versions.has_clock(self, entry: Int, clocks: Snapshot, owners: [Size], clock: Int) -> Bool {
   0 <= clock < owners.size
     and @chains.is_of(entry, owners[clock])
@@ -302,9 +343,9 @@ spec fn Versions.are_all_lacking(self, found: [Version<T>], peer: Summary) -> Bo
   }
 }
 
-spec fn are_sorted_below<T: Owned>(found: [Version<T>], limit: Int) -> Bool {
+spec fn are_sorted_between<T: Owned>(found: [Version<T>], start: Int, limit: Int) -> Bool {
   every b in 0..found.size {
-    found[b].record < limit and every a in 0..b { found[a].record <= found[b].record }
+    start <= found[b].record < limit and every a in 0..b { found[a].record <= found[b].record }
   }
 }
 
@@ -313,4 +354,9 @@ pub spec fn Versions.knows(self, version: Version<T>) -> Bool {
   any entry in 0..@clocks.size {
     @chains.is_of(entry, version.record) and @clocks.includes(entry, version.counters)
   }
+}
+
+// Whether batches that carry on from `next` have yet to pass an entry's record.
+pub spec fn Versions.is_to_come(self, entry: Int, next: Size?) -> Bool {
+  next is some(start) and start <= @chains.record_of(entry)
 }
