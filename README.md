@@ -105,6 +105,7 @@ fn main() {
 | `summary.to_bytes()`, `Summary.from_bytes(bytes)` | Send a summary, and read it back. |
 | `summary.records`, `summary.copies()` | Say how many its store has, so that a peer can add any that it's missing. |
 | `store.lacked_by(summary)` | Returns the store's versions of the covered records that no version in the summary includes, in order of record. |
+| `store.batch_lacked_by(summary, start, cap)` | Returns the first of those from the record `start` on, up to `cap`, and the record to carry on from. See below. |
 
 A store may go on writing and receiving while it waits for the reply. A record or a copy that either side hasn't added has no edits there, but `receive` needs both to have been added. Nothing can check how many a peer says that it has, so if you don't trust it, set a limit of your own before you add them.
 
@@ -124,6 +125,35 @@ These are from bench/sync.stet, on one core of an AMD EPYC, with 8 copies:
 | An exchange for a piece of 10,000 records | 90 KB, and 5 versions | 0.3 ms |
 
 A summary takes about one byte for each version, besides its clock's words. Both directions of a two-way sync cost the same.
+
+### Syncing in batches
+A new phone's summary is tiny, but it lacks everything. To cap the size of a reply, send a `Batch` at a time. Ask again from its `next`, with the same summary, until that's none:
+
+```stet
+import local/laneclocks/versions { Summary, Versions }
+
+fn main() {
+  var phone = Versions<Text>.new(own_copy: 0, copies: 2, records: 10)
+  var laptop = Versions<Text>.new(own_copy: 1, copies: 2, records: 10)
+  for record in [1, 2, 5, 6, 9] { laptop.write(record, [], "note {record}") }
+
+  summary = Summary.from_bytes(phone.summary().to_bytes())
+  var next: Size? = 0
+  while next is some(start) {
+    batch = laptop.batch_lacked_by(summary, start, cap: 2)
+    Console.print("{batch.versions.map(version => version.record)}")  // [1, 2], [5, 6], and then [9]
+    next = batch.next
+    for version in take batch.versions { _ = phone.receive(version) }
+  }
+}
+```
+
+- A batch that reaches the cap carries on from the record after its last version's, even if the next batch will be empty.
+- **A batch never splits a record,** since the rest of its conflicting versions would be skipped. It stops short of a record whose lacking versions don't all fit, so only `next` says whether there's more. If that would leave it empty, it has just those versions, and is **over the cap**. You can send such a batch in several messages. Honest replicas give a record at most one version for each copy, so it can't happen to them if the cap is at least the number of copies.
+- A start before the summary's range counts as the start of that range. One past the range, or past the store's last record, gives an empty batch and no more. A cap of 0 panics.
+- The store may change between batches, and each is of the store as it then is. A change to a record that's been passed waits for the next sync. If the store may add records or copies meanwhile, send its numbers of both with each batch, as `Reply` does above.
+
+A batch's time goes by the records that it passes, besides one binary search of the summary. On one core of a Xeon, bench/sync.stet finds 2 million versions in 50 to 100 ms in batches of 10,000, and in 90 to 260 ms one at a time, against 90 to 120 ms all at once.
 
 ## Memory and speed
 How many words a clock takes depends on how far its counters are above the base:
@@ -190,6 +220,12 @@ The proofs are about the code that callers run, including the vector code, the h
 - `lacked_by` returns every version of a covered record that none of the summary's clocks for that record includes, and no others, with their values and in order of record.
 - The summary's store, as it was, wouldn't say `:known` to any version that's found. It would say `:known` to each version of a covered record that isn't found, whatever it has written or received since, so sending those would change nothing.
 
+**Proved of batches**
+- A batch has just the lacking versions of the records from its start up to its `next`, or to the end if there's no more, with their values and in order of record. The summary's store, as it was, wouldn't say `:known` to any of them. Asking changes nothing, since the call can only read the store and the summary.
+- A batch that says there's no more is under the cap. Any other carries on from the record after its last version's, which is past its start and at most the store's number of records.
+- A batch is over the cap only if it's all of one record. It stops short of the cap, with more to come, only if some later record has several lacking versions.
+- No record is in two batches, however the store changes between them. Going through a store that doesn't change misses no lacking version, and takes at most one batch more than it has records.
+
 **Where the proofs stop**
 - They cover the calls that return. Except as said of reading bytes, that a valid call doesn't panic or run forever is only tested. Indexes and sums that the compiler can't prove safe are checked at run time, and so is that a repack's chosen base has a counter for each copy, and a lane for each, and that a list's rows have no word to spare when it's saved or summarized.
 - `Versions` is proved for the types of value that this package gives it, such as Int. Its code never looks inside a value.
@@ -200,6 +236,7 @@ The proofs are about the code that callers run, including the vector code, the h
 - That replicas lose no edit between them, and agree once every message has arrived. Three replicas write while their messages are delayed, repeated and reordered.
 - How many bytes a list or a summary takes, and how many words a list takes once it's read back. test/exchange.stet checks those for millions. Reading checks each size against the bytes that are left before it allocates, and its memory was only measured by hand.
 - That the bytes are the ones that FORMAT.md describes, which reason a `BadBytes` gives, and that an unknown format is refused as such.
-- The values that `receive` returns, that `get` and `lacked_by` list each version only once, which copy or record a failure names, and whether a `Refusal` is `:unknown_copy` or `:counter_full`.
+- That a batch stops short only when the next record's versions really don't fit, that a store which changes between batches still gets across every edit that it had at first, that a cap of 0 panics, and a batch's time. test/exchange.stet sends 2 million versions in batches.
+- The values that `receive` returns, that `get`, `lacked_by` and a single batch list each version only once, which copy or record a failure names, and whether a `Refusal` is `:unknown_copy` or `:counter_full`.
 
 Tests also compare the calls with plain lists of counters on generated steps, and test/rounds.stet does that for 600,000 clocks on real threads.
