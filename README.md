@@ -193,7 +193,7 @@ bench/load.stet takes four replicas of 5 million clocks through 20 rounds of sca
 Most of that time is spent waiting for memory, in the scattered compares, merges, `get` and `receive`. A store is quicker if its records got their first versions in order. bench/unusual.stet times tiny lists, and those that the fast paths don't suit.
 
 ## What's proved, and what's tested
-The proofs are about the code that callers run, including the vector code, the held ticks and the repacks that happen by themselves. They hold for every list and store that the calls can make. meaning.stet defines the words that the claims on clocks use, and proved.stet has some rules about several calls.
+The proofs are about the code that callers run, including the vector code, the repacks that happen by themselves, and the ticks that a long list stores late to save time. They hold for every list and store that the calls can make. meaning.stet defines the words that the claims on clocks use, and proved.stet has some rules about several calls.
 
 **Proved of `Clocks`**
 - `counter`, `counters` and `read_counters` return a clock's counters. They're 0 in a new list, and what you gave after `push` or `set`.
@@ -201,35 +201,38 @@ The proofs are about the code that callers run, including the vector code, the h
 - `repack` and `add_copies` change no counter, and a new copy has no edits. No other call changes any counter but those that it's asked to, even if it moves the base or the lanes. `swap_remove` gives the last clock's counters to the number that's freed.
 - `merge`, `merge_counters` and `merge_all` give each copy the larger of its two counters.
 - `tick` adds exactly 1, and is refused just when the counter is the largest u64. `push`, `set` and `merge_counters` are refused just when they're given edits by an unknown copy. A refused call changes nothing.
-- `words_used` counts all the rows and all the unpacked clocks.
+- `words_used` counts the words of all the packed and unpacked clocks. It leaves out the base and any spare capacity.
 
 **Proved of `Versions`**
 - After any call, each version that was there is still there, or its record has one that includes all of its edits.
 - A store keeps the `own_copy` that it was made with, and only `add_records` and `add_copies` change how many records and copies it has.
 - `receive` fails just for an unknown record or copy. Otherwise it returns `:known` just when a version of that record already includes the new one. If none does, it keeps the new one, and discards just those of that record that it includes. The others keep their records, counters and values.
-- `write` fails with `UnseenVersion` just when the record has an edit that's in none of the versions that it was given. Its only other failures are for a full counter and an unknown copy. If it succeeds, the record has one version, with all that was seen and one more edit by this copy, and other records are as they were.
+- `write` fails with `UnseenVersion` just when the record has an edit that's in none of the versions that it was given. So a version with no edits is replaced even if it wasn't seen. Its only other failures are for a full counter and an unknown copy.
+- If `write` succeeds, the record has one version, with all that was seen and one more edit by this copy, and other records are as they were.
 - A call that fails or returns `:known` changes nothing, and `add_records`, `add_copies` and `repack` change no version.
 - `get` returns all of a record's versions, and no others.
 
 **Proved of bytes and summaries**
-- The bytes of a list can always be read back, and give the same size, copies and counters, including any held ticks. So can a summary's, and it then says just what it did.
+- The bytes of a list can always be read back, and give the same size, copies and counters. A summary also comes back from its bytes unchanged.
 - Those bytes are refused if they're cut short, have more at the end or have any one byte changed. No bytes can be read as both kinds.
 - Whatever bytes are accepted, all the proofs above hold of the list that they give.
-- No bytes make `Summary.from_bytes` panic. Nor do any make `Clocks.from_bytes` panic, leaving out the step that stores an unpacked clock, which `set` also uses and which is only tested.
+- No bytes make `Summary.from_bytes` panic. The same goes for `Clocks.from_bytes`, except in the step that stores an unpacked clock, which is only tested.
 - A summary has its store's numbers of records and copies, the clock of each version of the records that it covers, and no others.
 - `lacked_by` returns every version of a covered record that none of the summary's clocks for that record includes, and no others, with their values and in order of record.
-- The summary's store, as it was, wouldn't say `:known` to any version that's found. It would say `:known` to each version of a covered record that isn't found, whatever it has written or received since, so sending those would change nothing.
+- Every version that's found was new to the peer when it made its summary. The peer would say `:known` to any other version that the store has of a covered record, whatever the peer has written or received since.
 
 **Proved of batches**
-- A batch has just the lacking versions of the records from its start up to its `next`, or to the end if there's no more, with their values and in order of record. The summary's store, as it was, wouldn't say `:known` to any of them. Asking changes nothing, since the call can only read the store and the summary.
+- A batch has just the lacking versions of the records from its start up to its `next`, or to the end if there's no more, with their values and in order of record. Each was new to the peer when it made its summary. Asking changes nothing, since the call can only read the store and the summary.
 - A batch that says there's no more is under the cap. Any other carries on from the record after its last version's, which is past its start and at most the store's number of records.
 - A batch is over the cap only if it's all of one record. It stops short of the cap, with more to come, only if some later record has several lacking versions.
 - No record is in two batches, however the store changes between them. Going through a store that doesn't change misses no lacking version, and takes at most one batch more than it has records.
 
 **Where the proofs stop**
-- They cover the calls that return. Except as said of reading bytes, that a valid call doesn't panic or run forever is only tested. Indexes and sums that the compiler can't prove safe are checked at run time, and so is that a repack's chosen base has a counter for each copy, and a lane for each, and that a list's rows have no word to spare when it's saved or summarized.
+- They cover the calls that return. Apart from reading bytes, it's only tested that a valid call doesn't panic or run forever. Some indexes, sums and assumptions about the packing are checked at run time instead, and would panic if they were wrong.
+- They say nothing about memory, so a call may run out of it. REVIEWS.md has cases where `summary_of` and `merge_all` do.
 - `Versions` is proved for the types of value that this package gives it, such as Int. Its code never looks inside a value.
-- They're about one list or one store, and the arguments that it's given. That replicas agree on the numbers of clocks and copies, and don't share an `own_copy`, is up to you.
+- They're about one list or one store, and the arguments that it's given. That replicas agree on the numbers of clocks and copies, and don't share an `own_copy`, is up to you. So is taking a new copy number if a replica loses some of its own writes, as when it's restored from a backup. Otherwise an edit can be lost with no warning.
+- That honest replicas never go over a cap that's at least the number of copies is neither proved nor checked by this package's tests.
 
 **Only tested**
 - That clocks take a word or two each. The proofs hold whatever base and lanes are chosen, so they say nothing about the choice or when it's made. tests/memory.tests checks it through samples, ticks, exchanges and removals, with unusual clocks at any distance, and test/millions.stet on 3 million clocks.
