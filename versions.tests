@@ -93,6 +93,25 @@ test "a write can't replace a version that came after it read" {
   expect versions.get(0) == before
 }
 
+test "a write can't replace a starting value that came after it read nothing" {
+  var versions = Versions<Text>.new(own_copy: 0, copies: 2, records: 1)
+  (seen, start) = (versions.get(0), version([0, 0], "start"))
+  _ = versions.receive(start)
+  expect versions.write(0, seen, "mine") fails UnseenVersion { record: 0 }
+  expect versions.get(0) == [start]
+
+  versions.write(0, versions.get(0), "mine")
+  expect versions.get(0) == [version([1, 0], "mine")]
+  expect versions.receive(start) == :known and versions.get(0) == [version([1, 0], "mine")]
+}
+
+test "a write may replace a version that's included in one that it has seen" {
+  var versions = Versions<Text>.new(own_copy: 0, copies: 2, records: 1)
+  _ = versions.receive(version([0, 0], "start"))
+  versions.write(0, [version([0, 1], "theirs")], "mine")
+  expect versions.get(0) == [version([1, 1], "mine")]
+}
+
 test "a write may use what was read before a copy was added" {
   var versions = Versions<Text>.new(own_copy: 0, copies: 1, records: 1)
   versions.write(0, [], "tea")
