@@ -175,11 +175,7 @@ pub fn Versions.write(edit self, record: Size, seen: [Version<T>], take value: T
   require record < @records(), seen.all(version => version.record == record)
 
   spec has_seen_all = every entry in 0..(old self).clocks.size {
-    if (old self).chains.is_of(entry, record) {
-      every i: Size {
-        (old self).clocks.edits(entry, i) <= seen_edits(seen, seen.size, i)
-      }
-    }
+    if (old self).chains.is_of(entry, record) { (old self).was_seen(entry, seen) }
   }
 
   claim @keeps_shape(old self)
@@ -456,6 +452,11 @@ pub spec fn Versions.has_put(self, before: Versions<T>, newest: Int) -> Bool {
         @is_entry(entry, before, was) and not @supersedes(newest, before, was)
       }
     }
+}
+
+// Whether one of these versions has all of an entry's edits.
+pub spec fn Versions.was_seen(self, entry: Int, seen: [Version<T>]) -> Bool {
+  any n in 0..seen.size { @clocks.is_included_in(entry, seen[n].counters) }
 }
 
 // A copy's largest counter in the first `count` versions.

@@ -112,6 +112,42 @@ test "a write may replace a version that's included in one that it has seen" {
   expect versions.get(0) == [version([1, 1], "mine")]
 }
 
+test "a write can't replace a version whose edits it has only seen in several others" {
+  var versions = Versions<Text>.new(own_copy: 0, copies: 2, records: 1)
+  for counters in [[u64(2), 0], [0, 2]] { _ = versions.receive(version(counters, "seen")) }
+  seen = versions.get(0)
+  _ = versions.receive(version([1, 1], "unseen"))
+  expect versions.write(0, seen, "mine") fails UnseenVersion { record: 0 }
+  expect versions.values(0) == ["seen", "seen", "unseen"]
+}
+
+test "a write succeeds just when each version is included in one that it has seen" (seed: u32) {
+  var rng = random.new(seed)
+  for _ in 0..50 {
+    copies = 1 + rng.below(4)
+    var versions = Versions<Text>.new(own_copy: 0, copies, records: 1)
+    sent = List.filled_by(rng.below(6), n => {
+      version(List.filled_by(rng.below(copies + 1), _ => u64(rng.below(3))), "{n}")
+    })
+
+    for one in sent {
+      if rng.below(4) > 0 { _ = versions.receive(copy one) }
+    }
+
+    before = versions.get(0)
+    var seen = (before + sent).filter(_ => rng.below(2) == 0)
+    if rng.below(2) == 0 { rng.shuffle(edit seen) }
+
+    if before.all(held => seen.any(one => plain.includes(one.counters, held.counters))) {
+      versions.write(0, seen, "mine")
+      expect versions.values(0) == ["mine"]
+    } else {
+      expect versions.write(0, seen, "mine") fails UnseenVersion { record: 0 }
+      expect versions.get(0) == before
+    }
+  }
+}
+
 test "a write may use what was read before a copy was added" {
   var versions = Versions<Text>.new(own_copy: 0, copies: 1, records: 1)
   versions.write(0, [], "tea")
