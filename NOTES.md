@@ -16,6 +16,7 @@
 10. No bytes, even forged ones, cause a panic, take memory far beyond their own size, or give a list or a summary that breaks these rules.
 11. A batch has only versions that the peer lacks, and asking for one changes nothing.
 12. Going through a store in batches comes to an end, and no version comes twice.
+13. A write replaces a version only if the writer has seen it, or has seen one that includes it.
 
 ## Other rules
 - Past README's table, a clock takes more words, and nothing is refused.
@@ -32,6 +33,7 @@
 - Copies and records are never removed.
 - Two versions of a record with equal clocks are the same version, whatever their values, so the first to arrive stays.
 - `receive` fails with `UnknownRecord` for a record that hasn't been added, and changes nothing.
+- A version is unseen unless a single one of those given to `write` includes it, even if several have all of its edits between them. So one with no edits is unseen just when `write` is given none.
 - `write` panics if it's given a version of another record.
 - For a million clocks or more, a list's bytes take at most 5% more than its words in use.
 - For a million records or more, nearly all with one version, a summary's bytes take at most a quarter more than its clocks' words. A piece's size and time go by the records in it.

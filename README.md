@@ -207,7 +207,7 @@ The proofs are about the code that callers run, including the vector code, the r
 - After any call, each version that was there is still there, or its record has one that includes all of its edits.
 - A store keeps the `own_copy` that it was made with, and only `add_records` and `add_copies` change how many records and copies it has.
 - `receive` fails just for an unknown record or copy. Otherwise it returns `:known` just when a version of that record already includes the new one. If none does, it keeps the new one, and discards just those of that record that it includes. The others keep their records, counters and values.
-- `write` fails with `UnseenVersion` just when the record has an edit that's in none of the versions that it was given. So a version with no edits is replaced even if it wasn't seen. Its only other failures are for a full counter and an unknown copy.
+- `write` fails with `UnseenVersion` just when the record has a version that none of those it was given includes. That goes for a version with no edits too, if it was given none. Its only other failures are for a full counter and an unknown copy.
 - If `write` succeeds, the record has one version, with all that was seen and one more edit by this copy, and other records are as they were.
 - A call that fails or returns `:known` changes nothing, and `add_records`, `add_copies` and `repack` change no version.
 - `get` returns all of a record's versions, and no others.

@@ -10,6 +10,7 @@ import ./packing/chains { Chains }
 import ./packing/frames
 import ./packing/gaps
 import ./packing/layout { item_or_zero }
+import ./packing/search { find_around }
 import ./packing/snapshot { Snapshot, contents_in }
 
 // What replicas send each other.
@@ -169,7 +170,8 @@ pub fn Versions.receive(edit self, take version: Version<T>) -> Received<T>
 }
 
 // Makes an edit at this copy. `seen` is what `get` returned when the value was worked out, and the
-// new version replaces all of those, so this also settles a conflict.
+// new version replaces all of those, so this also settles a conflict. It fails if the record has a
+// version that none of those includes.
 pub fn Versions.write(edit self, record: Size, seen: [Version<T>], take value: T)
     fails UnseenVersion | Refusal {
   require record < @records(), seen.all(version => version.record == record)
@@ -218,10 +220,16 @@ pub fn Versions.write(edit self, record: Size, seen: [Version<T>], take value: T
 
   // Keeping an unseen version beside the new one wouldn't be safe. If it was made at this copy, the
   // new counter would cover it, and other replicas would discard it.
-  outdated = @all_if_included(record, counters) else fail UnseenVersion { record }
+  outdated = @all_if_seen(record, seen) else fail UnseenVersion { record }
   counters[@own_copy] = counters[@own_copy].checked_add(1) else fail Refusal.counter_full(@own_copy)
   prove every i: Size {
     item_or_zero(counters, i) == seen_edits(seen, seen.size, i) + Int(i == @own_copy)
+  }
+
+  prove every entry in 0..@clocks.size {
+    if @was_seen(entry, seen) { @clocks.is_included_in(entry, counters) }
+  } by {
+    seen_is_merged(self, entry, seen, counters)
   }
 
   @keep(record, counters, value, outdated, (take _) => {})
@@ -237,30 +245,49 @@ inline fn merge_seen<T: Owned>(seen: [Version<T>], edit counters: [u64]) {
   }
 }
 
-// Returns all of a record's entries, or none if one has an edit that isn't in these counters.
-inline fn Versions.all_if_included(self, record: Size, counters: [u64]) -> Outdated? {
+// Returns all of a record's entries, or none if one isn't included in any of these versions.
+inline fn Versions.all_if_seen(self, record: Size, seen: [Version<T>]) -> Outdated? {
   claim (result is not none) == every entry in 0..@clocks.size {
-    if @chains.is_of(entry, record) { @clocks.is_included_in(entry, counters) }
+    if @chains.is_of(entry, record) { @was_seen(entry, seen) }
   }
 
   claim if result is some(outdated) {
     every entry: Size { outdated.has(entry) == @chains.is_of(entry, record) }
   }
 
-  var outdated = Outdated {}, next = @first_entry(record)
+  var outdated = Outdated {}, next = @first_entry(record), position: Size = 0
   while next is some(entry) {
     invariant @is_walking(record, next)
     invariant every at: Size { outdated.has(at) == @is_passed(at, record, next) }
     invariant every at: Size {
-      if @is_passed(at, record, next) { @clocks.is_included_in(at, counters) }
+      if @is_passed(at, record, next) { @was_seen(at, seen) }
     }
 
-    next = @chains.after(entry)
-    if @clocks.compare_to(entry, counters) is :later | :conflicting { return none }
+    // The versions are usually still in the order that `get` gave them.
+    is_in_order = position < seen.size
+      and @clocks.compare_to(entry, seen[position].counters) is :equal | :earlier
+    if not is_in_order and not @is_in_any(entry, seen) { return none }
     outdated.add(entry)
+    next = @chains.after(entry)
+    position += 1
   }
 
   outdated
+}
+
+fn Versions.is_in_any(self, entry: Size, seen: [Version<T>]) -> Bool {
+  proved require entry < @clocks.size
+
+  claim result == @was_seen(entry, seen)
+
+  counters = @clocks.counters(entry)
+  var lacked: Size = 0
+  for version in seen {
+    lacked = find_around(counters.size, lacked, i => (version.counters.get(i) else 0) < counters[i])
+      else return true
+  }
+
+  false
 }
 
 // Returns the record's entries whose edits are all in these counters, or none if one of its entries
@@ -456,6 +483,7 @@ pub spec fn Versions.has_put(self, before: Versions<T>, newest: Int) -> Bool {
 
 // Whether one of these versions has all of an entry's edits.
 pub spec fn Versions.was_seen(self, entry: Int, seen: [Version<T>]) -> Bool {
+  opaque
   any n in 0..seen.size { @clocks.is_included_in(entry, seen[n].counters) }
 }
 
@@ -465,6 +493,35 @@ pub spec fn seen_edits<T: Owned>(seen: [Version<T>], count: Int, i: Int) -> u64 
 
   if not 0 < count <= seen.size { return 0 }
   max(seen_edits(seen, count - 1, i), item_or_zero(seen[count - 1].counters, i))
+}
+
+proof fn seen_edits_cover<T: Owned>(seen: [Version<T>], count: Int, n: Int, i: Int) {
+  require 0 <= n < count <= seen.size
+  decreases count
+
+  claim item_or_zero(seen[n].counters, i) <= seen_edits(seen, count, i)
+
+  if n < count - 1 { seen_edits_cover(seen, count - 1, n, i) }
+}
+
+// Counters that have all that was seen include each entry that was.
+proof fn seen_is_merged<T: Owned>(
+  store: Versions<T>,
+  entry: Int,
+  seen: [Version<T>],
+  counters: [u64],
+) {
+  require every i: Size { seen_edits(seen, seen.size, i) <= item_or_zero(counters, i) }
+
+  claim if store.was_seen(entry, seen) { store.clocks.is_included_in(entry, counters) }
+
+  prove every n in 0..seen.size {
+    every i: Size {
+      item_or_zero(seen[n].counters, i) <= item_or_zero(counters, i)
+    }
+  } by {
+    seen_edits_cover(seen, seen.size, n, i)
+  }
 }
 
 spec fn Outdated.has(self, entry: Size) -> Bool { @lowest == entry or @others.has(entry) }
