@@ -9,7 +9,7 @@
 3. A merged clock has every edit of both clocks, and no edit that neither had.
 4. A version is discarded only when another that's kept includes all of its edits.
 5. A counter never wraps around or spills into its neighbor, and a change that's refused changes nothing.
-6. Millions of clocks take a word or two each, within README's table, even if a few are far ahead or far behind.
+6. Millions of clocks take a word or two each, within README's table, even if a few are far ahead or far behind, and whether they were pushed, set or merged in.
 7. A store that receives what was found for its summary, at once or in batches, holds just what it would if it had been sent every version of those records, even if it has written or received since.
 8. Nothing is found that the summary's store already included.
 9. Clocks that go to bytes and back keep every counter, and later releases still read the bytes.
@@ -21,7 +21,8 @@
 ## Other rules
 - Past README's table, a clock takes more words, and nothing is refused.
 - Lanes widen only when that's cheaper than keeping the clocks that don't fit unpacked, so one busy or forgotten record can't multiply the size of millions.
-- Narrowing the lanes is left to the caller. Until `repack()`, they stay wide enough for both the old counters and the new.
+- A list of 524,288 clocks or more that takes over two words a clock repacks by itself, as sets and merges replace the last of the clocks that kept it from fitting two. That may leave up to a quarter more in unpacked clocks, and partway through a load it may be as large as unpacked counters.
+- Any other narrowing is left to the caller, as for a shorter list, for clocks that draw together by ticks, or from two words to one. Until `repack()`, the lanes stay wide enough for both the old counters and the new.
 - The versions that peers send are trusted. `receive` sets no limit on how many a record has, and its time grows with their number. A peer that sends the largest u64 as this copy's counter stops this copy from writing that record.
 - A list of counters may be shorter than the number of copies, and the missing ones are 0. It may be longer if the extra ones are 0. `compare_to` accepts any list.
 - In `compare_all` and `merge_all`, a clock or a copy that one list lacks has no edits. `compare_all` returns a verdict for each clock of the longer list, and `merge_all` adds the clocks and copies that only the other list has.

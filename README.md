@@ -166,7 +166,9 @@ How many words a clock takes depends on how far its counters are above the base:
 | 16 | 7 | 127 |
 | 32 | 1 | 7 |
 
-Past that, it takes more. A few clocks that are far ahead or behind are kept unpacked, so they don't widen the rest. Once enough don't fit, the change that adds one more repacks the list in place, which takes 10 to 100 ms for 5 million clocks on four cores. So does `swap_remove`, once a list has lost most of its clocks. Clocks that draw together don't set that off, so **call `repack()` after replicas catch up,** or after loading a list with `set`. `Versions` takes one more word for a record with one version, besides its clock and value.
+Past that, it takes more. A few clocks that are far ahead or behind are kept unpacked, so they don't widen the rest. Once enough don't fit, the change that adds one more repacks the list in place, which takes 10 to 100 ms for 5 million clocks on four cores. So does `swap_remove`, once a list has lost most of its clocks.
+
+A list of a million clocks or more that you load with `set` or by merging, in any order, ends up at about two words a clock at most if they fit the table. Partway through, it may be as large as unpacked counters. Otherwise, clocks that draw together don't set off a repack, so to get the fewest words, **call `repack()` after replicas catch up,** or after a load. `Versions` takes one more word for a record with one version, besides its clock and value.
 
 `compare_all`, `merge_all` and repacking use all the cores, whether or not the two lists have the same base, lanes and copies. Set `STET_CORES` to limit that.
 
@@ -235,7 +237,7 @@ The proofs are about the code that callers run, including the vector code, the r
 - That honest replicas never go over a cap that's at least the number of copies is neither proved nor checked by this package's tests.
 
 **Only tested**
-- That clocks take a word or two each. The proofs hold whatever base and lanes are chosen, so they say nothing about the choice or when it's made. tests/memory.tests checks it through samples, ticks, exchanges and removals, with unusual clocks at any distance, and test/millions.stet on 3 million clocks.
+- That clocks take a word or two each. The proofs hold whatever base and lanes are chosen, so they say nothing about the choice or when it's made. tests/memory.tests checks it through samples, ticks, exchanges and removals, with unusual clocks at any distance, test/millions.stet on 3 million clocks, and test/loading.stet on lists that are loaded in many ways.
 - That replicas lose no edit between them, and agree once every message has arrived. Three replicas write while their messages are delayed, repeated and reordered.
 - How many bytes a list or a summary takes, and how many words a list takes once it's read back. test/exchange.stet checks those for millions. Reading checks each size against the bytes that are left before it allocates, and its memory was only measured by hand.
 - That the bytes are the ones that FORMAT.md describes, which reason a `BadBytes` gives, and that an unknown format is refused as such.

@@ -6,7 +6,7 @@
 
 pub module
 
-part meaning, repacking, replicas, saving, ticks, proofs/changes, proofs/segments
+part meaning, repacking, replicas, saving, shrinking, ticks, proofs/changes, proofs/segments
 
 import parallel
 import ./packing/blocks { Pairing, block_size, push_range }
@@ -35,6 +35,7 @@ pub type Clocks {
   stray_words: Size = 0,
   stray_limit: Size = 0,    // The clocks are repacked when `stray_words` grows past this.
   reviewed_size: Size = 0,  // The size when the lanes' width was last chosen or reviewed.
+  shrinking: Shrinking = Shrinking {},
   held: Box<[HeldTick; slot_count]>? = none,
   patience: Size = 0,  // How many more changes the held ticks will outlast. At 0, there are none.
   may_be_full: Bool = false,  // Unless this is set, no stored counter is the largest u64.
@@ -186,6 +187,7 @@ pub inline fn Clocks.set(edit self, clock: Size, counters: [u64]) fails Refusal 
   claim if succeeds { @has_counters(clock, counters) } else { identical(self, old self) }
 
   @check_copies(counters)
+  @count_change(clock)
   if @patience > 0 { @settle(clock) }
   if counters.size != @copies() or not @pack(clock, counters) { @store(clock, counters) }
 }
@@ -264,6 +266,7 @@ pub inline fn Clocks.merge(edit self, clock: Size, other: Size) {
     @edits(clock, i) == max((old self).edits(clock, i), (old self).edits(other, i))
   }
 
+  @count_change(clock)
   if @patience > 0 {
     @settle(clock)
     @settle(other)
@@ -313,6 +316,7 @@ pub inline fn Clocks.merge_counters(edit self, clock: Size, counters: [u64]) fai
   claim if succeeds { @has_merged(old self, clock, counters) } else { identical(self, old self) }
 
   @check_copies(counters)
+  @count_change(clock)
   if @patience > 0 { @settle(clock) }
   if counters.size != @copies() or not @raise_packed(clock, counters) { @raise_to(clock, counters) }
 }

@@ -27,9 +27,9 @@ type Repack {
   claim @to.base.size >= max(@from.base.size, @other?.base.size else 0)
 
 // Advances the base to the oldest clocks, and chooses the lanes' width again. This happens by
-// itself when clocks outgrow their lanes, but not when they draw together and could do with
-// narrower ones, so call it once replicas have caught up. It reads every clock at least twice, and
-// changes none.
+// itself when clocks outgrow their lanes. When they draw together, it only does to get a very long
+// list down to two words a clock, so call it once replicas have caught up. It reads every clock at
+// least twice, and changes none.
 pub fn Clocks.repack(edit self) {
   claim @is_like(old self)
 
@@ -160,6 +160,7 @@ fn Clocks.rewrite(edit self, copies: Size, chosen: Fit, other: read Clocks?) {
   @stray_words = words_in(@strays)
   @stray_limit = @stray_words + stray_allowance(@rows.size)
   @reviewed_size = @size
+  @shrinking = Shrinking { most_outliers: @shrinking.most_outliers }
   @review_length()
 }
 

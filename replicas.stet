@@ -73,6 +73,8 @@ pub fn Clocks.merge_all(edit self, other: Clocks) {
 
     @raise_to(clock, other.counters(clock))
   }
+
+  @count_changes(other.size)
 }
 
 // Merges all but the other list's held ticks.

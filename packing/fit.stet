@@ -12,6 +12,7 @@
 
 import parallel
 import random
+import ./lanes { Width }
 import ./layout { Layout }
 
 const median_sample_size = 63
@@ -25,6 +26,9 @@ const most_parts = 16
 
 // A word of an unpacked clock counts double, because such a clock is also slower to compare.
 const unpacked_cost = 2
+
+// Finding this many clashes shows about how common they are.
+const enough_clashes = 16
 
 pub data Fit { base: List<u64>, layout: Layout }
 
@@ -93,6 +97,39 @@ pub fn choose_by_sample(
 ) -> Fit {
   count = min(size, sample_size)
   choose(count, copies, is_snug, (n, edit counters) => read(sampled(n, count, size), edit counters))
+}
+
+// Says about how many clocks would have to go before the rest fit two words, far sooner than
+// `choose` could. It takes longer to tell smaller numbers apart, so it stops at a quarter of `few`.
+//
+// It takes clocks at random until they clash, by being too far apart, and then starts afresh. Each
+// clash has an outlier of its own, so the answer may be far too low, but is hardly ever far too
+// high.
+pub simd fn estimate_outliers(
+  size: Size,
+  copies: Size,
+  few: Size,
+  read: pure fn(Size, edit [u64]),
+) -> Size {
+  reach = two_word_reach(copies) else return size
+  var rng = random.new(0), counters = List.filled(copies, u64(0))
+  var run = Band {}, clashes = 0, taken = 0
+  while clashes < enough_clashes and taken * max(few, 1) <= enough_clashes * size {
+    read(rng.below(size), edit counters)
+    taken += 1
+    run.include(1, counters, counters)
+    if run.spread() > reach {
+      clashes += 1
+      run = Band {}
+    }
+  }
+
+  max(clashes, enough_clashes / 4) * size / taken
+}
+
+// The largest offset that a row of two words can hold for each copy, if it has lanes enough.
+fn two_word_reach(copies: Size) -> u64? {
+  Width.all.last_where(width => 2 * width.lanes >= copies)?.max_offset()
 }
 
 // Band n has the clocks whose distance from the center takes n bits. The center lies just below its

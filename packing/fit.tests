@@ -84,3 +84,26 @@ test "a sample has its share of any run of clocks" (extra: u32, start: u32, leng
   expect found.all(clock => clock < size)
   expect (found.count(clock => first <= clock < first + run) - 100 * run / size).abs() <= 4
 }
+
+fn outliers_among(copies: Size, counter_of: pure fn(Size) -> u64) -> Size {
+  estimate_outliers(
+    100_000,
+    copies,
+    2000,
+    (clock, edit counters) => counters.fill(counter_of(clock)),
+  )
+}
+
+test "clocks have no outliers just as far as README's table goes for two words" {
+  (copies, reach) = each((4, u64(2_147_483_647)), (8, 32_767), (16, 127), (32, 7))
+  expect outliers_among(copies, clock => 1000 + u64(clock % 2) * reach) <= 500
+  expect outliers_among(copies, clock => 1000 + u64(clock % 2) * (reach + 1)) >= 20_000
+}
+
+test "outliers are found wherever they are in a list" {
+  first = each(0, 45_000, 90_000)
+  found = outliers_among(8, clock => if first <= clock < first + 10_000 { 0 } else { 1 << 40 })
+  expect 5000 <= found <= 20_000
+}
+
+expect outliers_among(65, _ => 0) == 100_000

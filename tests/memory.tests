@@ -65,6 +65,39 @@ test "clocks that move on a few at a time are repacked along the way" {
   }
 }
 
+test "a list shrinks as the last of its empty clocks are loaded from far ahead" {
+  var clocks = Clocks.with_segments(8, size, segment_bits)
+  (change, step) = (each("set", "merge", "merge_counters"), each(1, size - 1, 777))
+  for turn in 0..size {
+    clock = turn * step % size
+    counters = usual(clock, 1 << 40)
+    match change {
+      "set" => clocks.set(clock, counters)
+      "merge" => if clock == 0 { clocks.set(0, counters) } else { clocks.merge(clock, 0) }
+      else => clocks.merge_counters(clock, counters)
+    }
+  }
+
+  expect clocks.lane_bits() == 8 and clocks.words_used() <= size + size / 4
+}
+
+test "a list that can't shrink isn't repacked over and over" {
+  var rng = random.new(1), clocks = Clocks.with_segments(16, 0, 8), repacks = 0
+
+  // These only just need three words, so that they seldom seem too far apart for two.
+  for _ in 0..4 * size {
+    _ = clocks.push(List.filled_by(16, _ => u64([40; 4].sum(most => rng.below(most)))))
+  }
+
+  for clock in 0..clocks.size {
+    before = clocks.base
+    clocks.set(clock, List.filled_by(16, _ => u64([40; 4].sum(most => rng.below(most)))))
+    repacks += Int(clocks.base != before)
+  }
+
+  expect clocks.lane_bits() > 8 and repacks <= 2
+}
+
 test "a crowd that keeps moving on isn't repacked at every step" {
   var rng = random.new(1), clocks = Clocks.with_segments(8, 4 * size, 11), repacks = 0
   for now in 1..=400 {
