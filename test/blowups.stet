@@ -1,5 +1,7 @@
 // Checks that a call's memory and time go by what it's given, even when one of its numbers is huge.
 
+import random
+import tasks
 import laneclocks/versions { Summary, Versions }
 
 data Failed { what: Text }
@@ -20,4 +22,32 @@ fn summarize_a_sparse_store() {
   ensure(store.lacked_by(summary) == store.get(7), "the new version wasn't found")
 }
 
-fn main() { summarize_a_sparse_store() }
+// A store's versions are crowded into its first records, with a few scattered after them. So
+// neither a range's length nor the store's number of versions says how many a summary has.
+fn summarize_within_limits(seed: Int) {
+  var rng = random.new(seed)
+  (copies, records) = (8 << rng.below(8), 100_000 << rng.below(6))
+  var store = Versions<Int>.new(own_copy: 0, copies, records)
+  written = List.filled_by(50_100, n => if n < 50_000 { n } else { rng.below(records) })
+  for record in written { store.write(record, store.get(record), 0) }
+
+  for start in [0, rng.below(50_000), 49_990, 50_000 + rng.below(records)] {
+    for end in [start + 1000, rng.below(records), Size.largest()] {
+      // Each version has a row and a record, and a few are unpacked. There are tables for the
+      // copies.
+      held = written.count(record => start <= record < end)
+      memory = 2 * 8 * held * (copies / 32 + 2) + 1000 * copies + 100_000
+      _ = tasks.isolated(
+        limits: tasks.Limits { memory },
+        () => store.summary_of(start, end).records,
+      ) catch tasks.StopReport(_) {
+        fail Failed { what: "a summary of {held} versions took over {memory} bytes" }
+      }
+    }
+  }
+}
+
+fn main() {
+  for seed in 0..10 { summarize_within_limits(seed) }
+  summarize_a_sparse_store()
+}
