@@ -17,6 +17,7 @@
 11. A batch has only versions that the peer lacks, and asking for one changes nothing.
 12. Going through a store in batches comes to an end, and no version comes twice.
 13. A write replaces a version only if the writer has seen it, or has seen one that includes it.
+14. The memory for a summary goes by the versions that it holds.
 
 ## Other rules
 - Past README's table, a clock takes more words, and nothing is refused.
@@ -37,7 +38,7 @@
 - A version is unseen unless a single one of those given to `write` includes it, even if several have all of its edits between them. So one with no edits is unseen just when `write` is given none.
 - `write` panics if it's given a version of another record.
 - For a million clocks or more, a list's bytes take at most 5% more than its words in use.
-- For a million records or more, nearly all with one version, a summary's bytes take at most a quarter more than its clocks' words. A piece's size and time go by the records in it.
+- For a million records or more, nearly all with one version, a summary's bytes take at most a quarter more than its clocks' words. A piece's time goes by the records in it.
 - A summary covers its records even if its store hasn't added them. A range that ends before it starts is empty.
 - A peer lacks a version unless one of its own versions of that record includes it. So a version with no edits is found only if the peer has no version of its record.
 - A batch that reaches the cap, or stops short of a record that doesn't fit, carries on from the record after its last version's, even if the next batch will be empty. Any other says that there's no more.

@@ -231,7 +231,7 @@ The proofs are about the code that callers run, including the vector code, the r
 
 **Where the proofs stop**
 - They cover the calls that return. Apart from reading bytes, it's only tested that a valid call doesn't panic or run forever. Some indexes, sums and assumptions about the packing are checked at run time instead, and would panic if they were wrong.
-- They say nothing about memory, so a call may run out of it. REVIEWS.md has cases where `summary_of` and `merge_all` do.
+- They say nothing about memory, so a call may run out of it. REVIEWS.md has a case where `merge_all` does.
 - `Versions` is proved for the types of value that this package gives it, such as Int. Its code never looks inside a value.
 - They're about one list or one store, and the arguments that it's given. That replicas agree on the numbers of clocks and copies, and don't share an `own_copy`, is up to you. So is taking a new copy number if a replica loses some of its own writes, as when it's restored from a backup. Otherwise an edit can be lost with no warning.
 - That honest replicas never go over a cap that's at least the number of copies is neither proved nor checked by this package's tests.
@@ -240,6 +240,7 @@ The proofs are about the code that callers run, including the vector code, the r
 - That clocks take a word or two each. The proofs hold whatever base and lanes are chosen, so they say nothing about the choice or when it's made. tests/memory.tests checks it through samples, ticks, exchanges and removals, with unusual clocks at any distance, test/millions.stet on 3 million clocks, and test/loading.stet on lists that are loaded in many ways.
 - That replicas lose no edit between them, and agree once every message has arrived. Three replicas write while their messages are delayed, repeated and reordered.
 - How many bytes a list or a summary takes, and how many words a list takes once it's read back. test/exchange.stet checks those for millions. Reading checks each size against the bytes that are left before it allocates, and its memory was only measured by hand.
+- That a summary's memory goes by the versions that it holds. test/blowups.stet runs it under a limit.
 - That the bytes are the ones that FORMAT.md describes, which reason a `BadBytes` gives, and that an unknown format is refused as such.
 - That a batch stops short only when the next record's versions really don't fit, that a store which changes between batches still gets across every edit that it had at first, that a cap of 0 panics, and a batch's time. test/exchange.stet sends 2 million versions in batches.
 - The values that `receive` returns, that `get`, `lacked_by` and a single batch list each version only once, which copy or record a failure names, and whether a `Refusal` is `:unknown_copy` or `:counter_full`.

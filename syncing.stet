@@ -81,8 +81,14 @@ pub fn Versions.summary_of(self, start: Size, end: Size) -> Summary {
 
   stop = min(end, @records())
 
-  // A whole summary's size is known, and a piece usually has a clock for each record.
-  capacity = if stop - start == @records() { @clocks.size } else { max(stop - start, 0) }
+  // A whole summary's size is known, and a piece has at least a clock for each record that's in
+  // use.
+  capacity = if stop - start == @records() {
+    @clocks.size
+  } else {
+    @chains.used_records(start, stop)
+  }
+
   var clocks = @clocks.new_snapshot(capacity), owners = List<Size>()
   owners.reserve_exact(capacity)
   for record in start..stop {

@@ -53,6 +53,13 @@ pub fn Chains.add_records(edit self, count: Size) {
 
 pub fn Chains.records(self) -> Size { @first_links.count() }
 
+// How many of the records from `start` up to `end` have entries.
+pub fn Chains.used_records(self, start: Size, end: Size) -> Size {
+  var count = 0
+  for record in start..end { count += Int(@first(record) is not none) }
+  count
+}
+
 pub inline fn Chains.first(self, record: Size) -> Size? {
   claim record < @records()
   claim if result is some(first) { @is_of(first, record) }
