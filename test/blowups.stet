@@ -1,5 +1,6 @@
 // Checks that a call's memory and time go by what it's given, even when one of its numbers is huge.
 
+import laneclocks { Clocks, Verdict }
 import random
 import tasks
 import laneclocks/versions { Summary, Versions }
@@ -8,6 +9,15 @@ data Failed { what: Text }
 
 fn ensure(is_true: Bool, what: Str) {
   if not is_true { fail Failed { what } }
+}
+
+fn in_time<R: Owned, E>(limit: Duration, what: Str, work: fn() -> R fails E) -> R fails E | Failed {
+  start = Clock.monotonic()
+  answer = work()
+  time = Clock.monotonic() - start
+  Console.print("{what} took {time}")
+  ensure(time <= limit, "{what} took over {limit}")
+  answer
 }
 
 fn summarize_a_sparse_store() {
@@ -47,7 +57,24 @@ fn summarize_within_limits(seed: Int) {
   }
 }
 
+fn compare_with_many_copies() {
+  var ours = Clocks.new(copies: 8), theirs = Clocks.new(copies: 200_000)
+  for n in 0..1_000_000 { _ = ours.push([u64(n % 100), 1, 2, 3, 4, 5, 6, u64(n % 7)]) }
+  verdicts = in_time(1s, "comparing with an empty list", () => ours.compare_all(theirs))
+  ensure(verdicts == List.filled(1_000_000, Verdict.later), "a clock isn't later")
+
+  theirs.tick(theirs.push([]), 199_999)
+  forward = in_time(1s, "comparing with one clock", () => ours.compare_all(theirs))
+  ensure(forward == [Verdict.conflicting] + verdicts[1..], "a verdict is wrong")
+  back = in_time(1s, "comparing the other way round", () => theirs.compare_all(ours))
+  ensure(
+    back == [Verdict.conflicting] + List.filled(999_999, Verdict.earlier),
+    "a verdict is wrong",
+  )
+}
+
 fn main() {
+  compare_with_many_copies()
   for seed in 0..10 { summarize_within_limits(seed) }
   summarize_a_sparse_store()
 }
