@@ -1,7 +1,7 @@
 // Checks that a call's memory and time go by what it's given, even when one of its numbers is huge.
 
 import laneclocks { Clocks, Verdict }
-import random
+import random { Rng }
 import tasks
 import laneclocks/versions { Summary, Versions }
 
@@ -73,7 +73,29 @@ fn compare_with_many_copies() {
   )
 }
 
+// It has about `words` words, and some unpacked clocks and held ticks if it has any clocks.
+fn any_list(copies: Size, words: Size, edit rng: Rng) -> Clocks {
+  var clocks = Clocks.new(copies, words / (copies / 32 + 1))
+  if clocks.size == 0 { return clocks }
+  clocks.set(rng.below(clocks.size), [1 << 40])
+  for _ in 0..300 { clocks.tick(rng.below(clocks.size), rng.below(copies)) }
+  clocks
+}
+
+// A list's size is its words, each of which may hold 32 counters, and a base for each copy.
+fn compare_within_limits(seed: Int) {
+  var rng = random.new(seed)
+  long = any_list(1 + rng.below(40), 8_000_000, edit rng)
+  copies = [1000, 100_000, 2_000_000][seed % 3]
+  wide = any_list(copies, [0, 1, 40][seed / 3 % 3] * (copies / 32 + 1), edit rng)
+  size = long.words_used() + long.copies() + wide.words_used() + wide.copies()
+  what = "comparing {long.size} clocks of {long.copies()} with {wide.size} of {copies}"
+  _ = in_time(size * 1us / 2, what, () => long.compare_all(wide))
+  _ = in_time(size * 1us / 2, "the other way round", () => wide.compare_all(long))
+}
+
 fn main() {
+  for seed in 0..9 { compare_within_limits(seed) }
   compare_with_many_copies()
   for seed in 0..10 { summarize_within_limits(seed) }
   summarize_a_sparse_store()
