@@ -17,7 +17,7 @@
 11. A batch has only versions that the peer lacks, and asking for one changes nothing.
 12. Going through a store in batches comes to an end, and no version comes twice.
 13. A write replaces a version only if the writer has seen it, or has seen one that includes it.
-14. The memory for a summary goes by the versions that it holds.
+14. The memory for a summary, and the time to compare two lists, go by what they hold.
 
 ## Other rules
 - Past README's table, a clock takes more words, and nothing is refused.

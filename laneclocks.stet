@@ -447,7 +447,7 @@ fn compare_counters(a: [u64], b: [u64]) -> (Bool, Bool) {
 fn Clocks.compare_unpacked(self, clock: Size, other: Clocks, other_clock: Size) -> Verdict {
   claim @has_verdict(result, clock, other, other_clock)
 
-  copies = max(@copies(), other.copies())
+  copies = max(@copies_in(clock), other.copies_in(other_clock))
   with_zeros(copies, (edit ours) => with_zeros(copies, (edit theirs) => {
     if clock < @size { @read_counters(clock, edit ours[..@copies()]) }
     if other_clock < other.size {
@@ -457,6 +457,11 @@ fn Clocks.compare_unpacked(self, clock: Size, other: Clocks, other_clock: Size) 
     (is_behind, is_ahead) = compare_counters(ours, theirs)
     verdict(is_behind, is_ahead)
   }))
+}
+
+// A clock that's past the end has no counters to look at, however many copies its list has.
+inline fn Clocks.copies_in(self, clock: Size) -> Size {
+  if clock < @size { @copies() } else { 0 }
 }
 
 // A clock is behind if the other has an edit that it lacks. Verdicts are hard to predict, so this

@@ -44,6 +44,12 @@ pub simd fn compare(ours: Rows, theirs: Rows, edit codes: [u8], edit left: List<
   claim every r in left { r < codes.size }
   claim every r in 0..codes.size { left.has(r) or is_judged(codes[r], ours, theirs, r) }
 
+  // A tile of a list with many copies would take longer to make than a few rows do to compare.
+  if codes.size < tile_size {
+    push_range(0, codes.size, edit left)
+    return
+  }
+
   var our_tile = new_tile(ours.format), their_tile = new_tile(theirs.format)
   for tile in 0..codes.size / tile_size {
     invariant every r in left { r < codes.size }
