@@ -92,8 +92,8 @@ fn main() {
   phone.write(0, [], "tea")
   laptop.write(1, [], "jam")
 
-  take_in(reply_to(phone.summary().to_bytes(), laptop), edit phone)   // This sends only jam.
-  take_in(reply_to(laptop.summary().to_bytes(), phone), edit laptop)  // This sends only tea.
+  take_in(reply_to(phone.summary().to_bytes(), laptop), edit phone)      // This sends only jam.
+  take_in(reply_to(laptop.summary().to_bytes(), phone), edit laptop)     // This sends only tea.
   Console.print("{phone.get(1)[0].value} and {laptop.get(0)[0].value}")  // jam and tea
 }
 ```
