@@ -72,6 +72,12 @@ A `Summary` has the clock of each of a store's versions, and no values. Send one
 ```stet
 import local/laneclocks/versions { Summary, Version, Versions }
 
+// Set these to the most that your stores could need.
+const most_records = 10_000_000
+const most_copies = 100
+
+data TooLarge {}
+
 // The reply to a summary. Send it in any format that suits your values.
 data Reply { records: Size, copies: Size, lacking: List<Version<Text>> }
 
@@ -81,6 +87,9 @@ fn reply_to(summary_bytes: [u8], store: Versions<Text>) -> Reply {
 }
 
 fn take_in(take reply: Reply, edit store: Versions<Text>) {
+  // Records and copies take memory and are never removed, so don't take a peer's word for them.
+  if reply.records > most_records or reply.copies > most_copies { fail TooLarge {} }
+
   _ = store.add_records(max(reply.records - store.records(), 0))
   _ = store.add_copies(max(reply.copies - store.clocks.copies(), 0))
   for version in take reply.lacking { _ = store.receive(version) }
@@ -107,7 +116,7 @@ fn main() {
 | `store.lacked_by(summary)` | Returns the store's versions of the covered records that no version in the summary includes, in order of record. |
 | `store.batch_lacked_by(summary, start, cap)` | Returns the first of those from the record `start` on, up to `cap`, and the record to carry on from. See below. |
 
-A store may go on writing and receiving while it waits for the reply. A record or a copy that either side hasn't added has no edits there, but `receive` needs both to have been added. Nothing can check how many a peer says that it has, so if you don't trust it, set a limit of your own before you add them.
+A store may go on writing and receiving while it waits for the reply. A record or a copy that either side hasn't added has no edits there, but `receive` needs both to have been added. Nothing can check how many a peer says that it has, so test both against limits of your own before you add either, as `take_in` does.
 
 Both kinds of `from_bytes` fail with a `BadBytes`, which can be shown, if the bytes are cut short, have more at the end, have a byte changed, are of the other kind or are in an unknown format. Forged bytes may be accepted, but only as a sound list or summary, and reading them takes at most about five times their size in memory. FORMAT.md describes the bytes, which later releases will still read.
 

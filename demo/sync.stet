@@ -1,5 +1,11 @@
 import laneclocks/versions { Summary, Version, Versions }
 
+// Set these to the most that your stores could need.
+const most_records = 10_000_000
+const most_copies = 100
+
+data TooLarge {}
+
 // The reply to a summary. Send it in any format that suits your values.
 data Reply { records: Size, copies: Size, lacking: List<Version<Text>> }
 
@@ -9,6 +15,9 @@ fn reply_to(summary_bytes: [u8], store: Versions<Text>) -> Reply {
 }
 
 fn take_in(take reply: Reply, edit store: Versions<Text>) {
+  // Records and copies take memory and are never removed, so don't take a peer's word for them.
+  if reply.records > most_records or reply.copies > most_copies { fail TooLarge {} }
+
   _ = store.add_records(max(reply.records - store.records(), 0))
   _ = store.add_copies(max(reply.copies - store.clocks.copies(), 0))
   for version in take reply.lacking { _ = store.receive(version) }
