@@ -43,6 +43,32 @@ fn main() {
 
 Storing edits by a copy that hasn't been added fails with `:unknown_copy`, and a tick past the largest u64 with `:counter_full`. Neither changes anything. A clock or a copy number that's out of range panics, as an index does.
 
+### Merging a peer's list
+`compare_all` takes a time that goes by the two lists' sizes. But **`merge_all` adds all of the other list's copies to every clock,** for good, even if they have no edits, and it adds all of its clocks. The result takes at least a word for every 32 copies of each clock, and may take about a word for every copy. So an empty list of 200,000 copies, which is 1.6 MB, would take a million clocks to 50 GB or more, and end the program. Check a peer's numbers first:
+
+```stet
+import local/laneclocks { Clocks }
+
+// Set these to the most that your lists could need.
+const most_clocks = 10_000_000
+const most_copies = 100
+
+data TooLarge {}
+
+fn merge_from_peer(bytes: [u8], edit ours: Clocks) {
+  theirs = Clocks.from_bytes(bytes)
+  if theirs.size > most_clocks or theirs.copies() > most_copies { fail TooLarge {} }
+  ours.merge_all(theirs)
+}
+
+fn main() {
+  var ours = Clocks.new(copies: 8, size: 1_000_000)
+  merge_from_peer(Clocks.new(copies: 200_000).to_bytes(), edit ours) catch TooLarge(_) {
+    Console.print("refused")
+  }
+}
+```
+
 ## Versions
 `Versions` holds one copy's values along with their clocks. It keeps conflicting versions side by side, and discards one only when another includes all of its edits.
 
@@ -240,7 +266,7 @@ The proofs are about the code that callers run, including the vector code, the r
 
 **Where the proofs stop**
 - They cover the calls that return. Apart from reading bytes, it's only tested that a valid call doesn't panic or run forever. Some indexes, sums and assumptions about the packing are checked at run time instead, and would panic if they were wrong.
-- They say nothing about memory, so a call may run out of it. REVIEWS.md has a case where `merge_all` does.
+- They say nothing about memory, so a call may run out of it. `merge_all` does if the other list has enough copies, unless you check it first.
 - `Versions` is proved for the types of value that this package gives it, such as Int. Its code never looks inside a value.
 - They're about one list or one store, and the arguments that it's given. That replicas agree on the numbers of clocks and copies, and don't share an `own_copy`, is up to you. So is taking a new copy number if a replica loses some of its own writes, as when it's restored from a backup. Otherwise an edit can be lost with no warning.
 - That honest replicas never go over a cap that's at least the number of copies is neither proved nor checked by this package's tests.
