@@ -25,6 +25,7 @@
 - A list of 524,288 clocks or more that takes over two words a clock repacks by itself, as sets and merges replace the last of the clocks that kept it from fitting two. That may leave up to a quarter more in unpacked clocks, and partway through a load it may be as large as unpacked counters.
 - Any other narrowing is left to the caller, as for a shorter list, for clocks that draw together by ticks, or from two words to one. Until `repack()`, the lanes stay wide enough for both the old counters and the new.
 - The versions that peers send are trusted. `receive` sets no limit on how many a record has, and its time grows with their number. A peer that sends the largest u64 as this copy's counter stops this copy from writing that record.
+- Receiving all of a record's conflicting versions, and finding which of them a peer lacks, each take at most about five times as long as comparing every pair of their clocks.
 - A list of counters may be shorter than the number of copies, and the missing ones are 0. It may be longer if the extra ones are 0. `compare_to` accepts any list.
 - In `compare_all` and `merge_all`, a clock or a copy that one list lacks has no edits. `compare_all` returns a verdict for each clock of the longer list, and `merge_all` adds the clocks and copies that only the other list has.
 - The base moves back as well as forward, if enough older clocks arrive.

@@ -161,6 +161,8 @@ These are from bench/sync.stet, on one core of an AMD EPYC, with 8 copies:
 
 A summary takes about one byte for each version, besides its clock's words. Both directions of a two-way sync cost the same.
 
+If 5,000 devices each write one record, receiving all their versions takes 2 s, which is about as long as comparing every pair of their clocks. Finding which of them a peer lacks takes 0.2 s.
+
 ### Syncing in batches
 A new phone's summary is tiny, but it lacks everything. To cap the size of a reply, send a `Batch` at a time. Ask again from its `next`, with the same summary, until that's none:
 
@@ -275,7 +277,7 @@ The proofs are about the code that callers run, including the vector code, the r
 - That clocks take a word or two each. The proofs hold whatever base and lanes are chosen, so they say nothing about the choice or when it's made. tests/memory.tests checks it through samples, ticks, exchanges and removals, with unusual clocks at any distance, test/millions.stet on 3 million clocks, and test/loading.stet on lists that are loaded in many ways.
 - That replicas lose no edit between them, and agree once every message has arrived. Three replicas write while their messages are delayed, repeated and reordered.
 - How many bytes a list or a summary takes, and how many words a list takes once it's read back. test/exchange.stet checks those for millions. Reading checks each size against the bytes that are left before it allocates, and its memory was only measured by hand.
-- That a summary's memory goes by the versions that it holds, and `compare_all`'s time by the two lists' sizes. test/blowups.stet runs them under limits.
+- That a summary's memory goes by the versions that it holds, and `compare_all`'s time by the two lists' sizes. test/blowups.stet runs them under limits, and test/conflicts.stet times a record that has thousands of versions.
 - That the bytes are the ones that FORMAT.md describes, which reason a `BadBytes` gives, and that an unknown format is refused as such.
 - That a batch stops short only when the next record's versions really don't fit, that a store which changes between batches still gets across every edit that it had at first, that a cap of 0 panics, and a batch's time. test/exchange.stet sends 2 million versions in batches.
 - The values that `receive` returns, that `get`, `lacked_by` and a single batch list each version only once, which copy or record a failure names, and whether a `Refusal` is `:unknown_copy` or `:counter_full`.

@@ -17,6 +17,7 @@ import ./packing/format as formats { Format }
 import ./packing/frames
 import ./packing/lanes
 import ./packing/layout { Layout, item_or_zero }
+import ./packing/probe { Probe }
 import ./packing/snapshot { Contents, Snapshot, Split, contents_in }
 import ./packing/strays { is_stray, with_zeros }
 
@@ -403,6 +404,26 @@ pub inline fn Clocks.compare_to(self, clock: Size, counters: [u64]) -> Verdict {
   }
 
   @compare_resized(clock, counters)
+}
+
+// Gets some counters ready to be compared with many clocks, for as long as the list isn't changed.
+internal fn Clocks.probe(self, counters: [u64]) -> Probe {
+  claim @has_probe(result, counters)
+
+  Probe.new(@format, counters)
+}
+
+// Like `compare_to`, but it compares a packed clock a word at a time.
+internal fn Clocks.compare_to_probe(self, clock: Size, counters: [u64], probe: Probe) -> Verdict {
+  proved require clock < @size and @has_probe(probe, counters)
+
+  claim result.means(not @includes(clock, counters), not @is_included_in(clock, counters))
+
+  proof clock_is_sound(@stored(), clock)
+  row = @row(clock)
+  if is_stray(row[0]) or @is_held(clock) { return @compare_resized(clock, counters) }
+  (is_behind, is_ahead) = probe.compare(@format, row, proof_only(counters))
+  verdict(is_behind, is_ahead)
 }
 
 // Like `compare_to`, but it also suits a stray, a held tick and a list of any length.

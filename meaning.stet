@@ -95,6 +95,11 @@ pub spec fn Clocks.has_ticked(self, before: Clocks, clock: Int, copy_number: Int
 
 // The rest is about how the list is kept.
 
+internal spec fn Clocks.has_probe(self, probe: Probe, counters: [u64]) -> Bool {
+  opaque
+  probe.is_for(@format, counters)
+}
+
 // A list's rows and strays, which are all of it but the held ticks.
 spec data Stored {
   format: Format,

@@ -272,6 +272,7 @@ inline fn Versions.is_among(
 
   if first == last { return false }
   @clocks.read_counters(entry, edit counters)
+  if last - first > rows_worth_a_probe { return theirs.any_includes(first, last, counters) }
   for clock in first..last {
     if theirs.includes(clock, counters) { return true }
   }

@@ -10,6 +10,7 @@ import ./packing/chains { Chains }
 import ./packing/frames
 import ./packing/gaps
 import ./packing/layout { item_or_zero }
+import ./packing/probe { Probe, rows_worth_a_probe }
 import ./packing/search { find_around }
 import ./packing/snapshot { Snapshot, contents_in }
 
@@ -299,9 +300,10 @@ inline fn Versions.outdated_by(self, record: Size, counters: [u64]) -> Outdated?
 
   claim if result is some(outdated) { @are_outdated(outdated, record, counters) }
 
-  var outdated = Outdated {}, next = @first_entry(record)
+  var outdated = Outdated {}, next = @first_entry(record), compared = 0, probe: Probe? = none
   while next is some(entry) {
     invariant @is_walking(record, next)
+    invariant if probe is some(packed) { @clocks.has_probe(packed, counters) }
     invariant every at: Size {
       outdated.has(at) == (@is_passed(at, record, next) and @clocks.is_included_in(at, counters))
     }
@@ -311,7 +313,14 @@ inline fn Versions.outdated_by(self, record: Size, counters: [u64]) -> Outdated?
     }
 
     next = @chains.after(entry)
-    match @clocks.compare_to(entry, counters) {
+    if compared == rows_worth_a_probe { probe = @clocks.probe(counters) }
+    compared += 1
+    verdict = match probe {
+      some(packed) => @clocks.compare_to_probe(entry, counters, packed)
+      none => @clocks.compare_to(entry, counters)
+    }
+
+    match verdict {
       :equal | :later => return none
       :earlier => outdated.add(entry)
       :conflicting => {}

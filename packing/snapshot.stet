@@ -10,6 +10,8 @@ import ./format as formats { Format }
 import ./frames { BadBytes }
 import ./lanes { Width, stray_mark }
 import ./layout { Layout, item_or_zero }
+import ./probe { Probe }
+import ./search { find_around }
 import ./strays { is_stray, number_of }
 
 pub type Snapshot {
@@ -78,7 +80,7 @@ pub fn Snapshot.add_counters(edit self, counters: [u64]) {
 pub inline fn Snapshot.includes(self, clock: Size, counters: [u64]) -> Bool {
   proved require clock < @size
 
-  claim result == every i in 0..counters.size { counters[i] <= @edits(clock, i) }
+  claim result == @has_edits(clock, counters)
 
   proof clock_is_sound(@format, @contents(), clock)
   copies = @format.base.size
@@ -89,6 +91,35 @@ pub inline fn Snapshot.includes(self, clock: Size, counters: [u64]) -> Bool {
   }
 
   true
+}
+
+// Whether any clock from `first` up to `last` has all the edits of these counters. For many clocks,
+// this is far quicker than asking of each.
+pub fn Snapshot.any_includes(self, first: Size, last: Size, counters: [u64]) -> Bool {
+  proved require last <= @size
+
+  claim result == any clock in first..last { @has_edits(clock, counters) }
+
+  copies = @format.base.size
+  if counters[copies..].any(counter => counter != 0) { return false }
+  probe = Probe.new(@format, counters)
+  var lacking_word: Size = 0, lacking_copy: Size = 0
+  for clock in first..last {
+    invariant every done in first..clock { not @has_edits(done, counters) }
+
+    proof clock_is_sound(@format, @contents(), clock)
+    row = @rows.chunk(clock, @format.layout.words)
+    proof chunks.chunk_is_slice(@rows, clock, @format.layout.words)
+    if is_stray(row[0]) {
+      stray = strays.counters_of(@format, @rows, @unpacked, clock)
+      lacking_copy = find_around(copies, lacking_copy, i => stray[i] < counters[i]) else return true
+    } else {
+      lacking_word =
+        probe.find_lacking(@format, row, lacking_word, proof_only(counters)) else return true
+    }
+  }
+
+  false
 }
 
 pub fn Snapshot.split(take self) -> Split {
@@ -250,6 +281,10 @@ pub spec fn Snapshot.contents(self) -> Contents {
 }
 
 pub spec fn Snapshot.edits(self, clock: Int, i: Int) -> Int { @contents().edits(clock, i) }
+
+pub spec fn Snapshot.has_edits(self, clock: Int, counters: [u64]) -> Bool {
+  every i in 0..counters.size { counters[i] <= @edits(clock, i) }
+}
 
 // Whether there's one more clock, and the others are as they were.
 pub spec fn Snapshot.has_one_more(self, before: Snapshot) -> Bool {

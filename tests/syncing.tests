@@ -1,11 +1,11 @@
 // Checks what's found for a summary, by the ticket's cases and against plain lists of counters.
 
-import random
+import random { Rng }
 import ../laneclocks { Clocks }
 import ../versions { Summary, Version }
 import ./forging
 import ./plain
-import ./samples
+import ./samples { Crowd }
 import ./stores {
   Store, any_pair, any_summary, any_version, covered_by, held_by, in_order, receive_all, store_of,
   version,
@@ -99,6 +99,45 @@ test "just what's lacking is found, once each and in order of record" (seed: u32
 
   sent = found(store, summary)
   expect in_order(sent) == lacking and sent.map(one => one.record).is_sorted()
+}
+
+// Two copies' counters go opposite ways, so that many conflict. Some leave the lanes or the copies.
+fn conflicting_clock(crowd: Crowd, copies: Size, edit rng: Rng) -> List<u64> {
+  var counters = crowd.any_clock(edit rng, copies)
+  lead = u64(rng.below(40))
+  counters[0] = min(crowd.lowest, 1 << 63) + lead
+  counters[copies - 1] = min(crowd.lowest, 1 << 63) + 40 - lead - u64(rng.below(2))
+  if rng.below(20) == 0 { counters.truncate(rng.below(copies)) }
+  counters
+}
+
+test "a record with many conflicts is received and synced as plain lists say" (seed: u32) {
+  var rng = random.new(seed)
+  (crowd, copies) = (samples.any_crowd(edit rng), 1 + samples.any_copies(edit rng))
+  var pair = [Store.new(0, copies, 1), Store.new(0, copies + rng.below(2), 1)]
+  for _ in 0..100 {
+    one = version(0, conflicting_clock(crowd, copies + Int(rng.below(10) == 0), edit rng))
+    for edit store in pair {
+      if rng.below(4) == 0 or one.counters.size > store.clocks.copies() { continue }
+      before = store.get(0)
+      replaced = before.filter(held => plain.includes(one.counters, held.counters))
+      is_known = before.any(held => plain.includes(held.counters, one.counters))
+      match store.receive(copy one) {
+        :known => expect is_known
+        :kept(values) =>
+          expect not is_known and values.sorted() == replaced.map(held => held.value).sorted()
+      }
+
+      if rng.below(16) == 0 { store.repack() }
+    }
+  }
+
+  for (store, peer) in [(pair[0], pair[1]), (pair[1], pair[0])] {
+    theirs = peer.get(0)
+    lacking = held_by(store)
+      .filter(ours => not theirs.any(one => plain.includes(one.counters, ours.counters)))
+    expect in_order(found(store, peer.summary())) == lacking
+  }
 }
 
 test "receiving what was found is as good as receiving everything, even much later" (seed: u32) {
