@@ -1,7 +1,7 @@
 # Notes
 
 ## Open questions
-- **What should a batch do when its cap falls among one record's conflicting versions?** The ticket fills a batch to the cap, and carries on from the next record. That would skip the rest of that record's versions, which breaks rule 7, and carrying on from the same record would break rule 12. So a batch never splits a record. It stops short of the cap, and leaves that record to the next batch. If it's the first record that has anything to send, the batch is all of that record's lacking versions, and is **over the cap**. A cap that's never passed would need a place to carry on from that can be inside a record.
+None.
 
 ## What must always hold
 1. Every verdict of earlier, later, equal or conflicting is the one that unpacked counters would give.
@@ -15,7 +15,7 @@
 9. Clocks that go to bytes and back keep every counter, and later releases still read the bytes.
 10. No bytes, even forged ones, cause a panic, take memory far beyond their own size, or give a list or a summary that breaks these rules.
 11. A batch has only versions that the peer lacks, and asking for one changes nothing.
-12. Going through a store in batches comes to an end, and no version comes twice.
+12. Going through a store in batches comes to an end if the store stops adding records, or the summary's range ends. No version comes twice.
 13. A write replaces a version only if the writer has seen it, or has seen one that includes it.
 14. The memory for a summary, and the time to compare two lists, go by what they hold.
 
@@ -42,6 +42,7 @@
 - For a million records or more, nearly all with one version, a summary's bytes take at most a quarter more than its clocks' words. A piece's time goes by the records in it.
 - A summary covers its records even if its store hasn't added them. A range that ends before it starts is empty.
 - A peer lacks a version unless one of its own versions of that record includes it. So a version with no edits is found only if the peer has no version of its record.
+- A batch never splits a record. It stops short of one whose lacking versions don't all fit, and leaves it to the next batch. If that's the first record with anything to send, the batch is all of that record's lacking versions, and is over the cap.
 - A batch that reaches the cap, or stops short of a record that doesn't fit, carries on from the record after its last version's, even if the next batch will be empty. Any other says that there's no more.
 - A batch's start that's before the summary's range counts as the start of that range. One past the range, or past the store's last record, gives an empty batch and no more. A cap of 0 panics.
 - Each batch is of the store as it then is, so a change to a record that's been passed waits for the next sync.

@@ -164,7 +164,7 @@ A summary takes about one byte for each version, besides its clock's words. Both
 If 5,000 devices each write one record, receiving all their versions takes 2 s, which is about as long as comparing every pair of their clocks. Finding which of them a peer lacks takes 0.2 s.
 
 ### Syncing in batches
-A new phone's summary is tiny, but it lacks everything. To cap the size of a reply, send a `Batch` at a time. Ask again from its `next`, with the same summary, until that's none:
+A new phone's summary is tiny, but it lacks everything. To cap the size of a reply, send a `Batch` at a time. Ask again from its `next`, with the same summary, until that's none or reaches the number of records that the store had at first:
 
 ```stet
 import local/laneclocks/versions { Summary, Versions }
@@ -175,8 +175,9 @@ fn main() {
   for record in [1, 2, 5, 6, 9] { laptop.write(record, [], "note {record}") }
 
   summary = Summary.from_bytes(phone.summary().to_bytes())
+  records_at_first = laptop.records()
   var next: Size? = 0
-  while next is some(start) {
+  while next is some(start) and start < records_at_first {
     batch = laptop.batch_lacked_by(summary, start, cap: 2)
     Console.print("{batch.versions.map(version => version.record)}")  // [1, 2], [5, 6], and then [9]
     next = batch.next
@@ -185,6 +186,7 @@ fn main() {
 }
 ```
 
+- **Batches only have to come to an end if the store stops adding records, or the summary's range ends.** A store that keeps adding and writing records may always have more for a whole summary, so bound the sync as above. Any later records then wait for the next one.
 - A batch that reaches the cap carries on from the record after its last version's, even if the next batch will be empty.
 - **A batch never splits a record,** since the rest of its conflicting versions would be skipped. It stops short of a record whose lacking versions don't all fit, so only `next` says whether there's more. If that would leave it empty, it has just those versions, and is **over the cap**. You can send such a batch in several messages. Honest replicas give a record at most one version for each copy, so it can't happen to them if the cap is at least the number of copies.
 - A start before the summary's range counts as the start of that range. One past the range, or past the store's last record, gives an empty batch and no more. A cap of 0 panics.

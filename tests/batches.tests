@@ -61,6 +61,25 @@ test "each batch is of the store as it then is" {
   expect laptop.batch_lacked_by(summary, 3, 2) == writes([4, 5], 6)
 }
 
+test "a sync that's bounded as README shows ends, though the store grows as fast as it goes" {
+  var laptop = Store.new(own_copy: 1, copies: 2, records: 20), batches = List<Batch<Text>>()
+  for record in 0..20 { laptop.write(record, [], "record {record}") }
+
+  (summary, records_at_first) = (new_phone().summary(), laptop.records())
+  var next: Size? = 0
+  while next is some(start) and start < records_at_first {
+    batch = laptop.batch_lacked_by(summary, start, cap: 10)
+    next = batch.next
+    batches.push(batch)
+
+    first = laptop.add_records(10)
+    for record in first..first + 10 { laptop.write(record, [], "record {record}") }
+  }
+
+  records: List<Size> = List.filled_by(20, record => record)
+  expect batches == [writes(records[..10], 10), writes(records[10..], 20)]
+}
+
 test "a cap of 0 panics" {
   sim.allow_panics(1)
   (laptop, summary, start) = (new_laptop(), new_phone().summary(), each(0, 99))
