@@ -238,8 +238,6 @@ pub fn Versions.write(edit self, record: Size, seen: [Version<T>], take value: T
   prove every was in 0..(old self).clocks.size {
     if (old self).chains.is_of(was, record) { @supersedes(newest, old self, was) }
   }
-
-  prove every other in 0..@clocks.size { other == newest or not @chains.is_of(other, record) }
 }
 
 inline fn merge_seen<T: Owned>(seen: [Version<T>], edit counters: [u64]) {

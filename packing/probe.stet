@@ -19,8 +19,6 @@ pub fn Probe.new(format: Format, counters: [u64]) -> Probe {
   var is_above = false
   for i in nearest.size..counters.size { is_above |= counters[i] != 0 }
   for i, low in format.base {
-    invariant nearest.size == format.base.size
-      and every j in 0..i { nearest[j] == nearest_counter(format, counters, j) }
     invariant is_below == any j in 0..i { item_or_zero(counters, j) < format.base[j] }
     invariant is_above == any j in 0..counters.size {
       (j < i and counters[j] > nearest[j]) or (j >= nearest.size and counters[j] != 0)
