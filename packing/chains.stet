@@ -55,9 +55,7 @@ pub fn Chains.records(self) -> Size { @first_links.count() }
 
 // How many of the records from `start` up to `end` have entries.
 pub fn Chains.used_records(self, start: Size, end: Size) -> Size {
-  var count = 0
-  for record in start..end { count += Int(@first(record) is not none) }
-  count
+  if start < end { @first_links.count_odd(start, end) } else { 0 }
 }
 
 pub inline fn Chains.first(self, record: Size) -> Size? {

@@ -12,6 +12,11 @@ pub fn Links.zeros(count: Size) -> Links {
 
 pub fn Links.count(self) -> Size { @low.size }
 
+// How many of the numbers from `start` up to `end` are odd.
+pub simd fn Links.count_odd(self, start: Size, end: Size) -> Size {
+  @low[start..end].count(low => low % 2 == 1)
+}
+
 pub inline fn Links.get(self, at: Size) -> u64 {
   claim at < @count() and result == @item(at)
 

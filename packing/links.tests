@@ -25,3 +25,9 @@ test "links of any size behave as a plain list does" (steps: List<Step>) {
     expect List.filled_by(links.count(), at => links.get(at)) == plain
   }
 }
+
+test "the odd numbers in a range are counted, however large they are" {
+  var links = Links.zeros(1)
+  for link in [u64(1), 1 << 40, (1 << 40) + 1, 7] { links.push(link) }
+  expect links.count_odd(0, 5) == 3 and links.count_odd(2, 4) == 1 and links.count_odd(5, 5) == 0
+}

@@ -15,8 +15,7 @@ pub type Probe { row: List<u64>, is_below: Bool, is_above: Bool }
 pub fn Probe.new(format: Format, counters: [u64]) -> Probe {
   claim result.is_for(format, counters)
 
-  var nearest = copy format.base, is_below = false
-  var is_above = false
+  var nearest = copy format.base, is_below = false, is_above = false
   for i in nearest.size..counters.size { is_above |= counters[i] != 0 }
   for i, low in format.base {
     invariant is_below == any j in 0..i { item_or_zero(counters, j) < format.base[j] }
