@@ -53,7 +53,8 @@ pub fn Clocks.compare_all(self, other: Clocks) -> List<Verdict> {
 }
 
 // Merges each of the other list's clocks into the one with its number here. Any clocks and copies
-// that only the other list has are added.
+// that only the other list has are added. Each copy takes a lane in every clock, so check a peer's
+// numbers of both first.
 pub fn Clocks.merge_all(edit self, other: Clocks) {
   claim @size == max(old @size, other.size) and @copies() == max(old @copies(), other.copies())
   claim every clock: Size {
