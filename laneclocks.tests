@@ -92,6 +92,23 @@ test "the last clock takes the number of one that's removed" {
   expect clocks.size == 1 and clocks.counters(0) == [most]
 }
 
+test "two lists that both remove a clock still pair up the rest" {
+  var ours = clocks_of(2, [[5, 5], [2, 0]]), theirs = clocks_of(2, [[5, 5], [1, 1]])
+  ours.swap_remove(0)
+  theirs.swap_remove(0)
+  expect ours.compare_all(theirs) == [:conflicting]
+  ours.merge_all(theirs)
+  expect ours.size == 1 and ours.counters(0) == [2, 1]
+}
+
+test "clocks that are just past README's table take a third word" {
+  all = List.filled_by(1000, n => List.filled_by(8, c => u64((n + c) % 2 * 32_768)))
+  var clocks = clocks_of(8, all)
+  clocks.repack()
+  expect clocks.words_used() == 3000 and clocks.lane_bits() == 21
+  expect clocks.compare(0, 1) == :conflicting and clocks.compare(0, 2) == :equal
+}
+
 test "the base follows clocks that move on together, and the lanes stay narrow" {
   var clocks = Clocks.new(8, 50)
   for round in 0..2400 {

@@ -116,6 +116,20 @@ test "a record with more lacking versions than the cap comes whole, in a batch o
   expect in_order(batch) == Batch { versions: held[..3], next: 4 }
 }
 
+test "a hub sends one record's three conflicting writes at a time, under a cap of 4" {
+  var hub = Store.new(own_copy: 0, copies: 4, records: 2)
+  for own_copy in 1..=3 {
+    var device = Store.new(own_copy, copies: 4, records: 2)
+    for record in 0..2 { device.write(record, [], "by {own_copy}") }
+    receive_all(edit hub, held_by(device))
+  }
+
+  (summary, held) = (Store.new(own_copy: 1, copies: 4, records: 2).summary(), held_by(hub))
+  expect held.map(one => one.record) == [0, 0, 0, 1, 1, 1]
+  expect in_order(hub.batch_lacked_by(summary, 0, 4)) == Batch { versions: held[..3], next: 1 }
+  expect in_order(hub.batch_lacked_by(summary, 1, 4)) == Batch { versions: held[3..], next: none }
+}
+
 // Works a batch out from plain lists of counters. `peer` is the store that the summary was made of.
 fn plain_batch(store: Store, peer: Store, summary: Summary, start: Size, cap: Size) -> Batch<Text> {
   lacking = stores.covered_by(summary, store).filter(ours => {

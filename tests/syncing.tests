@@ -65,6 +65,26 @@ test "a write after the summary is kept beside what's found for it" {
   expect laptop.get(1).map(one => one.counters).sorted() == [[1, 1], [2, 0]]
 }
 
+test "a phone that's restored as a new copy loses neither its last write nor its next" {
+  var phone = Store.new(own_copy: 0, copies: 2, records: 1)
+  var laptop = Store.new(own_copy: 1, copies: 2, records: 1)
+  phone.write(0, [], "one")
+  backup = phone.get(0)
+  phone.write(0, backup, "two")
+  receive_all(edit laptop, phone.get(0))
+
+  expect laptop.add_copies(1) == 2
+  var restored = store_of(2, 3, 1, backup)
+  restored.write(0, restored.get(0), "three")
+  receive_all(edit laptop, found(restored, laptop.summary()))
+  receive_all(edit restored, found(laptop, restored.summary()))
+
+  expect held_by(each(laptop, restored)) == [
+    Version { record: 0, counters: [1, 0, 1], value: "three" },
+    Version { record: 0, counters: [2, 0, 0], value: "two" },
+  ]
+}
+
 test "a version is lacking if it takes two of the peer's to cover its edits" {
   peer = store_of(1, 2, 1, [version(0, [2, 0]), version(0, [0, 2])])
   store = store_of(0, 2, 1, [version(0, [2, 0]), version(0, [1, 1])])
