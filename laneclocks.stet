@@ -6,7 +6,7 @@
 
 pub module
 
-part meaning, repacking, replicas, saving, shrinking, ticks, proofs/changes, proofs/segments
+part meaning, repacking, replicas, saving, schedule, ticks, proofs/changes, proofs/segments
 
 import parallel
 import ./packing/blocks { Pairing, block_size, push_range }
@@ -34,9 +34,7 @@ pub type Clocks {
   segment_bits: SegmentBits,
   strays: List<List<u64>>,
   stray_words: Size = 0,
-  stray_limit: Size = 0,    // The clocks are repacked when `stray_words` grows past this.
-  reviewed_size: Size = 0,  // The size when the lanes' width was last chosen or reviewed.
-  shrinking: Shrinking = Shrinking {},
+  schedule: Schedule,
   held: Box<[HeldTick; slot_count]>? = none,
   patience: Size = 0,  // How many more changes the held ticks will outlast. At 0, there are none.
   may_be_full: Bool = false,  // Unless this is set, no stored counter is the largest u64.
@@ -90,13 +88,24 @@ internal fn Clocks.with_segments(copies: Size, size: Size, segment_bits: Segment
     rows: List.filled(row_words, u64(0)),
     segment_bits,
     strays: List.filled(size.ceil_div(1 << segment_bits), []),
-    stray_limit: stray_allowance(row_words),
-    reviewed_size: size,
+    schedule: Schedule.new(size, row_words, stray_words: 0),
   }
 
   proof zeros_are_valid(clocks.stored())
-  clocks.review_length()
+  clocks.enable_speedups()
   clocks
+}
+
+// Sets up the ways of saving time that would cost a short list more than they saved.
+fn Clocks.enable_speedups(edit self) {
+  claim @is_like(old self) and @keeps_ticks(old self)
+
+  if @size >= @segment_size() / 64 {
+    @format.add_windows()
+    proof tables_added(@stored(), (old self).stored())
+  }
+
+  if @size >= 4 * @segment_size() { @start_holding() }
 }
 
 // Starts to fetch a clock's row. The clock may be past the end.
@@ -230,7 +239,7 @@ pub fn Clocks.swap_remove(edit self, clock: Size) {
     @drop_last(clock, last)
   }
 
-  @review_removals()
+  @repack_if_halved()
 }
 
 // Gives `clock` the row of `source`, which is itself or the last one, and drops the last row.
@@ -369,10 +378,9 @@ fn Clocks.take_lanes(edit self, count: Size) {
   prove @format.base == @base
   proof lanes_taken(@stored(), was, count)
 
-  // Each stray is longer now, but that's no reason to repack any sooner.
   before = replace(edit @stray_words, words_in(@strays))
-  @stray_limit += @stray_words - before
-  @review_length()
+  @schedule.excuse_stray_words(@stray_words - before)
+  @enable_speedups()
 }
 
 // Says how clock a stands to clock b.
@@ -520,9 +528,9 @@ fn Clocks.append(edit self, counters: [u64]) {
   claim @keeps_others(old self, old @size) and @keeps_ticks(old self)
 
   if not @add_row(counters) { @store(@size - 1, counters) }
-  if @size >= 2 * @reviewed_size {
-    @review_width()
-    @review_length()
+  if @has_doubled() {
+    @repack_if_rows_can_narrow()
+    @enable_speedups()
   }
 }
 
@@ -552,7 +560,7 @@ fn Clocks.store(edit self, clock: Size, counters: [u64]) {
   claim @changes_only(old self, clock) and @has_counters(clock, counters)
 
   with_resized(counters, @copies(), exact => @place(clock, exact))
-  @limit_strays()
+  @repack_if_strays_pile_up()
 }
 
 // Merges counters into a clock, and repacks if it's time to.
@@ -562,7 +570,7 @@ fn Clocks.raise_to(edit self, clock: Size, others: [u64]) {
   claim @changes_only(old self, clock) and @has_merged(old self, clock, others)
 
   with_resized(others, @copies(), exact => @raise_exact(clock, exact))
-  @limit_strays()
+  @repack_if_strays_pile_up()
 }
 
 inline fn Clocks.raise_exact(edit self, clock: Size, others: [u64]) {

@@ -1,15 +1,10 @@
-// Chooses the base and the lanes again, and rewrites the rows to match.
+// Chooses the base and the lanes again, and rewrites the rows to match. schedule.stet says when a
+// list does that by itself.
 
 part of laneclocks
 
 // The rows are rewritten where they are, this many segments at a time, so only those are copied.
 const wave_segments = 32
-
-// Checking the lanes' width as a list grows only needs a rough idea of its clocks.
-const review_sample_size = 1000
-
-// A tiny list could halve at every other call, and has little memory to give back.
-const fewest_removals = 64
 
 // A change from one format to another, which merges in the other list if there is one.
 type Repack {
@@ -46,48 +41,6 @@ fn Clocks.refit(edit self, copies: Size, other: read Clocks?) {
 
   @rewrite(copies, @fit_for(copies, other, @segment_size(), @suits_snug_fit(other)), other)
 }
-
-inline fn Clocks.limit_strays(edit self) {
-  claim @is_like(old self) and @keeps_ticks(old self)
-
-  if @stray_words > @stray_limit { @refit(@copies(), none) }
-}
-
-// A clock that was worth wider lanes in a short list may be a rarity in a long one.
-fn Clocks.review_width(edit self) {
-  claim @is_like(old self) and @keeps_ticks(old self)
-
-  @reviewed_size = @size
-  chosen = @fit_for(@copies(), none, review_sample_size, @suits_snug_fit(none))
-  if chosen.layout.words < @format.layout.words { @refit(@copies(), none) }
-}
-
-// A list that has lost half its clocks still has their memory and their strays, and a limit on
-// strays that was set for all of them.
-fn Clocks.review_removals(edit self) {
-  claim @is_like(old self) and @keeps_ticks(old self)
-
-  if @reviewed_size - @size <= max(@size, fewest_removals) { return }
-  @refit(@copies(), none)
-  @rows.shrink_to_fit()
-}
-
-// Sets up the ways of saving time that would cost a short list more than they saved.
-fn Clocks.review_length(edit self) {
-  claim @is_like(old self) and @keeps_ticks(old self)
-
-  if @size >= @segment_size() / 64 {
-    @format.add_windows()
-    proof tables_added(@stored(), (old self).stored())
-  }
-
-  if @size >= 4 * @segment_size() { @start_holding() }
-}
-
-// Waiting for new strays in proportion to the rows spreads a repack's cost over many changes. Rows
-// that are pushed later don't add to this, or a base that was chosen from the first few clocks
-// could stay for good.
-fn stray_allowance(row_words: Size) -> Size { row_words / 4 }
 
 // Finding a snug fit can take much longer than rewriting a short list. And where strays have piled
 // up, the clocks are moving on, and would outgrow it at once.
@@ -158,10 +111,8 @@ fn Clocks.rewrite(edit self, copies: Size, chosen: Fit, other: read Clocks?) {
   @format = format
   @may_be_full |= @base.has(u64.max_value() - @format.max_offset) or (other?.may_be_full else false)
   @stray_words = words_in(@strays)
-  @stray_limit = @stray_words + stray_allowance(@rows.size)
-  @reviewed_size = @size
-  @shrinking = Shrinking { most_outliers: @shrinking.most_outliers }
-  @review_length()
+  @schedule = @schedule.after_repack(size, @rows.size, @stray_words)
+  @enable_speedups()
 }
 
 // `rows` starts with the old rows, and has room for the new ones.

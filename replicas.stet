@@ -98,7 +98,7 @@ fn Clocks.merge_stored(edit self, other: Clocks) {
     @append(other.counters(clock))
   }
 
-  @limit_strays()
+  @repack_if_strays_pile_up()
 }
 
 fn Clocks.compare_segment(

@@ -90,7 +90,7 @@ fn Clocks.from_snapshot(take snapshot: Snapshot, segment_bits: SegmentBits) -> C
     clocks.place(mark.clock, unpacked.chunk(mark.number, clocks.copies()))
   }
 
-  clocks.review_length()
+  clocks.enable_speedups()
   clocks
 }
 
@@ -110,10 +110,7 @@ fn Clocks.with_rows(
     }
   }
 
-  // These two don't start afresh, or a list that's often read back might never be repacked. Its
-  // strays will count towards the limit, and its lanes are reviewed at the next power of two.
-  stray_limit = stray_allowance(rows.size)
-  reviewed_size = (1 << size.bit_width()) / 2
+  schedule = Schedule.resumed(size, rows.size)
   no_strays: List<List<u64>> = List.filled(size.ceil_div(1 << segment_bits), [])
   proof packed_rows_are_valid(Stored { format, rows, strays: no_strays, segment_bits, size })
 
@@ -125,8 +122,7 @@ fn Clocks.with_rows(
     rows,
     segment_bits,
     strays: no_strays,
-    stray_limit,
-    reviewed_size,
+    schedule,
   }
 }
 
