@@ -17,7 +17,7 @@ import ./packing/format as formats { Format }
 import ./packing/frames
 import ./packing/lanes
 import ./packing/layout { Layout, item_or_zero }
-import ./packing/probe { Probe }
+import ./packing/probe { LazyProbe, Probe }
 import ./packing/snapshot { Contents, Snapshot, Split, contents_in }
 import ./packing/strays { is_stray, with_zeros }
 
@@ -414,16 +414,29 @@ pub inline fn Clocks.compare_to(self, clock: Size, counters: [u64]) -> Verdict {
   @compare_resized(clock, counters)
 }
 
-// Gets some counters ready to be compared with many clocks, for as long as the list isn't changed.
-internal fn Clocks.probe(self, counters: [u64]) -> Probe {
-  claim @has_probe(result, counters)
+// Like `compare_to`, for a caller that compares the same counters with one clock after another. It
+// passes the same probe each time, for as long as the list isn't changed.
+internal inline fn Clocks.compare_in_turn(
+  self,
+  clock: Size,
+  counters: [u64],
+  edit probe: LazyProbe,
+) -> Verdict {
+  proved require clock < @size and @has_probe(probe, counters)
 
-  Probe.new(@format, counters)
+  claim @has_probe(probe, counters)
+  claim result.means(not @includes(clock, counters), not @is_included_in(clock, counters))
+
+  probe.count_row(@format, counters)
+  match probe.made {
+    some(made) => @compare_to_probe(clock, counters, made)
+    none => @compare_to(clock, counters)
+  }
 }
 
 // Like `compare_to`, but it compares a packed clock a word at a time.
-internal fn Clocks.compare_to_probe(self, clock: Size, counters: [u64], probe: Probe) -> Verdict {
-  proved require clock < @size and @has_probe(probe, counters)
+fn Clocks.compare_to_probe(self, clock: Size, counters: [u64], probe: Probe) -> Verdict {
+  proved require clock < @size and probe.is_for(@format, counters)
 
   claim result.means(not @includes(clock, counters), not @is_included_in(clock, counters))
 

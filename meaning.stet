@@ -95,8 +95,11 @@ pub spec fn Clocks.has_ticked(self, before: Clocks, clock: Int, copy_number: Int
 
 // The rest is about how the list is kept.
 
-internal spec fn Clocks.has_probe(self, probe: Probe, counters: [u64]) -> Bool {
+internal spec fn Clocks.has_probe(self, probe: LazyProbe, counters: [u64]) -> Bool {
   opaque
+
+  claim if probe.made is none { result }
+
   probe.is_for(@format, counters)
 }
 

@@ -231,7 +231,7 @@ pub fn Versions.batch_lacked_by<T: Owned + Copy>(
         }
       }
 
-      if not @is_among(entry, peer.clocks, first, last, edit counters) {
+      if not @is_in_summary(entry, peer.clocks, first, last, edit counters) {
         found.push(@version(record, entry))
       }
 
@@ -254,30 +254,6 @@ inline fn Versions.prefetch_ahead(self, record: Size) {
     @clocks.prefetch(entry)
     @chains.prefetch(entry)
   }
-}
-
-// Whether one of the clocks from `first` up to `last` includes an entry. `counters` is a buffer
-// with room for both sides' copies.
-inline fn Versions.is_among(
-  self,
-  entry: Size,
-  theirs: Snapshot,
-  first: Size,
-  last: Size,
-  edit counters: [u64],
-) -> Bool {
-  proved require last <= theirs.size
-
-  claim result == any clock in first..last { @is_within(entry, theirs, clock) }
-
-  if first == last { return false }
-  @clocks.read_counters(entry, edit counters)
-  if last - first > rows_worth_a_probe { return theirs.any_includes(first, last, counters) }
-  for clock in first..last {
-    if theirs.includes(clock, counters) { return true }
-  }
-
-  false
 }
 
 // The rest is only for the claims, and is never compiled.
@@ -321,7 +297,7 @@ pub spec fn Summary.is_saved_in(self, body: [u8]) -> Bool {
 pub spec fn Summary.lacks<T: Owned>(self, store: Versions<T>, entry: Int) -> Bool {
   record = store.chains.record_of(entry)
   @start <= record < @end and every clock in 0..@owners.size {
-    @owners[clock] != record or not store.is_within(entry, @clocks, clock)
+    @owners[clock] != record or not store.is_included_in(entry, @clocks, clock)
   }
 }
 
@@ -340,7 +316,8 @@ spec fn Versions.has_clock(self, entry: Int, clocks: Snapshot, owners: [Size], c
     and every i: Size { clocks.edits(clock, i) == @clocks.edits(entry, i) }
 }
 
-spec fn Versions.is_within(self, entry: Int, theirs: Snapshot, clock: Int) -> Bool {
+// Whether one of a summary's clocks has all the edits of an entry.
+spec fn Versions.is_included_in(self, entry: Int, theirs: Snapshot, clock: Int) -> Bool {
   every i: Size { @clocks.edits(entry, i) <= theirs.edits(clock, i) }
 }
 

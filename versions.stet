@@ -3,14 +3,14 @@
 
 pub module
 
-part syncing, proofs/syncing
+part including, syncing, proofs/syncing
 
 import ./laneclocks { BadBytes, Clocks, Refusal }
 import ./packing/chains { Chains }
 import ./packing/frames
 import ./packing/gaps
 import ./packing/layout { item_or_zero }
-import ./packing/probe { Probe, rows_worth_a_probe }
+import ./packing/probe { LazyProbe }
 import ./packing/search { find_around }
 import ./packing/snapshot { Snapshot, contents_in }
 
@@ -248,90 +248,6 @@ inline fn merge_seen<T: Owned>(seen: [Version<T>], edit counters: [u64]) {
   for version in seen {
     for at, counter in version.counters { counters[at] = max(counters[at], counter) }
   }
-}
-
-// Returns all of a record's entries, or none if one isn't included in any of these versions.
-inline fn Versions.all_if_seen(self, record: Size, seen: [Version<T>]) -> Outdated? {
-  claim (result is not none) == every entry in 0..@clocks.size {
-    if @chains.is_of(entry, record) { @was_seen(entry, seen) }
-  }
-
-  claim if result is some(outdated) {
-    every entry: Size { outdated.has(entry) == @chains.is_of(entry, record) }
-  }
-
-  var outdated = Outdated {}, next = @first_entry(record), position: Size = 0
-  while next is some(entry) {
-    invariant @is_walking(record, next)
-    invariant every at: Size { outdated.has(at) == @is_passed(at, record, next) }
-    invariant every at: Size {
-      if @is_passed(at, record, next) { @was_seen(at, seen) }
-    }
-
-    // The versions are usually still in the order that `get` gave them.
-    is_in_order = position < seen.size
-      and @clocks.compare_to(entry, seen[position].counters) is :equal | :earlier
-    if not is_in_order and not @is_in_any(entry, seen) { return none }
-    outdated.add(entry)
-    next = @chains.after(entry)
-    position += 1
-  }
-
-  outdated
-}
-
-fn Versions.is_in_any(self, entry: Size, seen: [Version<T>]) -> Bool {
-  proved require entry < @clocks.size
-
-  claim result == @was_seen(entry, seen)
-
-  counters = @clocks.counters(entry)
-  var lacked: Size = 0
-  for version in seen {
-    lacked = find_around(counters.size, lacked, i => (version.counters.get(i) else 0) < counters[i])
-      else return true
-  }
-
-  false
-}
-
-// Returns the record's entries whose edits are all in these counters, or none if one of its entries
-// already has all of theirs.
-inline fn Versions.outdated_by(self, record: Size, counters: [u64]) -> Outdated? {
-  claim (result is none) == any entry in 0..@clocks.size {
-    @chains.is_of(entry, record) and @clocks.includes(entry, counters)
-  }
-
-  claim if result is some(outdated) { @are_outdated(outdated, record, counters) }
-
-  var outdated = Outdated {}, next = @first_entry(record), compared = 0, probe: Probe? = none
-  while next is some(entry) {
-    invariant @is_walking(record, next)
-    invariant if probe is some(packed) { @clocks.has_probe(packed, counters) }
-    invariant every at: Size {
-      outdated.has(at) == (@is_passed(at, record, next) and @clocks.is_included_in(at, counters))
-    }
-
-    invariant every at: Size {
-      if @is_passed(at, record, next) { not @clocks.includes(at, counters) }
-    }
-
-    next = @chains.after(entry)
-    if compared == rows_worth_a_probe { probe = @clocks.probe(counters) }
-    compared += 1
-    verdict = match probe {
-      some(packed) => @clocks.compare_to_probe(entry, counters, packed)
-      none => @clocks.compare_to(entry, counters)
-    }
-
-    match verdict {
-      :equal | :later => return none
-      :earlier => outdated.add(entry)
-      :conflicting => {}
-    }
-  }
-
-  outdated
 }
 
 // Stores a version in place of the outdated ones, and gives their values to `discard`.

@@ -4,8 +4,8 @@ import ./format { Format }
 import ./layout as layouts { item_or_zero }
 import ./search { find_around }
 
-// A probe costs about as much to make as it saves on this many rows.
-pub const rows_worth_a_probe = 8
+// A probe costs about as much to make as it saves on 8 rows.
+pub inline fn is_worth_a_probe(rows: Int) -> Bool { rows > 8 }
 
 // `row` has the nearest counters that fit the lanes. Every packed row is ahead of a counter that's
 // below its lane, and behind one that's above it.
@@ -69,6 +69,25 @@ pub inline fn Probe.find_lacking(
   find_around(row.size, start, at => format.layout.width.behind(row[at], @row[at]) != 0)
 }
 
+// Suits a walk through rows whose number isn't known, and is usually one. It makes its probe once
+// the walk has gone far enough to be worth it.
+pub type LazyProbe { pub readonly made: Probe? = none, rows: Int = 0 }
+
+pub fn LazyProbe.new() -> LazyProbe {
+  claim result.made is none
+
+  LazyProbe {}
+}
+
+pub inline fn LazyProbe.count_row(edit self, format: Format, counters: [u64]) {
+  proved require @is_for(format, counters)
+
+  claim @is_for(format, counters)
+
+  @rows += 1
+  if is_worth_a_probe(@rows) and @made is none { @made = Probe.new(format, counters) }
+}
+
 // The rest is only for the claims, and is never compiled.
 
 pub spec fn is_behind(format: Format, row: [u64], counters: [u64]) -> Bool {
@@ -82,6 +101,10 @@ pub spec fn Probe.is_for(self, format: Format, counters: [u64]) -> Bool {
     and every i in 0..format.base.size {
       format.counter_in(@row, i) == nearest_counter(format, counters, i)
     }
+}
+
+pub spec fn LazyProbe.is_for(self, format: Format, counters: [u64]) -> Bool {
+  if @made is some(probe) { probe.is_for(format, counters) }
 }
 
 spec fn nearest_counter(format: Format, counters: [u64], i: Int) -> Int {

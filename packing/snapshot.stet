@@ -10,7 +10,7 @@ import ./format as formats { Format }
 import ./frames { BadBytes }
 import ./lanes { Width, stray_mark }
 import ./layout { Layout, item_or_zero }
-import ./probe { Probe }
+import ./probe { Probe, is_worth_a_probe }
 import ./search { find_around }
 import ./strays { is_stray, number_of }
 
@@ -76,36 +76,47 @@ pub fn Snapshot.add_counters(edit self, counters: [u64]) {
   proof row_added(@format, @contents(), was, @rows[start..])
 }
 
-// Whether a clock has all the edits of these counters, of which there's at least one for each copy.
-pub inline fn Snapshot.includes(self, clock: Size, counters: [u64]) -> Bool {
-  proved require clock < @size
-
-  claim result == @has_edits(clock, counters)
-
-  proof clock_is_sound(@format, @contents(), clock)
-  copies = @format.base.size
-  if counters[copies..].any(counter => counter != 0) { return false }
-  if @format.compare_to(@rows, clock, counters[..copies]) is some(found) { return not found.0 }
-  for i, counter in strays.counters_of(@format, @rows, @unpacked, clock) {
-    if counter < counters[i] { return false }
-  }
-
-  true
-}
-
-// Whether any clock from `first` up to `last` has all the edits of these counters. For many clocks,
-// this is far quicker than asking of each.
-pub fn Snapshot.any_includes(self, first: Size, last: Size, counters: [u64]) -> Bool {
+// Whether any clock from `first` up to `last` includes these counters, of which there's at least
+// one for each copy.
+pub inline fn Snapshot.any_includes(self, first: Size, last: Size, counters: [u64]) -> Bool {
   proved require last <= @size
 
-  claim result == any clock in first..last { @has_edits(clock, counters) }
+  claim result == any clock in first..last { @includes(clock, counters) }
 
   copies = @format.base.size
-  if counters[copies..].any(counter => counter != 0) { return false }
+  if counters.size > copies and counters[copies..].any(counter => counter != 0) { return false }
+  if is_worth_a_probe(last - first) { return @search_by_probe(first, last, counters[..copies]) }
+  for clock in first..last {
+    if not @is_behind(clock, counters[..copies]) { return true }
+  }
+
+  false
+}
+
+inline fn Snapshot.is_behind(self, clock: Size, counters: [u64]) -> Bool {
+  proved require clock < @size and counters.size == @format.base.size
+
+  claim result == not @includes(clock, counters)
+
+  proof clock_is_sound(@format, @contents(), clock)
+  if @format.compare_to(@rows, clock, counters) is some(found) { return found.0 }
+  for i, counter in strays.counters_of(@format, @rows, @unpacked, clock) {
+    if counter < counters[i] { return true }
+  }
+
+  false
+}
+
+fn Snapshot.search_by_probe(self, first: Size, last: Size, counters: [u64]) -> Bool {
+  proved require last <= @size and counters.size == @format.base.size
+
+  claim result == any clock in first..last { @includes(clock, counters) }
+
+  copies = @format.base.size
   probe = Probe.new(@format, counters)
   var lacking_word: Size = 0, lacking_copy: Size = 0
   for clock in first..last {
-    invariant every done in first..clock { not @has_edits(done, counters) }
+    invariant every done in first..clock { not @includes(done, counters) }
 
     proof clock_is_sound(@format, @contents(), clock)
     row = @rows.chunk(clock, @format.layout.words)
@@ -282,7 +293,8 @@ pub spec fn Snapshot.contents(self) -> Contents {
 
 pub spec fn Snapshot.edits(self, clock: Int, i: Int) -> Int { @contents().edits(clock, i) }
 
-pub spec fn Snapshot.has_edits(self, clock: Int, counters: [u64]) -> Bool {
+// Whether a clock has all the edits of these counters, as `Clocks.includes` says of a list's.
+pub spec fn Snapshot.includes(self, clock: Int, counters: [u64]) -> Bool {
   every i in 0..counters.size { counters[i] <= @edits(clock, i) }
 }
 

@@ -20,7 +20,7 @@ pub proof fn lacking_means_unknown<T: Owned>(
       prove every clock in 0..summary.owners.size {
         every at in 0..theirs.clocks.size {
           if theirs.has_clock(at, summary.clocks, summary.owners, clock) {
-            ours.is_within(entry, summary.clocks, clock)
+            ours.is_included_in(entry, summary.clocks, clock)
               == theirs.clocks.includes(at, version.counters)
           }
         }
