@@ -80,53 +80,45 @@ pub fn Versions.summary_of(self, start: Size, end: Size) -> Summary {
   claim result.start == start and result.end == end and result.is_of(self)
 
   stop = min(end, @records())
-
-  // A whole summary's size is known, and a piece has at least a clock for each record that's in
-  // use.
-  capacity = if stop - start == @records() {
-    @clocks.size
-  } else {
-    @chains.used_records(start, stop)
-  }
-
+  capacity = @fewest_versions(start, stop)
   var clocks = @clocks.new_snapshot(capacity), owners = List<Size>()
   owners.reserve_exact(capacity)
   for record in start..stop {
-    invariant @clocks.is_source_of(clocks) and owners.size == clocks.size
-    invariant gaps.are_in_order(owners, start, min(record, stop))
-    invariant every clock in 0..owners.size {
-      any at in 0..@clocks.size { @has_clock(at, clocks, owners, clock) }
-    }
-
-    invariant every at in 0..@clocks.size {
-      if start <= @chains.record_of(at) < record {
-        any clock in 0..owners.size { @has_clock(at, clocks, owners, clock) }
-      }
-    }
+    invariant @has_summarized(clocks, owners, start, min(record, stop), none)
 
     @prefetch_ahead(record)
-    var next = @chains.first(record)
-    while next is some(entry) {
-      invariant @is_walking(record, next)
-      invariant @clocks.is_source_of(clocks) and owners.size == clocks.size
-      invariant gaps.are_in_order(owners, start, record + 1)
-      invariant every clock in 0..owners.size {
-        any at in 0..@clocks.size { @has_clock(at, clocks, owners, clock) }
-      }
-
-      invariant every at in 0..@clocks.size {
-        if start <= @chains.record_of(at) < record or @is_passed(at, record, next) {
-          any clock in 0..owners.size { @has_clock(at, clocks, owners, clock) }
-        }
-      }
-
-      @clocks.add_to(edit clocks, entry)
-      owners.push(record)
-      next = @chains.after(entry)
-    }
+    @summarize(record, edit clocks, edit owners, proof_only(start))
   }
 
   Summary { records: @records(), start, end, clocks, owners }
+}
+
+// The whole store's number of versions is known, and a piece has at least one for each record
+// that's in use.
+fn Versions.fewest_versions(self, start: Size, stop: Size) -> Size {
+  if stop - start == @records() { @clocks.size } else { @chains.used_records(start, stop) }
+}
+
+// Adds a record's clocks to those of the records before it.
+inline fn Versions.summarize(
+  self,
+  record: Size,
+  edit clocks: Snapshot,
+  edit owners: List<Size>,
+  start: ProofOnly<Size>,
+) {
+  proved require start <= record and @has_summarized(clocks, owners, start, record, none)
+
+  claim @has_summarized(clocks, owners, start, record + 1, none)
+
+  var next = @chains.first(record)
+  while next is some(entry) {
+    invariant @is_walking(record, next) and @has_summarized(clocks, owners, start, record + 1, next)
+
+    @clocks.add_to(edit clocks, entry)
+    owners.push(record)
+    next = @chains.after(entry)
+  }
 }
 
 // Returns this store's versions that a peer lacks, among the records that its summary covers. It
@@ -166,12 +158,7 @@ pub fn Versions.batch_lacked_by<T: Owned + Copy>(
 
   // It has just the lacking versions of the records that it passes, in order.
   spec stop = result.next else Size.largest()
-  claim @are_all_lacking(result.versions, peer) and are_sorted_between(result.versions, start, stop)
-  claim every entry in 0..@clocks.size {
-    if peer.lacks(self, entry) and start <= @chains.record_of(entry) < stop {
-      any one in result.versions { @is_version(entry, one) }
-    }
-  }
+  claim @are_just_lacking(result.versions, peer, start, stop)
 
   spec size = result.versions.size
   claim if result.next is some(next) {
@@ -193,51 +180,16 @@ pub fn Versions.batch_lacked_by<T: Owned + Copy>(
   from = max(start, peer.start)
   var found = List<Version<T>>(), counters = List.filled(@clocks.copies(), u64(0))
   counters.grow_to(peer.copies(), 0)
-  var last = peer.owners.partition_point(owner => owner < from)
+  var first = peer.owners.partition_point(owner => owner < from)
   for record in from..min(peer.end, @records()) {
-    invariant 0 <= last <= peer.owners.size
-      and every clock in 0..peer.owners.size { (clock < last) == (peer.owners[clock] < record) }
-    invariant @are_all_lacking(found, peer) and are_sorted_between(found, start, record)
-    invariant found.size < cap
-    invariant every at in 0..@clocks.size {
-      if peer.lacks(self, at) and start <= @chains.record_of(at) < record {
-        any one in found { @is_version(at, one) }
-      }
-    }
+    invariant peer.is_first_of(first, record)
+    invariant @are_just_lacking(found, peer, start, record) and found.size < cap
 
     @prefetch_ahead(record)
-    first = last
-    while last < peer.owners.size and peer.owners[last] == record {
-      invariant first <= last <= peer.owners.size
-        and every clock in first..last { peer.owners[clock] == record }
-
-      last += 1
-    }
-
+    last = peer.end_of(record, first)
     found_before = found.size
-    var next = @chains.first(record)
-    while next is some(entry) {
-      invariant @is_walking(record, next)
-      invariant @are_all_lacking(found, peer) and are_sorted_between(found, start, record + 1)
-      invariant found_before <= found.size
-        and every n in 0..found.size { (n < found_before) == (found[n].record < record) }
-      invariant found.size == found_before
-        or any at in 0..@clocks.size { peer.lacks(self, at) and @is_passed(at, record, next) }
-      invariant found.size <= found_before + 1 or peer.lacks_several(self, record)
-      invariant every at in 0..@clocks.size {
-        if peer.lacks(self, at)
-            and (start <= @chains.record_of(at) < record or @is_passed(at, record, next)) {
-          any one in found { @is_version(at, one) }
-        }
-      }
-
-      if not @is_in_summary(entry, peer.clocks, first, last, edit counters) {
-        found.push(@version(record, entry))
-      }
-
-      next = @chains.after(entry)
-    }
-
+    @add_lacking(record, peer, first, last, edit counters, edit found)
+    first = last
     if found.size >= cap {
       if found.size > cap and found_before > 0 { found.truncate(found_before) }
       return Batch { next: found[found.size - 1].record + 1, versions: found }
@@ -245,6 +197,51 @@ pub fn Versions.batch_lacked_by<T: Owned + Copy>(
   }
 
   Batch { versions: found, next: none }
+}
+
+// Returns where a record's clocks end, given where they start.
+inline fn Summary.end_of(self, record: Size, first: Size) -> Size {
+  proved require @is_first_of(first, record)
+
+  claim first <= result and @is_first_of(result, record + 1)
+
+  var last = first
+  while last < @owners.size and @owners[last] == record {
+    invariant first <= last <= @owners.size
+      and every clock in first..last { @owners[clock] == record }
+
+    last += 1
+  }
+
+  last
+}
+
+// Adds those of a record's versions that the peer lacks. Its clocks for the record are those from
+// `first` up to `last`, and `counters` is a buffer with room for both sides' copies.
+inline fn Versions.add_lacking<T: Owned + Copy>(
+  self,
+  record: Size,
+  peer: Summary,
+  first: Size,
+  last: Size,
+  edit counters: [u64],
+  edit found: List<Version<T>>,
+) {
+  proved require peer.start <= record < peer.end
+  proved require peer.is_first_of(first, record) and peer.is_first_of(last, record + 1)
+
+  claim @has_added_lacking(found, old found, peer, record, none)
+
+  var next = @chains.first(record)
+  while next is some(entry) {
+    invariant @is_walking(record, next) and @has_added_lacking(found, old found, peer, record, next)
+
+    if not @is_in_summary(entry, peer.clocks, first, last, edit counters) {
+      found.push(@version(record, entry))
+    }
+
+    next = @chains.after(entry)
+  }
 }
 
 // Unless records got their first versions in order, a walk through them would wait for each entry.
@@ -310,6 +307,30 @@ pub spec fn Summary.lacks_several<T: Owned>(self, store: Versions<T>, start: Int
   }
 }
 
+// Whether these are the clocks of the records from `start` up to `stop`, in order. The walk through
+// the last of those has come to `next`.
+spec fn Versions.has_summarized(
+  self,
+  clocks: Snapshot,
+  owners: [Size],
+  start: Int,
+  stop: Int,
+  next: Size?,
+) -> Bool {
+  @clocks.is_source_of(clocks)
+    and owners.size == clocks.size
+    and gaps.are_in_order(owners, start, stop)
+    and (every clock in 0..owners.size {
+      any at in 0..@clocks.size { @has_clock(at, clocks, owners, clock) }
+    })
+    and every at in 0..@clocks.size {
+      if start <= @chains.record_of(at) < stop - 1
+          or (start < stop and @is_passed(at, stop - 1, next)) {
+        any clock in 0..owners.size { @has_clock(at, clocks, owners, clock) }
+      }
+    }
+}
+
 spec fn Versions.has_clock(self, entry: Int, clocks: Snapshot, owners: [Size], clock: Int) -> Bool {
   0 <= clock < owners.size
     and @chains.is_of(entry, owners[clock])
@@ -325,6 +346,54 @@ spec fn Versions.are_all_lacking(self, found: [Version<T>], peer: Summary) -> Bo
   every one in found {
     any entry in 0..@clocks.size { @is_version(entry, one) and peer.lacks(self, entry) }
   }
+}
+
+// Whether these are all the lacking versions of the records from `start` up to `stop`, in order of
+// record, and no others.
+spec fn Versions.are_just_lacking(
+  self,
+  found: [Version<T>],
+  peer: Summary,
+  start: Int,
+  stop: Int,
+) -> Bool {
+  @are_all_lacking(found, peer)
+    and are_sorted_between(found, start, stop)
+    and every entry in 0..@clocks.size {
+      if peer.lacks(self, entry) and start <= @chains.record_of(entry) < stop {
+        any one in found { @is_version(entry, one) }
+      }
+    }
+}
+
+// Whether `found` has gained just the lacking versions that a walk through a record has passed.
+spec fn Versions.has_added_lacking(
+  self,
+  found: [Version<T>],
+  before: [Version<T>],
+  peer: Summary,
+  record: Int,
+  next: Size?,
+) -> Bool {
+  before.size <= found.size
+    and (every n in 0..before.size { identical(found[n], before[n]) })
+    and (every n in before.size..found.size {
+      any at in 0..@clocks.size {
+        @is_version(at, found[n]) and peer.lacks(self, at) and @is_passed(at, record, next)
+      }
+    })
+    and (every at in 0..@clocks.size {
+      if peer.lacks(self, at) and @is_passed(at, record, next) {
+        any n in before.size..found.size { @is_version(at, found[n]) }
+      }
+    })
+    and (found.size <= before.size + 1 or peer.lacks_several(self, record))
+}
+
+// Whether the clocks before `first` are just those of the records before this one.
+spec fn Summary.is_first_of(self, first: Int, record: Int) -> Bool {
+  0 <= first <= @owners.size
+    and every clock in 0..@owners.size { (clock < first) == (@owners[clock] < record) }
 }
 
 spec fn are_sorted_between<T: Owned>(found: [Version<T>], start: Int, limit: Int) -> Bool {

@@ -83,23 +83,24 @@ pub inline fn Snapshot.any_includes(self, first: Size, last: Size, counters: [u6
 
   claim result == any clock in first..last { @includes(clock, counters) }
 
-  copies = @format.base.size
-  if counters.size > copies and counters[copies..].any(counter => counter != 0) { return false }
-  if is_worth_a_probe(last - first) { return @search_by_probe(first, last, counters[..copies]) }
+  // Both ways look for edits by other copies. Doing that once here made a sync up to 10% slower.
+  if is_worth_a_probe(last - first) { return @search_by_probe(first, last, counters) }
   for clock in first..last {
-    if not @is_behind(clock, counters[..copies]) { return true }
+    if not @is_behind(clock, counters) { return true }
   }
 
   false
 }
 
 inline fn Snapshot.is_behind(self, clock: Size, counters: [u64]) -> Bool {
-  proved require clock < @size and counters.size == @format.base.size
+  proved require clock < @size
 
   claim result == not @includes(clock, counters)
 
   proof clock_is_sound(@format, @contents(), clock)
-  if @format.compare_to(@rows, clock, counters) is some(found) { return found.0 }
+  copies = @format.base.size
+  if counters[copies..].any(counter => counter != 0) { return true }
+  if @format.compare_to(@rows, clock, counters[..copies]) is some(found) { return found.0 }
   for i, counter in strays.counters_of(@format, @rows, @unpacked, clock) {
     if counter < counters[i] { return true }
   }
@@ -108,11 +109,12 @@ inline fn Snapshot.is_behind(self, clock: Size, counters: [u64]) -> Bool {
 }
 
 fn Snapshot.search_by_probe(self, first: Size, last: Size, counters: [u64]) -> Bool {
-  proved require last <= @size and counters.size == @format.base.size
+  proved require last <= @size
 
   claim result == any clock in first..last { @includes(clock, counters) }
 
   copies = @format.base.size
+  if counters[copies..].any(counter => counter != 0) { return false }
   probe = Probe.new(@format, counters)
   var lacking_word: Size = 0, lacking_copy: Size = 0
   for clock in first..last {
