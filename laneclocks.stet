@@ -10,6 +10,7 @@ part meaning, repacking, replicas, saving, schedule, ticks, proofs/changes, proo
 
 import parallel
 import ./packing/blocks { Pairing, block_size, push_range }
+import ./packing/buffers { with_resized, with_zeros }
 import ./packing/chunks { chunk_of, piece_of }
 import ./packing/columns { Rows }
 import ./packing/fit { Fit }
@@ -19,7 +20,7 @@ import ./packing/lanes
 import ./packing/layout { Layout, item_or_zero }
 import ./packing/probe { LazyProbe, Probe }
 import ./packing/snapshot { Contents, Snapshot, Split, contents_in }
-import ./packing/strays { is_stray, with_zeros }
+import ./packing/strays { is_stray }
 
 // A list of clocks, numbered from 0. Asking for a clock or a copy that isn't there panics.
 //
@@ -635,14 +636,4 @@ fn Clocks.stray(self, clock: Size) -> [u64] {
     and every i in 0..result.size { result[i] == @stored().edits(clock, i) }
 
   strays.counters_of(@format, @rows, @strays_near(clock), clock)
-}
-
-// Calls `use` with just one counter for each copy, leaving any more out and adding zeros for any
-// that are missing.
-inline fn with_resized<R: Owned>(counters: [u64], copies: Size, use: fn([u64]) -> R) -> R {
-  if counters.size >= copies { return use(counters[..copies]) }
-  with_zeros(copies, (edit padded) => {
-    padded[..counters.size].copy_from(counters)
-    use(padded)
-  })
 }

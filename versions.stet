@@ -6,6 +6,7 @@ pub module
 part including, syncing, proofs/syncing
 
 import ./laneclocks { BadBytes, Clocks, Refusal }
+import ./packing/buffers { with_zeros_and }
 import ./packing/chains { Chains }
 import ./packing/frames
 import ./packing/gaps
@@ -173,6 +174,7 @@ pub fn Versions.receive(edit self, take version: Version<T>) -> Received<T>
 // Makes an edit at this copy. `seen` is what `get` returned when the value was worked out, and the
 // new version replaces all of those, so this also settles a conflict. It fails if the record has a
 // version that none of those includes.
+// allow(slow-guard): checking each version's record costs less than merging its clock.
 pub fn Versions.write(edit self, record: Size, seen: [Version<T>], take value: T)
     fails UnseenVersion | Refusal {
   require record < @records(), seen.all(version => version.record == record)
@@ -205,6 +207,26 @@ pub fn Versions.write(edit self, record: Size, seen: [Version<T>], take value: T
     identical(self, old self)
   }
 
+  // A write that fails loses nothing. Without this step, proving that takes a long search.
+  prove every was in 0..@clocks.size { @supersedes(was, self, was) }
+
+  with_zeros_and(@copies_with(seen), value, (edit counters, take written) => {
+    // Keeping an unseen version beside the new one wouldn't be safe. If it was made at this copy,
+    // the new counter would cover it, and other replicas would discard it.
+    outdated = @all_if_seen(record, seen) else fail UnseenVersion { record }
+    @next_clock(seen, edit counters)
+    spec newest = outdated.lowest else @clocks.size
+    @keep(record, counters, written, outdated, (take _) => {})
+    prove every was in 0..(old self).clocks.size {
+      if (old self).chains.is_of(was, record) { @supersedes(newest, old self, was) }
+    }
+  })
+}
+
+// How many counters it takes to hold this store's copies and those of each of these versions.
+inline fn Versions.copies_with(self, seen: [Version<T>]) -> Size {
+  claim result >= @clocks.base.size and every version in seen { version.counters.size <= result }
+
   var copies = @clocks.copies()
   for n, version in seen {
     invariant copies >= @clocks.base.size
@@ -213,30 +235,29 @@ pub fn Versions.write(edit self, record: Size, seen: [Version<T>], take value: T
     copies = max(copies, version.counters.size)
   }
 
-  // Most clocks are short enough for the stack.
-  var short = [u64(0); 16], long = List<u64>()
-  if copies > short.size { long.grow_by(copies, 0) }
-  edit counters = if copies > short.size { long[..] } else { short[..copies] }
-  merge_seen(seen, edit counters)
+  copies
+}
 
-  // Keeping an unseen version beside the new one wouldn't be safe. If it was made at this copy, the
-  // new counter would cover it, and other replicas would discard it.
-  outdated = @all_if_seen(record, seen) else fail UnseenVersion { record }
-  counters[@own_copy] = counters[@own_copy].checked_add(1) else fail Refusal.counter_full(@own_copy)
-  prove every i: Size {
-    item_or_zero(counters, i) == seen_edits(seen, seen.size, i) + Int(i == @own_copy)
+// Fills a buffer of zeros with all the edits that were seen, and one more by this copy.
+inline fn Versions.next_clock(self, seen: [Version<T>], edit counters: [u64]) fails Refusal {
+  proved require every counter in counters { counter == 0 }
+
+  claim fails == (seen_edits(seen, seen.size, @own_copy) == u64.max_value())
+  claim if succeeds {
+    (every i: Size {
+      item_or_zero(counters, i) == seen_edits(seen, seen.size, i) + Int(i == @own_copy)
+    })
+      and every entry in 0..@clocks.size {
+        if @was_seen(entry, seen) { @clocks.is_included_in(entry, counters) }
+      }
   }
 
+  merge_seen(seen, edit counters)
+  counters[@own_copy] = counters[@own_copy].checked_add(1) else fail :counter_full(@own_copy)
   prove every entry in 0..@clocks.size {
     if @was_seen(entry, seen) { @clocks.is_included_in(entry, counters) }
   } by {
     seen_is_merged(self, entry, seen, counters)
-  }
-
-  spec newest = outdated.lowest else @clocks.size
-  @keep(record, counters, value, outdated, (take _) => {})
-  prove every was in 0..(old self).clocks.size {
-    if (old self).chains.is_of(was, record) { @supersedes(newest, old self, was) }
   }
 }
 

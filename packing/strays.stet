@@ -4,6 +4,7 @@
 // whole, in a list of strays, and each word of its row is `stray_mark` plus its number there. A
 // stray that's replaced or removed stays in the list until the clocks are repacked.
 
+import ./buffers { with_zeros }
 import ./chunks { chunk_of, is_same_but, is_whole }
 import ./format { Format }
 import ./lanes { stray_mark }
@@ -163,14 +164,6 @@ pub fn widened(strays: [u64], copies: Size, count: Size) -> List<u64> {
   }
 
   wider
-}
-
-// Lends `use` a buffer, which is on the stack unless it's long.
-pub inline fn with_zeros<R: Owned, E>(size: Size, use: fn(edit [u64]) -> R fails E) -> R fails E {
-  var short = [u64(0); 32], long = List<u64>()
-  if size > short.size { long.grow_by(size, 0) }
-  edit buffer = if size > short.size { long[..] } else { short[..size] }
-  use(edit buffer)
 }
 
 // The rest is only for the claims, and is never compiled.
