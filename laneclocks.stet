@@ -162,15 +162,25 @@ pub inline fn Clocks.read_counters(self, clock: Size, edit counters: [u64]) {
   if @held_copy(clock) is some(copy_number) { counters[copy_number] += 1 }
 }
 
+// Leaves out any held tick.
 inline fn Clocks.read_stored(self, clock: Size, edit counters: [u64]) {
   proved require clock < @size
 
   claim every i in 0..counters.size { counters[i] == @stored().edits(clock, i) }
 
+  // This repeats `strays.read` for speed. That has to be given the segment's strays, and looking
+  // those up for a packed clock made reading it 10% slower.
   if counters.size > @copies() { counters[@copies()..].fill(0) }
   if not @format.unpack(@rows, clock, edit counters[..@copies()]) {
     counters[..@copies()].copy_from(@stray(clock))
   }
+}
+
+// A clock that's past the end has no edits.
+inline fn Clocks.read_or_zero(self, clock: Size, edit counters: [u64]) {
+  claim every i in 0..counters.size { counters[i] == @stored().edits(clock, i) }
+
+  if clock < @size { @read_stored(clock, edit counters) } else { counters.fill(0) }
 }
 
 // Adds a clock at the end, and returns its number.
@@ -597,14 +607,13 @@ inline fn Clocks.raise_exact(edit self, clock: Size, others: [u64]) {
   edit whole = @strays[clock >> @segment_bits]
   before = whole.size
   strays.raise(@format, edit @rows, edit whole, clock, others)
-  @stray_words += whole.size - before
-  if strays.is_full(@format, @rows, whole, clock) { @may_be_full = true }
+  note_strays(@format, @rows, whole, before, clock, edit @stray_words, edit @may_be_full)
   proof one_clock_changed(@stored(), was, clock)
 }
 
 // Packs a clock if it fits, and otherwise makes it a stray.
 fn Clocks.place(edit self, clock: Size, counters: [u64]) {
-  proved require @can_change(clock)
+  proved require @can_change(clock) and counters.size == @base.size
 
   claim @changes_only(old self, clock) and @has_counters(clock, counters)
 
@@ -615,9 +624,26 @@ fn Clocks.place(edit self, clock: Size, counters: [u64]) {
   strays.write(@format, edit @rows.chunk(clock, @format.layout.words), edit whole, counters)
   proof chunks.chunk_is_slice(@rows, clock, @format.layout.words)
   proof chunks.others_are_same(@rows, was.rows, clock, @format.layout.words)
-  @stray_words += whole.size - before
-  if strays.is_full(@format, @rows, whole, clock) { @may_be_full = true }
+  note_strays(@format, @rows, whole, before, clock, edit @stray_words, edit @may_be_full)
   proof one_clock_changed(@stored(), was, clock)
+}
+
+// Brings what a list knows of its strays up to date, once a clock has been rewritten. Its segment's
+// strays were `words_before` long. This can't be a method, as the list's claims don't hold till
+// then.
+inline fn note_strays(
+  format: Format,
+  rows: [u64],
+  whole: [u64],
+  words_before: Size,
+  clock: Size,
+  edit stray_words: Size,
+  edit may_be_full: Bool,
+) {
+  proved require strays.is_sound(format, format.row(rows, clock), whole)
+
+  stray_words += whole.size - words_before
+  if strays.is_full(format, rows, whole, clock) { may_be_full = true }
 }
 
 fn words_in(all_strays: [List<u64>]) -> Size { all_strays.sum(whole => whole.size) }

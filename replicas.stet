@@ -329,9 +329,3 @@ fn Clocks.rows_of(self, first: Size, count: Size) -> Rows {
 inline fn Clocks.prefetch_stray(self, clock: Size) {
   if clock < @size { strays.prefetch(@format, @rows, @strays_near(clock), clock) }
 }
-
-inline fn Clocks.read_or_zero(self, clock: Size, edit counters: [u64]) {
-  claim every i in 0..counters.size { counters[i] == @stored().edits(clock, i) }
-
-  if clock < @size { @read_stored(clock, edit counters) } else { counters.fill(0) }
-}

@@ -29,8 +29,8 @@ pub fn Clocks.from_bytes(bytes: [u8]) -> Clocks fails BadBytes {
   claim succeeds == (list_in(bytes) is not none)
   claim if succeeds { list_in(bytes) is some(saved) and result.has_contents(saved) }
 
-  // The prover can't tell that the count of strays' words, which `place` adds to, fits a Size.
-  claim never panics except [Clocks.place]
+  // The prover can't tell that the count of strays' words, which this adds to, fits a Size.
+  claim never panics except [note_strays]
 
   Clocks.read_with_segments(bytes, usual_segment_bits)
 }

@@ -9,15 +9,22 @@ pub type Shift = Int where 0 <= it < 64
 // A row has its copies in order, from the lowest lane of its first word. Spare lanes hold 0.
 pub data Layout { width: Width, words: Size } where words >= 1
 
+// Returns the layout whose rows have just enough words of these lanes for the copies.
+pub fn Layout.new(width: Width, copies: Size) -> Layout {
+  claim result.width == width and result.words == words_for(width, copies)
+
+  Layout { width, words: max(copies.ceil_div(width.lanes), 1) }
+}
+
 // Returns the layout with the fewest words that can hold this offset for each copy, or none if no
 // lane is wide enough. Its lanes are as wide as those words allow.
 pub fn Layout.smallest(copies: Size, offset: u64) -> Layout? {
   var best: Layout? = none
   for width in Width.all {
     if width.max_offset() < offset { continue }
-    words = max(copies.ceil_div(width.lanes), 1)
-    if best is some(narrower) and narrower.words < words { break }
-    best = Layout { width, words }
+    layout = Layout.new(width, copies)
+    if best is some(narrower) and narrower.words < layout.words { break }
+    best = layout
   }
 
   best
@@ -201,6 +208,17 @@ pub fn Layout.raise(self, counters: [u64], base: [u64], edit row: [u64]) -> Bool
 }
 
 // The rest is only for the proofs, and is never compiled.
+
+// How many words a row has, by FORMAT.md.
+pub spec fn words_for(width: Width, copies: Int) -> Int {
+  opaque
+
+  claim result >= 1
+  claim if copies >= 0 { (result - 1) * width.lanes <= copies <= result * width.lanes }
+  claim result <= max(copies, 1)
+
+  max((copies + width.lanes - 1) / width.lanes, 1)
+}
 
 // The offset that a row holds for a copy.
 pub spec fn Layout.stored(self, row: [u64], copy_number: Int) -> u64 {

@@ -9,7 +9,7 @@ import ./chunks { chunk_of, is_whole }
 import ./format as formats { Format }
 import ./frames { BadBytes }
 import ./lanes { Width, stray_mark }
-import ./layout { Layout, item_or_zero }
+import ./layout { Layout, item_or_zero, words_for }
 import ./probe { Probe, is_worth_a_probe }
 import ./search { find_around }
 import ./strays { is_stray, number_of }
@@ -43,7 +43,7 @@ const fewest_for_windows = 256
 // Makes an empty snapshot, with room for `capacity` clocks.
 pub fn Snapshot.new(format: Format, capacity: Size) -> Snapshot {
   // The bytes don't give a row's size, so that a forged list can't have huge ones.
-  require format.layout.words == row_words(format.layout.width, format.base.size)
+  require format.layout == Layout.new(format.layout.width, format.base.size)
 
   claim result.size == 0 and identical(result.format, format)
 
@@ -190,7 +190,7 @@ pub fn Snapshot.read(bytes: [u8]) -> Snapshot fails BadBytes {
   width = width_of(bits) else fail :malformed
   left = bytes.size / 8 - heading_words
   if copies > u64(left) { fail :malformed }
-  layout = Layout { width, words: row_words(width, Int(copies)) }
+  layout = Layout.new(width, Int(copies))
   if size > u64((left - Int(copies)) / layout.words) { fail :malformed }
 
   rows_start = heading_words + Int(copies)
@@ -249,12 +249,6 @@ fn width_of(bits: u64) -> Width? {
   }
 
   none
-}
-
-fn row_words(width: Width, copies: Size) -> Size {
-  claim result == words_for(width, copies)
-
-  max(copies.ceil_div(width.lanes), 1)
 }
 
 fn put_words(edit out: List<u8>, words: [u64]) {

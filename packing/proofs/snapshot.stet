@@ -2,16 +2,6 @@
 
 part of snapshot
 
-spec fn words_for(width: Width, copies: Int) -> Int {
-  opaque
-
-  claim result >= 1
-  claim if copies >= 0 { (result - 1) * width.lanes <= copies <= result * width.lanes }
-  claim result <= max(copies, 1)
-
-  max((copies + width.lanes - 1) / width.lanes, 1)
-}
-
 spec fn words_in(bytes: [u8], start: Int, end: Int) -> List<u64> {
   opaque
 
