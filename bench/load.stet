@@ -1,5 +1,6 @@
-// The load of TICKET.md, written as an ordinary caller would. It prints the time of each part, and
-// a digest of every answer, which no tuning may change.
+// Takes four replicas of 5 million clocks through rounds of scattered calls and exchanges, and two
+// stores of 2 million records through 4 million writes, as an ordinary caller would. It prints the
+// time of each part, and a digest of every answer, which no tuning may change.
 //
 //     load [8 | 16 | versions] [ROUNDS]
 

@@ -182,7 +182,7 @@ pub inline fn Format.pack(self, counters: [u64], edit row: [u64]) -> Bool {
     return true
   }
 
-  if row.size > 1 { return @pack_each(counters, edit row) }
+  if row.size > 1 { return @layout.pack(counters, @base, edit row) }
   var word = u64(0)
   for i, counter in counters {
     invariant every lane in 0..@layout.width.lanes {
@@ -241,8 +241,7 @@ pub inline fn Format.raise(self, edit rows: [u64], clock: Size, counters: [u64])
     }
   }
 
-  is_done = @raise_each(edit rows.chunk(clock, @layout.words), counters)
-  is_done
+  @raise_each(edit rows.chunk(clock, @layout.words), counters)
 }
 
 inline fn Format.compare_words(self, rows: [u64], a: Size, b: Size, words: Size) -> (Bool, Bool)? {
@@ -378,28 +377,13 @@ fn Format.compare_each(self, row: [u64], counters: [u64]) -> (Bool, Bool)? {
   (is_behind, is_ahead)
 }
 
-fn Format.pack_each(self, counters: [u64], edit row: [u64]) -> Bool {
-  proved require counters.size == @base.size, row.size == @layout.words
-
-  claim result == @fits(counters)
-  claim if result { @holds(row, counters) } else { row == old row }
-
-  for i, counter in counters {
-    if counter -% @base[i] > @max_offset { return false }
-  }
-
-  is_packed = @layout.pack(counters, @base, edit row)
-  is_packed
-}
-
 fn Format.raise_each(self, edit row: [u64], counters: [u64]) -> Bool {
   proved require counters.size == @base.size, @is_row(row)
 
   claim @is_raised(row, old row, counters, result)
 
   if row[0] >= stray_mark { return false }
-  is_done = @layout.raise(counters, @base, edit row)
-  is_done
+  @layout.raise(counters, @base, edit row)
 }
 
 // The rest is only for the claims, and is never compiled.

@@ -100,48 +100,37 @@ pub inline fn Layout.compare_to(self, row: [u64], base: [u64], counters: [u64]) 
   (is_behind, is_ahead)
 }
 
-// Writes the counters to a row as offsets from the base, and returns whether they all fit. If they
-// don't, what's left in the row means nothing.
+// Writes the counters to a row as offsets from the base. Returns false, and changes nothing, if
+// they don't all fit.
 pub fn Layout.pack(self, counters: [u64], base: [u64], edit row: [u64]) -> Bool {
   require counters.size == base.size, row.size == @words
   proved require base.size <= @words * @width.lanes
 
-  spec fits = every i in 0..base.size { base[i] <= counters[i] <= base[i] + @width.max_offset() }
-  claim result == fits
-  claim if result { @has_offsets(row, wrapped_offsets(counters, base)) }
-
   spec offsets = wrapped_offsets(counters, base)
-  var all_offsets = u64(0), is_below = false
-  for at in 0..row.size {
-    invariant (not is_below and all_offsets <= @width.max_offset())
-      == every j in 0..min(at * @width.lanes, base.size) {
-        base[j] <= counters[j] and offsets[j] <= @width.max_offset()
-      }
+  claim result
+    == every i in 0..base.size { base[i] <= counters[i] <= base[i] + @width.max_offset() }
+  claim if result { @has_offsets(row, offsets) } else { row == old row }
 
+  for i, counter in counters {
+    if counter < base[i] or counter - base[i] > @width.max_offset() { return false }
+  }
+
+  for at in 0..row.size {
     var word = u64(0)
     first = at * @width.lanes
     spec end = min(first + @width.lanes, base.size)
     for i in reverse first..min(first + @width.lanes, base.size) {
-      invariant (not is_below and all_offsets <= @width.max_offset())
-        == every j in 0..min(first + @width.lanes, base.size) {
-          if j < first or j >= i { base[j] <= counters[j] and offsets[j] <= @width.max_offset() }
-        }
+      invariant @has_run(word, offsets, i, end)
 
-      invariant if fits { @has_run(word, offsets, i, end) }
-
-      is_below |= counters[i] < base[i]
-      offset = counters[i] -% base[i]
-      proof lanes.union_fits(@width, all_offsets, offset)
-      proof if fits { run_grows(self, word, offsets, i, end) }
-      all_offsets |= offset
-      word = word.rotate_left(@width.bits) | offset
+      proof run_grows(self, word, offsets, i, end)
+      word = word.rotate_left(@width.bits) | (counters[i] -% base[i])
     }
 
     row[at] = word
   }
 
-  proof if fits { words_make_row(self, row, offsets) }
-  not is_below and all_offsets <= @width.max_offset()
+  proof words_make_row(self, row, offsets)
+  true
 }
 
 pub fn Layout.unpack(self, row: [u64], base: [u64], edit counters: [u64]) {

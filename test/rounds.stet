@@ -1,4 +1,4 @@
-// Takes two replicas through a small version of the ticket's load, beside flat lists of counters.
+// Takes two replicas through a small version of bench/load.stet, beside flat lists of counters.
 // Unlike a test, it runs on several threads, and on segments of their real size.
 
 import laneclocks { Clocks, Verdict }

@@ -1,4 +1,4 @@
-// Checks what's found for a summary, by the ticket's cases and against plain lists of counters.
+// Checks what's found for a summary, by worked cases and against plain lists of counters.
 
 import random { Rng }
 import ../laneclocks { Clocks }
