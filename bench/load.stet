@@ -7,6 +7,7 @@
 import laneclocks { Clocks }
 import random { Rng }
 import laneclocks/versions { Version, Versions }
+import ../support/timer { Timed, print_time, timed }
 
 const clock_count = 5_000_000
 const single_calls = 1_000_000
@@ -15,21 +16,21 @@ const write_count = 4_000_000
 
 type Report { times: Map<Text, Duration> = Map(), digest: u64 = 0 }
 
-fn Report.time<E>(edit self, part_name: Str, work: fn() -> u64 fails E) fails E {
-  start = Clock.monotonic()
-  @digest = mixed(@digest, work())
-  @times.get_or_insert(part_name, 0s) += Clock.monotonic() - start
+fn Report.add<E>(edit self, part_name: Str, work: fn() -> u64 fails E) fails E {
+  Timed { answer, time } = timed(work)
+  @digest = mixed(@digest, answer)
+  @times.get_or_insert(part_name, 0s) += time
 }
 
 fn Report.print(self, title: Str, words: Size) {
   Console.print("{title}: digest {@digest.hex(16)}, {words.with_commas()} words of clocks")
   var total = 0s
   for part_name, time in @times {
-    Console.print("  {part_name.pad_end(28)}{time.ms().with_commas().pad_start(7)} ms")
+    print_time(part_name, time)
     total += time
   }
 
-  Console.print("  {"total".pad_end(28)}{total.ms().with_commas().pad_start(7)} ms")
+  print_time("total", total)
 }
 
 fn mixed(digest: u64, answer: u64) -> u64 { digest *% 31 +% answer }
@@ -52,12 +53,12 @@ fn load_replica(copies: Size) -> Clocks {
 }
 
 fn take_turn(edit ours: Clocks, peer: Clocks, edit rng: Rng, edit report: Report) {
-  report.time("tick", () => {
+  report.add("tick", () => {
     for _ in 0..single_calls { ours.tick(rng.below(clock_count), rng.below(ours.copies())) }
     0
   })
 
-  report.time("compare, merge", () => {
+  report.add("compare, merge", () => {
     var digest = u64(0)
     for _ in 0..single_calls / 2 {
       (a, b) = (rng.below(clock_count), rng.below(clock_count))
@@ -68,9 +69,9 @@ fn take_turn(edit ours: Clocks, peer: Clocks, edit rng: Rng, edit report: Report
     digest
   })
 
-  report.time("compare_all", () => u64(ours.compare_all(peer).count(found => found == :later)))
-  report.time("add_copies", () => u64(ours.add_copies(max(peer.copies() - ours.copies(), 0))))
-  report.time("compare_to, merge_counters", () => {
+  report.add("compare_all", () => u64(ours.compare_all(peer).count(found => found == :later)))
+  report.add("add_copies", () => u64(ours.add_copies(max(peer.copies() - ours.copies(), 0))))
+  report.add("compare_to, merge_counters", () => {
     var digest = u64(0), counters = List.filled(peer.copies(), u64(0))
     for _ in 0..single_calls / 2 {
       clock = rng.below(clock_count)
@@ -82,7 +83,7 @@ fn take_turn(edit ours: Clocks, peer: Clocks, edit rng: Rng, edit report: Report
     digest
   })
 
-  report.time("merge_all", () => {
+  report.add("merge_all", () => {
     ours.merge_all(peer)
     0
   })
@@ -92,14 +93,14 @@ fn take_turn(edit ours: Clocks, peer: Clocks, edit rng: Rng, edit report: Report
 // the end of 20 rounds a good part of the clocks have some.
 fn run_replicas(copies: Size, rounds: Int) {
   var report = Report {}, rng = random.new(2), replicas = List<Clocks>()
-  report.time("push", () => {
+  report.add("push", () => {
     for _ in 0..4 { replicas.push(load_replica(copies)) }
     0
   })
 
   for round in 0..rounds {
     if round % 4 == 3 {
-      report.time("add_copies", () => u64(replicas[round / 4 % 4].add_copies(1)))
+      report.add("add_copies", () => u64(replicas[round / 4 % 4].add_copies(1)))
     }
 
     for ours in 0..4 {
@@ -131,7 +132,7 @@ fn run_stores() {
   var stores = List.filled_by(2, own_copy => Versions<Int>.new(own_copy, 2, record_count))
   var written = List.filled(2, List<Size>()), late = List.filled(2, List<Version<Int>>())
   for batch in 0..20 {
-    report.time("get, write", () => {
+    report.add("get, write", () => {
       for number, edit store in stores {
         for value in 0..write_count / 40 {
           record = rng.below(record_count)
@@ -143,7 +144,7 @@ fn run_stores() {
       0
     })
 
-    report.time("get, receive", () => {
+    report.add("get, receive", () => {
       var digest = u64(0)
       for sender in 0..2 {
         for version in late[sender].take() { digest +%= deliver(edit stores[1 - sender], version) }

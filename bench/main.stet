@@ -2,6 +2,7 @@
 
 import laneclocks { Clocks, Verdict }
 import random { Rng }
+import ../support/timer { Timed, timed }
 
 const records = 5_000_000
 
@@ -37,10 +38,9 @@ fn compare(a: [u64], b: [u64]) -> Verdict {
 }
 
 // Prints the time for each record. The answer is printed too, so that the work can't be skipped.
-fn time<E>(name: Str, work: fn() -> Int fails E) fails E {
-  start = Clock.monotonic()
-  answer = work()
-  nanoseconds = (Clock.monotonic() - start).float_seconds() * 1e9 / F64(records)
+fn report_each<E>(name: Str, work: fn() -> Int fails E) fails E {
+  Timed { answer, time } = timed(work)
+  nanoseconds = time.float_seconds() * 1e9 / F64(records)
   Console.print("  {name.pad_end(28)}{nanoseconds.to_fixed(1).pad_start(7)} ns   ({answer})")
 }
 
@@ -57,12 +57,12 @@ fn run(copies: Size) {
 
   Console.print("{copies} copies")
   var clocks = Clocks.new(copies), other = other_flat.packed()
-  time("push", () => {
+  report_each("push", () => {
     clocks = flat.packed()
     clocks.words_used()
   })
 
-  time("repack", () => {
+  report_each("repack", () => {
     clocks.repack()
     clocks.words_used()
   })
@@ -71,33 +71,36 @@ fn run(copies: Size) {
 
   // The pairs are scattered, so that most of the time goes to fetching them from memory.
   partners = List.filled_by(records, _ => rng.below(records))
-  time("compare", () => count_conflicts(n => clocks.compare(n, partners[n])))
-  time(
+  report_each("compare", () => count_conflicts(n => clocks.compare(n, partners[n])))
+  report_each(
     "compare, unpacked",
     () => count_conflicts(n => compare(flat.clock(n), flat.clock(partners[n]))),
   )
-  time("compare_to", () => count_conflicts(n => clocks.compare_to(n, other_flat.clock(n))))
-  time("compare_all", () => clocks.compare_all(other).count(verdict => verdict == :conflicting))
-  time(
+  report_each("compare_to", () => count_conflicts(n => clocks.compare_to(n, other_flat.clock(n))))
+  report_each(
+    "compare_all",
+    () => clocks.compare_all(other).count(verdict => verdict == :conflicting),
+  )
+  report_each(
     "compare_all, unpacked",
     () => count_conflicts(n => compare(flat.clock(n), other_flat.clock(n))),
   )
-  time("merge_counters", () => {
+  report_each("merge_counters", () => {
     for n in 0..records { clocks.merge_counters(n, other_flat.clock(n)) }
     Int(clocks.counter(9, 0))
   })
 
-  time("merge_all", () => {
+  report_each("merge_all", () => {
     clocks.merge_all(other)
     Int(clocks.counter(9, 0))
   })
 
-  time("merge_all, unpacked", () => {
+  report_each("merge_all, unpacked", () => {
     for i, edit counter in flat.counters { counter = max(counter, other_flat.counters[i]) }
     Int(flat.clock(9)[0])
   })
 
-  time("tick", () => {
+  report_each("tick", () => {
     for n in 0..records { clocks.tick(n, n % 8) }
     Int(clocks.counter(8, 0))
   })

@@ -3,31 +3,24 @@
 import laneclocks { Clocks }
 import random
 import laneclocks/versions { Summary, Versions }
+import ../support/timer { report }
 
 const clock_count = 5_000_000
 const record_count = 2_000_000
-
-fn timed<R: Owned, E>(name: Str, work: fn() -> R fails E) -> R fails E {
-  start = Clock.monotonic()
-  answer = work()
-  milliseconds = (Clock.monotonic() - start).float_seconds() * 1000.0
-  Console.print("  {name.pad_end(28)}{milliseconds.to_fixed(1).pad_start(7)} ms")
-  answer
-}
 
 // The counters are up to `spread` apart.
 fn save_list(copies: Size, spread: u64) {
   Console.print("{clock_count.with_commas()} clocks of {copies} copies, within {spread} edits")
   var rng = random.new(1)
   counters = List.filled_by(clock_count * copies, _ => rng.next() % spread)
-  clocks = timed("push each", () => {
+  clocks = report("push each", () => {
     var pushed = Clocks.new(copies)
     for clock in 0..clock_count { _ = pushed.push(counters.chunk(clock, copies)) }
     pushed
   })
 
-  bytes = timed("to_bytes", () => clocks.to_bytes())
-  back = timed("from_bytes", () => Clocks.from_bytes(bytes))
+  bytes = report("to_bytes", () => clocks.to_bytes())
+  back = report("from_bytes", () => Clocks.from_bytes(bytes))
   Console.print("  {bytes.size.with_commas()} bytes, for {back.words_used().with_commas()} words")
 }
 
@@ -38,10 +31,10 @@ fn send_everything(ours: Versions<Int>, edit theirs: Versions<Int>) {
 }
 
 fn send_lacking(ours: Versions<Int>, edit theirs: Versions<Int>) {
-  summary = timed("  summary", () => theirs.summary())
-  bytes = timed("  to_bytes", () => summary.to_bytes())
-  arrived = timed("  from_bytes", () => Summary.from_bytes(bytes))
-  lacking = timed("  lacked_by", () => ours.lacked_by(arrived))
+  summary = report("  summary", () => theirs.summary())
+  bytes = report("  to_bytes", () => summary.to_bytes())
+  arrived = report("  from_bytes", () => Summary.from_bytes(bytes))
+  lacking = report("  lacked_by", () => ours.lacked_by(arrived))
   Console.print("    {bytes.size.with_commas()} bytes find {lacking.size.with_commas()} versions")
   for version in take lacking { _ = theirs.receive(version) }
 }
@@ -66,9 +59,9 @@ fn find_in_batches() {
 
   for summary in summaries {
     Console.print("Every version, for a summary of {summary.records.with_commas()} records")
-    _ = timed("at once", () => ours.lacked_by(summary).size)
+    _ = report("at once", () => ours.lacked_by(summary).size)
     for cap in [10_000, 100, 1] {
-      _ = timed("in batches of {cap.with_commas()}", () => count_in_batches(ours, summary, cap))
+      _ = report("in batches of {cap.with_commas()}", () => count_in_batches(ours, summary, cap))
     }
   }
 }
@@ -92,9 +85,9 @@ fn sync_stores(our_order: Order, their_order: Order) {
 
   for record in 0..record_count by 2000 { ours.write(record, ours.get(record), 0) }
   var spare = copy theirs
-  timed("send everything", () => send_everything(ours, edit spare))
-  timed("send what's lacking", () => send_lacking(ours, edit theirs))
-  _ = timed("a piece of 10,000 records", () => {
+  report("send everything", () => send_everything(ours, edit spare))
+  report("send what's lacking", () => send_lacking(ours, edit theirs))
+  _ = report("a piece of 10,000 records", () => {
     ours.lacked_by(Summary.from_bytes(theirs.summary_of(10_000, 20_000).to_bytes()))
   })
 }

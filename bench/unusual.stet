@@ -2,13 +2,11 @@
 
 import laneclocks { Clocks }
 import random { Rng }
+import ../support/timer { report }
 
-fn time<E>(name: Str, work: fn() -> Int fails E) fails E {
-  start = Clock.monotonic()
-  answer = work()
-  Console.print(
-    "{name.pad_end(40)}{(Clock.monotonic() - start).ms().text().pad_start(6)} ms  ({answer})"
-  )
+// The answer is printed too, so that the work can't be skipped.
+fn show<E>(name: Str, work: fn() -> Int fails E) fails E {
+  Console.print("    gives {report(name, work)}")
 }
 
 fn list_of(size: Size, copies: Size, counter: fn(Size) -> u64) -> Clocks {
@@ -45,7 +43,7 @@ fn exchange(edit ours: Clocks, peer: Clocks) -> Int {
 
 // Loads and exercises pairs of lists, whose counters are below `limit`.
 fn time_pairs(pairs: Int, size: Size, copies: Size, limit: Int) {
-  time("{pairs} x {size} clocks of {copies} below {limit}", () => {
+  show("{pairs} x {size} clocks of {copies} below {limit}", () => {
     var rng = random.new(1), total = 0
     for _ in 0..pairs {
       var ours = list_of(size, copies, _ => u64(rng.below(limit)))
@@ -67,27 +65,27 @@ fn main() {
   time_pairs(1, 50_000, 300, 100)
   time_pairs(1, 300_000, 8, Int.max_value())
 
-  time("ever older clocks", () => list_of(1_000_000, 8, n => u64(1_000_000 - n)).size)
+  show("ever older clocks", () => list_of(1_000_000, 8, n => u64(1_000_000 - n)).size)
   var behind = list_of(2_000_000, 8, n => u64(n % 100))
   ahead = list_of(2_000_000, 8, n => u64(1_000_000 + n % 100))
-  time("bases far apart", () => exchange(edit behind, ahead))
-  time("an empty list catches up", () => {
+  show("bases far apart", () => exchange(edit behind, ahead))
+  show("an empty list catches up", () => {
     var empty = Clocks.new(8)
     exchange(edit empty, ahead)
   })
 
   short = list_of(1000, 8, n => u64(n))
-  time("a short list into a long one", () => {
+  show("a short list into a long one", () => {
     for _ in 0..1000 { behind.merge_all(short) }
     0
   })
 
-  time("repack", () => {
+  show("repack", () => {
     behind.repack()
     behind.size
   })
 
-  time("ticks and compares of one clock", () => {
+  show("ticks and compares of one clock", () => {
     var total = 0
     for _ in 0..5_000_000 {
       behind.tick(7, 0)

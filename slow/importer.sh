@@ -12,7 +12,9 @@ for name in load sync; do
   cd "$folder/$name"
   stet add "$package" local/laneclocks
   rm -f src/main.tests
-  sed 's#^import laneclocks#import local/laneclocks#' "$package/bench/$name.stet" > src/main.stet
+  cp "$package/support/timer.stet" src/
+  sed -e 's#^import laneclocks#import local/laneclocks#' -e 's#^import \.\./support/#import ./#' \
+    "$package/bench/$name.stet" > src/main.stet
   started=$(date +%s)
   stet prove --fresh
   echo "bench/$name.stet was proved in $(($(date +%s) - started)) s"

@@ -4,21 +4,8 @@ import laneclocks { Clocks, Verdict }
 import random { Rng }
 import tasks
 import laneclocks/versions { Summary, Versions }
-
-data Failed { what: Text }
-
-fn ensure(is_true: Bool, what: Str) {
-  if not is_true { fail Failed { what } }
-}
-
-fn in_time<R: Owned, E>(limit: Duration, what: Str, work: fn() -> R fails E) -> R fails E | Failed {
-  start = Clock.monotonic()
-  answer = work()
-  time = Clock.monotonic() - start
-  Console.print("{what} took {time}")
-  ensure(time <= limit, "{what} took over {limit}")
-  answer
-}
+import ../support/checks { Failed, ensure, ensure_within }
+import ../support/timer { timed }
 
 fn summarize_a_sparse_store() {
   var store = Versions<Int>.new(own_copy: 0, copies: 3000, records: 50_000_000)
@@ -57,16 +44,22 @@ fn summarize_within_limits(seed: Int) {
   }
 }
 
+fn compare_in_time(limit: Duration, what: Str, ours: Clocks, theirs: Clocks) -> List<Verdict> {
+  compared = timed(() => ours.compare_all(theirs))
+  ensure_within(limit, what, compared.time)
+  compared.answer
+}
+
 fn compare_with_many_copies() {
   var ours = Clocks.new(copies: 8), theirs = Clocks.new(copies: 200_000)
   for n in 0..1_000_000 { _ = ours.push([u64(n % 100), 1, 2, 3, 4, 5, 6, u64(n % 7)]) }
-  verdicts = in_time(1s, "comparing with an empty list", () => ours.compare_all(theirs))
+  verdicts = compare_in_time(1s, "comparing with an empty list", ours, theirs)
   ensure(verdicts == List.filled(1_000_000, Verdict.later), "a clock isn't later")
 
   theirs.tick(theirs.push([]), 199_999)
-  forward = in_time(1s, "comparing with one clock", () => ours.compare_all(theirs))
+  forward = compare_in_time(1s, "comparing with one clock", ours, theirs)
   ensure(forward == [Verdict.conflicting] + verdicts[1..], "a verdict is wrong")
-  back = in_time(1s, "comparing the other way round", () => theirs.compare_all(ours))
+  back = compare_in_time(1s, "comparing the other way round", theirs, ours)
   ensure(
     back == [Verdict.conflicting] + List.filled(999_999, Verdict.earlier),
     "a verdict is wrong",
@@ -90,8 +83,8 @@ fn compare_within_limits(seed: Int) {
   wide = any_list(copies, [0, 1, 40][seed / 3 % 3] * (copies / 32 + 1), edit rng)
   size = long.words_used() + long.copies() + wide.words_used() + wide.copies()
   what = "comparing {long.size} clocks of {long.copies()} with {wide.size} of {copies}"
-  _ = in_time(size * 1us / 2, what, () => long.compare_all(wide))
-  _ = in_time(size * 1us / 2, "the other way round", () => wide.compare_all(long))
+  _ = compare_in_time(size * 1us / 2, what, long, wide)
+  _ = compare_in_time(size * 1us / 2, "the other way round", wide, long)
 }
 
 fn main() {

@@ -4,18 +4,8 @@
 import laneclocks { Clocks }
 import random { Rng }
 import laneclocks/versions { Batch, Version, Versions }
-
-data Failed { what: Text }
-
-fn ensure(is_true: Bool, what: Str) {
-  if not is_true { fail Failed { what } }
-}
-
-fn time_of<E>(work: fn() fails E) -> Duration fails E {
-  start = Clock.monotonic()
-  work()
-  Clock.monotonic() - start
-}
+import ../support/checks { ensure, ensure_within }
+import ../support/timer { time_of }
 
 fn time_for_pairs(clocks: Clocks) -> Duration {
   time_of(() => {
@@ -30,8 +20,7 @@ fn time_for_pairs(clocks: Clocks) -> Duration {
 
 // Other scripts run alongside, so it allows for being kept waiting a little.
 fn ensure_quick(what: Str, time: Duration, pairs: Duration) {
-  Console.print("{what} took {time}, against {pairs} for every pair")
-  ensure(time <= pairs * 5 + 250ms, "{what} is too slow")
+  ensure_within(pairs * 5 + 250ms, what, time)
 }
 
 fn receive_all(edit store: Versions<Int>, sent: [Version<Int>]) {

@@ -3,15 +3,10 @@
 
 import laneclocks { Clocks }
 import laneclocks/versions { Summary, Version, Versions }
+import ../support/checks { ensure }
 
 const clock_count = 1_000_000
 const record_count = 2_000_000
-
-data Failed { what: Text }
-
-fn ensure(is_true: Bool, what: Str) {
-  if not is_true { fail Failed { what } }
-}
 
 fn read_back(clocks: Clocks) -> Clocks {
   bytes = clocks.to_bytes()

@@ -2,12 +2,7 @@
 
 import laneclocks { Clocks }
 import random { Rng }
-
-data Failed { what: Text }
-
-fn ensure(is_true: Bool, what: Str) {
-  if not is_true { fail Failed { what } }
-}
+import ../support/checks { ensure }
 
 fn timestamps(clock: Size) -> [u64; 8] {
   var counters = [u64(1_700_000_000_000); 8]

@@ -1,14 +1,9 @@
 // Takes 3 million clocks through a long life, and checks their counters, verdicts and size.
 
 import laneclocks { Clocks }
+import ../support/checks { ensure }
 
 const records = 3_000_000
-
-data Failed { what: Text }
-
-fn ensure(is_true: Bool, what: Str) {
-  if not is_true { fail Failed { what } }
-}
 
 // One record in 1,000 is far ahead, and one was forgotten before it had any edits.
 fn counter(record: Size, copy_number: Size, era: Int) -> u64 {

@@ -3,16 +3,11 @@
 
 import laneclocks { Clocks, Verdict }
 import random { Rng }
+import ../support/checks { ensure }
 
 // This is more than a repack rewrites at once, and doesn't end on a whole segment or block.
 const records = 600_003
 const most_copies = 20
-
-data Failed { what: Text }
-
-fn ensure(is_true: Bool, what: Str) {
-  if not is_true { fail Failed { what } }
-}
 
 type Flat = [u64; most_copies]
 type Replica { clocks: Clocks, plain: List<Flat> }
