@@ -4,13 +4,10 @@ import random { Rng }
 import sim
 import tasks
 import ../versions { Batch, Summary, Version }
-import ./plain
 import ./samples
 import ./stores { Store, held_by, receive_all, store_of, version }
 
-fn written(record: Size) -> Version<Text> {
-  Version { record, counters: [0, 1], value: "record {record}" }
-}
+fn written(record: Size) -> Version<Text> { version(record, [0, 1], "record {record}") }
 
 // A batch of the laptop's writes.
 fn writes(records: [Size], next: Size?) -> Batch<Text> {
@@ -132,12 +129,7 @@ test "a hub sends one record's three conflicting writes at a time, under a cap o
 
 // Works a batch out from plain lists of counters. `peer` is the store that the summary was made of.
 fn plain_batch(store: Store, peer: Store, summary: Summary, start: Size, cap: Size) -> Batch<Text> {
-  lacking = stores.covered_by(summary, store).filter(ours => {
-    ours.record >= start
-      and (ours.record >= peer.records()
-        or not peer.get(ours.record).any(theirs => plain.includes(theirs.counters, ours.counters)))
-  })
-
+  lacking = stores.plain_lacking(store, peer, summary).filter(one => one.record >= start)
   if lacking.size < cap { return Batch { versions: lacking, next: none } }
   first_left_out = lacking.get(cap)?.record else Size.largest()
   whole = lacking.filter(one => one.record < first_left_out or one.record == lacking[0].record)

@@ -2,6 +2,7 @@
 
 import random { Rng }
 import ../laneclocks { Clocks }
+import ./modeled { Modeled }
 import ./plain
 import ./samples { Crowd }
 
@@ -18,16 +19,11 @@ type Step =
   | add_copies
   | read_back
 
-type Both { clocks: Clocks, model: List<List<u64>>, copies: Size, segment_bits: Int }
-
-fn Both.take_step(edit self, step: Step, crowd: Crowd, edit rng: Rng) {
+fn Modeled.take_step(edit self, step: Step, crowd: Crowd, edit rng: Rng) {
   (a, b) = (rng.below(@model.size), rng.below(@model.size))
   counters = crowd.any_clock(edit rng, @copies)
   match step {
-    :push => {
-      expect @clocks.push(counters) == @model.size
-      @model.push(counters)
-    }
+    :push => @push(counters)
     :set => {
       @clocks.set(a, counters)
       @model[a] = counters
@@ -58,34 +54,12 @@ fn Both.take_step(edit self, step: Step, crowd: Crowd, edit rng: Rng) {
   }
 }
 
-fn Both.tick(edit self, clock: Size, copy_number: Size) {
-  if @model[clock][copy_number] == u64.max_value() {
-    expect @clocks.tick(clock, copy_number) fails :counter_full(_)
-  } else {
-    @clocks.tick(clock, copy_number)
-    @model[clock][copy_number] += 1
-  }
-}
-
-fn Both.exchange(edit self, peer: Both) {
-  size = max(@model.size, peer.model.size)
-  (ours, theirs) = (copy @model, peer.model)
-  expect @clocks.compare_all(peer.clocks)
-    == List.filled_by(size, n => plain.compare(ours.get(n) else [], theirs.get(n) else []))
-
-  @clocks.merge_all(peer.clocks)
-  @copies = max(@copies, peer.copies)
-  @model = List.filled_by(size, n => {
-    plain.padded(plain.merged(ours.get(n) else [], theirs.get(n) else []), @copies)
-  })
-}
-
-fn Both.expect_agreement(self, edit rng: Rng) {
-  expect @clocks.size == @model.size and @clocks.copies() == @copies
+fn Modeled.expect_agreement(self, edit rng: Rng) {
+  @expect_plain_counters()
   for a, counters in @model {
     b = rng.below(@model.size)
     i = rng.below(@copies)
-    expect @clocks.counters(a) == counters and @clocks.counter(a, i) == counters[i]
+    expect @clocks.counter(a, i) == counters[i]
     expect @clocks.compare(a, b) == plain.compare(counters, @model[b])
     expect @clocks.compare_to(a, @model[b]) == plain.compare(counters, @model[b])
   }
@@ -97,18 +71,12 @@ test "packed clocks agree with plain ones after every step" (seed: u32, steps: L
   crowd = samples.any_crowd(edit rng)
   segment_bits = samples.any_segment_bits(edit rng)
 
-  var both = Both {
-    clocks: Clocks.with_segments(copies, 1, segment_bits),
-    model: [plain.padded([], copies)],
-    copies,
-    segment_bits,
-  }
-
-  both.take_step(:set, crowd, edit rng)
-  for _ in 0..rng.below(60) { both.take_step(:push, crowd, edit rng) }
+  var list = Modeled.new(copies, 1, segment_bits)
+  list.take_step(:set, crowd, edit rng)
+  for _ in 0..rng.below(60) { list.take_step(:push, crowd, edit rng) }
   for step in steps {
-    both.take_step(step, crowd, edit rng)
-    both.expect_agreement(edit rng)
+    list.take_step(step, crowd, edit rng)
+    list.expect_agreement(edit rng)
   }
 }
 
@@ -117,8 +85,7 @@ test "two long replicas agree with plain ones as they edit and exchange" (seed: 
   var rng = random.new(seed)
   copies = [2, 8, 11][rng.below(3)]
   crowd = samples.any_crowd(edit rng)
-  model = List.filled(300, plain.padded([], copies))
-  var first = Both { clocks: Clocks.with_segments(copies, 300, 3), model, copies, segment_bits: 3 }
+  var first = Modeled.new(copies, 300, segment_bits: 3)
   for _ in 0..300 { first.take_step(:set, crowd, edit rng) }
 
   var replicas = [first, first]
@@ -130,7 +97,10 @@ test "two long replicas agree with plain ones as they edit and exchange" (seed: 
     }
 
     replica.expect_agreement(edit rng)
-    replicas.edit_two(1 - round % 2, round % 2, (ours, peer) => ours.exchange(peer))
+    replicas.edit_two(1 - round % 2, round % 2, (ours, peer) => {
+      ours.expect_plain_verdicts(peer)
+      ours.merge_all(peer)
+    })
   }
 
   for replica in replicas { replica.expect_agreement(edit rng) }

@@ -1,22 +1,12 @@
 import random { Rng }
 import ../laneclocks { Clocks }
+import ./modeled { Modeled }
 import ./plain
 import ./samples { Crowd }
 
-type Replica { clocks: Clocks, model: List<List<u64>> }
-
-fn replica_of(copies: Size, take model: List<List<u64>>, segment_bits: Int = 8) -> Replica {
-  var clocks = Clocks.with_segments(copies, 0, segment_bits)
-  for counters in model { _ = clocks.push(counters) }
-  clocks.repack()
-  Replica { clocks, model }
-}
-
-fn Replica.clock(self, number: Size) -> List<u64> { copy @model.get(number) else [] }
-
 // The second replica's crowd is often a little ahead, so that the two share a layout but not a
 // base.
-fn any_replicas(seed: u32) -> (Replica, Replica) {
+fn any_replicas(seed: u32) -> (Modeled, Modeled) {
   var rng = random.new(seed)
   copies = samples.any_copies(edit rng)
   crowd = samples.any_crowd(edit rng)
@@ -36,18 +26,12 @@ fn any_replicas(seed: u32) -> (Replica, Replica) {
   first = List.filled_by(size, _ => crowd.any_clock(edit rng, copies))
   second = List.filled_by(other_size, _ => ahead.any_clock(edit rng, more_copies))
   segment_bits = samples.any_segment_bits(edit rng)
-  (replica_of(copies, first, segment_bits), replica_of(more_copies, second, segment_bits))
-}
-
-fn expect_plain_verdicts(a: Replica, b: Replica) {
-  size = max(a.model.size, b.model.size)
-  expect a.clocks.compare_all(b.clocks)
-    == List.filled_by(size, n => plain.compare(a.clock(n), b.clock(n)))
+  (Modeled.of(copies, first, segment_bits), Modeled.of(more_copies, second, segment_bits))
 }
 
 test "replicas are compared by their counters, and not by their offsets" {
-  a = replica_of(8, [[10, 5], [12, 5], [11, 9], [137, 5]])
-  b = replica_of(8, [[11, 5], [12, 5], [12, 5], [138, 5], [11, 6]])
+  a = Modeled.of(8, [[10, 5], [12, 5], [11, 9], [137, 5]])
+  b = Modeled.of(8, [[11, 5], [12, 5], [12, 5], [138, 5], [11, 6]])
   expect a.clocks.base != b.clocks.base and a.clocks.lane_bits() == b.clocks.lane_bits()
   expect a.clocks.compare_all(b.clocks) == [:earlier, :equal, :conflicting, :earlier, :earlier]
   expect b.clocks.compare_all(a.clocks) == [:later, :equal, :conflicting, :later, :later]
@@ -55,21 +39,17 @@ test "replicas are compared by their counters, and not by their offsets" {
 
 test "comparing two replicas gives the plain verdicts" (seed: u32) {
   (a, b) = any_replicas(seed)
-  expect_plain_verdicts(a, b)
-  expect_plain_verdicts(b, a)
+  a.expect_plain_verdicts(b)
+  b.expect_plain_verdicts(a)
 }
 
-fn expect_plain_merge(a: Replica, b: Replica) {
-  var merged = a.clocks
-  merged.merge_all(b.clocks)
-  expect merged.size == max(a.model.size, b.model.size)
-  expect merged.copies() == max(a.clocks.copies(), b.clocks.copies())
-  for n in 0..merged.size {
-    expect merged.counters(n) == plain.padded(plain.merged(a.clock(n), b.clock(n)), merged.copies())
+fn expect_plain_merge(a: Modeled, b: Modeled) {
+  var merged = a
+  merged.merge_all(b)
+  merged.expect_plain_counters()
+  for source in [a, b] {
+    expect merged.clocks.compare_all(source.clocks).all(verdict => verdict is :equal | :later)
   }
-
-  expect merged.compare_all(a.clocks).all(verdict => verdict is :equal | :later)
-  expect merged.compare_all(b.clocks).all(verdict => verdict is :equal | :later)
 }
 
 test "merging two replicas gives the plain counters" (seed: u32) {
@@ -79,12 +59,12 @@ test "merging two replicas gives the plain counters" (seed: u32) {
 }
 
 test "a few clocks that outgrow the lanes, and a few new ones, are merged with the rest" {
-  a = replica_of(16, List.filled_by(200, n => plain.padded([u64(n % 100), 127 * u64(n % 2)], 16)))
+  a = Modeled.of(16, List.filled_by(200, n => plain.padded([u64(n % 100), 127 * u64(n % 2)], 16)))
   var ahead = a.model
   for edit clock in ahead { clock[15] += 100 }
   for n in [3, 70, 199] { ahead[n][15] += 100 }
   ahead[8][0] = 1_000_000
-  b = replica_of(16, ahead + [ahead[0], ahead[3]])
+  b = Modeled.of(16, ahead + [ahead[0], ahead[3]])
   expect a.clocks.lane_bits() == 8 and b.clocks.lane_bits() == 8
   expect_plain_merge(a, b)
   expect_plain_merge(b, a)
@@ -93,7 +73,7 @@ test "a few clocks that outgrow the lanes, and a few new ones, are merged with t
 test "a replica that catches up from far behind keeps its narrow lanes" {
   var behind = Clocks.new(8, 500)
   behind.merge_all(
-    replica_of(8, List.filled_by(500, n => List.filled(8, u64(90_000 + n % 9)))).clocks
+    Modeled.of(8, List.filled_by(500, n => List.filled(8, u64(90_000 + n % 9)))).clocks
   )
   expect behind.words_used() == 500 and behind.base == [90_000; 8]
 }
@@ -108,9 +88,9 @@ test "long lists, with strays at the edges of blocks and segments" {
   for n in [170, 256, 511, 512, 1024] { second[n][0] = 1 << 40 }
   for n in 0..1100 by 7 { first[n][1] += 2 }
 
-  (a, b) = (replica_of(copies, first), replica_of(copies, second))
+  (a, b) = (Modeled.of(copies, first), Modeled.of(copies, second))
   expect a.clocks.lane_bits() == 8 and b.clocks.lane_bits() == 8
-  expect_plain_verdicts(a, b)
+  a.expect_plain_verdicts(b)
   expect_plain_merge(a, b)
 }
 
@@ -134,9 +114,9 @@ test "replicas with different lanes, bases and copies" (seed: u32) {
     }
   }
 
-  (a, b) = (replica_of(copies, first, 6), replica_of(more_copies, second, 6))
-  expect_plain_verdicts(a, b)
-  expect_plain_verdicts(b, a)
+  (a, b) = (Modeled.of(copies, first, 6), Modeled.of(more_copies, second, 6))
+  a.expect_plain_verdicts(b)
+  b.expect_plain_verdicts(a)
   expect_plain_merge(a, b)
   expect_plain_merge(b, a)
 }

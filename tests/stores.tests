@@ -2,13 +2,14 @@
 
 import random { Rng }
 import ../versions { Summary, Version, Versions }
+import ./plain
 import ./samples { Crowd }
 
 pub type Store = Versions<Text>
 
-// A version's value is its clock, so equal versions have equal values.
-pub fn version(record: Size, counters: [u64]) -> Version<Text> {
-  Version { record, counters: copy counters, value: "{record}: {counters}" }
+// Unless it's given one, a version's value is its clock, so that equal versions have equal values.
+pub fn version(record: Size, counters: [u64], value: Str? = none) -> Version<Text> {
+  Version { record, counters: copy counters, value: value else "{record}: {counters}" }
 }
 
 pub fn store_of(own_copy: Size, copies: Size, records: Size, held: [Version<Text>]) -> Store {
@@ -60,4 +61,12 @@ pub fn any_summary(store: Store, edit rng: Rng) -> Summary {
 
 pub fn covered_by(summary: Summary, store: Store) -> List<Version<Text>> {
   held_by(store).filter(one => summary.start <= one.record < summary.end)
+}
+
+// Works out from plain lists of counters what a peer lacks, of the records that its summary covers.
+pub fn plain_lacking(store: Store, peer: Store, summary: Summary) -> List<Version<Text>> {
+  covered_by(summary, store).filter(ours => {
+    ours.record >= peer.records()
+      or not peer.get(ours.record).any(theirs => plain.includes(theirs.counters, ours.counters))
+  })
 }

@@ -7,8 +7,8 @@ import ./forging
 import ./plain
 import ./samples { Crowd }
 import ./stores {
-  Store, any_pair, any_summary, any_version, covered_by, held_by, in_order, receive_all, store_of,
-  version,
+  Store, any_pair, any_summary, any_version, covered_by, held_by, in_order, plain_lacking,
+  receive_all, store_of, version,
 }
 
 fn sent_over(summary: Summary) -> Summary { Summary.from_bytes(summary.to_bytes()) }
@@ -79,10 +79,8 @@ test "a phone that's restored as a new copy loses neither its last write nor its
   receive_all(edit laptop, found(restored, laptop.summary()))
   receive_all(edit restored, found(laptop, restored.summary()))
 
-  expect held_by(each(laptop, restored)) == [
-    Version { record: 0, counters: [1, 0, 1], value: "three" },
-    Version { record: 0, counters: [2, 0, 0], value: "two" },
-  ]
+  expect held_by(each(laptop, restored))
+    == [version(0, [1, 0, 1], "three"), version(0, [2, 0, 0], "two")]
 }
 
 test "a version is lacking if it takes two of the peer's to cover its edits" {
@@ -112,13 +110,9 @@ test "just what's lacking is found, once each and in order of record" (seed: u32
   var rng = random.new(seed)
   [store, peer] = any_pair(samples.any_crowd(edit rng), edit rng)
   summary = any_summary(peer, edit rng)
-  lacking = covered_by(summary, store).filter(ours => {
-    ours.record >= peer.records()
-      or not peer.get(ours.record).any(theirs => plain.includes(theirs.counters, ours.counters))
-  })
-
   sent = found(store, summary)
-  expect in_order(sent) == lacking and sent.map(one => one.record).is_sorted()
+  expect in_order(sent) == plain_lacking(store, peer, summary)
+  expect sent.map(one => one.record).is_sorted()
 }
 
 // Two copies' counters go opposite ways, so that many conflict. Some leave the lanes or the copies.
@@ -153,10 +147,8 @@ test "a record with many conflicts is received and synced as plain lists say" (s
   }
 
   for (store, peer) in [(pair[0], pair[1]), (pair[1], pair[0])] {
-    theirs = peer.get(0)
-    lacking = held_by(store)
-      .filter(ours => not theirs.any(one => plain.includes(one.counters, ours.counters)))
-    expect in_order(found(store, peer.summary())) == lacking
+    summary = peer.summary()
+    expect in_order(found(store, summary)) == plain_lacking(store, peer, summary)
   }
 }
 
