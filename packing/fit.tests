@@ -1,4 +1,5 @@
 import random
+import ../support/choices { TableCell, memory_table }
 
 fn fit_for(clocks: [List<u64>]) -> Fit {
   choose(clocks.size, 8, is_snug: true, (clock, edit counters) => counters.copy_from(clocks[clock]))
@@ -95,9 +96,9 @@ fn outliers_among(copies: Size, counter_of: pure fn(Size) -> u64) -> Size {
 }
 
 test "clocks have no outliers just as far as README's table goes for two words" {
-  (copies, reach) = each((4, u64(2_147_483_647)), (8, 32_767), (16, 127), (32, 7))
-  expect outliers_among(copies, clock => 1000 + u64(clock % 2) * reach) <= 500
-  expect outliers_among(copies, clock => 1000 + u64(clock % 2) * (reach + 1)) >= 20_000
+  TableCell { copies, reach, .. } = each(memory_table.filter(cell => cell.words == 2))
+  expect outliers_among(copies, clock => 1000 + u64(clock % 2 * reach)) <= 500
+  expect outliers_among(copies, clock => 1000 + u64(clock % 2 * (reach + 1))) >= 20_000
 }
 
 test "outliers are found wherever they are in a list" {

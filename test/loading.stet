@@ -3,6 +3,7 @@
 import laneclocks { Clocks }
 import random { Rng }
 import ../support/checks { ensure }
+import ../support/choices { TableCell, memory_table, pick }
 
 fn timestamps(clock: Size) -> [u64; 8] {
   var counters = [u64(1_700_000_000_000); 8]
@@ -37,20 +38,6 @@ fn load_timestamps() {
 // A prime, so that any step visits every clock.
 const million = 1_000_003
 
-// Each has the copies, words and reach of a place in README's table.
-const in_table = [
-  (3, 1, 1_048_575),
-  (3, 2, 2_147_483_647),
-  (4, 1, 32_767),
-  (4, 2, 2_147_483_647),
-  (8, 1, 127),
-  (8, 2, 32_767),
-  (16, 1, 7),
-  (16, 2, 127),
-  (32, 1, 1),
-  (32, 2, 7),
-]
-
 type Shape = even | bell | rising
 type Way = set | merge_counters | in_two_passes | merge_all | over_older | with_a_restart
 
@@ -66,10 +53,8 @@ data Load {
   way: Way,
 }
 
-fn pick<T: Copy>(edit rng: Rng, choices: [T]) -> T { choices[rng.below(choices.size)] }
-
 fn any_load(way: Way, edit rng: Rng) -> Load {
-  (copies, words, reach) = pick(edit rng, in_table)
+  TableCell { copies, words, reach } = pick(edit rng, memory_table)
   near = u64(1 + rng.below(2 * reach))
   Load {
     copies,

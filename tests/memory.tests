@@ -3,6 +3,7 @@
 
 import random
 import ../laneclocks { Clocks }
+import ../support/choices { TableCell, memory_table }
 
 const size = 2048
 const segment_bits = 6
@@ -174,16 +175,8 @@ test "nor do a few of them, in a long list that's pushed or that catches up" {
 // The choice needn't be the very best, so it may waste a 32nd of a word for each clock.
 test "a few unusual clocks cost only their own words, however near or far they are" (seed: u32) {
   var rng = random.new(seed)
-  (copies, words, reach) = try rng.choice([
-    (4, 1, 32_767),
-    (8, 1, 127),
-    (8, 2, 32_767),
-    (16, 1, 7),
-    (16, 2, 127),
-    (32, 1, 1),
-    (32, 2, 7),
-  ])
-  (lowest, spread, lean) = (1 << 30, reach - rng.below(reach / 2 + 1), rng.below(3))
+  TableCell { copies, words, reach } = each(memory_table)
+  (lowest, spread, lean) = (1 << 42, reach - rng.below(reach / 2 + 1), rng.below(3))
   var clocks = Clocks.with_segments(copies, 0, segment_bits)
   for _ in 0..size / 4 {
     _ = clocks.push(List.filled_by(copies, _ => {

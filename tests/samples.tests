@@ -1,6 +1,7 @@
 // Makes clocks that are close enough to have every verdict, and that sit at the edges of lanes.
 
 import random { Rng }
+import ../support/choices { pick }
 
 // The counters of a crowd's clocks are mostly between `lowest` and `lowest + reach`.
 pub data Crowd { lowest: u64, reach: u64 }
@@ -26,5 +27,3 @@ pub fn Crowd.any_clock(self, edit rng: Rng, copies: Size) -> List<u64> {
   if rng.below(24) == 0 { counters[rng.below(copies)] = rng.next() >> rng.below(64) }
   counters
 }
-
-fn pick<T: Copy>(edit rng: Rng, choices: [T]) -> T { choices[rng.below(choices.size)] }
