@@ -27,7 +27,6 @@ inline fn Versions.outdated_by(self, record: Size, counters: [u64]) -> Outdated?
   var outdated = Outdated {}, next = @first_entry(record), probe = LazyProbe.new()
   while next is some(entry) {
     invariant @is_walking(record, next)
-    invariant @clocks.has_probe(probe, counters)
     invariant every at: Size {
       outdated.has(at) == (@is_passed(at, record, next) and @clocks.is_included_in(at, counters))
     }

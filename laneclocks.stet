@@ -131,7 +131,6 @@ pub fn Clocks.counter(self, clock: Size, copy_number: Size) -> u64 {
 
   claim result == @edits(clock, copy_number)
 
-  proof clock_is_sound(@stored(), clock)
   row = @row(clock)
   stored = if is_stray(row[0]) {
     @stray(clock)[copy_number]

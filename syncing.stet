@@ -206,12 +206,7 @@ inline fn Summary.end_of(self, record: Size, first: Size) -> Size {
   claim first <= result and @is_first_of(result, record + 1)
 
   var last = first
-  while last < @owners.size and @owners[last] == record {
-    invariant first <= last <= @owners.size
-      and every clock in first..last { @owners[clock] == record }
-
-    last += 1
-  }
+  while last < @owners.size and @owners[last] == record { last += 1 }
 
   last
 }

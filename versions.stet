@@ -217,9 +217,7 @@ pub fn Versions.write(edit self, record: Size, seen: [Version<T>], take value: T
     @next_clock(seen, edit counters)
     spec newest = outdated.lowest else @clocks.size
     @keep(record, counters, written, outdated, (take _) => {})
-    prove every was in 0..(old self).clocks.size {
-      if (old self).chains.is_of(was, record) { @supersedes(newest, old self, was) }
-    }
+    proof put_replaces_all(self, old self, newest, record, counters)
   })
 }
 
@@ -228,12 +226,7 @@ inline fn Versions.copies_with(self, seen: [Version<T>]) -> Size {
   claim result >= @clocks.base.size and every version in seen { version.counters.size <= result }
 
   var copies = @clocks.copies()
-  for n, version in seen {
-    invariant copies >= @clocks.base.size
-      and every done in 0..n { seen[done].counters.size <= copies }
-
-    copies = max(copies, version.counters.size)
-  }
+  for version in seen { copies = max(copies, version.counters.size) }
 
   copies
 }
@@ -471,6 +464,30 @@ proof fn seen_is_merged<T: Owned>(
     }
   } by {
     seen_edits_cover(seen, seen.size, n, i)
+  }
+}
+
+// A new version that includes all of a record's entries is its only one, and nothing is lost.
+proof fn put_replaces_all<T: Owned>(
+  now: Versions<T>,
+  before: Versions<T>,
+  newest: Int,
+  record: Int,
+  counters: [u64],
+) {
+  require now.has_put(before, newest)
+  require now.chains.is_of(newest, record), now.clocks.has_counters(newest, counters)
+  require every was in 0..before.clocks.size {
+    if before.chains.is_of(was, record) { before.clocks.is_included_in(was, counters) }
+  }
+
+  claim every other in 0..now.clocks.size { other == newest or not now.chains.is_of(other, record) }
+  claim every was in 0..before.clocks.size {
+    any entry in 0..now.clocks.size { now.supersedes(entry, before, was) }
+  }
+
+  prove every was in 0..before.clocks.size {
+    if before.chains.is_of(was, record) { now.supersedes(newest, before, was) }
   }
 }
 

@@ -184,14 +184,6 @@ inline fn pack_tile(
 
   var all_offsets = [u64(0); tile_size]
   for word in 0..packed.size {
-    invariant every k in 0..tile_size {
-      if all_offsets[k] <= format.max_offset {
-        every at in 0..word {
-          format.layout.is_word_of(packed[at][k], at, wanted(format, sources, first + k))
-        }
-      }
-    }
-
     packed[word] = pack_column(sources, loaded, format, word, edit all_offsets, first)
   }
 

@@ -21,8 +21,6 @@ pub fn write(start: Size, numbers: [Size], edit out: List<u8>) {
   for n, number in numbers {
     // The bytes so far read back as the numbers so far.
     invariant out == old out + written and are_same(numbers[..n], numbers_in(written, start))
-    invariant total == start + written.sum()
-      and total == if n == 0 { start } else { numbers[n - 1] }
 
     while number - total >= more {
       invariant out == old out + written and are_same(numbers[..n], numbers_in(written, start))

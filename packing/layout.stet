@@ -120,6 +120,7 @@ pub fn Layout.pack(self, counters: [u64], base: [u64], edit row: [u64]) -> Bool 
     first = at * @width.lanes
     spec end = min(first + @width.lanes, base.size)
     for i in reverse first..min(first + @width.lanes, base.size) {
+      // The word has the offsets from i on. Without this, the proof takes a long search.
       invariant @has_run(word, offsets, i, end)
 
       proof run_grows(self, word, offsets, i, end)
@@ -168,8 +169,6 @@ pub fn Layout.raise(self, counters: [u64], base: [u64], edit row: [u64]) -> Bool
   claim @is_raised(row, old row, offsets, result)
 
   for at in 0..row.size {
-    invariant every j in at..row.size { row[j] == (old row)[j] }
-
     var word = u64(0), all_offsets = u64(0)
     first = at * @width.lanes
     spec end = min(first + @width.lanes, base.size)

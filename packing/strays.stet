@@ -155,9 +155,6 @@ pub fn widened(strays: [u64], copies: Size, count: Size) -> List<u64> {
   wider.reserve_exact(strays.size / copies * (copies + count))
   for n in 0..strays.size / copies {
     invariant wider.size == n * (copies + count)
-    invariant every done in 0..n {
-      is_padded(chunk_of(wider, done, copies + count), chunk_of(strays, done, copies), count)
-    }
 
     wider.extend(strays.chunk(n, copies))
     wider.grow_by(count, 0)

@@ -404,8 +404,6 @@ inline fn Windows.draft(
 
   prove every k in 0..8 {
     window.words[k] == (first_copy + k) / @width.lanes and window.words[k] < @words
-  } by {
-    layouts.place_of_copy(@layout(), first_copy + k)
   }
 
   if @words > 1 { fields = @gathered(window, fields, offsets, first_copy) }

@@ -62,7 +62,6 @@ proof fn one_clock_changed(now: Stored, was: Stored, clock: Int) {
     every i: Size { other == clock or now.edits(other, i) == was.edits(other, i) }
   }
 
-  segment_is_there(clock, was.size, was.segment_bits)
   prove every other in 0..was.size {
     other == clock
       or (now.row(other) == was.row(other)
@@ -157,7 +156,6 @@ proof fn row_added(now: Stored, was: Stored) {
   }
 
   segments_grow(was.size, was.segment_bits)
-  chunks.prefix_has_chunks(now.rows, was.rows, words)
   chunks.chunk_is_slice(now.rows, was.size, words)
   prove every clock in 0..was.size {
     now.row(clock) == was.row(clock) and now.strays_near(clock) == was.strays_near(clock)

@@ -410,17 +410,6 @@ proof fn packed_rows_are_merged(
     strays.is_sound(format, row, whole)
       and strays.number_of(row) == strays.number_of(format.row(before, r))
       and merge.is_row_done(row, whole, first + r, not left.has(r))
-  } by {
-    if r < count {
-      unfold blocks.is_merged(
-        format,
-        format.row(rows, r),
-        format.row(before, r),
-        merge.other.format,
-        merge.other.stored().row(first + r),
-        not left.has(r),
-      )
-    }
   }
 }
 

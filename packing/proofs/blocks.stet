@@ -193,7 +193,6 @@ proof fn word_is_lifted(paired: Pairing, ours: [u64], theirs: [u64], r: Int, at:
         + item_or_zero(gaps(paired.theirs.base, paired.ours.base), i)
   }
 
-  prove x % paired.words == at and at % paired.words == at by { cases paired.words }
   prove a[at] == item_or_zero(ours, x) and b[at] == item_or_zero(theirs, x)
   prove a[at] < stray_mark and b[at] < stray_mark
   prove paired.ours.is_packed(a) and paired.theirs.is_packed(b)

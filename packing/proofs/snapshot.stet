@@ -63,6 +63,5 @@ proof fn row_added(format: Format, now: Contents, was: Contents, row: [u64]) {
 
   unfold was.is_valid()
   chunks.chunk_is_slice(now.rows, was.size, format.layout.words)
-  if was.base.size > 0 { chunks.chunks_are_counted(was.unpacked, was.base.size) }
   prove every clock in 0..was.size { now.row(clock) == was.row(clock) }
 }
