@@ -29,7 +29,6 @@ None.
 ### Versions
 - Two versions of a record with equal clocks are the same version, whatever their values, so the first to arrive stays.
 - `write` panics if it's given a version of another record.
-- The versions that peers send are trusted. `receive` sets no limit on how many a record has, and its time grows with their number. A peer that sends the largest u64 as this copy's counter stops this copy from writing that record.
 - Receiving all of a record's conflicting versions, and finding which of them a peer lacks, each take at most about five times as long as comparing every pair of their clocks.
 
 ### Bytes and summaries
